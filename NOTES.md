@@ -1,0 +1,29 @@
+# Notes
+
+## Open questions
+SPEC.md names rules on location, markup and undocumented spending, but doesn't give them. These are
+the readings that the program takes.
+
+- **What is markup capped against?** Against all the suppliers' bills that the vendor attached,
+  wherever those suppliers are, since a local vendor's markup stays in the region either way. The
+  cap applies at each level, so a chain of local vendors earns it once each.
+- **Does any spending qualify without paperwork?** Only a local vendor's, and only up to a share of
+  the work that it documented as its own. So a vendor that has filed nothing gets nothing. The
+  commission can set that share to zero.
+- **Is an outside vendor's unexplained money excluded or undocumented?** Undocumented, since
+  paperwork could still show that it came back to the region.
+- **Is a local supplier's bill enough to count as local spending?** No. That supplier may have passed
+  the money on too, so it has to account for it like any other vendor.
+- **Who says what a bill is worth?** The customer who records it. The vendor that issued it can see
+  it, and auditors can check it against the paper. The service holds references, and not scans.
+
+## Rules that must always hold
+1. Every claimed cent is qualifying, excluded or undocumented, and only one of them.
+2. A supplier's bill is never claimed beyond its value, across all productions.
+3. Money passed to an outside vendor qualifies only where that vendor documents local spending
+   beneath it.
+4. No vendor accounts for more money than it was paid.
+5. Auditors are shown the largest gaps in the paperwork first.
+6. Once a total is certified it never changes, and the bills behind it stay claimed.
+7. Nobody but the commission sees another business's suppliers or margins, and nobody files
+   paperwork for another business.
