@@ -1,0 +1,27 @@
+// The tables, and the rules that the database keeps whichever route writes to it.
+import server/db
+import server/idempotency_sql
+
+pub type Migrations {}
+
+// At startup the server runs any of these that it hasn't run before. To change a table, add a step
+// at the end, and never edit one that has run.
+pub Migrations is db.Schema {
+  steps = [
+    db.app_id("9fa474c126447706"),
+    idempotency_sql.create_table,
+    db.step(
+      "create_account",
+      """
+        create table account (
+          id bigserial primary key,
+          name text not null,
+          role text not null check (role in ('producer', 'vendor', 'auditor', 'staff')),
+          location text check (location in ('local', 'outside')),
+          token_hash bytea unique,
+          constraint only_vendors_have_locations check ((role = 'vendor') = (location is not null)));
+        insert into account (name, role) values ('admin', 'staff')
+        """,
+    ),
+  ]
+}
