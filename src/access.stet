@@ -3,10 +3,11 @@
 
 import json { Json }
 import keys
-import sql { Everyone, Row, Writable }
+import sql { Everyone, Row, Rows, Writable }
 import server/auth
-import server/http { Staff }
+import server/http { SignedIn, Staff }
 import server/tables
+import server/verbs
 
 // ## Callers
 
@@ -36,6 +37,18 @@ pub fn sign_in(request: http.SignInRequest, admin_token: keys.Key) -> auth.SignI
   })
 }
 
+// Anyone who is signed in.
+pub check User { pub readonly id: Int, role: Role }
+
+pub User is verbs.Caller<Text> {
+  checks = []
+  fn admit(take by: SignedIn<Text>, _given: (), edit _tx: verbs.NoDatabase) -> User {
+    User { id: by.id.to_int() else panic("sign_in gives a row's id"), role: Role.all[by.role] }
+  }
+}
+
+fn User.is_commission(self) -> Bool { @role is :auditor | :staff }
+
 // ## Accounts
 
 pub type Accounts {}
@@ -46,3 +59,9 @@ Accounts is tables.Shared {
 }
 
 pub fn accounts_for_staff(_: Staff<Text>) -> Writable<Accounts, Everyone> { Accounts.rows() }
+
+// Everyone can look vendors up, since a bill has to name the one that issued it.
+pub fn visible_accounts(user: User) -> Rows<Accounts> {
+  if user.is_commission() { return Accounts.rows().read_only() }
+  Accounts.rows().where("(role = 'vendor' or id = {user.id})").read_only()
+}

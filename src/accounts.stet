@@ -1,15 +1,29 @@
 // The commission's staff register everyone who takes part.
 import error
 import json { Json }
-import server/db { Tx }
+import sql { Row }
+import server/auth
+import server/db { Page, Tx }
 import server/http { Created, Staff }
 import server/row
 import server/verbs { Verbs }
-import ./access { Role }
-import ./api { Added, Name }
+import ./access { Role, User }
+import ./api { Added, Name, Paging }
 import ./rules { Location }
 
-pub fn add_routes(edit router: http.Router<Text>) { router.change("POST /accounts", add_account) }
+pub fn add_routes(edit router: http.Router<Text>) {
+  router.read("GET /accounts", list_accounts)
+  router.change("POST /accounts", add_account)
+
+  // A token is never stored, so a retry can't be sent the same one. It gets a new one.
+  router.change("POST /accounts/:id/token", replace_token, key: :ignored)
+}
+
+data Account is Json, Row { id: Int, name: Text, role: Role, location: Location? }
+
+fn list_accounts(user: User, paging: Paging) -> Page<Account> {
+  db.page<Account>(access.visible_accounts(user), "id", paging.page())
+}
 
 data NewAccount is Json { name: Name, role: Role, location: Location? }
 
@@ -22,4 +36,13 @@ fn add_account(staff: Staff<Text>, edit tx: Tx, new: NewAccount) -> Created<Adde
     insert into {access.accounts_for_staff(staff)} (name, role, location)
     values ({new.name}, {new.role}, {new.location}) returning id
     """)))
+}
+
+// The account's last token stops working.
+fn replace_token(staff: Staff<Text>, edit tx: Tx, id: Int) -> http.Response {
+  token = auth.new_token()
+  tx.must_change(
+    "update {access.accounts_for_staff(staff)} set token_hash = {token.hash} where id = {id}"
+  )
+  http.json_with_token(201, "token", token)
 }

@@ -1,11 +1,14 @@
 // Steps that the routes' tests share. They run the real server beside an empty database, on a
 // simulated network and clock.
+import json
 import keys { FakeKeys }
 import server/db { Schema }
 import server/scenarios { TestClient, as_user }
 import server/test_db
+import ./access { Role }
 import ./database
 import ./main as server
+import ./rules { Location }
 
 const admin_token: Str = "the admin's token for tests"
 
@@ -21,3 +24,19 @@ fn with_token(name: Str, token: Str) -> TestClient {
 }
 
 pub fn admin() -> TestClient { with_token("admin", admin_token) }
+
+pub data Party { id: Int, client: TestClient }
+
+fn add_account(name: Str, body: Str) -> Party {
+  id = admin().post("/accounts", body).int_at("id")
+  Party { id, client: with_token(name, admin().post("/accounts/{id}/token", "").text_at("token")) }
+}
+
+pub fn add_person(name: Str, role: Role) -> Party {
+  add_account(name, json.object().put("name", name).put("role", role).finish())
+}
+
+pub fn add_vendor(name: Str, location: Location) -> Party {
+  body = json.object().put("name", name).put("role", Role.vendor).put("location", location)
+  add_account(name, body.finish())
+}
