@@ -1,8 +1,74 @@
 // The commission's rules, as they apply at one level of a chain of subcontractors.
 import json { Json }
 import sql { Row }
+import ./money { BasisPoints, Cents, Split, share_of }
 
 // Whether a vendor is in the region. The commission decides that, and never the vendor.
 pub type Location = local | outside
 pub Location is Json
 pub Location is Row
+
+pub data Rules is Json, Row {
+  // How much of a local vendor's markup qualifies, as a share of what it paid its suppliers.
+  markup_cap_bps: BasisPoints,
+  // How much of a local vendor's unexplained spending qualifies, as a share of its own work.
+  undocumented_allowance_bps: BasisPoints,
+}
+
+// The money that a vendor was paid for one job, and what it has stated about the part that it kept.
+pub data Job is Row {
+  cents: Cents,
+  location: Location,
+  own_work_cents: Cents = 0,
+  markup_cents: Cents = 0,
+}
+
+// Splits the money that stopped at this vendor. What it passed on is judged at its suppliers.
+pub fn Rules.split_kept(self, job: Job, passed_on: Cents) -> Split {
+  require job.own_work_cents + job.markup_cents + passed_on <= job.cents
+
+  claim result.total() == job.cents - passed_on
+
+  // Nothing that an outside vendor keeps ever qualifies.
+  claim if job.location == :outside {
+    result.qualifying == 0 and result.excluded == job.own_work_cents + job.markup_cents
+  }
+
+  // A local vendor's own work qualifies in full, and it only loses markup that's over the cap.
+  claim if job.location == :local {
+    result.qualifying >= job.own_work_cents
+      and result.excluded == max(job.markup_cents - passed_on * @markup_cap_bps / 10_000, 0)
+  }
+
+  // The allowance comes off what a local vendor hasn't explained, and the rest is undocumented.
+  claim if job.location == :local {
+    result.undocumented == max(
+      job.cents
+        - passed_on
+        - job.own_work_cents
+        - job.markup_cents
+        - job.own_work_cents * @undocumented_allowance_bps / 10_000,
+      0,
+    )
+  }
+
+  // A local front, which does none of the work, earns no more than the cap on what it passes on.
+  claim if job.own_work_cents == 0 { result.qualifying * 10_000 <= passed_on * @markup_cap_bps }
+
+  // A vendor that has stated nothing earns nothing.
+  claim if job.own_work_cents == 0 and job.markup_cents == 0 { result.qualifying == 0 }
+
+  unexplained = job.cents - passed_on - job.own_work_cents - job.markup_cents
+  match job.location {
+    :outside => Split { excluded: job.own_work_cents + job.markup_cents, undocumented: unexplained }
+    :local => {
+      markup = min(job.markup_cents, share_of(passed_on, @markup_cap_bps))
+      tolerated = min(unexplained, share_of(job.own_work_cents, @undocumented_allowance_bps))
+      Split {
+        qualifying: job.own_work_cents + markup + tolerated,
+        excluded: job.markup_cents - markup,
+        undocumented: unexplained - tolerated,
+      }
+    }
+  }
+}
