@@ -26,6 +26,16 @@ pub Split is Json {
   undocumented as "undocumented_cents"
 }
 
+pub type Class = qualifying | excluded | undocumented
+
+pub spec fn Split.cents_in(self, class: Class) -> Int {
+  match class {
+    :qualifying => @qualifying
+    :excluded => @excluded
+    :undocumented => @undocumented
+  }
+}
+
 pub fn Split.total(self) -> Int { @qualifying + @excluded + @undocumented }
 
 pub fn Split.plus(self, other: Split) -> Split {

@@ -1,0 +1,122 @@
+// Follows a production's money down through its subcontractors.
+//
+// A portion is the part of a bill that's claimed for one job. An invoice is a portion with no
+// parent, and every other portion is a cost of its parent. A portion's branch is itself and
+// everything beneath it.
+import sql { Row }
+import ./money { Class, Split }
+import ./rules { Job, Rules }
+
+pub data Portion is Row { id: Int, parent_id: Int?, job: Job }
+
+// `kept` is the money that stopped at this portion's vendor, and `branch` is all that it was paid.
+pub data Finding { portion: Portion, kept: Split, branch: Split }
+
+// The cents of one class in the branches directly beneath a portion, or for none, in the invoices.
+spec fn cents_beneath(findings: [Finding], parent_id: Int?, class: Class) -> Int {
+  findings.sum(each => if each.portion.parent_id == parent_id {
+    each.branch.cents_in(class)
+  } else {
+    0
+  })
+}
+
+// A portion is always newer than its parent, so going from the newest to the oldest finishes each
+// branch before its parent needs it. That takes no recursion, however deep the chain is.
+pub fn follow(rules: Rules, newest_first: [Portion]) -> List<Finding> {
+  require every at in 1..newest_first.size { newest_first[at].id < newest_first[at - 1].id }
+  require every portion in newest_first { portion.parent_id is not some(id) or id < portion.id }
+
+  claim result.map(finding => finding.portion) == newest_first
+
+  // Each cent of each portion is in exactly one class.
+  claim every finding in result { finding.branch.total() == finding.portion.job.cents }
+
+  // A branch is what its vendor kept, and the branches directly beneath it.
+  claim every finding in result {
+    every class: Class {
+      finding.branch.cents_in(class)
+        == finding.kept.cents_in(class) + cents_beneath(result, finding.portion.id, class)
+    }
+  }
+
+  // What a vendor kept is split by the rules.
+  claim every finding in result { finding.follows(rules) }
+
+  // An outside vendor's branch qualifies only as far as its suppliers' branches do.
+  claim every finding in result {
+    if finding.portion.job.location == :outside {
+      finding.branch.qualifying == cents_beneath(result, finding.portion.id, :qualifying)
+    }
+  }
+
+  var findings = List<Finding>(), passed_on_by = Map<Int, Split>()
+  for at, portion in newest_first {
+    invariant findings.map(finding => finding.portion) == newest_first[..at]
+    invariant every finding in findings {
+      at == newest_first.size or newest_first[at].id < finding.portion.id
+    }
+
+    invariant every finding in findings { finding.follows(rules) }
+    invariant every id: Int {
+      every class: Class {
+        (passed_on_by.get(id) else Split {}).cents_in(class) == cents_beneath(findings, id, class)
+      }
+    }
+
+    invariant every finding in findings {
+      every class: Class {
+        finding.branch.cents_in(class)
+          == finding.kept.cents_in(class) + cents_beneath(findings, finding.portion.id, class)
+      }
+    }
+
+    passed_on = passed_on_by.get(portion.id) else Split {}
+    kept = rules.split_kept(portion.job, passed_on.total())
+    branch = kept.plus(passed_on)
+    if portion.parent_id is some(parent_id) {
+      passed_on_by[parent_id] = branch.plus(passed_on_by.get(parent_id) else Split {})
+    }
+
+    findings.push(Finding { portion, kept, branch })
+  }
+
+  findings
+}
+
+spec fn Finding.follows(self, rules: Rules) -> Bool {
+  (job, passed_on) = (@portion.job, @branch.total() - @kept.total())
+  0 <= passed_on <= job.cents - job.own_work_cents - job.markup_cents
+    and @kept == rules.split_kept(job, passed_on)
+}
+
+pub fn Finding.is_invoice(self) -> Bool { @portion.parent_id is none }
+
+// The split of everything that the production claims.
+pub fn total_of(findings: [Finding]) -> Split {
+  claim every class: Class {
+    result.cents_in(class) == cents_beneath(findings, none, class)
+  }
+
+  // Every cent of every invoice is counted once.
+  claim if findings.all(each => each.branch.total() == each.portion.job.cents) {
+    result.total()
+      == findings.sum(each => if each.is_invoice() { each.portion.job.cents } else { 0 })
+  }
+
+  var total = Split {}
+  for at, finding in findings {
+    invariant every class: Class {
+      total.cents_in(class) == cents_beneath(findings[..at], none, class)
+    }
+
+    invariant if findings.all(each => each.branch.total() == each.portion.job.cents) {
+      total.total()
+        == findings[..at].sum(each => if each.is_invoice() { each.portion.job.cents } else { 0 })
+    }
+
+    if finding.is_invoice() { total = total.plus(finding.branch) }
+  }
+
+  total
+}
