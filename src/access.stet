@@ -65,3 +65,28 @@ pub fn visible_accounts(user: User) -> Rows<Accounts> {
   if user.is_commission() { return Accounts.rows().read_only() }
   Accounts.rows().where("(role = 'vendor' or id = {user.id})").read_only()
 }
+
+// ## Rulebooks and productions
+
+pub type Rulebooks {}
+Rulebooks is tables.Shared { name = "rulebook" }
+
+pub fn rulebooks() -> Rows<Rulebooks> { Rulebooks.rows().read_only() }
+
+pub fn rulebooks_for_staff(_: Staff<Text>) -> Writable<Rulebooks, Everyone> { Rulebooks.rows() }
+
+pub type Productions {}
+
+Productions is tables.Shared {
+  name = "production"
+  fixed = ["producer_id", "rulebook_id"]
+}
+
+pub fn productions_for_staff(_: Staff<Text>) -> Writable<Productions, Everyone> {
+  Productions.rows()
+}
+
+pub fn visible_productions(user: User) -> Rows<Productions> {
+  if user.is_commission() { return Productions.rows().read_only() }
+  Productions.rows().where("producer_id = {user.id}").read_only()
+}

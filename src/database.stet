@@ -1,5 +1,6 @@
 // The tables, and the rules that the database keeps whichever route writes to it.
 import server/db
+import server/db_rules
 import server/idempotency_sql
 
 pub type Migrations {}
@@ -23,5 +24,23 @@ pub Migrations is db.Schema {
         insert into account (name, role) values ('admin', 'staff')
         """,
     ),
+    db.step(
+      "create_production",
+      """
+        create table rulebook (
+          id bigserial primary key,
+          name text not null,
+          markup_cap_bps bigint not null check (markup_cap_bps between 0 and 10000),
+          undocumented_allowance_bps bigint not null
+            check (undocumented_allowance_bps between 0 and 10000));
+        create table production (
+          id bigserial primary key,
+          title text not null,
+          producer_id bigint not null references account,
+          rulebook_id bigint not null references rulebook);
+        create index production_by_producer on production (producer_id, id)
+        """,
+    ),
+    db_rules.on_update("rulebook_is_final", "rulebook", "false"),
   ]
 }

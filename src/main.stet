@@ -12,9 +12,13 @@ import server/http
 import ./access { Role }
 import ./accounts
 import ./database
+import ./productions
+import ./rulebooks
 
 fn add_routes(edit router: http.Router<Text>) {
   accounts.add_routes(edit router)
+  rulebooks.add_routes(edit router)
+  productions.add_routes(edit router)
   router.health("/healthz", () => true)
 }
 

@@ -40,3 +40,17 @@ pub fn add_vendor(name: Str, location: Location) -> Party {
   body = json.object().put("name", name).put("role", Role.vendor).put("location", location)
   add_account(name, body.finish())
 }
+
+// Markup qualifies up to 10%, and unexplained spending up to 5%.
+pub fn add_rulebook() -> Int {
+  body = `{"name":"2027","rules":{"markup_cap_bps":1000,"undocumented_allowance_bps":500}}`
+  admin().post("/rulebooks", body).int_at("id")
+}
+
+pub fn enroll(title: Str, producer: Party) -> Int {
+  body = json.object()
+    .put("title", title)
+    .put("producer_id", producer.id)
+    .put("rulebook_id", add_rulebook())
+  admin().post("/productions", body.finish()).int_at("id")
+}
