@@ -1,6 +1,7 @@
 // Who is calling, and which rows they may reach. A statement takes each table from one of these
 // functions, so a handler can't forget whose rows it may use.
 
+import error
 import json { Json }
 import keys
 import sql { Everyone, Row, Rows, Writable }
@@ -49,6 +50,13 @@ pub User is verbs.Caller<Text> {
 
 fn User.is_commission(self) -> Bool { @role is :auditor | :staff }
 
+// The commission checks the paperwork, so it can't also file it.
+fn User.require_business(self) {
+  if @is_commission() {
+    fail error.forbidden("Only producers and vendors file paperwork.")
+  }
+}
+
 // ## Accounts
 
 pub type Accounts {}
@@ -89,4 +97,19 @@ pub fn productions_for_staff(_: Staff<Text>) -> Writable<Productions, Everyone> 
 pub fn visible_productions(user: User) -> Rows<Productions> {
   if user.is_commission() { return Productions.rows().read_only() }
   Productions.rows().where("producer_id = {user.id}").read_only()
+}
+
+// ## Bills
+
+pub type Bills {}
+Bills is tables.Shared { name = "bill" }
+
+pub fn visible_bills(user: User) -> Rows<Bills> {
+  if user.is_commission() { return Bills.rows().read_only() }
+  Bills.rows().where_any(["customer_id = {user.id}", "vendor_id = {user.id}"]).read_only()
+}
+
+pub fn received_bills(user: User) -> Writable<Bills, Everyone> {
+  user.require_business()
+  Bills.rows().restrict_to("customer_id = {user.id}")
 }

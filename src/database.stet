@@ -42,5 +42,22 @@ pub Migrations is db.Schema {
         """,
     ),
     db_rules.on_update("rulebook_is_final", "rulebook", "false"),
+    db.step(
+      "create_bill",
+      """
+        create table bill (
+          id bigserial primary key,
+          vendor_id bigint not null references account,
+          customer_id bigint not null references account check (customer_id <> vendor_id),
+          number text not null,
+          number_key text not null,
+          description text not null,
+          cents bigint not null check (cents between 1 and 100000000000),
+          constraint recorded_once unique (vendor_id, number_key));
+        create index bill_by_vendor on bill (vendor_id, id);
+        create index bill_by_customer on bill (customer_id, id)
+        """,
+    ),
+    db_rules.on_update("bill_is_final", "bill", "false"),
   ]
 }

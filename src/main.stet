@@ -12,6 +12,7 @@ import server/http
 import ./access { Role }
 import ./accounts
 import ./database
+import ./bills
 import ./productions
 import ./rulebooks
 
@@ -19,6 +20,7 @@ fn add_routes(edit router: http.Router<Text>) {
   accounts.add_routes(edit router)
   rulebooks.add_routes(edit router)
   productions.add_routes(edit router)
+  bills.add_routes(edit router)
   router.health("/healthz", () => true)
 }
 

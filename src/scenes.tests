@@ -3,7 +3,7 @@
 import json
 import keys { FakeKeys }
 import server/db { Schema }
-import server/scenarios { TestClient, as_user }
+import server/scenarios { Reply, TestClient, as_user }
 import server/test_db
 import ./access { Role }
 import ./database
@@ -53,4 +53,9 @@ pub fn enroll(title: Str, producer: Party) -> Int {
     .put("producer_id", producer.id)
     .put("rulebook_id", add_rulebook())
   admin().post("/productions", body.finish()).int_at("id")
+}
+
+pub fn Party.record_bill(self, vendor: Party, number: Str, cents: Int) -> Reply {
+  body = json.object().put("vendor_id", vendor.id).put("number", number).put("cents", cents)
+  @client.post("/bills", body.put("description", "for {@client.name}").finish())
 }

@@ -1,0 +1,29 @@
+// Tells when two people have typed the number of the same bill. Otherwise it could be recorded once
+// as "INV-7" and again as "inv 7", and claimed twice.
+import unicode
+
+pub type BillNumber = Text
+  where it.char_count() <= 60 and not key_of(it).is_empty(),
+    "must have a letter or a digit, and at most 60 characters"
+
+// Keeps the letters and digits, without their case. It also keeps a break between two digits, since
+// 1-23 and 12-3 are different bills.
+pub fn key_of(number: Str) -> Text {
+  var key = "", ends_in_digit = false, has_break = false
+  for char in unicode.name_key(unicode.nfkc(number)).chars {
+    if unicode.is_default_ignorable(char) { continue }
+
+    is_digit = unicode.is_digit(char)
+    if not is_digit and not unicode.is_letter(char) {
+      has_break = true
+      continue
+    }
+
+    if is_digit and ends_in_digit and has_break { key.push('-') }
+    key.push_char(char)
+    ends_in_digit = is_digit
+    has_break = false
+  }
+
+  key
+}

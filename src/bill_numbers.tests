@@ -1,0 +1,11 @@
+test "case, punctuation and invisible characters don't make a new bill" {
+  expect key_of(each("INV-17", "inv 17", " Inv#17. ", "ＩＮＶ１７", "INV-1\u{200b}7")) == "inv17"
+  expect key_of("2027/15") == key_of("2027 - 15")
+}
+
+test "different numbers stay apart" {
+  expect key_of("1-23") != key_of("12-3")
+  expect key_of("А-1") != key_of("Б-1")
+}
+
+expect BillNumber.of("--") is none

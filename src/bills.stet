@@ -1,0 +1,53 @@
+// A producer or a vendor records each bill that it has received, before it claims portions of it.
+import error
+import json { Json }
+import sql { Row }
+import server/db { Page, Tx }
+import server/http { Created }
+import server/verbs { Verbs }
+import ./access { Role, User }
+import ./api { Added, Name, Paging }
+import ./bill_numbers { BillNumber }
+import ./money { PositiveCents }
+
+pub fn add_routes(edit router: http.Router<Text>) {
+  router.read("GET /bills", list_bills)
+  router.change("POST /bills", record_bill)
+}
+
+data Bill is Json, Row {
+  id: Int,
+  vendor_id: Int,
+  customer_id: Int,
+  number: Text,
+  description: Text,
+  cents: Int,
+}
+
+fn list_bills(user: User, paging: Paging) -> Page<Bill> {
+  db.page<Bill>(access.visible_bills(user), "id", paging.page())
+}
+
+data NewBill is Json { vendor_id: Int, number: BillNumber, description: Name, cents: PositiveCents }
+
+fn record_bill(user: User, edit tx: Tx, new: NewBill) -> Created<Added> {
+  bills = access.received_bills(user)
+  accounts = access.visible_accounts(user)
+  if tx.one<Role>("select role from {accounts} where id = {new.vendor_id}") != :vendor {
+    fail error.not_found("There's no such vendor.")
+  }
+
+  if new.vendor_id == user.id {
+    fail error.bad_request("A vendor can't be its own supplier.")
+  }
+
+  Created(
+    tx.execute_one<Added>("""
+      insert into {bills} (vendor_id, customer_id, number, number_key, description, cents)
+      values ({new.vendor_id}, {user.id}, {new.number}, {bill_numbers.key_of(new.number)},
+        {new.description}, {new.cents})
+      on conflict (vendor_id, number_key) do nothing returning id
+      """)
+      else fail error.conflict("That vendor's bill has already been recorded.")
+  )
+}
