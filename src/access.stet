@@ -99,6 +99,11 @@ pub fn visible_productions(user: User) -> Rows<Productions> {
   Productions.rows().where("producer_id = {user.id}").read_only()
 }
 
+pub fn own_productions(user: User) -> Rows<Productions> {
+  user.require_business()
+  visible_productions(user)
+}
+
 // ## Bills
 
 pub type Bills {}
@@ -112,4 +117,23 @@ pub fn visible_bills(user: User) -> Rows<Bills> {
 pub fn received_bills(user: User) -> Writable<Bills, Everyone> {
   user.require_business()
   Bills.rows().restrict_to("customer_id = {user.id}")
+}
+
+// ## Portions
+
+pub type Portions {}
+
+Portions is tables.Shared {
+  name = "portion"
+  fixed = ["production_id", "bill_id", "vendor_id", "customer_id", "cents"]
+}
+
+pub fn visible_portions(user: User) -> Rows<Portions> {
+  if user.is_commission() { return Portions.rows().read_only() }
+  Portions.rows().where_any(["customer_id = {user.id}", "vendor_id = {user.id}"]).read_only()
+}
+
+pub fn claimed_portions(user: User) -> Writable<Portions, Everyone> {
+  user.require_business()
+  Portions.rows().restrict_to("customer_id = {user.id}")
 }

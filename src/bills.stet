@@ -1,7 +1,7 @@
 // A producer or a vendor records each bill that it has received, before it claims portions of it.
 import error
 import json { Json }
-import sql { Row }
+import sql { Row, Rows }
 import server/db { Page, Tx }
 import server/http { Created }
 import server/verbs { Verbs }
@@ -22,10 +22,17 @@ data Bill is Json, Row {
   number: Text,
   description: Text,
   cents: Int,
+  claimed_cents: Int,  // across all productions
 }
 
 fn list_bills(user: User, paging: Paging) -> Page<Bill> {
-  db.page<Bill>(access.visible_bills(user), "id", paging.page())
+  bills: Rows<Bill> = """
+    select id, vendor_id, customer_id, number, description, cents,
+      (select coalesce(sum(portion.cents), 0)::bigint from {access.visible_portions(user)}
+        where portion.bill_id = bill.id) as claimed_cents
+    from {access.visible_bills(user)}
+    """
+  db.page<Bill>(bills, "id", paging.page())
 }
 
 data NewBill is Json { vendor_id: Int, number: BillNumber, description: Name, cents: PositiveCents }

@@ -59,5 +59,32 @@ pub Migrations is db.Schema {
         """,
     ),
     db_rules.on_update("bill_is_final", "bill", "false"),
+    // A portion repeats its bill's parties, so that keys can tie it to them. It has its own copy of
+    // the vendor's location, so that a production's total depends on its portions alone.
+    db.step(
+      "create_portion",
+      """
+        alter table bill add unique (id, vendor_id, customer_id);
+        create table portion (
+          id bigserial primary key,
+          production_id bigint not null references production,
+          bill_id bigint not null,
+          vendor_id bigint not null,
+          customer_id bigint not null,
+          location text not null check (location in ('local', 'outside')),
+          cents bigint not null check (cents > 0),
+          foreign key (bill_id, vendor_id, customer_id) references bill (id, vendor_id, customer_id));
+        create index portion_by_production on portion (production_id, id);
+        create index portion_by_bill on portion (bill_id, id);
+        create index portion_by_vendor on portion (vendor_id, id);
+        create index portion_by_customer on portion (customer_id, id)
+        """,
+    ),
+    db_rules.always(
+      "bill_covers_its_portions",
+      "bill",
+      "cents >= (select coalesce(sum(cents), 0) from portion where bill_id = bill.id)",
+      message: "That would claim the bill beyond its value.",
+    ),
   ]
 }

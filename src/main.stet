@@ -12,6 +12,7 @@ import server/http
 import ./access { Role }
 import ./accounts
 import ./database
+import ./portions
 import ./bills
 import ./productions
 import ./rulebooks
@@ -21,6 +22,7 @@ fn add_routes(edit router: http.Router<Text>) {
   rulebooks.add_routes(edit router)
   productions.add_routes(edit router)
   bills.add_routes(edit router)
+  portions.add_routes(edit router)
   router.health("/healthz", () => true)
 }
 

@@ -59,3 +59,11 @@ pub fn Party.record_bill(self, vendor: Party, number: Str, cents: Int) -> Reply 
   body = json.object().put("vendor_id", vendor.id).put("number", number).put("cents", cents)
   @client.post("/bills", body.put("description", "for {@client.name}").finish())
 }
+
+fn portion_of(bill_id: Int, cents: Int) -> Text {
+  json.object().put("bill_id", bill_id).put("cents", cents).finish()
+}
+
+pub fn Party.submit(self, production_id: Int, bill_id: Int, cents: Int) -> Reply {
+  @client.post("/productions/{production_id}/invoices", portion_of(bill_id, cents))
+}

@@ -1,0 +1,54 @@
+// Claims on bills. A producer claims a portion of a bill as an invoice of a production. The
+// database refuses a claim that doesn't fit, by the rules in database.stet.
+import error
+import json { Json }
+import sql { Row }
+import server/db { Page, Tx }
+import server/http { Created }
+import server/row
+import server/verbs { Verbs }
+import ./access { User }
+import ./api { Added, Paging }
+import ./money { PositiveCents }
+import ./rules { Location }
+
+pub fn add_routes(edit router: http.Router<Text>) {
+  router.read("GET /portions", list_portions)
+  router.change("POST /productions/:id/invoices", submit_invoice)
+}
+
+data Claimed is Json, Row { id: Int, production_id: Int, bill_id: Int, cents: Int }
+
+data Filter is http.Query { production_id: Int? = none, bill_id: Int? = none }
+
+fn list_portions(user: User, filter: Filter, paging: Paging) -> Page<Claimed> {
+  var rows = access.visible_portions(user)
+  if filter.production_id is some(id) { rows = rows.where("production_id = {id}") }
+  if filter.bill_id is some(id) { rows = rows.where("bill_id = {id}") }
+  db.page<Claimed>(rows, "id", paging.page())
+}
+
+data NewPortion is Json { bill_id: Int, cents: PositiveCents }
+
+fn submit_invoice(user: User, edit tx: Tx, id: Int, new: NewPortion) -> Created<Added> {
+  production = error.found(tx.find<Added>(access.own_productions(user), id))
+  add_portion(user, edit tx, production.id, new)
+}
+
+data Vendor is Row { id: Int, location: Location }
+
+fn add_portion(user: User, edit tx: Tx, production_id: Int, new: NewPortion) -> Created<Added> {
+  vendor = tx.one<Vendor>("""
+    select id, location from {access.visible_accounts(user)}
+    where location is not null
+      and id = (select vendor_id from {access.received_bills(user)} where bill.id = {new.bill_id})
+    """)
+    else fail error.not_found("You haven't recorded such a bill.")
+
+  Created(row.required(tx.execute_one<Added>("""
+    insert into {access.claimed_portions(user)}
+      (production_id, bill_id, vendor_id, customer_id, location, cents)
+    values ({production_id}, {new.bill_id}, {vendor.id}, {user.id}, {vendor.location}, {new.cents})
+    returning id
+    """)))
+}
