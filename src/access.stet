@@ -137,3 +137,8 @@ pub fn claimed_portions(user: User) -> Writable<Portions, Everyone> {
   user.require_business()
   Portions.rows().restrict_to("customer_id = {user.id}")
 }
+
+pub fn own_jobs(user: User) -> Writable<Portions, Everyone> {
+  user.require_business()
+  Portions.rows().restrict_to("vendor_id = {user.id}")
+}

@@ -86,5 +86,20 @@ pub Migrations is db.Schema {
       "cents >= (select coalesce(sum(cents), 0) from portion where bill_id = bill.id)",
       message: "That would claim the bill beyond its value.",
     ),
+    db.step(
+      "add_statement",
+      """
+        alter table portion
+          add own_work_cents bigint not null default 0 check (own_work_cents >= 0),
+          add markup_cents bigint not null default 0 check (markup_cents >= 0),
+          add evidence text
+        """,
+    ),
+    db_rules.always(
+      "portion_covers_its_costs",
+      "portion",
+      "cents >= own_work_cents + markup_cents",
+      message: "That would account for more money than the vendor was paid.",
+    ),
   ]
 }

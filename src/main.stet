@@ -12,6 +12,7 @@ import server/http
 import ./access { Role }
 import ./accounts
 import ./database
+import ./jobs
 import ./portions
 import ./bills
 import ./productions
@@ -23,6 +24,7 @@ fn add_routes(edit router: http.Router<Text>) {
   productions.add_routes(edit router)
   bills.add_routes(edit router)
   portions.add_routes(edit router)
+  jobs.add_routes(edit router)
   router.health("/healthz", () => true)
 }
 

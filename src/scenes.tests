@@ -67,3 +67,16 @@ fn portion_of(bill_id: Int, cents: Int) -> Text {
 pub fn Party.submit(self, production_id: Int, bill_id: Int, cents: Int) -> Reply {
   @client.post("/productions/{production_id}/invoices", portion_of(bill_id, cents))
 }
+
+// Records a bill whose number is its amount, and claims all of it. Returns the portion's id.
+pub fn Party.invoice_from(self, vendor: Party, production_id: Int, cents: Int) -> Int {
+  @submit(production_id, @record_bill(vendor, "{cents}", cents).int_at("id"), cents).int_at("id")
+}
+
+pub fn Party.state(self, portion_id: Int, own_work: Int = 0, markup: Int = 0) -> Reply {
+  body = json.object().put("own_work_cents", own_work).put("markup_cents", markup)
+  @client.put(
+    "/portions/{portion_id}/statement",
+    body.put("evidence", "payroll of {@client.name}").finish(),
+  )
+}

@@ -1,0 +1,48 @@
+// A job is a portion as its vendor sees it: money that it was paid, and has to account for. The
+// vendor's statement says how much was its own work and how much was markup. Its customer never
+// sees that.
+import json { Json }
+import sql { Row, Rows }
+import server/db { Page, Tx }
+import server/http
+import server/verbs { Verbs }
+import ./access { User }
+import ./api { Name, Paging }
+import ./money { Cents }
+
+pub fn add_routes(edit router: http.Router<Text>) {
+  router.read("GET /jobs", list_jobs)
+  router.change("PUT /portions/:id/statement", file_statement)
+}
+
+data Listed is Json, Row {
+  portion_id: Int,
+  bill_id: Int,
+  customer_id: Int,
+  cents: Int,
+  own_work_cents: Int,
+  markup_cents: Int,
+  unexplained_cents: Int,
+  evidence: Text?,
+}
+
+fn list_jobs(user: User, paging: Paging) -> Page<Listed> {
+  jobs: Rows<Listed> = """
+    select id as portion_id, bill_id, customer_id, cents, own_work_cents, markup_cents, evidence,
+      cents - own_work_cents - markup_cents as unexplained_cents
+    from {access.own_jobs(user)}
+    """
+  db.page<Listed>(jobs, "portion_id", paging.page())
+}
+
+// `evidence` tells an auditor which records back the statement, such as a payroll run.
+data Statement is Json { own_work_cents: Cents, markup_cents: Cents, evidence: Name }
+
+fn file_statement(user: User, edit tx: Tx, id: Int, statement: Statement) {
+  tx.must_change("""
+    update {access.own_jobs(user)}
+    set own_work_cents = {statement.own_work_cents}, markup_cents = {statement.markup_cents},
+      evidence = {statement.evidence}
+    where id = {id}
+    """)
+}
