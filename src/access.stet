@@ -125,7 +125,7 @@ pub type Portions {}
 
 Portions is tables.Shared {
   name = "portion"
-  fixed = ["production_id", "bill_id", "vendor_id", "customer_id", "cents"]
+  fixed = ["production_id", "parent_id", "bill_id", "vendor_id", "customer_id", "cents"]
 }
 
 pub fn visible_portions(user: User) -> Rows<Portions> {

@@ -95,10 +95,26 @@ pub Migrations is db.Schema {
           add evidence text
         """,
     ),
+    // The key on the parent makes a portion's customer the vendor of its parent, in the same
+    // production. A parent is always older, so there are no cycles.
+    db.step(
+      "add_parent",
+      """
+        alter table portion
+          add parent_id bigint check (parent_id < id),
+          add unique (id, production_id, vendor_id),
+          add foreign key (parent_id, production_id, customer_id)
+            references portion (id, production_id, vendor_id) on delete cascade;
+        create index portion_by_parent on portion (parent_id, id)
+        """,
+    ),
     db_rules.always(
       "portion_covers_its_costs",
       "portion",
-      "cents >= own_work_cents + markup_cents",
+      """
+        cents >= own_work_cents + markup_cents
+          + (select coalesce(sum(cost.cents), 0) from portion cost where cost.parent_id = portion.id)
+        """,
       message: "That would account for more money than the vendor was paid.",
     ),
   ]

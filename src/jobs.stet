@@ -22,6 +22,7 @@ data Listed is Json, Row {
   cents: Int,
   own_work_cents: Int,
   markup_cents: Int,
+  passed_on_cents: Int,
   unexplained_cents: Int,
   evidence: Text?,
 }
@@ -29,8 +30,10 @@ data Listed is Json, Row {
 fn list_jobs(user: User, paging: Paging) -> Page<Listed> {
   jobs: Rows<Listed> = """
     select id as portion_id, bill_id, customer_id, cents, own_work_cents, markup_cents, evidence,
-      cents - own_work_cents - markup_cents as unexplained_cents
-    from {access.own_jobs(user)}
+      passed_on_cents, cents - own_work_cents - markup_cents - passed_on_cents as unexplained_cents
+    from {access.own_jobs(user)} job, lateral (
+      select coalesce(sum(cost.cents), 0)::bigint as passed_on_cents
+      from {access.claimed_portions(user)} cost where cost.parent_id = job.id) costs
     """
   db.page<Listed>(jobs, "portion_id", paging.page())
 }

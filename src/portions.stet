@@ -1,5 +1,6 @@
-// Claims on bills. A producer claims a portion of a bill as an invoice of a production. The
-// database refuses a claim that doesn't fit, by the rules in database.stet.
+// Claims on bills. A producer claims a portion of a bill as an invoice of a production, and a
+// vendor attaches one as a cost of a job that it was paid for. The database refuses a claim that
+// doesn't fit, by the rules in database.stet.
 import error
 import json { Json }
 import sql { Row }
@@ -15,9 +16,10 @@ import ./rules { Location }
 pub fn add_routes(edit router: http.Router<Text>) {
   router.read("GET /portions", list_portions)
   router.change("POST /productions/:id/invoices", submit_invoice)
+  router.change("POST /portions/:id/costs", attach_cost)
 }
 
-data Claimed is Json, Row { id: Int, production_id: Int, bill_id: Int, cents: Int }
+data Claimed is Json, Row { id: Int, production_id: Int, parent_id: Int?, bill_id: Int, cents: Int }
 
 data Filter is http.Query { production_id: Int? = none, bill_id: Int? = none }
 
@@ -32,12 +34,23 @@ data NewPortion is Json { bill_id: Int, cents: PositiveCents }
 
 fn submit_invoice(user: User, edit tx: Tx, id: Int, new: NewPortion) -> Created<Added> {
   production = error.found(tx.find<Added>(access.own_productions(user), id))
-  add_portion(user, edit tx, production.id, new)
+  add_portion(user, edit tx, production.id, none, new)
+}
+
+fn attach_cost(user: User, edit tx: Tx, id: Int, new: NewPortion) -> Created<Added> {
+  job = error.found(tx.find<Claimed>(access.own_jobs(user), id))
+  add_portion(user, edit tx, job.production_id, job.id, new)
 }
 
 data Vendor is Row { id: Int, location: Location }
 
-fn add_portion(user: User, edit tx: Tx, production_id: Int, new: NewPortion) -> Created<Added> {
+fn add_portion(
+  user: User,
+  edit tx: Tx,
+  production_id: Int,
+  parent_id: Int?,
+  new: NewPortion,
+) -> Created<Added> {
   vendor = tx.one<Vendor>("""
     select id, location from {access.visible_accounts(user)}
     where location is not null
@@ -47,8 +60,9 @@ fn add_portion(user: User, edit tx: Tx, production_id: Int, new: NewPortion) -> 
 
   Created(row.required(tx.execute_one<Added>("""
     insert into {access.claimed_portions(user)}
-      (production_id, bill_id, vendor_id, customer_id, location, cents)
-    values ({production_id}, {new.bill_id}, {vendor.id}, {user.id}, {vendor.location}, {new.cents})
+      (production_id, parent_id, bill_id, vendor_id, customer_id, location, cents)
+    values ({production_id}, {parent_id}, {new.bill_id}, {vendor.id}, {user.id}, {vendor.location},
+      {new.cents})
     returning id
     """)))
 }

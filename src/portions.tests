@@ -55,3 +55,66 @@ test "a retry doesn't claim twice, even if a reply is lost" {
     expect pat.client.get("/bills").int_at("items.0.claimed_cents") == 400
   })
 }
+
+test "a supplier's bill is shared between different producers' productions, up to its value" {
+  with_server(() => {
+    (pat, quinn) = (add_person("pat", :producer), add_person("quinn", :producer))
+    (sets, mill) = (add_vendor("sets", :local), add_vendor("mill", :local))
+    pats_job = pat.invoice_from(sets, enroll("film", pat), 1_000)
+    quinns_job = quinn.invoice_from(sets, enroll("series", quinn), 2_000)
+    timber = sets.record_bill(mill, "M-1", 500).int_at("id")
+    expect sets.attach(pats_job, timber, 300).status() == 201
+    expect sets.attach(quinns_job, timber, 201).status() == 409
+    expect sets.attach(quinns_job, timber, 200).status() == 201
+    expect mill.client.get("/jobs").int_at("items.size") == 2
+  })
+}
+
+test "a vendor attaches only its own bills to its own jobs, which its customer doesn't see" {
+  with_server(() => {
+    pat = add_person("pat", :producer)
+    (sets, mill) = (add_vendor("sets", :local), add_vendor("mill", :local))
+    job = pat.invoice_from(sets, enroll("film", pat), 1_000)
+    pats_bill = pat.record_bill(mill, "M-1", 500).int_at("id")
+    expect sets.attach(job, pats_bill, 100).status() == 404
+    expect pat.attach(job, pats_bill, 100).status() == 404
+
+    cost = sets.cost_from(mill, job, 400)
+    expect sets.client.get("/portions").int_at("items.1.parent_id") == job
+    expect pat.client.get("/portions").int_at("items.size") == 1
+    expect sets.state(cost, own_work: 400).status() == 404
+  })
+}
+
+test "a vendor's costs and statement together can't exceed what it was paid" {
+  with_server(() => {
+    pat = add_person("pat", :producer)
+    (sets, mill) = (add_vendor("sets", :local), add_vendor("mill", :local))
+    job = pat.invoice_from(sets, enroll("film", pat), 1_000)
+    timber = sets.record_bill(mill, "M-1", 5_000).int_at("id")
+    expect sets.state(job, own_work: 300, markup: 100).status() == 204
+
+    refused = sets.attach(job, timber, 601)
+    expect refused.status() == 409 and refused.contains("more money than the vendor was paid")
+    expect sets.attach(job, timber, 550).status() == 201
+    expect sets.state(job, own_work: 351, markup: 100).status() == 409
+
+    listed = sets.client.get("/jobs")
+    expect listed.int_at("items.0.passed_on_cents") == 550
+    expect listed.int_at("items.0.unexplained_cents") == 50
+  })
+}
+
+test "when a cost and a statement race for the same money, only one gets it" {
+  with_server(() => {
+    pat = add_person("pat", :producer)
+    (sets, mill) = (add_vendor("sets", :local), add_vendor("mill", :local))
+    job = pat.invoice_from(sets, enroll("film", pat), 1_000)
+    timber = sets.record_bill(mill, "M-1", 600).int_at("id")
+    statuses = tasks.map_index(2, at => {
+      if at == 0 { sets.attach(job, timber, 600).status() } else { sets.state(job, 600).status() }
+    })
+
+    expect statuses == [201, 409] or statuses == [409, 204]
+  })
+}

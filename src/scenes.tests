@@ -80,3 +80,12 @@ pub fn Party.state(self, portion_id: Int, own_work: Int = 0, markup: Int = 0) ->
     body.put("evidence", "payroll of {@client.name}").finish(),
   )
 }
+
+pub fn Party.attach(self, portion_id: Int, bill_id: Int, cents: Int) -> Reply {
+  @client.post("/portions/{portion_id}/costs", portion_of(bill_id, cents))
+}
+
+// Like `invoice_from`, for a cost of one of this vendor's jobs.
+pub fn Party.cost_from(self, supplier: Party, portion_id: Int, cents: Int) -> Int {
+  @attach(portion_id, @record_bill(supplier, "{cents}", cents).int_at("id"), cents).int_at("id")
+}
