@@ -142,3 +142,13 @@ pub fn own_jobs(user: User) -> Writable<Portions, Everyone> {
   user.require_business()
   Portions.rows().restrict_to("vendor_id = {user.id}")
 }
+
+// Every level of a production that the user can see. Its producer may only be told the sums, so
+// package.stet lets only totals.stet call this.
+pub fn portions_to_follow(user: User, production_id: Int) -> Rows<Portions> {
+  Portions.rows()
+    .where("""
+      production_id = (select id from {visible_productions(user)} where production.id = {production_id})
+      """)
+    .read_only()
+}

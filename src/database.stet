@@ -117,5 +117,12 @@ pub Migrations is db.Schema {
         """,
       message: "That would account for more money than the vendor was paid.",
     ),
+    // A total reads all of a production's portions at once.
+    db_rules.on_insert(
+      "production_has_room",
+      "portion",
+      "(select count(*) from portion other where other.production_id = new.production_id) <= 100000",
+      message: "A production can have at most 100,000 portions.",
+    ),
   ]
 }

@@ -12,6 +12,7 @@ import server/http
 import ./access { Role }
 import ./accounts
 import ./database
+import ./totals
 import ./jobs
 import ./portions
 import ./bills
@@ -25,6 +26,7 @@ fn add_routes(edit router: http.Router<Text>) {
   bills.add_routes(edit router)
   portions.add_routes(edit router)
   jobs.add_routes(edit router)
+  totals.add_routes(edit router)
   router.health("/healthz", () => true)
 }
 

@@ -8,7 +8,8 @@ import server/test_db
 import ./access { Role }
 import ./database
 import ./main as server
-import ./rules { Location }
+import ./money { BasisPoints, Split }
+import ./rules { Location, Rules }
 
 const admin_token: Str = "the admin's token for tests"
 
@@ -41,18 +42,19 @@ pub fn add_vendor(name: Str, location: Location) -> Party {
   add_account(name, body.finish())
 }
 
-// Markup qualifies up to 10%, and unexplained spending up to 5%.
-pub fn add_rulebook() -> Int {
-  body = `{"name":"2027","rules":{"markup_cap_bps":1000,"undocumented_allowance_bps":500}}`
-  admin().post("/rulebooks", body).int_at("id")
+// Markup qualifies up to 10%, and by default unexplained spending up to 5%.
+pub fn add_rulebook(allowance_bps: BasisPoints = 500) -> Int {
+  rates = Rules { markup_cap_bps: 1_000, undocumented_allowance_bps: allowance_bps }
+  admin()
+    .post("/rulebooks", json.object().put("name", "2027").put("rules", rates).finish())
+    .int_at("id")
 }
 
-pub fn enroll(title: Str, producer: Party) -> Int {
-  body = json.object()
-    .put("title", title)
-    .put("producer_id", producer.id)
-    .put("rulebook_id", add_rulebook())
-  admin().post("/productions", body.finish()).int_at("id")
+pub fn enroll(title: Str, producer: Party, allowance_bps: BasisPoints = 500) -> Int {
+  body = json.object().put("title", title).put("producer_id", producer.id)
+  admin()
+    .post("/productions", body.put("rulebook_id", add_rulebook(allowance_bps)).finish())
+    .int_at("id")
 }
 
 pub fn Party.record_bill(self, vendor: Party, number: Str, cents: Int) -> Reply {
@@ -88,4 +90,60 @@ pub fn Party.attach(self, portion_id: Int, bill_id: Int, cents: Int) -> Reply {
 // Like `invoice_from`, for a cost of one of this vendor's jobs.
 pub fn Party.cost_from(self, supplier: Party, portion_id: Int, cents: Int) -> Int {
   @attach(portion_id, @record_bill(supplier, "{cents}", cents).int_at("id"), cents).int_at("id")
+}
+
+pub fn Party.total_of(self, production_id: Int) -> Split {
+  reply = @client.get("/productions/{production_id}/total")
+  Split {
+    qualifying: reply.int_at("split.qualifying_cents"),
+    excluded: reply.int_at("split.excluded_cents"),
+    undocumented: reply.int_at("split.undocumented_cents"),
+  }
+}
+
+pub data Film {
+  id: Int,
+  producer: Party,
+  auditor: Party,
+  sets: Party,
+  steel: Party,
+  welders: Party,
+  sets_job: Int,
+  steel_job: Int,
+  welding_job: Int,
+  catering_job: Int,
+}
+
+// A production with these portions:
+//
+//     sets, local          10,000   own work 2,000, markup 1,000
+//       steel, outside      7,000   own work 3,000
+//         welders, local    2,000   own work 2,000
+//     catering, local         500   no statement
+pub fn harbor_lights() -> Film {
+  (producer, auditor) = (add_person("pat", :producer), add_person("ada", :auditor))
+  (sets, steel) = (add_vendor("sets", :local), add_vendor("steel", :outside))
+  (welders, catering) = (add_vendor("welders", :local), add_vendor("catering", :local))
+  id = enroll("Harbor Lights", producer)
+
+  sets_job = producer.invoice_from(sets, id, 10_000)
+  steel_job = sets.cost_from(steel, sets_job, 7_000)
+  welding_job = steel.cost_from(welders, steel_job, 2_000)
+  catering_job = producer.invoice_from(catering, id, 500)
+  _ = sets.state(sets_job, own_work: 2_000, markup: 1_000)
+  _ = steel.state(steel_job, own_work: 3_000)
+  _ = welders.state(welding_job, own_work: 2_000)
+
+  Film {
+    id,
+    producer,
+    auditor,
+    sets,
+    steel,
+    welders,
+    sets_job,
+    steel_job,
+    welding_job,
+    catering_job,
+  }
 }
