@@ -41,11 +41,13 @@ pub fn sign_in(request: http.SignInRequest, admin_token: keys.Key) -> auth.SignI
 // Anyone who is signed in.
 pub check User { pub readonly id: Int, role: Role }
 
+fn user_of(by: SignedIn<Text>) -> User {
+  User { id: by.id.to_int() else panic("sign_in gives a row's id"), role: Role.all[by.role] }
+}
+
 pub User is verbs.Caller<Text> {
   checks = []
-  fn admit(take by: SignedIn<Text>, _given: (), edit _tx: verbs.NoDatabase) -> User {
-    User { id: by.id.to_int() else panic("sign_in gives a row's id"), role: Role.all[by.role] }
-  }
+  fn admit(take by: SignedIn<Text>, _given: (), edit _tx: verbs.NoDatabase) -> User { user_of(by) }
 }
 
 fn User.is_commission(self) -> Bool { @role is :auditor | :staff }
@@ -54,6 +56,17 @@ fn User.is_commission(self) -> Bool { @role is :auditor | :staff }
 fn User.require_business(self) {
   if @is_commission() {
     fail error.forbidden("Only producers and vendors file paperwork.")
+  }
+}
+
+// An auditor, or a member of staff.
+pub check Auditor { pub readonly user: User }
+
+pub Auditor is verbs.Caller<Text> {
+  checks = ["auditor"]
+  role = Int(Role.auditor)
+  fn admit(take by: SignedIn<Text>, _given: (), edit _tx: verbs.NoDatabase) -> Auditor {
+    Auditor { user: user_of(by) }
   }
 }
 

@@ -12,6 +12,7 @@ import server/http
 import ./access { Role }
 import ./accounts
 import ./database
+import ./audit
 import ./totals
 import ./jobs
 import ./portions
@@ -27,6 +28,7 @@ fn add_routes(edit router: http.Router<Text>) {
   portions.add_routes(edit router)
   jobs.add_routes(edit router)
   totals.add_routes(edit router)
+  audit.add_routes(edit router)
   router.health("/healthz", () => true)
 }
 

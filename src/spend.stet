@@ -120,3 +120,10 @@ pub fn total_of(findings: [Finding]) -> Split {
 
   total
 }
+
+// Looks a portion up in what `follow` returned.
+pub fn finding_for(findings: [Finding], id: Int) -> read Finding {
+  finding = findings[findings.partition_point(each => each.portion.id > id)]
+  if finding.portion.id != id { panic("the portion is in the production that was followed") }
+  finding
+}

@@ -1,0 +1,96 @@
+// What auditors are shown: a production's total, and where missing paperwork matters most.
+import json { Json }
+import sql { Row, Rows }
+import server/db { Tx }
+import server/http
+import server/verbs { Verbs }
+import ./access { Auditor }
+import ./gaps { Gap }
+import ./money { Split }
+import ./productions { Production }
+import ./rulebooks { Rulebook }
+import ./rules { Location }
+import ./spend
+import ./totals { Followed, Total }
+
+pub fn add_routes(edit router: http.Router<Text>) {
+  router.with(totals.options, group => { group.query("GET /productions/:id/report", show_report) })
+}
+
+// A portion, with what an auditor needs to ask for the paper behind it.
+data Paperwork is Json, Row {
+  id: Int,
+  parent_id: Int?,
+  cents: Int,
+  vendor_id: Int,
+  vendor: Text,
+  location: Location,
+  customer: Text,
+  bill_id: Int,
+  bill_number: Text,
+  own_work_cents: Int,
+  markup_cents: Int,
+  evidence: Text?,
+}
+
+fn paperwork(auditor: Auditor) -> Rows<Paperwork> {
+  accounts = access.visible_accounts(auditor.user)
+  """
+    select portion.id, parent_id, portion.cents, portion.vendor_id, vendor.name as vendor,
+      portion.location, customer.name as customer, bill_id, bill.number as bill_number,
+      own_work_cents, markup_cents, evidence
+    from {access.visible_portions(auditor.user)}
+      join {access.visible_bills(auditor.user)} on bill.id = portion.bill_id
+      join {accounts} vendor on vendor.id = portion.vendor_id
+      join {accounts} customer on customer.id = portion.customer_id
+    """
+}
+
+data Audited is Json { portion: Paperwork, kept: Split, branch: Split }
+
+fn with_finding(followed: Followed, take portion: Paperwork) -> Audited {
+  finding = spend.finding_for(followed.findings, portion.id)
+  Audited { portion, kept: finding.kept, branch: finding.branch }
+}
+
+// `gaps` ranks single vendors by the money that they haven't explained. `invoices` ranks whole
+// branches, so that many small gaps under one invoice are seen too.
+data Report is Json {
+  production: Production,
+  rulebook: Rulebook,
+  total: Total,
+  gaps: List<Audited>,
+  invoices: List<Audited>,
+}
+
+type RankingSize = Int where 1 <= it <= 100
+data Ranking is http.Query { limit: RankingSize = 10 }
+
+fn show_report(auditor: Auditor, edit tx: Tx, id: Int, ranking: Ranking) -> Report {
+  followed = totals.follow_production(auditor.user, edit tx, id)
+  at_vendors = followed.findings.map(each => Gap {
+    portion_id: each.portion.id,
+    cents: each.kept.undocumented,
+  })
+
+  in_invoices = followed.findings
+    .filter(each => each.is_invoice())
+    .map(each => Gap { portion_id: each.portion.id, cents: each.branch.undocumented })
+
+  Report {
+    production: followed.production,
+    rulebook: followed.rulebook,
+    total: followed.total(),
+    gaps: describe(auditor, edit tx, followed, gaps.largest(at_vendors, ranking.limit)),
+    invoices: describe(auditor, edit tx, followed, gaps.largest(in_invoices, ranking.limit)),
+  }
+}
+
+fn describe(auditor: Auditor, edit tx: Tx, followed: Followed, ranked: [Gap]) -> List<Audited> {
+  ids = ranked.map(gap => gap.portion_id)
+  tx.all<Paperwork>("""
+    select * from {paperwork(auditor)} portion
+    where id = any({ids}) order by array_position({ids}::bigint[], id)
+    """)
+    .map(portion => with_finding(followed, portion))
+}

@@ -1,0 +1,55 @@
+import keys
+import server/scenarios { Reply }
+import ./scenes { Film, add_vendor, harbor_lights, test_keys, with_server }
+
+with scenarios, Keys, keys.KeyChecks = test_keys()
+
+fn report_on(film: Film, query: Str = "") -> Reply {
+  film.auditor.client.get("/productions/{film.id}/report{query}")
+}
+
+fn ids_in(reply: Reply, list: Str) -> List<Int> {
+  json.decode<List<Audited>>(reply.json_at(list)).map(each => each.portion.id)
+}
+
+test "the report has the total, and the largest gaps first" {
+  with_server(() => {
+    film = harbor_lights()
+    report = report_on(film)
+    expect report.int_at("total.split.qualifying_cents") == 4_700
+    expect ids_in(report, "gaps") == [film.steel_job, film.catering_job]
+    expect report.text_at("gaps.0.portion.vendor") == "steel"
+    expect report.text_at("gaps.0.portion.customer") == "sets"
+    expect report.text_at("gaps.0.portion.evidence") == "payroll of steel"
+    expect report.int_at("gaps.0.kept.undocumented_cents") == 2_000
+    expect report.int_at("gaps.0.branch.qualifying_cents") == 2_000
+    expect ids_in(report, "invoices") == [film.sets_job, film.catering_job]
+    expect ids_in(report_on(film, "?limit=1"), "gaps") == [film.steel_job]
+    expect film.producer.client.get("/productions/{film.id}/report").status() == 403
+  })
+}
+
+test "a gap leaves the report once it's explained" {
+  with_server(() => {
+    film = harbor_lights()
+    _ = film.steel.state(film.steel_job, own_work: 4_900)
+    expect ids_in(report_on(film), "gaps") == [film.catering_job, film.steel_job]
+    _ = film.steel.state(film.steel_job, own_work: 5_000)
+    expect ids_in(report_on(film), "gaps") == [film.catering_job]
+    expect ids_in(report_on(film), "invoices") == [film.catering_job]
+  })
+}
+
+test "a gap that's cut into small pieces still puts its invoice first" {
+  with_server(() => {
+    (film, shell) = (harbor_lights(), add_vendor("shell", :local))
+    for cents in [398, 399, 400, 401, 402] {
+      _ = film.steel.cost_from(shell, film.steel_job, cents)
+    }
+
+    report = report_on(film, "?limit=1")
+    expect ids_in(report, "gaps") == [film.catering_job]
+    expect ids_in(report, "invoices") == [film.sets_job]
+    expect report.int_at("invoices.0.branch.undocumented_cents") == 2_000
+  })
+}
