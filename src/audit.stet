@@ -1,10 +1,12 @@
 // What auditors are shown: a production's total, and where missing paperwork matters most.
+import error
 import json { Json }
 import sql { Row, Rows }
-import server/db { Tx }
+import server/db { Page, Tx }
 import server/http
 import server/verbs { Verbs }
 import ./access { Auditor }
+import ./api { Paging }
 import ./gaps { Gap }
 import ./money { Split }
 import ./productions { Production }
@@ -14,7 +16,12 @@ import ./spend
 import ./totals { Followed, Total }
 
 pub fn add_routes(edit router: http.Router<Text>) {
-  router.with(totals.options, group => { group.query("GET /productions/:id/report", show_report) })
+  router.with(totals.options, group => {
+    group.query("GET /productions/:id/report", show_report)
+    group.query("GET /productions/:id/invoices", list_invoices)
+    group.query("GET /portions/:id/costs", list_costs)
+    group.query("GET /portions/:id/path", show_path)
+  })
 }
 
 // A portion, with what an auditor needs to ask for the paper behind it.
@@ -52,6 +59,8 @@ fn with_finding(followed: Followed, take portion: Paperwork) -> Audited {
   finding = spend.finding_for(followed.findings, portion.id)
   Audited { portion, kept: finding.kept, branch: finding.branch }
 }
+
+// ## The report
 
 // `gaps` ranks single vendors by the money that they haven't explained. `invoices` ranks whole
 // branches, so that many small gaps under one invoice are seen too.
@@ -93,4 +102,42 @@ fn describe(auditor: Auditor, edit tx: Tx, followed: Followed, ranked: [Gap]) ->
     where id = any({ids}) order by array_position({ids}::bigint[], id)
     """)
     .map(portion => with_finding(followed, portion))
+}
+
+// ## Walking the branches
+
+fn list_invoices(auditor: Auditor, edit tx: Tx, id: Int, paging: Paging) -> Page<Audited> {
+  followed = totals.follow_production(auditor.user, edit tx, id)
+  invoices = followed.findings.filter(each => each.is_invoice()).map(each => each.portion.id)
+  page_of(auditor, edit tx, followed, invoices, paging)
+}
+
+fn list_costs(auditor: Auditor, edit tx: Tx, id: Int, paging: Paging) -> Page<Audited> {
+  followed = follow_production_of(auditor, edit tx, id)
+  costs =
+    followed.findings.filter(each => each.portion.parent_id == id).map(each => each.portion.id)
+  page_of(auditor, edit tx, followed, costs, paging)
+}
+
+// A parent is older than its costs, so the page runs from the invoice down to this portion.
+fn show_path(auditor: Auditor, edit tx: Tx, id: Int, paging: Paging) -> Page<Audited> {
+  followed = follow_production_of(auditor, edit tx, id)
+  page_of(auditor, edit tx, followed, spend.path_up_from(followed.findings, id), paging)
+}
+
+fn follow_production_of(auditor: Auditor, edit tx: Tx, portion_id: Int) -> Followed {
+  portions = access.visible_portions(auditor.user)
+  id = error.found(tx.one<Int>("select production_id from {portions} where id = {portion_id}"))
+  totals.follow_production(auditor.user, edit tx, id)
+}
+
+fn page_of(
+  auditor: Auditor,
+  edit tx: Tx,
+  followed: Followed,
+  ids: [Int],
+  paging: Paging,
+) -> Page<Audited> {
+  page = tx.page<Paperwork>(paperwork(auditor).where("id = any({ids})"), "id", paging.page())
+  Page { items: page.items.map(portion => with_finding(followed, portion)), next: page.next }
 }

@@ -53,3 +53,22 @@ test "a gap that's cut into small pieces still puts its invoice first" {
     expect report.int_at("invoices.0.branch.undocumented_cents") == 2_000
   })
 }
+
+test "an auditor can walk down from an invoice, and up from a gap" {
+  with_server(() => {
+    film = harbor_lights()
+    ada = film.auditor.client
+    invoices = ada.get("/productions/{film.id}/invoices")
+    expect ids_in(invoices, "items") == [film.sets_job, film.catering_job]
+    expect invoices.json_at("items.0.kept")
+      == json.encode(Split { qualifying: 2_700, excluded: 300 })
+    expect ids_in(ada.get("/portions/{film.sets_job}/costs"), "items") == [film.steel_job]
+    expect ids_in(ada.get("/portions/{film.welding_job}/costs"), "items").is_empty()
+
+    top = ada.get("/portions/{film.welding_job}/path?limit=2")
+    expect ids_in(top, "items") == [film.sets_job, film.steel_job]
+    rest = ada.get("/portions/{film.welding_job}/path?after={top.text_at("next")}")
+    expect ids_in(rest, "items") == [film.welding_job]
+    expect ada.get("/portions/99/path").status() == 404
+  })
+}
