@@ -6,7 +6,7 @@ import json { Json }
 import keys
 import sql { Everyone, Row, Rows, Writable }
 import server/auth
-import server/http { SignedIn, Staff }
+import server/http { MaybeStaff, SignedIn, Staff }
 import server/tables
 import server/verbs
 
@@ -132,6 +132,11 @@ pub fn received_bills(user: User) -> Writable<Bills, Everyone> {
   Bills.rows().restrict_to("customer_id = {user.id}")
 }
 
+// Staff can remove anyone's, as when a bill was recorded by someone it wasn't sent to.
+pub fn removable_bills(user: MaybeStaff<Text>) -> Writable<Bills, Everyone> {
+  if user.staff is not none { Bills.rows() } else { received_bills(user_of(user.caller)) }
+}
+
 // ## Portions
 
 pub type Portions {}
@@ -149,6 +154,10 @@ pub fn visible_portions(user: User) -> Rows<Portions> {
 pub fn claimed_portions(user: User) -> Writable<Portions, Everyone> {
   user.require_business()
   Portions.rows().restrict_to("customer_id = {user.id}")
+}
+
+pub fn removable_portions(user: MaybeStaff<Text>) -> Writable<Portions, Everyone> {
+  if user.staff is not none { Portions.rows() } else { claimed_portions(user_of(user.caller)) }
 }
 
 pub fn own_jobs(user: User) -> Writable<Portions, Everyone> {

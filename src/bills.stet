@@ -3,7 +3,7 @@ import error
 import json { Json }
 import sql { Row, Rows }
 import server/db { Page, Tx }
-import server/http { Created }
+import server/http { Created, MaybeStaff }
 import server/verbs { Verbs }
 import ./access { Role, User }
 import ./api { Added, Name, Paging }
@@ -13,6 +13,7 @@ import ./money { PositiveCents }
 pub fn add_routes(edit router: http.Router<Text>) {
   router.read("GET /bills", list_bills)
   router.change("POST /bills", record_bill)
+  router.change("DELETE /bills/:id", remove_bill)
 }
 
 data Bill is Json, Row {
@@ -57,4 +58,10 @@ fn record_bill(user: User, edit tx: Tx, new: NewBill) -> Created<Added> {
       """)
       else fail error.conflict("That vendor's bill has already been recorded.")
   )
+}
+
+// A bill never changes, so one that's wrong is removed and recorded again. The portions' foreign
+// key refuses this while any of it is claimed.
+fn remove_bill(user: MaybeStaff<Text>, edit tx: Tx, id: Int) {
+  tx.must_change("delete from {access.removable_bills(user)} where id = {id}")
 }

@@ -1,6 +1,6 @@
 import keys
 import server/scenarios
-import ./scenes { add_person, add_vendor, test_keys, with_server }
+import ./scenes { add_person, add_vendor, admin, enroll, test_keys, with_server }
 
 with scenarios, Keys, keys.KeyChecks = test_keys()
 
@@ -37,5 +37,21 @@ test "a bill is for some money, and goes from a vendor to another business" {
     expect pat.record_bill(pat, "1", 500).status() == 404
     expect sets.record_bill(sets, "1", 500).status() == 400
     expect add_person("ada", :auditor).record_bill(sets, "1", 500).status() == 403
+  })
+}
+
+test "a bill's customer or the staff can remove it, unless it's claimed" {
+  with_server(() => {
+    (pat, sets) = (add_person("pat", :producer), add_vendor("sets", :local))
+    bill = pat.record_bill(sets, "S-1", 500).int_at("id")
+    invoice = pat.submit(enroll("film", pat), bill, 1).int_at("id")
+    expect pat.client.delete("/bills/{bill}").status() == 409
+
+    _ = pat.client.delete("/portions/{invoice}")
+    expect sets.client.delete("/bills/{bill}").status() == 404
+    expect pat.client.delete("/bills/{bill}").status() == 204
+
+    corrected = pat.record_bill(sets, "S-1", 5_000).int_at("id")
+    expect admin().delete("/bills/{corrected}").status() == 204
   })
 }

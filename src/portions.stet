@@ -5,7 +5,7 @@ import error
 import json { Json }
 import sql { Row }
 import server/db { Page, Tx }
-import server/http { Created }
+import server/http { Created, MaybeStaff }
 import server/row
 import server/verbs { Verbs }
 import ./access { User }
@@ -17,6 +17,7 @@ pub fn add_routes(edit router: http.Router<Text>) {
   router.read("GET /portions", list_portions)
   router.change("POST /productions/:id/invoices", submit_invoice)
   router.change("POST /portions/:id/costs", attach_cost)
+  router.change("DELETE /portions/:id", withdraw)
 }
 
 data Claimed is Json, Row { id: Int, production_id: Int, parent_id: Int?, bill_id: Int, cents: Int }
@@ -65,4 +66,9 @@ fn add_portion(
       {new.cents})
     returning id
     """)))
+}
+
+// Everything beneath the portion goes with it, and all of those bills can be claimed again.
+fn withdraw(user: MaybeStaff<Text>, edit tx: Tx, id: Int) {
+  tx.must_change("delete from {access.removable_portions(user)} where id = {id}")
 }
