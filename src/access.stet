@@ -107,6 +107,8 @@ pub fn productions_for_staff(_: Staff<Text>) -> Writable<Productions, Everyone> 
   Productions.rows()
 }
 
+pub fn productions_to_certify(_: Auditor) -> Writable<Productions, Everyone> { Productions.rows() }
+
 pub fn visible_productions(user: User) -> Rows<Productions> {
   if user.is_commission() { return Productions.rows().read_only() }
   Productions.rows().where("producer_id = {user.id}").read_only()

@@ -3,6 +3,8 @@ import server/db
 import server/db_rules
 import server/idempotency_sql
 
+const is_certified: Literal = "That production is certified, so it can't change."
+
 pub type Migrations {}
 
 // At startup the server runs any of these that it hasn't run before. To change a table, add a step
@@ -123,6 +125,35 @@ pub Migrations is db.Schema {
       "portion",
       "(select count(*) from portion other where other.production_id = new.production_id) <= 100000",
       message: "A production can have at most 100,000 portions.",
+    ),
+    db.step(
+      "add_certificate",
+      """
+        alter table production
+          add certified_cents bigint,
+          add certified_by bigint references account,
+          add certified_at timestamptz,
+          add check (num_nulls(certified_cents, certified_by, certified_at) in (0, 3))
+        """,
+    ),
+    db_rules.on_update("certificate_is_final", "production", "old.certified_at is null"),
+    db_rules.on_insert(
+      "certified_gains_no_portion",
+      "portion",
+      "(select certified_at is null from production where id = new.production_id)",
+      message: is_certified,
+    ),
+    db_rules.on_update(
+      "certified_portion_is_final",
+      "portion",
+      "(select certified_at is null from production where id = old.production_id)",
+      message: is_certified,
+    ),
+    db_rules.on_delete(
+      "certified_loses_no_portion",
+      "portion",
+      "(select certified_at is null from production where id = old.production_id)",
+      message: is_certified,
     ),
   ]
 }

@@ -12,6 +12,7 @@ import server/http
 import ./access { Role }
 import ./accounts
 import ./database
+import ./certificates
 import ./audit
 import ./totals
 import ./jobs
@@ -29,6 +30,7 @@ fn add_routes(edit router: http.Router<Text>) {
   jobs.add_routes(edit router)
   totals.add_routes(edit router)
   audit.add_routes(edit router)
+  certificates.add_routes(edit router)
   router.health("/healthz", () => true)
 }
 

@@ -14,7 +14,15 @@ pub fn add_routes(edit router: http.Router<Text>) {
   router.change("POST /productions", add_production)
 }
 
-pub data Production is Json, Row { id: Int, title: Text, producer_id: Int, rulebook_id: Int }
+pub data Production is Json, Row {
+  id: Int,
+  title: Text,
+  producer_id: Int,
+  rulebook_id: Int,
+  certified_cents: Int?,
+  certified_by: Int?,
+  certified_at: Moment?,
+}
 
 fn list_productions(user: User, paging: Paging) -> Page<Production> {
   db.page<Production>(access.visible_productions(user), "id", paging.page())

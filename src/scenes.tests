@@ -101,6 +101,11 @@ pub fn Party.total_of(self, production_id: Int) -> Split {
   }
 }
 
+pub fn Party.certify(self, production_id: Int, qualifying_cents: Int) -> Reply {
+  body = json.object().put("qualifying_cents", qualifying_cents).finish()
+  @client.post("/productions/{production_id}/certify", body)
+}
+
 pub data Film {
   id: Int,
   producer: Party,

@@ -1,0 +1,66 @@
+import keys
+import tasks
+import server/scenarios { kill, start }
+import ./scenes { admin, enroll, harbor_lights, test_keys, with_server }
+
+with scenarios, Keys, keys.KeyChecks = test_keys()
+
+test "an auditor certifies the total that they reviewed, once" {
+  with_server(() => {
+    film = harbor_lights()
+    expect film.producer.certify(film.id, 4_700).status() == 403
+    expect film.auditor.certify(film.id, 4_699).status() == 409
+    expect film.auditor.certify(film.id, 4_700).status() == 204
+    expect film.auditor.certify(film.id, 4_700).status() == 409
+
+    kill()
+    start([])
+    listed = film.producer.client.get("/productions")
+    expect listed.int_at("items.0.certified_cents") == 4_700
+    expect listed.int_at("items.0.certified_by") == film.auditor.id
+  })
+}
+
+test "nothing in a certified production changes, and its bills stay claimed" {
+  with_server(() => {
+    film = harbor_lights()
+    before = film.producer.total_of(film.id)
+    _ = film.auditor.certify(film.id, 4_700)
+
+    late_invoice = film.producer.record_bill(film.sets, "late", 100).int_at("id")
+    late_cost = film.steel.record_bill(film.welders, "late", 100).int_at("id")
+    for refused in [
+      film.producer.submit(film.id, late_invoice, 100),
+      film.steel.attach(film.steel_job, late_cost, 100),
+      film.welders.state(film.welding_job, own_work: 0),
+      film.producer.client.delete("/portions/{film.sets_job}"),
+      admin().delete("/portions/{film.welding_job}"),
+    ] {
+      expect refused.status() == 409 and refused.contains("certified")
+    }
+
+    expect film.producer.total_of(film.id) == before
+
+    sequel = enroll("sequel", film.producer)
+    repaid_bill = film.producer.client.get("/portions").int_at("items.0.bill_id")
+    expect film.producer.submit(sequel, repaid_bill, 1).status() == 409
+    expect film.producer.submit(sequel, late_invoice, 100).status() == 201
+  })
+}
+
+test "when a change races a certification, only one of them happens" {
+  with_server(() => {
+    film = harbor_lights()
+    statuses = tasks.map_index(2, at => {
+      if at == 0 {
+        film.auditor.certify(film.id, 4_700).status()
+      } else {
+        film.welders.state(film.welding_job, own_work: 0).status()
+      }
+    })
+
+    qualifying = film.producer.total_of(film.id).qualifying
+    expect (statuses == [204, 409] and qualifying == 4_700)
+      or (statuses == [409, 204] and qualifying == 2_700)
+  })
+}
