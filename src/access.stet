@@ -162,6 +162,12 @@ pub fn removable_portions(user: MaybeStaff<Text>) -> Writable<Portions, Everyone
   if user.staff is not none { Portions.rows() } else { claimed_portions(user_of(user.caller)) }
 }
 
+pub fn uncertified_portions(_: Staff<Text>) -> Writable<Portions, Everyone> {
+  Portions.rows().where(
+    "production_id in (select id from {Productions.rows()} where production.certified_at is null)"
+  )
+}
+
 pub fn own_jobs(user: User) -> Writable<Portions, Everyone> {
   user.require_business()
   Portions.rows().restrict_to("vendor_id = {user.id}")

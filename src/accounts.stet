@@ -14,6 +14,7 @@ import ./rules { Location }
 pub fn add_routes(edit router: http.Router<Text>) {
   router.read("GET /accounts", list_accounts)
   router.change("POST /accounts", add_account)
+  router.change("PUT /accounts/:id/location", correct_location)
 
   // A token is never stored, so a retry can't be sent the same one. It gets a new one.
   router.change("POST /accounts/:id/token", replace_token, key: :ignored)
@@ -36,6 +37,21 @@ fn add_account(staff: Staff<Text>, edit tx: Tx, new: NewAccount) -> Created<Adde
     insert into {access.accounts_for_staff(staff)} (name, role, location)
     values ({new.name}, {new.role}, {new.location}) returning id
     """)))
+}
+
+data Correction is Json { location: Location }
+
+// This applies to every production that isn't certified yet, as when a vendor's local office turns
+// out to be a mailbox.
+fn correct_location(staff: Staff<Text>, edit tx: Tx, id: Int, correction: Correction) {
+  tx.must_change("""
+    update {access.accounts_for_staff(staff)} set location = {correction.location}
+    where id = {id} and role = 'vendor'
+    """)
+  tx.execute("""
+    update {access.uncertified_portions(staff)} set location = {correction.location}
+    where vendor_id = {id}
+    """)
 }
 
 // The account's last token stops working.

@@ -1,6 +1,8 @@
 import keys
+import tasks
 import server/scenarios { anonymous }
-import ./scenes { add_person, add_vendor, admin, test_keys, with_server }
+import ./money { Split }
+import ./scenes { add_person, add_vendor, admin, enroll, harbor_lights, test_keys, with_server }
 
 with scenarios, Keys, keys.KeyChecks = test_keys()
 
@@ -42,5 +44,40 @@ test "a producer sees the vendors and their own account, and the commission sees
       Account { id: sets.id, name: "sets", role: :vendor, location: :local },
     ])
     expect add_person("ada", :auditor).client.get("/accounts").int_at("items.size") == 5
+  })
+}
+
+const moved_out: Str = `{"location":"outside"}`
+
+test "staff correct a vendor's location, in every production that isn't certified" {
+  with_server(() => {
+    film = harbor_lights()
+    sequel = enroll("sequel", film.producer)
+    _ = film.sets.state(film.producer.invoice_from(film.sets, sequel, 800), own_work: 800)
+    _ = film.auditor.certify(film.id, 4_700)
+
+    path = "/accounts/{film.sets.id}/location"
+    expect film.sets.client.put(path, moved_out).status() == 403
+    expect admin().put(path, moved_out).status() == 204
+    expect film.producer.total_of(sequel) == Split { excluded: 800 }
+    expect film.producer.total_of(film.id).qualifying == 4_700
+    expect admin().put("/accounts/{film.producer.id}/location", moved_out).status() == 404
+  })
+}
+
+test "an invoice that races a correction doesn't keep the old location" {
+  with_server(() => {
+    (pat, sets) = (add_person("pat", :producer), add_vendor("sets", :local))
+    (film, bill) = (enroll("film", pat), pat.record_bill(sets, "S-1", 800).int_at("id"))
+    replies = tasks.map_index(2, at => {
+      if at == 0 {
+        pat.submit(film, bill, 800)
+      } else {
+        admin().put("/accounts/{sets.id}/location", moved_out)
+      }
+    })
+
+    _ = sets.state(replies[0].int_at("id"), own_work: 800)
+    expect pat.total_of(film) == Split { excluded: 800 }
   })
 }
