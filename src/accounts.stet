@@ -14,7 +14,10 @@ import ./rules { Location }
 pub fn add_routes(edit router: http.Router<Text>) {
   router.read("GET /accounts", list_accounts)
   router.change("POST /accounts", add_account)
-  router.change("PUT /accounts/:id/location", correct_location)
+  router.with(
+    api.bulk_change,
+    group => group.change("PUT /accounts/:id/location", correct_location),
+  )
 
   // A token is never stored, so a retry can't be sent the same one. It gets a new one.
   router.change("POST /accounts/:id/token", replace_token, key: :ignored)

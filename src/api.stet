@@ -1,6 +1,7 @@
 // Types that several routes read or reply with.
 import json { Json }
 import sql { Row }
+import server/http
 import server/owned
 
 pub type Name = Text
@@ -11,3 +12,7 @@ pub data Added is Json, Row { id: Int }
 
 // Reads a list's `after` and `limit` from the query string.
 pub type Paging = owned.Wanted<100>
+
+// For a change that may reach 100,000 portions, each of which the database checks against its
+// rules.
+pub const bulk_change = http.Options { time_limit: 5m }

@@ -17,7 +17,7 @@ pub fn add_routes(edit router: http.Router<Text>) {
   router.read("GET /portions", list_portions)
   router.change("POST /productions/:id/invoices", submit_invoice)
   router.change("POST /portions/:id/costs", attach_cost)
-  router.change("DELETE /portions/:id", withdraw)
+  router.with(api.bulk_change, group => group.change("DELETE /portions/:id", withdraw))
 }
 
 data Claimed is Json, Row { id: Int, production_id: Int, parent_id: Int?, bill_id: Int, cents: Int }

@@ -1,0 +1,207 @@
+#!/usr/bin/env python3
+"""Runs the built server on the largest productions that it allows, and races two copies of it.
+
+The portions are loaded with psql, since 100,000 requests would take too long. The app's rules are
+paused for the load, which they would check one row at a time.
+"""
+import json
+import os
+import subprocess
+import time
+import urllib.error
+import urllib.request
+from concurrent.futures import ThreadPoolExecutor
+
+ADMIN = "a token for the admin of this script"
+PORTS = [int(os.environ["PORT"]), int(os.environ["PORT"]) + 1]
+MOST_PORTIONS = 100_000
+MOST_CENTS = 100_000_000_000
+
+
+def send(token, method, path, body=None, port=PORTS[0]):
+    request = urllib.request.Request(
+        f"http://127.0.0.1:{port}{path}",
+        method=method,
+        data=None if body is None else json.dumps(body).encode(),
+        headers={"authorization": f"Bearer {token}", "content-type": "application/json"},
+    )
+    try:
+        reply = urllib.request.urlopen(request, timeout=300)
+    except urllib.error.HTTPError as refusal:
+        reply = refusal
+    return reply.status, json.loads(reply.read() or "null")
+
+
+def call(token, method, path, body=None, expect=(200, 201, 204)):
+    began = time.monotonic()
+    status, reply = send(token, method, path, body)
+    print(f"{time.monotonic() - began:6.2f} s  {status} {method} {path}", flush=True)
+    assert status in expect, reply
+    return reply
+
+
+def start(port):
+    settings = {**os.environ, "PORT": str(port), "ADMIN_TOKEN": ADMIN}
+    return subprocess.Popen([os.environ["PROGRAM"]], env=settings)
+
+
+def wait_for(port):
+    for _ in range(600):
+        try:
+            return urllib.request.urlopen(f"http://127.0.0.1:{port}/healthz", timeout=5)
+        except OSError:
+            time.sleep(0.1)
+    raise TimeoutError("the server didn't start")
+
+
+def add_account(name, role, **rest):
+    id = call(ADMIN, "POST", "/accounts", {"name": name, "role": role, **rest})["id"]
+    return id, call(ADMIN, "POST", f"/accounts/{id}/token")["token"]
+
+
+def enroll(producer):
+    rules = {"markup_cap_bps": 1000, "undocumented_allowance_bps": 500}
+    rulebook = call(ADMIN, "POST", "/rulebooks", {"name": "2027", "rules": rules})["id"]
+    body = {"title": "Epic", "producer_id": producer, "rulebook_id": rulebook}
+    return call(ADMIN, "POST", "/productions", body)["id"]
+
+
+def record_bill(token, vendor, number, cents):
+    body = {"vendor_id": vendor, "number": number, "description": "work", "cents": cents}
+    return call(token, "POST", "/bills", body)["id"]
+
+
+def load(first_id, production, parent, vendor, customer, cents, bill="id"):
+    """Adds the most portions, and their bills. From `parent` on, these are SQL in terms of n."""
+    numbers = f"(select n, {first_id} + n as id from generate_series(0, {MOST_PORTIONS - 1}) n) n"
+    subprocess.run(
+        ["psql", "-q", "-o", os.devnull, "-v", "ON_ERROR_STOP=1", os.environ["DATABASE_URL"]],
+        check=True,
+        text=True,
+        input=f"""
+            alter table bill disable trigger user;
+            alter table portion disable trigger user;
+            insert into bill (id, vendor_id, customer_id, number, number_key, description, cents)
+              select id, {vendor}, {customer}, id, id, 'work', {MOST_CENTS} from {numbers}
+              where id = {bill};
+            insert into portion
+              (id, production_id, parent_id, bill_id, vendor_id, customer_id, location, cents)
+              select id, {production}, {parent}, {bill}, {vendor}, {customer}, 'local', {cents}
+              from {numbers};
+            alter table bill enable trigger user;
+            alter table portion enable trigger user;
+            select setval('bill_id_seq', max(id)), setval('portion_id_seq', max(id)) from portion;
+            analyze bill, portion;
+            """,
+    )
+
+
+def race_for_one_bill():
+    (pat, pats_token), (sets, _) = add_account("pat", "producer"), add_vendor("sets")
+    productions = [enroll(pat) for _ in range(4)]
+    bill = record_bill(pats_token, sets, "1", 1000)
+
+    def claim(n):
+        path = f"/productions/{productions[n % 4]}/invoices"
+        return send(pats_token, "POST", path, {"bill_id": bill, "cents": 7}, PORTS[n // 4 % 2])[0]
+
+    with ThreadPoolExecutor(16) as pool:
+        statuses = list(pool.map(claim, range(200)))
+    assert sorted(statuses) == [201] * 142 + [409] * 58, statuses
+    assert call(pats_token, "GET", "/bills")["items"][0]["claimed_cents"] == 994
+
+
+def add_vendor(name):
+    return add_account(name, "vendor", location="local")
+
+
+def deepest_chain():
+    """Two vendors pass a job back and forth, and each leaves one cent unexplained."""
+    pat, pats_token = add_account("pat", "producer")
+    (even, _), (odd, odds_token) = add_vendor("even"), add_vendor("odd")
+    film, top = enroll(pat), 1_000_000
+    bottom = top + MOST_PORTIONS - 1
+    load(
+        top,
+        film,
+        parent="case when n > 0 then id - 1 end",
+        vendor=f"case when n % 2 = 0 then {even} else {odd} end",
+        customer=f"case when n = 0 then {pat} when n % 2 = 0 then {odd} else {even} end",
+        cents=f"{MOST_CENTS} - n",
+    )
+
+    kept = MOST_CENTS - (MOST_PORTIONS - 1)
+    report = call(ADMIN, "GET", f"/productions/{film}/report?limit=100")
+    assert [gap["portion"]["id"] for gap in report["gaps"]] == [bottom, *range(top, top + 99)]
+    assert call(ADMIN, "GET", f"/portions/{bottom}/path")["items"][0]["portion"]["id"] == top
+
+    statement = {"own_work_cents": kept, "markup_cents": 0, "evidence": "payroll"}
+    call(odds_token, "PUT", f"/portions/{bottom}/statement", statement)
+    assert call(pats_token, "GET", f"/productions/{film}/total")["split"] == {
+        "qualifying_cents": kept,
+        "excluded_cents": 0,
+        "undocumented_cents": MOST_PORTIONS - 1,
+    }
+
+    call(ADMIN, "PUT", f"/accounts/{odd}/location", {"location": "outside"})
+    assert call(pats_token, "GET", f"/productions/{film}/total")["split"]["excluded_cents"] == kept
+    call(pats_token, "DELETE", f"/portions/{top}")
+    assert call(pats_token, "GET", f"/productions/{film}/total")["claimed_cents"] == 0
+
+
+def widest_job():
+    """One job has all of the other portions as its costs, and they're all of one bill."""
+    pat, pats_token = add_account("pat", "producer")
+    (sets, sets_token), (mill, _) = add_vendor("sets"), add_vendor("mill")
+    film, top = enroll(pat), 3_000_000
+    load(
+        top,
+        film,
+        parent=f"case when n > 0 then {top} end",
+        vendor=f"case when n = 0 then {sets} else {mill} end",
+        customer=f"case when n = 0 then {pat} else {sets} end",
+        cents=f"case when n = 0 then {MOST_PORTIONS} else 1 end",
+        bill=f"least(id, {top + 1})",
+    )
+
+    assert len(call(ADMIN, "GET", f"/portions/{top}/costs")["items"]) == 100
+    assert call(sets_token, "GET", "/jobs")["items"][0]["unexplained_cents"] == 1
+    call(ADMIN, "PUT", f"/accounts/{mill}/location", {"location": "outside"})
+    call(pats_token, "DELETE", f"/portions/{top}")
+    assert call(sets_token, "GET", "/bills")["items"][1]["claimed_cents"] == 0
+
+
+def most_invoices():
+    (pat, pats_token), (sets, sets_token) = add_account("pat", "producer"), add_vendor("sets")
+    film, first = enroll(pat), 2_000_000
+    load(first, film, parent="null", vendor=sets, customer=pat, cents=MOST_CENTS)
+
+    report = call(ADMIN, "GET", f"/productions/{film}/report?limit=100")
+    assert report["total"]["claimed_cents"] == MOST_PORTIONS * MOST_CENTS
+    for token, path in [
+        (ADMIN, f"/productions/{film}/invoices"),
+        (pats_token, "/bills"),
+        (pats_token, "/portions"),
+        (sets_token, "/jobs"),
+    ]:
+        assert len(call(token, "GET", path)["items"]) == 100
+
+    one_more = {"bill_id": record_bill(pats_token, sets, "one more", 5), "cents": 5}
+    call(pats_token, "POST", f"/productions/{film}/invoices", one_more, expect=[409])
+    call(pats_token, "DELETE", f"/portions/{first}")
+    call(pats_token, "POST", f"/productions/{film}/invoices", one_more)
+    call(ADMIN, "POST", f"/productions/{film}/certify", {"qualifying_cents": 0})
+
+
+servers = [start(port) for port in PORTS]
+try:
+    for port in PORTS:
+        wait_for(port)
+    race_for_one_bill()
+    deepest_chain()
+    most_invoices()
+    widest_job()
+finally:
+    for server in servers:
+        server.terminate()
+        server.wait()
