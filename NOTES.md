@@ -27,3 +27,22 @@ the readings that the program takes.
 6. Once a total is certified it never changes, and the bills behind it stay claimed.
 7. Nobody but the commission sees another business's suppliers or margins, and nobody files
    paperwork for another business.
+
+## Other rules
+- A bill is known by its vendor and its number, whoever records it. Case, spaces and punctuation in
+  the number don't count, except that 1-23 isn't 12-3. A second recording gets 409.
+- A bill has one customer, who alone can claim it, and that can't be its own vendor.
+- A bill, a portion's amount and a rulebook are never edited. A wrong bill or portion is removed and
+  entered again.
+- A vendor accounts for each portion of its bill separately, so nothing is prorated. A new statement
+  replaces the last one.
+- Only staff say where a vendor is. A correction reaches every production that isn't certified.
+- A production can be certified with gaps still in it, and can't be reopened.
+- Everyone can see the vendors and the rulebooks. A bill and its portions are seen by its vendor, its
+  customer and the commission, and a statement only by its vendor and the commission. A producer sees
+  the three totals, which can hint at a lone vendor's figures.
+- Auditors and staff can't record bills, claim portions or file statements.
+- Of two equal gaps, the older comes first.
+- All money is in one currency. A bill is for at most 100,000,000,000 cents, and a production has at
+  most 100,000 portions. A name, a description or evidence has up to 200 characters, and a bill's
+  number up to 60.

@@ -1,4 +1,99 @@
 # Local Film Spend
 
 An HTTP service on Postgres for a regional film commission. It follows a production's invoices down
-through subcontractors, to work out how much money really stayed in the region.
+through subcontractors, to work out how much money really stayed in the region. Auditors get a
+qualifying total, and the branches whose missing paperwork matters most.
+
+## How money is judged
+A producer or a vendor records each **bill** that it receives, and claims **portions** of it. A
+producer's portion is an *invoice* of a production. A vendor's is a *cost* of a portion that it was
+paid for, and so on to any depth. Each vendor also files a **statement** of its own work and markup.
+
+| The part of a portion that's | At a local vendor | At an outside vendor |
+|-|-|-|
+| Paid to suppliers | Judged at each supplier | Judged at each supplier |
+| Own work | Qualifying | Excluded |
+| Markup | Qualifying up to `markup_cap_bps` of what it paid suppliers, and then excluded | Excluded |
+| Unexplained | Qualifying up to `undocumented_allowance_bps` of its own work, and then undocumented | Undocumented |
+
+The two rates come from the production's rulebook. They're in hundredths of a percent, and a share
+is rounded down to the cent. NOTES.md has the reasons for these readings of the spec.
+
+## Running it
+`stet build` writes tmp/main. It needs ADMIN_TOKEN, of at least 16 bytes, and a Postgres 14 or later
+in DATABASE_URL. It listens on HOST and PORT, which default to 127.0.0.1:8080. This starts it on a
+development database:
+
+    export ADMIN_TOKEN=$(openssl rand -hex 16)
+    kit/bin/with-database tmp/main &
+
+Once it's listening, here a local set builder passes 70% of a job to an outside steel mill:
+
+    as() { curl -s -H "Authorization: Bearer $1" "127.0.0.1:8080$2" "${@:3}"; echo; }
+    token() { as $ADMIN_TOKEN /accounts/$1/token -X POST | cut -d'"' -f4; }
+
+    as $ADMIN_TOKEN /accounts --json '{"name": "Pat", "role": "producer"}'
+    as $ADMIN_TOKEN /accounts --json '{"name": "Sets", "role": "vendor", "location": "local"}'
+    as $ADMIN_TOKEN /accounts --json '{"name": "Steel", "role": "vendor", "location": "outside"}'
+    as $ADMIN_TOKEN /rulebooks --json '{"name": "2027", "rules": {"markup_cap_bps": 1000, "undocumented_allowance_bps": 500}}'
+    as $ADMIN_TOKEN /productions --json '{"title": "Harbor Lights", "producer_id": 2, "rulebook_id": 1}'
+    PAT=$(token 2) SETS=$(token 3)
+
+    as $PAT /bills --json '{"vendor_id": 3, "number": "S-1", "description": "Pier set", "cents": 10000}'
+    as $PAT /productions/1/invoices --json '{"bill_id": 1, "cents": 10000}'
+    as $SETS /bills --json '{"vendor_id": 4, "number": "88", "description": "Girders", "cents": 20000}'
+    as $SETS /portions/1/costs --json '{"bill_id": 2, "cents": 7000}'
+    as $SETS /portions/1/statement -X PUT --json '{"own_work_cents": 2000, "markup_cents": 1000, "evidence": "March payroll"}'
+    as $ADMIN_TOKEN /productions/1/report
+
+The report has 2,700 cents qualifying, 300 excluded and 7,000 undocumented, with Steel as the gap.
+
+## Routes
+Each takes a bearer token, apart from `GET /healthz`. Staff can do whatever an auditor can. A list
+takes `limit`, and its `next` is the `after` of the following page. A write that's sent again with
+the same `idempotency-key` header is only done once. An error is `{"error": "…"}`.
+
+| Route | Who | What it does |
+|-|-|-|
+| `POST /accounts` | Staff | Adds a `producer`, `vendor`, `auditor` or `staff` |
+| `POST /accounts/:id/token` | Staff | Issues a new token each time, which ends the last one |
+| `PUT /accounts/:id/location` | Staff | Corrects a vendor's `location` |
+| `POST /rulebooks`, `POST /productions` | Staff | Sets rates, and enrolls a production |
+| `GET /accounts`, `/rulebooks`, `/productions`, `/bills` | Anyone | Lists those that the caller may see |
+| `GET /portions` | Anyone | The same, by `production_id` or `bill_id` if given |
+| `POST /bills` | Producer, vendor | Records a bill that the caller received |
+| `POST /productions/:id/invoices` | Its producer | Claims a portion of a bill |
+| `GET /jobs` | Vendor | Lists the portions that it was paid for, and what's unexplained in each |
+| `POST /portions/:id/costs` | Its vendor | Attaches a portion of a supplier's bill |
+| `PUT /portions/:id/statement` | Its vendor | States own work and markup, and names the evidence |
+| `DELETE /portions/:id` | Its customer, staff | Withdraws it, with everything beneath it |
+| `DELETE /bills/:id` | Its customer, staff | Removes a bill that isn't claimed |
+| `GET /productions/:id/total` | Its producer, auditor | Splits the claim into the three classes |
+| `GET /productions/:id/report` | Auditor | The total, and the `gaps` and `invoices` with the most undocumented money, up to `limit` (10) of each |
+| `GET /productions/:id/invoices`, `/portions/:id/costs` | Auditor | Walks down a level |
+| `GET /portions/:id/path` | Auditor | Lists the chain from the invoice down to this portion |
+| `POST /productions/:id/certify` | Auditor | Makes the production final, if `qualifying_cents` is still its total |
+
+An auditor's lists give two splits for each portion. `kept` is the money that stopped at its vendor,
+and `branch` is all of it, wherever it went.
+
+## How we know it's right
+**Proved,** of the calculation, for any portions that it accepts (src/rules.stet, src/spend.stet and
+src/gaps.stet):
+- Each portion's qualifying, excluded and undocumented cents are never negative, and add up to
+  exactly its amount. The production's three totals add up to exactly its invoices.
+- Each level is split as the table above says, and a branch is the sum of that and the branches
+  beneath it.
+- An outside vendor's branch qualifies only by what qualifies at its suppliers. Nothing that a vendor
+  keeps qualifies if it has stated no work and no markup.
+- A ranking is in descending order, is as long as its limit allows, and never leaves out a gap that's
+  larger than one it shows.
+
+**Checked by the database on every write,** and tested, including with requests that race:
+- A bill is never claimed beyond its value, across all productions.
+- No vendor accounts for more than it was paid.
+- A certified production never changes.
+
+**Only tested:** loading the portions, choosing which amounts to rank, breaking ties and building the
+replies; who may see and change what; recognizing a bill that's recorded twice; retries; and
+productions of 100,000 portions, whose report takes about 0.2 s (test/largest.py, which needs psql).
