@@ -9,6 +9,11 @@ pub fn largest(gaps: [Gap], limit: Size) -> List<Gap> {
   claim every gap in result { gap.cents > 0 and gaps.has(gap) }
   claim every at in 1..result.size { result[at - 1].cents >= result[at].cents }
 
+  // No gap is shown twice.
+  claim every gap in result {
+    result.count(each => each == gap) <= gaps.count(each => each == gap)
+  }
+
   // No gap is left out in favor of a smaller one.
   claim every gap in gaps {
     result.has(gap) or every shown in result { shown.cents >= gap.cents }
