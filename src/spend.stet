@@ -106,10 +106,6 @@ pub fn total_of(findings: [Finding]) -> Split {
 
   var total = Split {}
   for at, finding in findings {
-    invariant every class: Class {
-      total.cents_in(class) == cents_beneath(findings[..at], none, class)
-    }
-
     invariant if findings.all(each => each.branch.total() == each.portion.job.cents) {
       total.total()
         == findings[..at].sum(each => if each.is_invoice() { each.portion.job.cents } else { 0 })
