@@ -3,6 +3,8 @@
 // A portion is the part of a bill that's claimed for one job. An invoice is a portion with no
 // parent, and every other portion is a cost of its parent. A portion's branch is itself and
 // everything beneath it.
+part spend_claims
+
 import sql { Row }
 import ./money { Class, Split }
 import ./rules { Job, Rules }

@@ -1,0 +1,197 @@
+// What holds of a whole branch or a whole production, where `follow` claims one level at a time.
+// Nothing calls these, and `stet prove` proves them.
+part of spend
+
+spec fn is_newest_first(portions: [Portion]) -> Bool {
+  (every at in 1..portions.size { portions[at].id < portions[at - 1].id })
+    and every portion in portions { portion.parent_id is not some(id) or id < portion.id }
+}
+
+// ## A branch
+
+spec fn Portion.has_local_statement(self) -> Bool {
+  @job.location == :local and (@job.own_work_cents > 0 or @job.markup_cents > 0)
+}
+
+// Whether the portion at `top` has one, or any portion beneath it does, however far down.
+spec fn branch_has_local_statement(newest_first: [Portion], top: Int) -> Bool {
+  decreases max(top, 0)
+
+  if not 0 <= top < newest_first.size { return false }
+  newest_first[top].has_local_statement() or any cost in 0..top {
+    newest_first[cost].parent_id == newest_first[top].id
+      and branch_has_local_statement(newest_first, cost)
+  }
+}
+
+pub proof fn nothing_qualifies_without_a_local_statement(
+  rules: Rules,
+  newest_first: [Portion],
+  top: Size,
+) {
+  require is_newest_first(newest_first)
+  require top < newest_first.size, not branch_has_local_statement(newest_first, top)
+
+  claim if follow(rules, newest_first) returns findings { findings[top].branch.qualifying == 0 }
+
+  decreases top
+
+  if follow(rules, newest_first) returns findings {
+    prove every cost in 0..top {
+      if newest_first[cost].parent_id == newest_first[top].id {
+        findings[cost].branch.qualifying == 0
+      }
+    } by {
+      if newest_first[cost].parent_id == newest_first[top].id {
+        nothing_qualifies_without_a_local_statement(rules, newest_first, cost)
+      }
+    }
+
+    prove every at, finding in findings { finding.portion == newest_first[at] }
+    prove every finding in findings {
+      if finding.portion.parent_id == newest_first[top].id { finding.branch.qualifying == 0 }
+    }
+
+    prove cents_beneath(findings, newest_first[top].id, :qualifying) == 0
+  }
+}
+
+// ## A production
+
+// What a portion's vendor paid to its suppliers.
+spec fn paid_out_by(portions: [Portion], id: Int) -> Int {
+  portions.sum(cost => if cost.parent_id == id { cost.job.cents } else { 0 })
+}
+
+spec fn has_every_parent(portions: [Portion]) -> Bool {
+  every portion in portions {
+    portion.parent_id is not some(id) or any parent in portions { parent.id == id }
+  }
+}
+
+// No cent is lost or counted twice on its way up. So the gaps add up to the undocumented total.
+pub proof fn the_total_is_what_vendors_kept(rules: Rules, newest_first: [Portion], class: Class) {
+  require is_newest_first(newest_first), has_every_parent(newest_first)
+
+  claim if follow(rules, newest_first) returns findings and total_of(findings) returns total {
+    total.cents_in(class) == findings.sum(each => each.kept.cents_in(class))
+  }
+
+  if follow(rules, newest_first) returns findings {
+    prove every at, finding in findings { finding.portion == newest_first[at] }
+    levels_add_up(findings, findings.size, class)
+
+    // Every branch is either an invoice's or beneath another.
+    prove every each in findings {
+      is_cost_of_first(findings, findings.size, each.portion)
+        == (each.portion.parent_id is not none)
+    }
+
+    prove findings.sum(each => each.branch.cents_in(class))
+      == cents_beneath(findings, none, class) + cents_beneath_first(findings, findings.size, class)
+  }
+}
+
+// The limit comes from the portions alone, and no rulebook can raise it.
+pub proof fn no_more_qualifies_than_stopped_at_local_vendors(
+  rules: Rules,
+  newest_first: [Portion],
+) {
+  require is_newest_first(newest_first), has_every_parent(newest_first)
+
+  claim if follow(rules, newest_first) returns findings and total_of(findings) returns total {
+    total.qualifying <= newest_first.sum(each => if each.has_local_statement() {
+      each.job.cents - paid_out_by(newest_first, each.id)
+    } else {
+      0
+    })
+  }
+
+  the_total_is_what_vendors_kept(rules, newest_first, :qualifying)
+  if follow(rules, newest_first) returns findings {
+    prove every finding in findings {
+      finding.kept.total()
+        == finding.portion.job.cents - paid_out_by(newest_first, finding.portion.id)
+    } by {
+      classes_add_up(findings, finding.portion.id)
+    }
+
+    sum_le(
+      findings,
+      each => each.kept.cents_in(:qualifying),
+      each => if each.portion.has_local_statement() {
+        each.portion.job.cents - paid_out_by(newest_first, each.portion.id)
+      } else {
+        0
+      },
+    )
+  }
+}
+
+// ## Lemmas
+
+proof fn classes_add_up(findings: [Finding], id: Int) {
+  require every finding in findings {
+    finding.branch.qualifying + finding.branch.excluded + finding.branch.undocumented
+      == finding.portion.job.cents
+  }
+
+  claim cents_beneath(findings, id, :qualifying)
+      + cents_beneath(findings, id, :excluded)
+      + cents_beneath(findings, id, :undocumented)
+    == paid_out_by(findings.map(finding => finding.portion), id)
+}
+
+proof fn ids_descend(portions: [Portion]) {
+  require is_newest_first(portions)
+  claim every later in 0..portions.size {
+    every at in 0..later { portions[later].id < portions[at].id }
+  }
+}
+
+// Whether a portion's parent is among the first `done` findings.
+spec fn is_cost_of_first(findings: [Finding], done: Int, cost: Portion) -> Bool {
+  any at in 0..min(done, findings.size) { cost.parent_id == findings[at].portion.id }
+}
+
+spec fn cents_beneath_first(findings: [Finding], done: Int, class: Class) -> Int {
+  findings.sum(each => if is_cost_of_first(findings, done, each.portion) {
+    each.branch.cents_in(class)
+  } else {
+    0
+  })
+}
+
+// Adds up what `follow` claims of each level, over the first `done` of them.
+proof fn levels_add_up(findings: [Finding], done: Int, class: Class) {
+  require 0 <= done <= findings.size
+  require is_newest_first(findings.map(finding => finding.portion))
+  require every finding in findings {
+    finding.branch.cents_in(class)
+      == finding.kept.cents_in(class) + cents_beneath(findings, finding.portion.id, class)
+  }
+
+  claim findings[..done].sum(each => each.branch.cents_in(class))
+    == findings[..done].sum(each => each.kept.cents_in(class))
+      + cents_beneath_first(findings, done, class)
+
+  decreases done
+
+  if done > 0 {
+    levels_add_up(findings, done - 1, class)
+    ids_descend(findings.map(finding => finding.portion))
+    id = findings[done - 1].portion.id
+    prove every at in 0..done - 1 { findings[at].portion.id != id }
+    prove every each in findings {
+      is_cost_of_first(findings, done, each.portion)
+        == (is_cost_of_first(findings, done - 1, each.portion) or each.portion.parent_id == id)
+    }
+
+    prove every each in findings {
+      if each.portion.parent_id == id { not is_cost_of_first(findings, done - 1, each.portion) }
+    }
+
+    prove cents_beneath_first(findings, done, class)
+      == cents_beneath_first(findings, done - 1, class) + cents_beneath(findings, id, class)
+  }
+}
