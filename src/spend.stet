@@ -73,6 +73,10 @@ pub fn follow(rules: Rules, newest_first: [Portion]) -> List<Finding> {
       }
     }
 
+    // This is why the next lines accept whatever the database allows.
+    proof beneath_is_paid_out(newest_first, findings, portion.id)
+    proof beneath_is_paid_out(newest_first, findings, portion.parent_id else 0)
+
     passed_on = passed_on_by.get(portion.id) else Split {}
     kept = rules.split_kept(portion.job, passed_on.total())
     branch = kept.plus(passed_on)

@@ -128,6 +128,45 @@ pub proof fn no_more_qualifies_than_stopped_at_local_vendors(
   }
 }
 
+// ## Whatever the database allows
+
+// What database.stet guarantees of one production's portions, when they're read newest first.
+spec fn is_storable(newest_first: [Portion]) -> Bool {
+  newest_first.size <= 100_000
+    and is_newest_first(newest_first)
+    and has_every_parent(newest_first)
+    and every portion in newest_first {
+      portion.job.own_work_cents + portion.job.markup_cents + paid_out_by(newest_first, portion.id)
+        <= portion.job.cents
+    }
+}
+
+// The other claims only cover calls that return, and this says that they all do.
+pub fn every_production_has_a_total(rules: Rules, newest_first: [Portion]) -> Int {
+  proved require is_storable(newest_first)
+
+  claim never panics
+  claim terminates
+  claim result == newest_first.sum(each => if each.parent_id is none { each.job.cents } else { 0 })
+
+  total_of(follow(rules, newest_first)).total()
+}
+
+// The report and the walks look each portion up by its id.
+pub fn every_portion_has_a_finding(rules: Rules, newest_first: [Portion], at: Size) -> Finding {
+  proved require is_storable(newest_first) and at < newest_first.size
+
+  claim never panics
+  claim terminates
+  claim result.portion == newest_first[at]
+
+  findings = follow(rules, newest_first)
+  proof ids_descend(newest_first)
+  prove every other, finding in findings { finding.portion == newest_first[other] }
+  prove findings.partition_point(each => each.portion.id > newest_first[at].id) == at
+  finding_for(findings, newest_first[at].id)
+}
+
 // ## Lemmas
 
 proof fn classes_add_up(findings: [Finding], id: Int) {
@@ -194,4 +233,21 @@ proof fn levels_add_up(findings: [Finding], done: Int, class: Class) {
     prove cents_beneath_first(findings, done, class)
       == cents_beneath_first(findings, done - 1, class) + cents_beneath(findings, id, class)
   }
+}
+
+// The costs that have been followed so far are no more than all of them, which can't overflow.
+proof fn beneath_is_paid_out(portions: [Portion], done: [Finding], id: Int) {
+  require done.size <= portions.size, done.map(finding => finding.portion) == portions[..done.size]
+  require every finding in done {
+    finding.branch.qualifying + finding.branch.excluded + finding.branch.undocumented
+      == finding.portion.job.cents
+  }
+
+  claim cents_beneath(done, id, :qualifying)
+      + cents_beneath(done, id, :excluded)
+      + cents_beneath(done, id, :undocumented)
+    <= paid_out_by(portions, id)
+    <= portions.size * 100_000_000_000
+
+  classes_add_up(done, id)
 }
