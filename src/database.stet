@@ -155,5 +155,7 @@ pub Migrations is db.Schema {
       "(select certified_at is null from production where id = old.production_id)",
       message: is_certified,
     ),
+    // Otherwise an update could add a portion to a production that's certified or full.
+    db_rules.on_update("portion_never_moves", "portion", "new.production_id = old.production_id"),
   ]
 }

@@ -1,87 +1,93 @@
-// Sends generated runs of claims, statements and withdrawals to the server and to a plain list, and
-// checks that the database refuses exactly the ones that the list says don't fit.
+// Writes straight to the tables, as a route that's added later might, to test that the database
+// keeps each rule by itself.
 import keys
+import sql
 import server/scenarios
-import ./scenes { add_person, add_vendor, enroll, test_keys, with_server }
+import server/test_db
+import ./scenes { enroll, harbor_lights, test_keys, with_server }
 
 with scenarios, Keys, keys.KeyChecks = test_keys()
 
-type Amount = Int where 1 <= it <= 6
-type Action = invoice(is_sequel: Bool, Amount) | cost(u8, Amount) | state(u8, Amount) | withdraw(u8)
-type Actions = List<Action> where it.size <= 20
+// Why the database refused a statement, or nothing if it didn't.
+fn refusal_of(statement: sql.Statement) -> Text {
+  with db.Pool = db.new_pool(), db.Db = test_db.of_scene() {
+    _ = db.execute(statement) catch e { return "{e.detail()}" }
+  }
 
-// `above` has the ids from its invoice down to its parent.
-data Entry { id: Int, production: Int, above: List<Int>, bill: Size, cents: Int, own_work: Int = 0 }
-
-const bill_value = 10
-
-fn claimed_of(entries: [Entry], bill: Size) -> Int {
-  entries.filter(entry => entry.bill == bill).sum(entry => entry.cents)
+  ""
 }
 
-fn passed_on_by(entries: [Entry], job: Entry) -> Int {
-  entries.filter(entry => entry.above.last() == job.id).sum(entry => entry.cents)
-}
-
-test "the server agrees with a plain list of portions" (actions: Actions) {
-  set_time_limit(120s)
+// The proofs in spend_claims.stet suppose this, as `is_storable`. Its limit of 100,000 portions is
+// tested in test/largest.py.
+test "the database only holds trees that can be followed" {
   with_server(() => {
-    pat = add_person("pat", :producer)
-    (near, far) = (add_vendor("near", :local), add_vendor("far", :outside))
-    productions = [enroll("film", pat, allowance_bps: 0), enroll("sequel", pat, allowance_bps: 0)]
+    film = harbor_lights()
+    (top, middle, bottom) = (film.sets_job, film.steel_job, film.welding_job)
+    elsewhere = film.producer.invoice_from(film.sets, enroll("sequel", film.producer), 800)
+    its_cost = film.sets.cost_from(film.steel, elsewhere, 1)
 
-    // The vendors bill each other, so a bill can turn up beneath itself.
-    (customers, vendors, next_bills) = ([pat, near, far], [near, far, near], [1, 2, 1])
-    bills = List.filled_by(3, at => {
-      customers[at].record_bill(vendors[at], "{at}", bill_value).int_at("id")
-    })
-
-    var entries = List<Entry>()
-    for action in actions {
-      match action {
-        :invoice(is_sequel, cents) => {
-          production = productions[if is_sequel { 1 } else { 0 }]
-          fits = claimed_of(entries, 0) + cents <= bill_value
-          reply = pat.submit(production, bills[0], cents)
-          expect reply.status() == if fits { 201 } else { 409 }
-          if fits {
-            entries.push(Entry { id: reply.int_at("id"), production, above: [], bill: 0, cents })
-          }
-        }
-        :cost(choice, cents) => if not entries.is_empty() {
-          job = entries[choice % entries.size]
-          bill = next_bills[job.bill]
-          fits = claimed_of(entries, bill) + cents <= bill_value
-            and job.own_work + passed_on_by(entries, job) + cents <= job.cents
-          reply = vendors[job.bill].attach(job.id, bills[bill], cents)
-          expect reply.status() == if fits { 201 } else { 409 }
-          if fits {
-            (id, above) = (reply.int_at("id"), job.above + [job.id])
-            entries.push(Entry { id, production: job.production, above, bill, cents })
-          }
-        }
-        :state(choice, own_work) => if not entries.is_empty() {
-          at = choice % entries.size
-          job = entries[at]
-          fits = own_work + passed_on_by(entries, job) <= job.cents
-          expect vendors[job.bill].state(job.id, own_work).status() == if fits { 204 } else { 409 }
-          if fits { entries[at].own_work = own_work }
-        }
-        :withdraw(choice) => if not entries.is_empty() {
-          gone = entries[choice % entries.size]
-          expect customers[gone.bill].client.delete("/portions/{gone.id}").status() == 204
-          entries.retain(entry => entry.id != gone.id and not entry.above.has(gone.id))
-        }
-      }
+    for not_older in [middle, bottom] {
+      expect refusal_of("update portion set parent_id = {not_older} where id = {middle}")
+        .contains("portion_check")
     }
 
-    // With no markup and no allowance, only the vendors' own work is explained.
-    for production in productions {
-      own = entries.filter(entry => entry.production == production)
-      total = pat.total_of(production)
-      expect total.total() == claimed_of(own, 0)
-      expect total.qualifying == own.filter(entry => entry.bill != 1).sum(entry => entry.own_work)
-      expect total.excluded == own.filter(entry => entry.bill == 1).sum(entry => entry.own_work)
+    // These are a parent that's missing, another vendor's job, and a job of another production.
+    for (cost, parent) in [(middle, 0), (bottom, top), (its_cost, top)] {
+      expect refusal_of("update portion set parent_id = {parent} where id = {cost}")
+        .contains("portion_parent_id")
     }
+
+    expect refusal_of("update portion set cents = 0 where id = {its_cost}")
+      .contains("portion_cents")
+    expect refusal_of("update portion set own_work_cents = -1").contains("portion_own_work_cents")
+    expect refusal_of("update portion set markup_cents = -1").contains("portion_markup_cents")
+    expect refusal_of("update portion set location = 'nearby'").contains("portion_location")
+    expect refusal_of("""
+      insert into bill (vendor_id, customer_id, number, number_key, description, cents)
+      values ({film.sets.id}, {film.producer.id}, 'x', 'x', 'x', 100000000001)
+      """)
+      .contains("bill_cents")
+
+    for (cap, allowance) in [(-1, 0), (10_001, 0), (0, -1), (0, 10_001)] {
+      expect refusal_of("""
+        insert into rulebook (name, markup_cap_bps, undocumented_allowance_bps)
+        values ('x', {cap}, {allowance})
+        """)
+        .contains("bps_check")
+    }
+  })
+}
+
+test "no write claims a bill beyond its value, or accounts for more than a vendor was paid" {
+  with_server(() => {
+    film = harbor_lights()
+    expect refusal_of("update portion set cents = 501 where id = {film.catering_job}")
+      .contains("beyond its value")
+    expect refusal_of("update bill set cents = cents + 1").contains("bill_is_final")
+    expect refusal_of("delete from bill").contains("portion_bill_id")
+
+    expect refusal_of("update portion set cents = 4999 where id = {film.steel_job}")
+      .contains("more money than")
+    expect refusal_of("update portion set cents = 5000 where id = {film.steel_job}").is_empty()
+  })
+}
+
+test "no write changes a certified production" {
+  with_server(() => {
+    film = harbor_lights()
+    elsewhere = film.producer.invoice_from(film.sets, enroll("sequel", film.producer), 800)
+    _ = film.auditor.certify(film.id, 4_700)
+
+    expect refusal_of("update production set certified_cents = 1 where id = {film.id}")
+      .contains("certificate_is_final")
+    expect refusal_of("""
+      update production set certified_cents = null, certified_by = null, certified_at = null
+      """)
+      .contains("certificate_is_final")
+    expect refusal_of("update rulebook set markup_cap_bps = 0").contains("rulebook_is_final")
+    expect refusal_of("update portion set location = 'outside'").contains("is certified")
+    expect refusal_of("delete from portion").contains("is certified")
+    expect refusal_of("update portion set production_id = {film.id} where id = {elsewhere}")
+      .contains("portion_never_moves")
   })
 }
