@@ -12,7 +12,7 @@ import ./money { Split }
 import ./productions { Production }
 import ./rulebooks { Rulebook }
 import ./rules { Location }
-import ./spend
+import ./spend { Finding }
 import ./totals { Followed, Total }
 
 pub fn add_routes(edit router: http.Router<Text>) {
@@ -55,7 +55,15 @@ fn paperwork(auditor: Auditor) -> Rows<Paperwork> {
 
 data Audited is Json { portion: Paperwork, kept: Split, branch: Split }
 
+spec fn Audited.is_from(self, findings: [Finding]) -> Bool {
+  any found in findings {
+    found.portion.id == @portion.id and found.kept == @kept and found.branch == @branch
+  }
+}
+
 fn with_finding(followed: Followed, take portion: Paperwork) -> Audited {
+  claim result.portion == old portion and result.is_from(followed.findings)
+
   finding = spend.finding_for(followed.findings, portion.id)
   Audited { portion, kept: finding.kept, branch: finding.branch }
 }
@@ -75,33 +83,94 @@ data Report is Json {
 type RankingSize = Int where 1 <= it <= 100
 data Ranking is http.Query { limit: RankingSize = 10 }
 
+// Each list is ranked by the amounts that it shows, and those are what was found at its portions.
+spec fn ranks_vendors(shown: [Audited], findings: [Finding], limit: Int) -> Bool {
+  gaps.is_ranking(
+    shown.map(each => Gap { portion_id: each.portion.id, cents: each.kept.undocumented }),
+    findings.map(each => Gap { portion_id: each.portion.id, cents: each.kept.undocumented }),
+    limit,
+  )
+}
+
+spec fn ranks_invoices(shown: [Audited], findings: [Finding], limit: Int) -> Bool {
+  gaps.is_ranking(
+    shown.map(each => Gap { portion_id: each.portion.id, cents: each.branch.undocumented }),
+    findings
+      .filter(each => each.portion.parent_id is none)
+      .map(each => Gap { portion_id: each.portion.id, cents: each.branch.undocumented }),
+    limit,
+  )
+}
+
 fn show_report(auditor: Auditor, edit tx: Tx, id: Int, ranking: Ranking) -> Report {
+  claim if succeeds {
+    any totals.follow_production(id: asked) returned found {
+      asked == id
+        and ranks_vendors(result.gaps, found.findings, ranking.limit)
+        and ranks_invoices(result.invoices, found.findings, ranking.limit)
+    }
+  }
+
   followed = totals.follow_production(auditor.user, edit tx, id)
+  Report {
+    production: followed.production,
+    rulebook: followed.rulebook,
+    total: followed.total(),
+    gaps: rank_vendors(auditor, edit tx, followed, ranking.limit),
+    invoices: rank_invoices(auditor, edit tx, followed, ranking.limit),
+  }
+}
+
+fn rank_vendors(auditor: Auditor, edit tx: Tx, followed: Followed, limit: Size) -> List<Audited> {
+  proved require spend.is_one_per_portion(followed.findings)
+
+  claim if succeeds { ranks_vendors(result, followed.findings, limit) }
+
   at_vendors = followed.findings.map(each => Gap {
     portion_id: each.portion.id,
     cents: each.kept.undocumented,
   })
 
+  prove gaps.is_one_per_portion(at_vendors)
+  ranked = gaps.largest(at_vendors, limit)
+  shown = describe(auditor, edit tx, followed, ranked)
+  prove every at, each in shown { each.kept.undocumented == ranked[at].cents }
+  prove shown.map(each => Gap { portion_id: each.portion.id, cents: each.kept.undocumented })
+    == ranked
+  shown
+}
+
+fn rank_invoices(auditor: Auditor, edit tx: Tx, followed: Followed, limit: Size) -> List<Audited> {
+  proved require spend.is_one_per_portion(followed.findings)
+
+  claim if succeeds { ranks_invoices(result, followed.findings, limit) }
+
   in_invoices = followed.findings
     .filter(each => each.is_invoice())
     .map(each => Gap { portion_id: each.portion.id, cents: each.branch.undocumented })
 
-  Report {
-    production: followed.production,
-    rulebook: followed.rulebook,
-    total: followed.total(),
-    gaps: describe(auditor, edit tx, followed, gaps.largest(at_vendors, ranking.limit)),
-    invoices: describe(auditor, edit tx, followed, gaps.largest(in_invoices, ranking.limit)),
-  }
+  prove gaps.is_one_per_portion(in_invoices)
+  ranked = gaps.largest(in_invoices, limit)
+  shown = describe(auditor, edit tx, followed, ranked)
+  prove every at, each in shown { each.branch.undocumented == ranked[at].cents }
+  prove shown.map(each => Gap { portion_id: each.portion.id, cents: each.branch.undocumented })
+    == ranked
+  shown
 }
 
 fn describe(auditor: Auditor, edit tx: Tx, followed: Followed, ranked: [Gap]) -> List<Audited> {
+  claim if succeeds {
+    result.size == ranked.size and every at, shown in result {
+      shown.portion.id == ranked[at].portion_id and shown.is_from(followed.findings)
+    }
+  }
+
   ids = ranked.map(gap => gap.portion_id)
-  tx.all<Paperwork>("""
-    select * from {paperwork(auditor)} portion
-    where id = any({ids}) order by array_position({ids}::bigint[], id)
-    """)
-    .map(portion => with_finding(followed, portion))
+  papers = tx.all<Paperwork>("select * from {paperwork(auditor)} portion where id = any({ids})")
+  ids.map(id => {
+    portion = papers.first_where(each => each.id == id) else panic("it's in the same snapshot")
+    with_finding(followed, portion)
+  })
 }
 
 // ## Walking the branches

@@ -40,6 +40,16 @@ test "a gap leaves the report once it's explained" {
   })
 }
 
+test "of two equal gaps, the older comes first, and is the one that a limit keeps" {
+  with_server(() => {
+    film = harbor_lights()
+    _ = film.steel.state(film.steel_job, own_work: 4_500)
+    expect ids_in(report_on(film), "gaps") == [film.steel_job, film.catering_job]
+    expect ids_in(report_on(film, "?limit=1"), "gaps") == [film.steel_job]
+    expect ids_in(report_on(film, "?limit=1"), "invoices") == [film.sets_job]
+  })
+}
+
 test "a gap that's cut into small pieces still puts its invoice first" {
   with_server(() => {
     (film, shell) = (harbor_lights(), add_vendor("shell", :local))

@@ -23,6 +23,12 @@ spec fn cents_beneath(findings: [Finding], parent_id: Int?, class: Class) -> Int
   })
 }
 
+pub spec fn is_one_per_portion(findings: [Finding]) -> Bool {
+  every later in 0..findings.size {
+    every at in 0..later { findings[at].portion.id != findings[later].portion.id }
+  }
+}
+
 // A portion is always newer than its parent, so going from the newest to the oldest finishes each
 // branch before its parent needs it. That takes no recursion, however deep the chain is.
 pub fn follow(rules: Rules, newest_first: [Portion]) -> List<Finding> {
@@ -30,6 +36,7 @@ pub fn follow(rules: Rules, newest_first: [Portion]) -> List<Finding> {
   require every portion in newest_first { portion.parent_id is not some(id) or id < portion.id }
 
   claim result.map(finding => finding.portion) == newest_first
+  claim is_one_per_portion(result) by { ids_descend(newest_first) }
 
   // Each cent of each portion is in exactly one class.
   claim every finding in result { finding.branch.total() == finding.portion.job.cents }

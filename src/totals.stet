@@ -21,6 +21,8 @@ pub fn add_routes(edit router: http.Router<Text>) {
 pub data Followed { production: Production, rulebook: Rulebook, findings: List<Finding> }
 
 pub fn follow_production(user: User, edit tx: Tx, id: Int) -> Followed {
+  claim if succeeds { spend.is_one_per_portion(result.findings) }
+
   production = error.found(tx.find<Production>(access.visible_productions(user), id))
   rulebook = row.required(tx.find<Rulebook>(access.rulebooks(), production.rulebook_id))
   portions = tx.all<Portion>("""
