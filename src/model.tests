@@ -1,87 +1,339 @@
-// Sends generated runs of claims, statements and withdrawals to the server and to a plain list, and
-// checks that the database refuses exactly the ones that the list says don't fit.
+// Sends generated runs of requests to the server and to a model made of plain lists, and checks
+// that they refuse the same ones and show the same things. The model is written from README.md and
+// NOTES.md, and calls none of the server's rules.
+import json
 import keys
-import server/scenarios
-import ./scenes { add_person, add_vendor, enroll, test_keys, with_server }
+import random
+import server/scenarios { Reply }
+import ./money { Split }
+import ./rules { Location }
+import ./scenes { Party, add_person, add_vendor, admin, enroll, test_keys, with_server }
 
 with scenarios, Keys, keys.KeyChecks = test_keys()
 
-type Amount = Int where 1 <= it <= 6
-type Action = invoice(is_sequel: Bool, Amount) | cost(u8, Amount) | state(u8, Amount) | withdraw(u8)
+// ## The model
+
+// A vendor or a customer is a position in `Model.businesses`, where the vendors come first.
+type Vendor = Int where 0 <= it < 3
+type Business = Int where 0 <= it < 5
+type ProductionAt = Int where 0 <= it < 3
+
+data Bill { id: Int, vendor: Vendor, customer: Business, number: Int, cents: Int }
+
+data Entry {
+  id: Int,
+  production: ProductionAt,
+  above: List<Int>,  // the ids from its invoice down to its parent
+  bill: Bill,
+  cents: Int,
+  own_work: Int = 0,
+  markup: Int = 0,
+}
+
+data Production {
+  id: Int,
+  producer: Business,
+  cap_percent: Int,
+  allowance_percent: Int,
+  locations: List<Location>,  // of each vendor
+  certified_cents: Int? = none,
+}
+
+data Model {
+  businesses: List<Party>,
+  auditor: Party,
+  productions: List<Production>,
+  bills: List<Bill> = [],
+  entries: List<Entry> = [],
+  outcomes: Set<Text> = Set(),  // each kind of request that was sent, with its status
+}
+
+fn Model.new() -> Model {
+  locations: List<Location> = [:local, :outside, :local]
+  businesses = List.filled_by(3, at => add_vendor("vendor {at}", locations[at]))
+    + [add_person("pat", :producer), add_person("quinn", :producer)]
+  productions = [(3, 25, 40), (3, 10, 0), (4, 100, 100)].map(
+    ((producer, cap, allowance)) => Production {
+      id: enroll("film", businesses[producer], allowance_bps: allowance * 100, cap_bps: cap * 100),
+      producer,
+      cap_percent: cap,
+      allowance_percent: allowance,
+      locations,
+    }
+  )
+
+  var model = Model { businesses, auditor: add_person("ada", :auditor), productions }
+
+  // The vendors bill each other, so a bill can turn up beneath itself.
+  for number, (vendor, customer) in [(0, 3), (1, 4), (1, 0), (2, 1), (0, 2)] {
+    model.record(vendor, customer, number, if customer >= 3 { 900 } else { 700 })
+  }
+
+  model
+}
+
+fn Model.claimed_of(self, bill: Bill) -> Int {
+  @entries.filter(entry => entry.bill.id == bill.id).sum(entry => entry.cents)
+}
+
+fn Model.costs_of(self, job: Entry) -> List<Entry> {
+  @entries.filter(entry => entry.above.last() == job.id)
+}
+
+fn Model.passed_on_by(self, job: Entry) -> Int { @costs_of(job).sum(cost => cost.cents) }
+
+fn Model.unexplained_in(self, job: Entry) -> Int {
+  job.cents - job.own_work - job.markup - @passed_on_by(job)
+}
+
+fn Model.kept_in(self, job: Entry) -> Split {
+  production = @productions[job.production]
+  if production.locations[job.bill.vendor] == :outside {
+    return Split { excluded: job.own_work + job.markup, undocumented: @unexplained_in(job) }
+  }
+
+  excluded = max(job.markup - @passed_on_by(job) * production.cap_percent / 100, 0)
+  undocumented = max(@unexplained_in(job) - job.own_work * production.allowance_percent / 100, 0)
+  Split {
+    qualifying: job.cents - @passed_on_by(job) - excluded - undocumented,
+    excluded,
+    undocumented,
+  }
+}
+
+// The server passes sums up from level to level. This just adds up what each vendor kept.
+fn Model.kept_in_all(self, is_counted: fn(Entry) -> Bool) -> Split {
+  splits = @entries.filter(entry => is_counted(entry)).map(entry => @kept_in(entry))
+  Split {
+    qualifying: splits.sum(split => split.qualifying),
+    excluded: splits.sum(split => split.excluded),
+    undocumented: splits.sum(split => split.undocumented),
+  }
+}
+
+fn Model.total_of(self, production: ProductionAt) -> Split {
+  @kept_in_all(entry => entry.production == production)
+}
+
+// ## Requests
+
+// An amount is chosen by the room that's left, so that runs often land on either side of a limit.
+type Amount = exactly(Few) | half | all_that_fits | one_too_many
+type Few = Int where 0 <= it <= 6
+
+fn Amount.out_of(self, room: Int) -> Int {
+  match self {
+    :exactly(cents) => cents
+    :half => room / 2
+    :all_that_fits => room
+    :one_too_many => room + 1
+  }
+}
+
+// Each u8 picks one of the bills or the entries that there are by then.
+type Action =
+  | record(Vendor, customer: Business, number: Few)
+  | remove_bill(u8)
+  | invoice(ProductionAt, bill: u8, Amount)
+  | cost(job: u8, bill: u8, Amount)
+  | state(job: u8, own_work: Amount, markup: Amount)
+  | withdraw(u8)
+  | correct(Vendor, Location)
+  | certify(ProductionAt, is_stale: Bool)
+
+fn pick<T: Copy>(items: [T], choice: u8) -> T? {
+  if items.is_empty() { none } else { items[choice % items.size] }
+}
+
+fn Model.act(edit self, action: Action) {
+  match action {
+    :record(vendor, customer, number) => @record(vendor, customer, number, 300)
+    :remove_bill(bill) => @remove_bill(pick(@bills, bill) else return)
+    :invoice(production, bill, amount) => @invoice(production, bill, amount)
+    :cost(job, bill, amount) => @attach(pick(@entries, job) else return, bill, amount)
+    :state(job, own_work, markup) => @state(pick(@entries, job) else return, own_work, markup)
+    :withdraw(entry) => @withdraw(pick(@entries, entry) else return)
+    :correct(vendor, location) => @correct(vendor, location)
+    :certify(production, is_stale) => @certify(production, is_stale)
+  }
+}
+
+// Checks a reply's status, and returns whether the request was carried out.
+fn Model.answers(edit self, request: Str, reply: Reply, status: Int) -> Bool {
+  expect reply.status() == status
+  @outcomes.add("{request} {status}")
+  status < 300
+}
+
+fn Model.is_open(self, production: ProductionAt) -> Bool {
+  @productions[production].certified_cents is none
+}
+
+fn Model.record(edit self, vendor: Vendor, customer: Business, number: Int, cents: Int) {
+  is_repeat = @bills.any(bill => bill.vendor == vendor and bill.number == number)
+  status = if vendor == customer { 400 } else if is_repeat { 409 } else { 201 }
+  reply = @businesses[customer].record_bill(@businesses[vendor], "{number}", cents)
+  if @answers("record", reply, status) {
+    @bills.push(Bill { id: reply.int_at("id"), vendor, customer, number, cents })
+  }
+}
+
+fn Model.remove_bill(edit self, gone: Bill) {
+  reply = @businesses[gone.customer].client.delete("/bills/{gone.id}")
+  if @answers("remove", reply, if @claimed_of(gone) == 0 { 204 } else { 409 }) {
+    @bills.retain(bill => bill.id != gone.id)
+  }
+}
+
+fn Model.invoice(edit self, production: ProductionAt, choice: u8, amount: Amount) {
+  producer = @productions[production].producer
+  bill = pick(@bills.filter(each => each.customer == producer), choice) else return
+  room = bill.cents - @claimed_of(bill)
+  cents = max(amount.out_of(room), 1)
+  reply = @businesses[producer].submit(@productions[production].id, bill.id, cents)
+  if @answers("invoice", reply, if @is_open(production) and cents <= room { 201 } else { 409 }) {
+    @entries.push(Entry { id: reply.int_at("id"), production, above: [], bill, cents })
+  }
+}
+
+fn Model.attach(edit self, job: Entry, choice: u8, amount: Amount) {
+  bill = pick(@bills.filter(each => each.customer == job.bill.vendor), choice) else return
+  room = min(bill.cents - @claimed_of(bill), @unexplained_in(job))
+  cents = max(amount.out_of(room), 1)
+  reply = @businesses[job.bill.vendor].attach(job.id, bill.id, cents)
+  if @answers("cost", reply, if @is_open(job.production) and cents <= room { 201 } else { 409 }) {
+    (id, above) = (reply.int_at("id"), job.above + [job.id])
+    @entries.push(Entry { id, production: job.production, above, bill, cents })
+  }
+}
+
+fn Model.state(edit self, job: Entry, work_amount: Amount, markup_amount: Amount) {
+  room = job.cents - @passed_on_by(job)
+  own_work = work_amount.out_of(room)
+  markup = markup_amount.out_of(max(room - own_work, 0))
+  fits = @is_open(job.production) and own_work + markup <= room
+  reply = @businesses[job.bill.vendor].state(job.id, own_work, markup)
+  if @answers("state", reply, if fits { 204 } else { 409 }) {
+    for edit entry in @entries {
+      if entry.id == job.id { entry = Entry { ..job, own_work, markup } }
+    }
+  }
+}
+
+fn Model.withdraw(edit self, gone: Entry) {
+  reply = @businesses[gone.bill.customer].client.delete("/portions/{gone.id}")
+  if @answers("withdraw", reply, if @is_open(gone.production) { 204 } else { 409 }) {
+    @entries.retain(entry => not entry.is_in_branch_of(gone))
+  }
+}
+
+fn Entry.is_in_branch_of(self, top: Entry) -> Bool { @id == top.id or @above.has(top.id) }
+
+fn Model.correct(edit self, vendor: Vendor, location: Location) {
+  body = json.object().put("location", location).finish()
+  _ = @answers("correct", admin().put("/accounts/{@businesses[vendor].id}/location", body), 204)
+  for edit production in @productions {
+    if production.certified_cents is none { production.locations[vendor] = location }
+  }
+}
+
+fn Model.certify(edit self, production: ProductionAt, is_stale: Bool) {
+  qualifying = @total_of(production).qualifying
+  reply = @auditor.certify(
+    @productions[production].id,
+    if is_stale { qualifying + 1 } else { qualifying },
+  )
+  if @answers("certify", reply, if @is_open(production) and not is_stale { 204 } else { 409 }) {
+    @productions[production].certified_cents = qualifying
+  }
+}
+
+// ## What the server shows
+
+fn Model.check_totals(self) {
+  for at, production in @productions {
+    total = @businesses[production.producer].total_of(production.id)
+    expect total == @total_of(at)
+    expect total.total() == @invoices_of(at).sum(invoice => invoice.cents)
+    if production.certified_cents is some(cents) { expect total.qualifying == cents }
+  }
+}
+
+fn Model.invoices_of(self, production: ProductionAt) -> List<Entry> {
+  @entries.filter(entry => entry.production == production and entry.above.is_empty())
+}
+
+// ## Runs
+
+fn Model.run(edit self, actions: [Action]) {
+  for action in actions {
+    @act(action)
+    @check_totals()
+  }
+}
+
+fn draw_amount(edit rng: random.Rng) -> Amount {
+  match rng.below(16) {
+    0..=1 => :one_too_many
+    2 => :all_that_fits
+    3..=4 => :exactly(rng.below(7))
+    else => :half
+  }
+}
+
+// Generated actions undo about as much as they do. These mostly add paperwork, so that trees grow.
+fn busy_actions(seed: u32, count: Size) -> List<Action> {
+  var rng = random.new(seed)
+  List.filled_by(count, at => {
+    if at < 3 { return Action.invoice(at, 0, :half) }
+
+    (first, second) = (u8(rng.below(256)), u8(rng.below(256)))
+    match rng.below(20) {
+      0..=1 => :invoice(rng.below(3), first, draw_amount(edit rng))
+      2..=9 => :cost(first, second, draw_amount(edit rng))
+      10..=15 => :state(first, draw_amount(edit rng), draw_amount(edit rng))
+      16 => :record(rng.below(3), rng.below(5), rng.below(7))
+      17 => :remove_bill(first)
+      18 => :withdraw(first)
+      else => :correct(rng.below(3), if rng.below(3) == 0 { :outside } else { :local })
+    }
+  })
+}
+
 type Actions = List<Action> where it.size <= 20
 
-// `above` has the ids from its invoice down to its parent.
-data Entry { id: Int, production: Int, above: List<Int>, bill: Size, cents: Int, own_work: Int = 0 }
-
-const bill_value = 10
-
-fn claimed_of(entries: [Entry], bill: Size) -> Int {
-  entries.filter(entry => entry.bill == bill).sum(entry => entry.cents)
-}
-
-fn passed_on_by(entries: [Entry], job: Entry) -> Int {
-  entries.filter(entry => entry.above.last() == job.id).sum(entry => entry.cents)
-}
-
-test "the server agrees with a plain list of portions" (actions: Actions) {
-  set_time_limit(120s)
+test "the server agrees with the model" (seed: u32, actions: Actions) {
+  set_time_limit(5m)
   with_server(() => {
-    pat = add_person("pat", :producer)
-    (near, far) = (add_vendor("near", :local), add_vendor("far", :outside))
-    productions = [enroll("film", pat, allowance_bps: 0), enroll("sequel", pat, allowance_bps: 0)]
+    var model = Model()
+    for action in busy_actions(seed, 30) { model.act(action) }
+    model.run(actions)
+  })
+}
 
-    // The vendors bill each other, so a bill can turn up beneath itself.
-    (customers, vendors, next_bills) = ([pat, near, far], [near, far, near], [1, 2, 1])
-    bills = List.filled_by(3, at => {
-      customers[at].record_bill(vendors[at], "{at}", bill_value).int_at("id")
-    })
-
-    var entries = List<Entry>()
-    for action in actions {
-      match action {
-        :invoice(is_sequel, cents) => {
-          production = productions[if is_sequel { 1 } else { 0 }]
-          fits = claimed_of(entries, 0) + cents <= bill_value
-          reply = pat.submit(production, bills[0], cents)
-          expect reply.status() == if fits { 201 } else { 409 }
-          if fits {
-            entries.push(Entry { id: reply.int_at("id"), production, above: [], bill: 0, cents })
-          }
-        }
-        :cost(choice, cents) => if not entries.is_empty() {
-          job = entries[choice % entries.size]
-          bill = next_bills[job.bill]
-          fits = claimed_of(entries, bill) + cents <= bill_value
-            and job.own_work + passed_on_by(entries, job) + cents <= job.cents
-          reply = vendors[job.bill].attach(job.id, bills[bill], cents)
-          expect reply.status() == if fits { 201 } else { 409 }
-          if fits {
-            (id, above) = (reply.int_at("id"), job.above + [job.id])
-            entries.push(Entry { id, production: job.production, above, bill, cents })
-          }
-        }
-        :state(choice, own_work) => if not entries.is_empty() {
-          at = choice % entries.size
-          job = entries[at]
-          fits = own_work + passed_on_by(entries, job) <= job.cents
-          expect vendors[job.bill].state(job.id, own_work).status() == if fits { 204 } else { 409 }
-          if fits { entries[at].own_work = own_work }
-        }
-        :withdraw(choice) => if not entries.is_empty() {
-          gone = entries[choice % entries.size]
-          expect customers[gone.bill].client.delete("/portions/{gone.id}").status() == 204
-          entries.retain(entry => entry.id != gone.id and not entry.above.has(gone.id))
-        }
-      }
+test "they agree through a long run, which meets every outcome" {
+  set_time_limit(5m)
+  with_server(() => {
+    var model = Model()
+    for production in 0..3 {
+      model.run(busy_actions(u32(production), 80))
+      model.run([:certify(production, true), :certify(production, false)])
     }
 
-    // With no markup and no allowance, only the vendors' own work is explained.
-    for production in productions {
-      own = entries.filter(entry => entry.production == production)
-      total = pat.total_of(production)
-      expect total.total() == claimed_of(own, 0)
-      expect total.qualifying == own.filter(entry => entry.bill != 1).sum(entry => entry.own_work)
-      expect total.excluded == own.filter(entry => entry.bill == 1).sum(entry => entry.own_work)
+    for request in ["remove", "state", "withdraw", "certify"] {
+      expect model.outcomes.has("{request} 204") and model.outcomes.has("{request} 409")
     }
+
+    for request in ["record", "invoice", "cost"] {
+      expect model.outcomes.has("{request} 201") and model.outcomes.has("{request} 409")
+    }
+
+    // There's a deep chain, markup on both sides of a cap, and an allowance that ran out.
+    expect model.entries.any(entry => entry.above.size >= 3)
+    expect model.entries.any(entry => 0 < model.kept_in(entry).excluded < entry.markup)
+    expect model.entries.any(
+      entry => 0 < model.kept_in(entry).undocumented < model.unexplained_in(entry)
+    )
+    expect model.productions.any(each => each.locations != model.productions[0].locations)
   })
 }

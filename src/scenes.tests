@@ -42,18 +42,23 @@ pub fn add_vendor(name: Str, location: Location) -> Party {
   add_account(name, body.finish())
 }
 
-// Markup qualifies up to 10%, and by default unexplained spending up to 5%.
-pub fn add_rulebook(allowance_bps: BasisPoints = 500) -> Int {
-  rates = Rules { markup_cap_bps: 1_000, undocumented_allowance_bps: allowance_bps }
+// By default, unexplained spending qualifies up to 5%, and markup up to 10%.
+pub fn add_rulebook(allowance_bps: BasisPoints = 500, cap_bps: BasisPoints = 1_000) -> Int {
+  rates = Rules { markup_cap_bps: cap_bps, undocumented_allowance_bps: allowance_bps }
   admin()
     .post("/rulebooks", json.object().put("name", "2027").put("rules", rates).finish())
     .int_at("id")
 }
 
-pub fn enroll(title: Str, producer: Party, allowance_bps: BasisPoints = 500) -> Int {
+pub fn enroll(
+  title: Str,
+  producer: Party,
+  allowance_bps: BasisPoints = 500,
+  cap_bps: BasisPoints = 1_000,
+) -> Int {
   body = json.object().put("title", title).put("producer_id", producer.id)
   admin()
-    .post("/productions", body.put("rulebook_id", add_rulebook(allowance_bps)).finish())
+    .post("/productions", body.put("rulebook_id", add_rulebook(allowance_bps, cap_bps)).finish())
     .int_at("id")
 }
 
