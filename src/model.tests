@@ -1,7 +1,7 @@
 // Sends generated runs of requests to the server and to a model made of plain lists, and checks
 // that they refuse the same ones and show the same things. The model is written from README.md and
 // NOTES.md, and calls none of the server's rules.
-import json
+import json { Json }
 import keys
 import random
 import server/scenarios { Reply }
@@ -263,6 +263,106 @@ fn Model.invoices_of(self, production: ProductionAt) -> List<Entry> {
   @entries.filter(entry => entry.production == production and entry.above.is_empty())
 }
 
+// These are the parts of each reply that the model knows.
+data Paper {
+  id: Int,
+  parent_id: Int?,
+  bill_id: Int,
+  vendor_id: Int,
+  location: Location,
+  cents: Int,
+  own_work_cents: Int,
+  markup_cents: Int,
+}
+
+data Audited is Json { portion: Paper, kept: Split, branch: Split }
+
+fn Model.audited(self, entry: Entry) -> Audited {
+  Audited {
+    portion: Paper {
+      id: entry.id,
+      parent_id: entry.above.last(),
+      bill_id: entry.bill.id,
+      vendor_id: @businesses[entry.bill.vendor].id,
+      location: @productions[entry.production].locations[entry.bill.vendor],
+      cents: entry.cents,
+      own_work_cents: entry.own_work,
+      markup_cents: entry.markup,
+    },
+    kept: @kept_in(entry),
+    branch: @kept_in_all(each => each.is_in_branch_of(entry)),
+  }
+}
+
+fn audited_in(reply: Reply, list: Str) -> List<Audited> {
+  json.decode<List<Audited>>(reply.json_at(list))
+}
+
+// Picks the largest that's left, again and again. The first of two equal ones is the older.
+fn ranked(take left: List<Audited>, limit: Size, missing: fn(Audited) -> Int) -> List<Audited> {
+  var shown = List<Audited>()
+  while shown.size < limit {
+    at = left.find_where(
+      each => missing(each) > 0 and left.all(other => missing(other) <= missing(each))
+    ) else break
+    shown.push(left.remove(at))
+  }
+
+  shown
+}
+
+fn Model.check_reports(self, limit: Size) {
+  for at, production in @productions {
+    report = @auditor.client.get("/productions/{production.id}/report?limit={limit}")
+    portions = @entries.filter(entry => entry.production == at).map(entry => @audited(entry))
+    invoices = @invoices_of(at).map(entry => @audited(entry))
+
+    expect report.json_at("total.split") == json.encode(@total_of(at))
+    expect report.int_at("total.claimed_cents") == invoices.sum(each => each.portion.cents)
+    expect audited_in(report, "gaps") == ranked(portions, limit, each => each.kept.undocumented)
+    expect audited_in(report, "invoices")
+      == ranked(invoices, limit, each => each.branch.undocumented)
+    expect json.parse(report.body).at("production").at("certified_cents").opt_int()
+      == production.certified_cents
+  }
+}
+
+fn Model.check_walk(self, path: Str, entries: [Entry]) {
+  expect audited_in(@auditor.client.get(path), "items") == entries.map(entry => @audited(entry))
+}
+
+fn Model.check_walks(self) {
+  for at, production in @productions {
+    @check_walk("/productions/{production.id}/invoices", @invoices_of(at))
+  }
+
+  for entry in @entries {
+    @check_walk("/portions/{entry.id}/costs", @costs_of(entry))
+    @check_walk("/portions/{entry.id}/path", @entries.filter(top => entry.is_in_branch_of(top)))
+  }
+}
+
+// Two fields of each item in one of a business's lists.
+fn listed(business: Party, path: Str, first: Str, second: Str) -> List<(Int, Int)> {
+  page = json.parse(business.client.get(path).body)
+  page.at("items").items().map(item => (item.at(first).int(), item.at(second).int()))
+}
+
+fn Model.check_lists(self) {
+  for at, business in @businesses {
+    bills = @bills.filter(bill => bill.vendor == at or bill.customer == at)
+    portions = @entries.filter(entry => bills.has(entry.bill))
+    jobs = @entries.filter(entry => entry.bill.vendor == at)
+
+    expect listed(business, "/bills", "id", "claimed_cents")
+      == bills.map(bill => (bill.id, @claimed_of(bill)))
+    expect listed(business, "/portions", "id", "cents")
+      == portions.map(entry => (entry.id, entry.cents))
+    expect listed(business, "/jobs", "portion_id", "unexplained_cents")
+      == jobs.map(job => (job.id, @unexplained_in(job)))
+  }
+}
+
 // ## Runs
 
 fn Model.run(edit self, actions: [Action]) {
@@ -270,6 +370,10 @@ fn Model.run(edit self, actions: [Action]) {
     @act(action)
     @check_totals()
   }
+
+  for limit in [2, 100] { @check_reports(limit) }
+  @check_walks()
+  @check_lists()
 }
 
 fn draw_amount(edit rng: random.Rng) -> Amount {
