@@ -118,6 +118,7 @@ pub data Film {
   sets: Party,
   steel: Party,
   welders: Party,
+  catering: Party,
   sets_job: Int,
   steel_job: Int,
   welding_job: Int,
@@ -151,6 +152,7 @@ pub fn harbor_lights() -> Film {
     sets,
     steel,
     welders,
+    catering,
     sets_job,
     steel_job,
     welding_job,
