@@ -64,3 +64,38 @@ test "when a change races a certification, only one of them happens" {
       or (statuses == [409, 204] and qualifying == 2_700)
   })
 }
+
+type Change = invoice | cost | statement | withdrawal | correction
+
+test "whatever races a certification, in any order, the certificate matches the total" {
+  set_time_limit(120s)
+  change = each(Change.all)
+  with_server(() => {
+    film = harbor_lights()
+    late_invoice = film.producer.record_bill(film.sets, "late", 100).int_at("id")
+    late_cost = film.catering.record_bill(film.welders, "late", 100).int_at("id")
+    _ = film.catering.state(film.catering_job, markup: 10)  // This qualifies once it has a cost.
+
+    replies = simulate(only: [], () => tasks.map_index(2, at => {
+      if at == 0 { return film.auditor.certify(film.id, 4_700) }
+      match change {
+        :invoice => film.producer.submit(film.id, late_invoice, 100)
+        :cost => film.catering.attach(film.catering_job, late_cost, 100)
+        :statement => film.welders.state(film.welding_job, own_work: 0)
+        :withdrawal => film.steel.client.delete("/portions/{film.welding_job}")
+        :correction => admin().put("/accounts/{film.welders.id}/location", `{"location":"outside"}`)
+      }
+    }))
+
+    (certified, changed) = (replies[0].status(), replies[1].status())
+    outcome = (certified, changed, film.producer.total_of(film.id).qualifying)
+    certified_first = (204, if change == :correction { 204 } else { 409 }, 4_700)
+    changed_first = match change {
+      :invoice => (204, 201, 4_700)  // None of it qualifies yet, so the reviewed total stands.
+      :cost => (409, 201, 4_710)
+      :statement | :withdrawal | :correction => (409, 204, 2_700)
+    }
+
+    expect outcome == certified_first or outcome == changed_first
+  })
+}
