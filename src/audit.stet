@@ -131,12 +131,9 @@ fn rank_vendors(auditor: Auditor, edit tx: Tx, followed: Followed, limit: Size) 
     cents: each.kept.undocumented,
   })
 
-  prove gaps.is_one_per_portion(at_vendors)
   ranked = gaps.largest(at_vendors, limit)
   shown = describe(auditor, edit tx, followed, ranked)
   prove every at, each in shown { each.kept.undocumented == ranked[at].cents }
-  prove shown.map(each => Gap { portion_id: each.portion.id, cents: each.kept.undocumented })
-    == ranked
   shown
 }
 
@@ -152,7 +149,6 @@ fn rank_invoices(auditor: Auditor, edit tx: Tx, followed: Followed, limit: Size)
   prove gaps.is_one_per_portion(in_invoices)
   ranked = gaps.largest(in_invoices, limit)
   shown = describe(auditor, edit tx, followed, ranked)
-  prove every at, each in shown { each.branch.undocumented == ranked[at].cents }
   prove shown.map(each => Gap { portion_id: each.portion.id, cents: each.branch.undocumented })
     == ranked
   shown

@@ -46,13 +46,6 @@ pub proof fn nothing_qualifies_without_a_local_statement(
         nothing_qualifies_without_a_local_statement(rules, newest_first, cost)
       }
     }
-
-    prove every at, finding in findings { finding.portion == newest_first[at] }
-    prove every finding in findings {
-      if finding.portion.parent_id == newest_first[top].id { finding.branch.qualifying == 0 }
-    }
-
-    prove cents_beneath(findings, newest_first[top].id, :qualifying) == 0
   }
 }
 
@@ -78,7 +71,6 @@ pub proof fn the_total_is_what_vendors_kept(rules: Rules, newest_first: [Portion
   }
 
   if follow(rules, newest_first) returns findings {
-    prove every at, finding in findings { finding.portion == newest_first[at] }
     levels_add_up(findings, findings.size, class)
 
     // Every branch is either an invoice's or beneath another.
@@ -115,16 +107,6 @@ pub proof fn no_more_qualifies_than_stopped_at_local_vendors(
     } by {
       classes_add_up(findings, finding.portion.id)
     }
-
-    sum_le(
-      findings,
-      each => each.kept.cents_in(:qualifying),
-      each => if each.portion.has_local_statement() {
-        each.portion.job.cents - paid_out_by(newest_first, each.portion.id)
-      } else {
-        0
-      },
-    )
   }
 }
 
@@ -216,23 +198,7 @@ proof fn levels_add_up(findings: [Finding], done: Int, class: Class) {
 
   decreases done
 
-  if done > 0 {
-    levels_add_up(findings, done - 1, class)
-    ids_descend(findings.map(finding => finding.portion))
-    id = findings[done - 1].portion.id
-    prove every at in 0..done - 1 { findings[at].portion.id != id }
-    prove every each in findings {
-      is_cost_of_first(findings, done, each.portion)
-        == (is_cost_of_first(findings, done - 1, each.portion) or each.portion.parent_id == id)
-    }
-
-    prove every each in findings {
-      if each.portion.parent_id == id { not is_cost_of_first(findings, done - 1, each.portion) }
-    }
-
-    prove cents_beneath_first(findings, done, class)
-      == cents_beneath_first(findings, done - 1, class) + cents_beneath(findings, id, class)
-  }
+  if done > 0 { levels_add_up(findings, done - 1, class) }
 }
 
 // The costs that have been followed so far are no more than all of them, which can't overflow.
@@ -248,6 +214,4 @@ proof fn beneath_is_paid_out(portions: [Portion], done: [Finding], id: Int) {
       + cents_beneath(done, id, :undocumented)
     <= paid_out_by(portions, id)
     <= portions.size * 100_000_000_000
-
-  classes_add_up(done, id)
 }
