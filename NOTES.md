@@ -17,6 +17,17 @@ the readings that the program takes.
 - **Who says what a bill is worth?** The customer who records it. The vendor that issued it can see
   it, and auditors can check it against the paper. The service holds references, and not scans.
 
+Rule 7 isn't in SPEC.md, and some things show in spite of it. Are these acceptable?
+
+- **A producer's totals can give away a margin.** A producer sees its production's three totals at any
+  time. If its only vendor is local and has no suppliers, the excluded total is exactly that vendor's
+  markup, and watching the totals move can tell as much in a larger production. Showing them only to
+  auditors would stop that.
+- **A business that guesses a vendor's bill number learns whether it's recorded,** from the 409, though
+  not by whom or for how much. Rule 2 needs that refusal.
+- **Counts show.** Ids count up, so they tell how many bills and portions everyone has added, and a
+  refusal tells when a production has reached its limit of portions.
+
 ## Rules that must always hold
 1. Every claimed cent is qualifying, excluded or undocumented, and only one of them.
 2. A supplier's bill is never claimed beyond its value, across all productions.
@@ -39,8 +50,7 @@ the readings that the program takes.
 - Only staff say where a vendor is. A correction reaches every production that isn't certified.
 - A production can be certified with gaps still in it, and can't be reopened.
 - Everyone can see the vendors and the rulebooks. A bill and its portions are seen by its vendor, its
-  customer and the commission, and a statement only by its vendor and the commission. A producer sees
-  the three totals, which can hint at a lone vendor's figures.
+  customer and the commission, and a statement only by its vendor and the commission.
 - Auditors and staff can't record bills, claim portions or file statements.
 - Of two equal gaps, the older comes first.
 - All money is in one currency. A bill is for at most 100,000,000,000 cents, and a production has at

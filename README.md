@@ -78,22 +78,39 @@ An auditor's lists give two splits for each portion. `kept` is the money that st
 and `branch` is all of it, wherever it went.
 
 ## How we know it's right
-**Proved,** of the calculation, for any portions that it accepts (src/rules.stet, src/spend.stet and
-src/gaps.stet):
+**Proved,** of the calculation (src/rules.stet, src/spend.stet and src/spend_claims.stet):
+- It finishes, with no panic or overflow, on every tree that the database allows. That's up to
+  100,000 portions, where each cost has an older parent, and no vendor accounts for more than it was
+  paid. So the rest of this list holds for all of those.
 - Each portion's qualifying, excluded and undocumented cents are never negative, and add up to
-  exactly its amount. The production's three totals add up to exactly its invoices.
+  exactly its amount. The production's three totals add up to exactly its invoices, and each is the
+  sum of what its vendors kept in that class.
 - Each level is split as the table above says, and a branch is the sum of that and the branches
   beneath it.
-- An outside vendor's branch qualifies only by what qualifies at its suppliers. Nothing that a vendor
-  keeps qualifies if it has stated no work and no markup.
-- A ranking is in descending order, is as long as its limit allows, and never leaves out a gap that's
-  larger than one it shows.
+- An outside vendor's branch qualifies only by what qualifies at its suppliers. A branch qualifies for
+  nothing unless a local vendor somewhere in it has stated some work or markup, and a production
+  qualifies for no more than the money that stopped at such vendors.
 
-**Checked by the database on every write,** and tested, including with requests that race:
+**Proved,** of the report that the route's handler returns (src/gaps.stet and src/audit.stet):
+- `gaps` is ranked by the undocumented money that each vendor kept, and `invoices` by that in each
+  invoice's branch. The undocumented amounts that they're ranked by are the ones that they show.
+- Each list has the largest first, and the older of two equal ones. It's as long as its limit allows,
+  shows nothing twice or with no money missing, and leaves out nothing that's ahead of what it shows.
+
+**Where the proofs stop.** They can't see into SQL. So it's only tested that the database holds no
+other kind of tree, that the right portions and rulebook are loaded, newest first, and that each gap's
+paperwork is found. Passing the total on to a reply or a certificate is only tested too.
+
+**Checked by the database on every write,** and tested with plain SQL and with requests that race:
 - A bill is never claimed beyond its value, across all productions.
 - No vendor accounts for more than it was paid.
-- A certified production never changes.
+- A certificate is never edited, and its production's portions and rates never change.
 
-**Only tested:** loading the portions, choosing which amounts to rank, breaking ties and building the
-replies; who may see and change what; recognizing a bill that's recorded twice; retries; and
-productions of 100,000 portions, whose report takes about 0.2 s (test/largest.py, which needs psql).
+**Only tested:**
+- That the server agrees with a plain model, on generated runs of bills, claims, statements,
+  withdrawals, corrected locations and certifications. That covers which are accepted, the totals, the
+  report, the walks and each business's lists (src/model.tests).
+- That a business's replies and refusals don't depend on another's suppliers, amounts or markup
+  (src/privacy.tests). NOTES.md lists what does show, such as a producer's totals.
+- Who may see and change what, recognizing a bill that's recorded twice, and retries.
+- Productions of 100,000 portions, whose report takes about 0.2 s (test/largest.py, which needs psql).
