@@ -27,6 +27,14 @@ test "a bill is recorded once, however its number is typed and whoever records i
   })
 }
 
+test "a bill isn't recorded again with the hyphen between its digits left out" {
+  with_server(() => {
+    (pat, sets) = (add_person("pat", :producer), add_vendor("sets", :local))
+    expect pat.record_bill(sets, "INV-2027-0042", 500).status() == 201
+    expect pat.record_bill(sets, "INV20270042", 500).status() == 409
+  })
+}
+
 test "a bill is for some money, and goes from a vendor to another business" {
   with_server(() => {
     (pat, sets) = (add_person("pat", :producer), add_vendor("sets", :local))
