@@ -1,4 +1,5 @@
 import keys
+import tasks
 import server/scenarios
 import ./scenes { add_person, add_vendor, admin, enroll, test_keys, with_server }
 
@@ -32,6 +33,60 @@ test "a bill isn't recorded again with the hyphen between its digits left out" {
     (pat, sets) = (add_person("pat", :producer), add_vendor("sets", :local))
     expect pat.record_bill(sets, "INV-2027-0042", 500).status() == 201
     expect pat.record_bill(sets, "INV20270042", 500).status() == 409
+  })
+}
+
+// What may stand between two characters of a number.
+table Separator | text: Str {
+  nothing       | ""
+  hyphen        | "-"
+  space         | " "
+  comma         | ","
+  slash         | " / "
+}
+
+// One way to type the number AB1234.
+data Typing { is_lower_case: Bool, in_letters: [Separator; 2], in_digits: [Separator; 3] }
+
+fn Typing.number(self) -> Text {
+  var number = "A{@in_letters[0].text}B{@in_letters[1].text}1"
+  for at, separator in @in_digits { number.add("{separator.text}{at + 2}") }
+  if @is_lower_case { number.lower_ascii() } else { number }
+}
+
+fn Typing.breaks(self) -> List<Bool> { @in_digits.map(separator => separator != :nothing) }
+
+// As with 1-23 and 12-3. Any other difference is only in the typing.
+fn Typing.moves_a_break_of(self, other: Typing) -> Bool {
+  @breaks() != other.breaks() and @breaks().count(it => it) == other.breaks().count(it => it)
+}
+
+test "two ways to type a number are two bills only if a break between digits has moved" (
+  typings: [Typing; 4],
+) {
+  with_server(() => {
+    (pat, rival) = (add_person("pat", :producer), add_person("rival", :producer))
+    sets = add_vendor("sets", :local)
+    var recorded = List<Typing>()
+    for at, typing in typings {
+      is_new = recorded.all(earlier => typing.moves_a_break_of(earlier))
+      customer = if at % 2 == 0 { pat } else { rival }
+      reply = customer.record_bill(sets, typing.number(), 500)
+      expect reply.status() == if is_new { 201 } else { 409 }
+      if is_new { recorded.push(typing) }
+    }
+  })
+}
+
+test "when two ways to type a number race, only one is recorded" {
+  with_server(() => {
+    (pat, sets) = (add_person("pat", :producer), add_vendor("sets", :local))
+    numbers = ["1-234", "1234"]
+    statuses = simulate(only: [], () => {
+      tasks.map_index(2, at => pat.record_bill(sets, numbers[at], 500).status())
+    })
+
+    expect statuses.sorted() == [201, 409]
   })
 }
 
