@@ -41,7 +41,8 @@ Rule 7 isn't in SPEC.md, and some things show in spite of it. Are these acceptab
 
 ## Other rules
 - A bill is known by its vendor and its number, whoever records it. Case, spaces and punctuation in
-  the number don't count, except that 1-23 isn't 12-3. A second recording gets 409.
+  the number don't count, except that moving a break between digits makes another number. So 1-23
+  isn't 12-3, but 123 is the same as either. A second recording gets 409.
 - A bill has one customer, who alone can claim it, and that can't be its own vendor.
 - A bill, a portion's amount and a rulebook are never edited. A wrong bill or portion is removed and
   entered again.

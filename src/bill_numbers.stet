@@ -7,7 +7,7 @@ pub type BillNumber = Text
     "must have a letter or a digit, and at most 60 characters"
 
 // Keeps the letters and digits, without their case. It also keeps a break between two digits, since
-// 1-23 and 12-3 are different bills.
+// 1-23 and 12-3 are different bills. The database refuses a key that only adds or drops breaks.
 pub fn key_of(number: Str) -> Text {
   var key = "", ends_in_digit = false, has_break = false
   for char in unicode.name_key(unicode.nfkc(number)).chars {

@@ -157,5 +157,26 @@ pub Migrations is db.Schema {
     ),
     // Otherwise an update could add a portion to a production that's certified or full.
     db_rules.on_update("portion_never_moves", "portion", "new.production_id = old.production_id"),
+    db.step(
+      "index_bill_without_breaks",
+      """
+        create index concurrently if not exists bill_without_breaks
+          on bill (vendor_id, replace(number_key, '-', ''))
+        """,
+    ),
+    // A key keeps the breaks between digits, so that 1-23 isn't 12-3. But 123 may be either of
+    // them, typed without its break, and a unique key can't say that.
+    db_rules.on_insert(
+      "bill_is_not_retyped",
+      "bill",
+      """
+        not exists (
+          select 1 from bill other
+          where other.vendor_id = new.vendor_id
+            and replace(other.number_key, '-', '') = replace(new.number_key, '-', '')
+            and length(other.number_key) <> length(new.number_key))
+        """,
+      message: "That vendor's bill has already been recorded.",
+    ),
   ]
 }
