@@ -35,6 +35,12 @@ test "only staff hand out tokens, and a new token ends the last one" {
   })
 }
 
+test "staff can't give themselves a token for the admin's account" {
+  with_server(() => {
+    expect add_person("sam", :staff).client.post("/accounts/1/token", "").status() == 409
+  })
+}
+
 test "a producer sees the vendors and their own account, and the commission sees everyone" {
   with_server(() => {
     (pat, _) = (add_person("pat", :producer), add_person("rival", :producer))
