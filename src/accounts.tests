@@ -1,8 +1,10 @@
 import keys
 import tasks
-import server/scenarios { anonymous }
+import server/scenarios { TestClient, anonymous }
 import ./money { Split }
-import ./scenes { add_person, add_vendor, admin, enroll, harbor_lights, test_keys, with_server }
+import ./scenes {
+  Party, add_person, add_vendor, admin, enroll, harbor_lights, test_keys, with_server, with_token,
+}
 
 with scenarios, Keys, keys.KeyChecks = test_keys()
 
@@ -32,6 +34,28 @@ test "only staff hand out tokens, and a new token ends the last one" {
     expect admin().post("/accounts/{ada.id}/token", "").status() == 201
     expect ada.client.get("/accounts").status() == 401
     expect admin().post("/accounts/99/token", "").status() == 404
+  })
+}
+
+test "every account has just one token that works, whoever asks for another" {
+  with_server(() => {
+    sam = add_person("sam", :staff)
+    holder = match each(none, some(each(Role.all))) {
+      none => Party { id: 1, client: admin() }
+      some(:vendor) => add_vendor("holder", :local)
+      some(role) => add_person("holder", role)
+    }
+
+    var holders: List<TestClient> = [holder.client]
+    for issuer in [sam.client, admin()] {
+      reply = issuer.post("/accounts/{holder.id}/token", "")
+      if reply.status() == 201 { holders.push(with_token("holder", reply.text_at("token"))) }
+
+      statuses = holders.map(client => client.get("/accounts").status())
+      expect statuses == List.filled(holders.size - 1, 401) + [200]
+    }
+
+    expect holders.size == if holder.id == 1 { 1 } else { 3 }
   })
 }
 
