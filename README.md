@@ -56,7 +56,7 @@ the same `idempotency-key` header is only done once. An error is `{"error": "…
 | Route | Who | What it does |
 |-|-|-|
 | `POST /accounts` | Staff | Adds a `producer`, `vendor`, `auditor` or `staff` |
-| `POST /accounts/:id/token` | Staff | Issues a new token each time, which ends the last one |
+| `POST /accounts/:id/token` | Staff | Issues a new token each time, which ends the last one. The admin's only token is ADMIN_TOKEN |
 | `PUT /accounts/:id/location` | Staff | Corrects a vendor's `location` |
 | `POST /rulebooks`, `POST /productions` | Staff | Sets rates, and enrolls a production |
 | `GET /accounts`, `/rulebooks`, `/productions`, `/bills` | Anyone | Lists those that the caller may see |

@@ -178,5 +178,13 @@ pub Migrations is db.Schema {
         """,
       message: "That vendor's bill has already been recorded.",
     ),
+    // The admin's token is a setting, which a stored one would neither end nor be ended by.
+    db.step("end_stored_admin_token", "update account set token_hash = null where id = 1"),
+    db_rules.always(
+      "admin_has_no_stored_token",
+      "account",
+      "id <> 1 or token_hash is null",
+      message: "The admin's token is changed by setting ADMIN_TOKEN.",
+    ),
   ]
 }
