@@ -1,99 +1,9 @@
 #!/usr/bin/env python3
-"""Runs the built server on the largest productions that it allows, and races two copies of it.
-
-The portions are loaded with psql, since 100,000 requests would take too long. The app's rules are
-paused for the load, which they would check one row at a time.
-"""
-import json
-import os
-import subprocess
-import time
-import urllib.error
-import urllib.request
+"""Runs the built server on the largest productions that it allows, and races two copies of it."""
 from concurrent.futures import ThreadPoolExecutor
 
-ADMIN = "a token for the admin of this script"
-PORTS = [int(os.environ["PORT"]), int(os.environ["PORT"]) + 1]
-MOST_PORTIONS = 100_000
-MOST_CENTS = 100_000_000_000
-
-
-def send(token, method, path, body=None, port=PORTS[0]):
-    request = urllib.request.Request(
-        f"http://127.0.0.1:{port}{path}",
-        method=method,
-        data=None if body is None else json.dumps(body).encode(),
-        headers={"authorization": f"Bearer {token}", "content-type": "application/json"},
-    )
-    try:
-        reply = urllib.request.urlopen(request, timeout=300)
-    except urllib.error.HTTPError as refusal:
-        reply = refusal
-    return reply.status, json.loads(reply.read() or "null")
-
-
-def call(token, method, path, body=None, expect=(200, 201, 204)):
-    began = time.monotonic()
-    status, reply = send(token, method, path, body)
-    print(f"{time.monotonic() - began:6.2f} s  {status} {method} {path}", flush=True)
-    assert status in expect, reply
-    return reply
-
-
-def start(port):
-    settings = {**os.environ, "PORT": str(port), "ADMIN_TOKEN": ADMIN}
-    return subprocess.Popen([os.environ["PROGRAM"]], env=settings)
-
-
-def wait_for(port):
-    for _ in range(600):
-        try:
-            return urllib.request.urlopen(f"http://127.0.0.1:{port}/healthz", timeout=5)
-        except OSError:
-            time.sleep(0.1)
-    raise TimeoutError("the server didn't start")
-
-
-def add_account(name, role, **rest):
-    id = call(ADMIN, "POST", "/accounts", {"name": name, "role": role, **rest})["id"]
-    return id, call(ADMIN, "POST", f"/accounts/{id}/token")["token"]
-
-
-def enroll(producer):
-    rules = {"markup_cap_bps": 1000, "undocumented_allowance_bps": 500}
-    rulebook = call(ADMIN, "POST", "/rulebooks", {"name": "2027", "rules": rules})["id"]
-    body = {"title": "Epic", "producer_id": producer, "rulebook_id": rulebook}
-    return call(ADMIN, "POST", "/productions", body)["id"]
-
-
-def record_bill(token, vendor, number, cents):
-    body = {"vendor_id": vendor, "number": number, "description": "work", "cents": cents}
-    return call(token, "POST", "/bills", body)["id"]
-
-
-def load(first_id, production, parent, vendor, customer, cents, bill="id"):
-    """Adds the most portions, and their bills. From `parent` on, these are SQL in terms of n."""
-    numbers = f"(select n, {first_id} + n as id from generate_series(0, {MOST_PORTIONS - 1}) n) n"
-    subprocess.run(
-        ["psql", "-q", "-o", os.devnull, "-v", "ON_ERROR_STOP=1", os.environ["DATABASE_URL"]],
-        check=True,
-        text=True,
-        input=f"""
-            alter table bill disable trigger user;
-            alter table portion disable trigger user;
-            insert into bill (id, vendor_id, customer_id, number, number_key, description, cents)
-              select id, {vendor}, {customer}, id, id, 'work', {MOST_CENTS} from {numbers}
-              where id = {bill};
-            insert into portion
-              (id, production_id, parent_id, bill_id, vendor_id, customer_id, location, cents)
-              select id, {production}, {parent}, {bill}, {vendor}, {customer}, 'local', {cents}
-              from {numbers};
-            alter table bill enable trigger user;
-            alter table portion enable trigger user;
-            select setval('bill_id_seq', max(id)), setval('portion_id_seq', max(id)) from portion;
-            analyze bill, portion;
-            """,
-    )
+from harness import ADMIN, MOST_CENTS, MOST_PORTIONS, PORTS, add_account, add_vendor, analyze
+from harness import call, enroll, load, record_bill, send, start, wait_for
 
 
 def race_for_one_bill():
@@ -111,10 +21,6 @@ def race_for_one_bill():
     assert call(pats_token, "GET", "/bills")["items"][0]["claimed_cents"] == 994
 
 
-def add_vendor(name):
-    return add_account(name, "vendor", location="local")
-
-
 def deepest_chain():
     """Two vendors pass a job back and forth, and each leaves one cent unexplained."""
     pat, pats_token = add_account("pat", "producer")
@@ -129,6 +35,7 @@ def deepest_chain():
         customer=f"case when n = 0 then {pat} when n % 2 = 0 then {odd} else {even} end",
         cents=f"{MOST_CENTS} - n",
     )
+    analyze()
 
     kept = MOST_CENTS - (MOST_PORTIONS - 1)
     report = call(ADMIN, "GET", f"/productions/{film}/report?limit=100")
@@ -163,6 +70,7 @@ def widest_job():
         cents=f"case when n = 0 then {MOST_PORTIONS} else 1 end",
         bill=f"least(id, {top + 1})",
     )
+    analyze()
 
     assert len(call(ADMIN, "GET", f"/portions/{top}/costs")["items"]) == 100
     assert call(sets_token, "GET", "/jobs")["items"][0]["unexplained_cents"] == 1
@@ -175,6 +83,7 @@ def most_invoices():
     (pat, pats_token), (sets, sets_token) = add_account("pat", "producer"), add_vendor("sets")
     film, first = enroll(pat), 2_000_000
     load(first, film, parent="null", vendor=sets, customer=pat, cents=MOST_CENTS)
+    analyze()
 
     report = call(ADMIN, "GET", f"/productions/{film}/report?limit=100")
     assert report["total"]["claimed_cents"] == MOST_PORTIONS * MOST_CENTS

@@ -1,0 +1,101 @@
+"""What the scripts share: starting the built server, calling it, and loading rows with psql."""
+import json
+import os
+import subprocess
+import time
+import urllib.error
+import urllib.request
+
+ADMIN = "a token for the admin of this script"
+PORTS = [int(os.environ["PORT"]), int(os.environ["PORT"]) + 1]
+MOST_PORTIONS = 100_000
+MOST_CENTS = 100_000_000_000
+
+
+def send(token, method, path, body=None, port=PORTS[0]):
+    request = urllib.request.Request(
+        f"http://127.0.0.1:{port}{path}",
+        method=method,
+        data=None if body is None else json.dumps(body).encode(),
+        headers={"authorization": f"Bearer {token}", "content-type": "application/json"},
+    )
+    try:
+        reply = urllib.request.urlopen(request, timeout=300)
+    except urllib.error.HTTPError as refusal:
+        reply = refusal
+    return reply.status, json.loads(reply.read() or "null")
+
+
+def call(token, method, path, body=None, expect=(200, 201, 204)):
+    began = time.monotonic()
+    status, reply = send(token, method, path, body)
+    print(f"{time.monotonic() - began:6.2f} s  {status} {method} {path}", flush=True)
+    assert status in expect, reply
+    return reply
+
+
+def start(port):
+    settings = {**os.environ, "PORT": str(port), "ADMIN_TOKEN": ADMIN}
+    return subprocess.Popen([os.environ["PROGRAM"]], env=settings)
+
+
+def wait_for(port):
+    for _ in range(600):
+        try:
+            return urllib.request.urlopen(f"http://127.0.0.1:{port}/healthz", timeout=5)
+        except OSError:
+            time.sleep(0.1)
+    raise TimeoutError("the server didn't start")
+
+
+def add_account(name, role, **rest):
+    id = call(ADMIN, "POST", "/accounts", {"name": name, "role": role, **rest})["id"]
+    return id, call(ADMIN, "POST", f"/accounts/{id}/token")["token"]
+
+
+def add_vendor(name):
+    return add_account(name, "vendor", location="local")
+
+
+def enroll(producer):
+    rules = {"markup_cap_bps": 1000, "undocumented_allowance_bps": 500}
+    rulebook = call(ADMIN, "POST", "/rulebooks", {"name": "2027", "rules": rules})["id"]
+    body = {"title": "Epic", "producer_id": producer, "rulebook_id": rulebook}
+    return call(ADMIN, "POST", "/productions", body)["id"]
+
+
+def record_bill(token, vendor, number, cents):
+    body = {"vendor_id": vendor, "number": number, "description": "work", "cents": cents}
+    return call(token, "POST", "/bills", body)["id"]
+
+
+def sql(statements):
+    psql = ["psql", "-qAt", "-v", "ON_ERROR_STOP=1", os.environ["DATABASE_URL"]]
+    return subprocess.check_output(psql, input=statements, text=True).strip()
+
+
+def load(first_id, production, parent, vendor, customer, cents, bill="id", count=MOST_PORTIONS):
+    """Adds portions, and their bills. From `production` to `bill`, these are SQL in terms of n.
+
+    That many requests would take too long. The app's rules are paused for the load, which they
+    would check one row at a time.
+    """
+    numbers = f"(select n, {first_id} + n as id from generate_series(0, {count - 1}) n) n"
+    sql(f"""
+        alter table bill disable trigger user;
+        alter table portion disable trigger user;
+        insert into bill (id, vendor_id, customer_id, number, number_key, description, cents)
+          select id, {vendor}, {customer}, id, id, 'work', {MOST_CENTS} from {numbers}
+          where id = {bill};
+        insert into portion
+          (id, production_id, parent_id, bill_id, vendor_id, customer_id, location, cents)
+          select id, {production}, {parent}, {bill}, {vendor}, {customer}, 'local', {cents}
+          from {numbers};
+        alter table bill enable trigger user;
+        alter table portion enable trigger user;
+        select setval('bill_id_seq', max(id)), setval('portion_id_seq', max(id)) from portion;
+        """)
+
+
+def analyze():
+    sql("analyze bill, portion")
