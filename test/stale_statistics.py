@@ -5,13 +5,14 @@ Postgres only analyzes a table again once a tenth of it has changed, so that's u
 production. Work is counted in rows read, which doesn't depend on the machine's speed.
 """
 import contextlib
-import time
 
-from harness import PORTS, add_account, add_vendor, analyze, call, enroll, load, sql, start
-from harness import wait_for
+from harness import ADMIN, PORTS, add_account, add_vendor, analyze, call, enroll, load, sql
+from harness import start, wait_for
 
 PORTIONS = 2_000
 MOST_READS_EACH = 20
+
+failures = []
 
 
 @contextlib.contextmanager
@@ -26,12 +27,17 @@ def serving():
 
 
 def rows_read():
-    # A connection's counts are only sure to be added in once it has closed.
-    others = "usename = current_user and datname = current_database() and pid <> pg_backend_pid()"
-    while sql(f"select count(*) from pg_stat_activity where {others}") != "0":
-        time.sleep(0.02)
-    scanned = sql("select sum(seq_tup_read) from pg_stat_user_tables")
-    return int(scanned) + int(sql("select sum(idx_tup_read) from pg_stat_user_indexes"))
+    """Returns how many rows have been read. A connection adds its counts when it closes."""
+    return int(sql("""
+        do $$ begin
+          while exists (select from pg_stat_activity where usename = current_user
+              and datname = current_database() and pid <> pg_backend_pid()) loop
+            perform pg_sleep(0.01), pg_stat_clear_snapshot();
+          end loop;
+        end $$;
+        select (select sum(seq_tup_read) from pg_stat_user_tables)
+          + (select sum(idx_tup_read) from pg_stat_user_indexes)
+        """))
 
 
 def check_work(token, method, path, body=None):
@@ -39,31 +45,64 @@ def check_work(token, method, path, body=None):
     with serving():
         call(token, method, path, body)
     reads = rows_read() - before
-    assert 0 < reads <= MOST_READS_EACH * PORTIONS, f"{method} {path} read {reads} rows"
+    if not 0 < reads <= MOST_READS_EACH * PORTIONS:
+        failures.append(f"{method} {path} read {reads} rows")
 
 
-def add_production(top):
-    """One invoice has 100 costs, and they share all of the other portions as theirs."""
+def add_production(top, parent, depth, bill="n"):
+    """Returns its id and its businesses. After `top`, these are SQL in terms of n, from 0."""
     with serving():
-        pat, pats_token = add_account("pat", "producer")
-        (sets, _), (mill, _), (mine, _) = map(add_vendor, ["sets", "mill", "mine"])
-        film = enroll(pat)
+        producer, even, odd = add_account("pat", "producer"), add_vendor("even"), add_vendor("odd")
+        film = enroll(producer[0])
     load(
         top,
         film,
-        parent=f"case when n > 100 then {top} + 1 + n % 100 when n > 0 then {top} end",
-        vendor=f"case when n > 100 then {mine} when n > 0 then {mill} else {sets} end",
-        customer=f"case when n > 100 then {mill} when n > 0 then {sets} else {pat} end",
-        cents="case when n > 100 then 1 when n > 0 then 1000 else 1000000 end",
+        parent=f"case when n > 0 then {top} + {parent} end",
+        vendor=f"case when {depth} % 2 = 0 then {even[0]} else {odd[0]} end",
+        customer=f"""case when n = 0 then {producer[0]}
+            when {depth} % 2 = 0 then {odd[0]} else {even[0]} end""",
+        cents=f"case when n = 0 then 1000000 when {depth} = 1 and n <= 100 then 2000 else 1 end",
+        bill=f"{top} + {bill}",
         count=PORTIONS,
     )
-    return pats_token
+    return film, producer, even, odd
 
 
+def check_routes(top, shape):
+    film, (_, pats_token), (even, evens_token), (odd, odds_token) = add_production(top, **shape)
+    check_work(pats_token, "GET", f"/productions/{film}/total")
+    check_work(ADMIN, "GET", f"/productions/{film}/report?limit=100")
+    check_work(ADMIN, "GET", f"/productions/{film}/invoices")
+    check_work(ADMIN, "GET", f"/portions/{top}/costs")
+    check_work(ADMIN, "GET", f"/portions/{top + PORTIONS - 1}/path")
+    for path in ["/bills", "/portions", "/jobs"]:
+        for token in [evens_token, odds_token]:
+            check_work(token, "GET", path)
+
+    statement = {"own_work_cents": 1, "markup_cents": 0, "evidence": "payroll"}
+    check_work(evens_token, "PUT", f"/portions/{top}/statement", statement)
+    check_work(evens_token, "POST", f"/portions/{top}/costs", {"bill_id": top + 1, "cents": 1})
+    check_work(pats_token, "POST", f"/productions/{film}/invoices", {"bill_id": top, "cents": 1})
+    for vendor in [even, odd]:
+        check_work(ADMIN, "PUT", f"/accounts/{vendor}/location", {"location": "outside"})
+    check_work(pats_token, "DELETE", f"/portions/{top}")
+
+
+DEEP = {"parent": "n - 1", "depth": "n"}
+WIDE = {"parent": "0", "depth": "least(n, 1)"}
+BUSHY = {
+    "parent": "case when n > 100 then 1 + n % 100 else 0 end",
+    "depth": "case when n > 100 then 2 else least(n, 1) end",
+}
+
+# In these, a job or a bill has many portions. So to Postgres, an index that leads to a business or
+# a production that it hasn't seen looks like the better way to find them.
 for older in range(1, 13):
-    add_production(older * PORTIONS)
+    add_production(older * PORTIONS, **BUSHY, bill="case when n > 200 then 101 + n % 100 else n end")
+sql("alter table bill set (autovacuum_enabled = false)")
 sql("alter table portion set (autovacuum_enabled = false)")
 analyze()
 
-top = 1_000_000
-check_work(add_production(top), "DELETE", f"/portions/{top}")
+for at, shape in enumerate([BUSHY, WIDE, DEEP], 1):
+    check_routes(at * 1_000_000, shape)
+assert not failures, "\n".join(failures)
