@@ -153,6 +153,13 @@ pub fn visible_portions(user: User) -> Rows<Portions> {
   Portions.rows().where_any(["customer_id = {user.id}", "vendor_id = {user.id}"]).read_only()
 }
 
+// The same rows, for a subquery that finds them by their bill or their parent. No index fits this
+// condition, or Postgres might go through all of a new business's portions each time.
+pub fn visible_portions_to_sum(user: User) -> Rows<Portions> {
+  if user.is_commission() { return Portions.rows().read_only() }
+  Portions.rows().where("{user.id} = any(array[customer_id, vendor_id])").read_only()
+}
+
 pub fn claimed_portions(user: User) -> Writable<Portions, Everyone> {
   user.require_business()
   Portions.rows().restrict_to("customer_id = {user.id}")

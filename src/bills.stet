@@ -29,7 +29,7 @@ data Bill is Json, Row {
 fn list_bills(user: User, paging: Paging) -> Page<Bill> {
   bills: Rows<Bill> = """
     select id, vendor_id, customer_id, number, description, cents,
-      (select coalesce(sum(portion.cents), 0)::bigint from {access.visible_portions(user)}
+      (select coalesce(sum(portion.cents), 0)::bigint from {access.visible_portions_to_sum(user)}
         where portion.bill_id = bill.id) as claimed_cents
     from {access.visible_bills(user)}
     """

@@ -186,5 +186,31 @@ pub Migrations is db.Schema {
       "id <> 1 or token_hash is null",
       message: "The admin's token is changed by setting ADMIN_TOKEN.",
     ),
+    // A cascade looks for each portion's costs by all of the key's columns. For a production that
+    // it has no statistics about, Postgres would go through the whole production each time. So the
+    // key is the parent alone, and a rule says the rest.
+    db_rules.always(
+      "cost_belongs_to_its_job",
+      "portion",
+      """
+        parent_id is null
+          or (select (job.production_id, job.vendor_id) = (portion.production_id, portion.customer_id)
+            from portion job where job.id = portion.parent_id)
+        """,
+    ),
+    db.step(
+      "key_on_parent_alone",
+      """
+        alter table portion
+          add constraint portion_parent_id_fkey
+            foreign key (parent_id) references portion on delete cascade not valid,
+          drop constraint portion_parent_id_production_id_customer_id_fkey,
+          drop constraint portion_id_production_id_vendor_id_key
+        """,
+    ),
+    db.step(
+      "validate_parent_key",
+      "alter table portion validate constraint portion_parent_id_fkey",
+    ),
   ]
 }

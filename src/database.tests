@@ -33,11 +33,22 @@ test "the database only holds trees that can be followed" {
         .contains("portion_check")
     }
 
-    // These are a parent that's missing, another vendor's job, and a job of another production.
-    for (cost, parent) in [(middle, 0), (bottom, top), (its_cost, top)] {
-      expect refusal_of("update portion set parent_id = {parent} where id = {cost}")
-        .contains("portion_parent_id")
+    expect refusal_of("update portion set parent_id = 0 where id = {middle}")
+      .contains("portion_parent_id")
+
+    // These are another vendor's job, and a job of another production.
+    _ = film.sets.state(top)  // This leaves room for them, so that no other rule is broken.
+    for cost in [bottom, its_cost] {
+      expect refusal_of("update portion set parent_id = {top} where id = {cost}")
+        .contains("cost_belongs_to_its_job")
     }
+
+    // Nor can a job pass to another vendor, and leave its costs behind.
+    bill = film.producer.record_bill(film.catering, "spare", 800).int_at("id")
+    expect refusal_of("""
+      update portion set bill_id = {bill}, vendor_id = {film.catering.id} where id = {elsewhere}
+      """)
+      .contains("cost_belongs_to_its_job")
 
     expect refusal_of("update portion set cents = 0 where id = {its_cost}")
       .contains("portion_cents")

@@ -33,7 +33,7 @@ fn list_jobs(user: User, paging: Paging) -> Page<Listed> {
       passed_on_cents, cents - own_work_cents - markup_cents - passed_on_cents as unexplained_cents
     from {access.own_jobs(user)} job, lateral (
       select coalesce(sum(cost.cents), 0)::bigint as passed_on_cents
-      from {access.claimed_portions(user)} cost where cost.parent_id = job.id) costs
+      from {access.visible_portions_to_sum(user)} cost where cost.parent_id = job.id) costs
     """
   db.page<Listed>(jobs, "portion_id", paging.page())
 }
