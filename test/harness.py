@@ -1,4 +1,5 @@
 """What the scripts share: starting the built server, calling it, and loading rows with psql."""
+import contextlib
 import json
 import os
 import subprocess
@@ -34,9 +35,16 @@ def call(token, method, path, body=None, expect=(200, 201, 204)):
     return reply
 
 
-def start(port):
+@contextlib.contextmanager
+def serving(port=PORTS[0]):
     settings = {**os.environ, "PORT": str(port), "ADMIN_TOKEN": ADMIN}
-    return subprocess.Popen([os.environ["PROGRAM"]], env=settings)
+    server = subprocess.Popen([os.environ["PROGRAM"]], env=settings)
+    try:
+        wait_for(port)
+        yield
+    finally:
+        server.terminate()
+        server.wait()
 
 
 def wait_for(port):

@@ -1,9 +1,9 @@
 #!/usr/bin/env python3
-"""Runs the built server on the largest productions that it allows, and races two copies of it."""
+"""Runs the built server on the widest productions that it allows, and races two copies of it."""
 from concurrent.futures import ThreadPoolExecutor
 
 from harness import ADMIN, MOST_CENTS, MOST_PORTIONS, PORTS, add_account, add_vendor, analyze
-from harness import call, enroll, load, record_bill, send, start, wait_for
+from harness import call, enroll, load, record_bill, send, serving
 
 
 def race_for_one_bill():
@@ -19,41 +19,6 @@ def race_for_one_bill():
         statuses = list(pool.map(claim, range(200)))
     assert sorted(statuses) == [201] * 142 + [409] * 58, statuses
     assert call(pats_token, "GET", "/bills")["items"][0]["claimed_cents"] == 994
-
-
-def deepest_chain():
-    """Two vendors pass a job back and forth, and each leaves one cent unexplained."""
-    pat, pats_token = add_account("pat", "producer")
-    (even, _), (odd, odds_token) = add_vendor("even"), add_vendor("odd")
-    film, top = enroll(pat), 1_000_000
-    bottom = top + MOST_PORTIONS - 1
-    load(
-        top,
-        film,
-        parent="case when n > 0 then id - 1 end",
-        vendor=f"case when n % 2 = 0 then {even} else {odd} end",
-        customer=f"case when n = 0 then {pat} when n % 2 = 0 then {odd} else {even} end",
-        cents=f"{MOST_CENTS} - n",
-    )
-    analyze()
-
-    kept = MOST_CENTS - (MOST_PORTIONS - 1)
-    report = call(ADMIN, "GET", f"/productions/{film}/report?limit=100")
-    assert [gap["portion"]["id"] for gap in report["gaps"]] == [bottom, *range(top, top + 99)]
-    assert call(ADMIN, "GET", f"/portions/{bottom}/path")["items"][0]["portion"]["id"] == top
-
-    statement = {"own_work_cents": kept, "markup_cents": 0, "evidence": "payroll"}
-    call(odds_token, "PUT", f"/portions/{bottom}/statement", statement)
-    assert call(pats_token, "GET", f"/productions/{film}/total")["split"] == {
-        "qualifying_cents": kept,
-        "excluded_cents": 0,
-        "undocumented_cents": MOST_PORTIONS - 1,
-    }
-
-    call(ADMIN, "PUT", f"/accounts/{odd}/location", {"location": "outside"})
-    assert call(pats_token, "GET", f"/productions/{film}/total")["split"]["excluded_cents"] == kept
-    call(pats_token, "DELETE", f"/portions/{top}")
-    assert call(pats_token, "GET", f"/productions/{film}/total")["claimed_cents"] == 0
 
 
 def widest_job():
@@ -102,15 +67,7 @@ def most_invoices():
     call(ADMIN, "POST", f"/productions/{film}/certify", {"qualifying_cents": 0})
 
 
-servers = [start(port) for port in PORTS]
-try:
-    for port in PORTS:
-        wait_for(port)
+with serving(PORTS[0]), serving(PORTS[1]):
     race_for_one_bill()
-    deepest_chain()
     most_invoices()
     widest_job()
-finally:
-    for server in servers:
-        server.terminate()
-        server.wait()

@@ -4,26 +4,12 @@
 Postgres only analyzes a table again once a tenth of it has changed, so that's usual for a new
 production. Work is counted in rows read, which doesn't depend on the machine's speed.
 """
-import contextlib
-
-from harness import ADMIN, PORTS, add_account, add_vendor, analyze, call, enroll, load, sql
-from harness import start, wait_for
+from harness import ADMIN, add_account, add_vendor, analyze, call, enroll, load, serving, sql
 
 PORTIONS = 2_000
 MOST_READS_EACH = 20
 
 failures = []
-
-
-@contextlib.contextmanager
-def serving():
-    server = start(PORTS[0])
-    try:
-        wait_for(PORTS[0])
-        yield
-    finally:
-        server.kill()
-        server.wait()
 
 
 def rows_read():
@@ -97,8 +83,9 @@ BUSHY = {
 
 # In these, a job or a bill has many portions. So to Postgres, an index that leads to a business or
 # a production that it hasn't seen looks like the better way to find them.
+shared_bill = "case when n > 200 then 101 + n % 100 else n end"
 for older in range(1, 13):
-    add_production(older * PORTIONS, **BUSHY, bill="case when n > 200 then 101 + n % 100 else n end")
+    add_production(older * PORTIONS, **BUSHY, bill=shared_bill)
 sql("alter table bill set (autovacuum_enabled = false)")
 sql("alter table portion set (autovacuum_enabled = false)")
 analyze()
