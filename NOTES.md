@@ -6,16 +6,32 @@ the readings that the program takes.
 
 - **What is markup capped against?** Against all the suppliers' bills that the vendor attached,
   wherever those suppliers are, since a local vendor's markup stays in the region either way. The
-  cap applies at each level, so a chain of local vendors earns it once each.
+  cap applies at each level, even to a vendor that's already in the chain. So two local vendors that
+  pass a job back and forth get round it: under a 10% cap, eight levels make a 100% markup qualify in
+  full. The alternative is to cap a whole chain's markup against the costs at its foot.
 - **Does any spending qualify without paperwork?** Only a local vendor's, and only up to a share of
   the work that it documented as its own. So a vendor that has filed nothing gets nothing. The
-  commission can set that share to zero.
+  vendor gains by leaving a small outside bill unattached, since that money then qualifies, in spite
+  of rule 3. The commission can set that share to zero.
 - **Is an outside vendor's unexplained money excluded or undocumented?** Undocumented, since
   paperwork could still show that it came back to the region.
 - **Is a local supplier's bill enough to count as local spending?** No. That supplier may have passed
   the money on too, so it has to account for it like any other vendor.
 - **Who says what a bill is worth?** The customer who records it. The vendor that issued it can see
   it, and auditors can check it against the paper. The service holds references, and not scans.
+  So any business can record a vendor's number first, which shuts out the real customer. Only staff
+  can undo that, and not once the bill is in a certified production. The alternative is to have the
+  vendor confirm each bill, which would also check its value.
+- **When are two numbers the same bill?** Rule 2 rests on this (see "Other rules"). A vendor that
+  really has both 12-1 and 121 has the second refused, and so does one whose numbers differ only in a
+  Hindi or Thai vowel sign. But 042 and 42 are two bills, as are look-alike letters and the digits of
+  different scripts, so an auditor has to spot those. Changing that means new keys for stored bills.
+- **What does a certificate vouch for?** Only the qualifying total that the auditor sends. Paperwork
+  that's swapped after their review is certified too, if that total comes out the same. The
+  alternative is to refuse after any change.
+- **May one vendor fill a production?** A vendor at any depth can use up its 100,000 portions a cent
+  at a time. Nobody can then add one until that branch is withdrawn. Nothing limits a business's
+  bills either. The alternative is a quota for each business.
 
 Rule 7 isn't in SPEC.md, and some things show in spite of it. Are these acceptable?
 
@@ -27,6 +43,8 @@ Rule 7 isn't in SPEC.md, and some things show in spite of it. Are these acceptab
   not by whom or for how much. Rule 2 needs that refusal.
 - **Counts show.** Ids count up, so they tell how many bills and portions everyone has added, and a
   refusal tells when a production has reached its limit of portions.
+- **Staff can act as any business,** by issuing its token and keeping it. That ends the business's own
+  token, but the paperwork doesn't record who filed it.
 
 ## Rules that must always hold
 1. Every claimed cent is qualifying, excluded or undocumented, and only one of them.

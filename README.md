@@ -79,9 +79,9 @@ and `branch` is all of it, wherever it went.
 
 ## How we know it's right
 **Proved,** of the calculation (src/rules.stet, src/spend.stet and src/spend_claims.stet):
-- It finishes, with no panic or overflow, on every tree that the database allows. That's up to
-  100,000 portions, where each cost has an older parent, and no vendor accounts for more than it was
-  paid. So the rest of this list holds for all of those.
+- Working out the splits and the total finishes, with no panic or overflow, on every tree that the
+  database allows. That's up to 100,000 portions, where each cost has an older parent, and no vendor
+  accounts for more than it was paid. So the rest of this list holds for all of those.
 - Each portion's qualifying, excluded and undocumented cents are never negative, and add up to
   exactly its amount. The production's three totals add up to exactly its invoices, and each is the
   sum of what its vendors kept in that class.
@@ -99,10 +99,12 @@ and `branch` is all of it, wherever it went.
 
 **Where the proofs stop.** They can't see into SQL. So it's only tested that the database holds no
 other kind of tree, that the right portions and rulebook are loaded, newest first, and that each gap's
-paperwork is found. Passing the total on to a reply or a certificate is only tested too.
+paperwork is found. It's also only tested that all of those portions are passed to the calculation,
+that its total reaches the reply or the certificate, and that the walks show the right portions.
 
 **Checked by the database on every write,** and tested with plain SQL and with requests that race:
-- A bill is never claimed beyond its value, across all productions.
+- A bill is never claimed beyond its value, across all productions. A copy that's recorded under
+  another number counts as another bill (NOTES.md).
 - No vendor accounts for more than it was paid.
 - A certificate is never edited, and its production's portions and rates never change.
 
@@ -112,5 +114,8 @@ paperwork is found. Passing the total on to a reply or a certificate is only tes
   report, the walks and each business's lists (src/model.tests).
 - That a business's replies and refusals don't depend on another's suppliers, amounts or markup
   (src/privacy.tests). NOTES.md lists what does show, such as a producer's totals.
-- Who may see and change what, recognizing a bill that's recorded twice, and retries.
-- Productions of 100,000 portions, whose report takes about 0.2 s (test/largest.py, which needs psql).
+- Who may see and change what, that an account has only one token, recognizing a bill that's recorded
+  twice, and retries.
+- Productions of 100,000 portions, whose report takes about 0.2 s (test/largest.py and
+  test/deepest.py), and that the work on a new production grows in step with its size
+  (test/stale_statistics.py). Those need psql.
