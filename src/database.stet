@@ -97,8 +97,7 @@ pub Migrations is db.Schema {
           add evidence text
         """,
     ),
-    // The key on the parent makes a portion's customer the vendor of its parent, in the same
-    // production. A parent is always older, so there are no cycles.
+    // A parent is always older, so there are no cycles. key_on_parent_alone replaces these keys.
     db.step(
       "add_parent",
       """
