@@ -1,6 +1,6 @@
 import keys
 import server/scenarios
-import ./scenes { add_person, add_vendor, enroll, harbor_lights, test_keys, with_server }
+import ./scenes { add_person, add_vendor, admin, enroll, harbor_lights, test_keys, with_server }
 
 with scenarios, Keys, keys.KeyChecks = test_keys()
 
@@ -43,5 +43,61 @@ test "each production is judged by its own rulebook, on its own portion of a sha
     _ = sets.state(pat.submit(series, bill, 1_040).int_at("id"), own_work: 1_000)
     expect pat.total_of(film) == Split { qualifying: 1_050 }
     expect pat.total_of(series) == Split { qualifying: 1_000, undocumented: 40 }
+  })
+}
+
+// What stopped at each vendor, from the invoice down to this portion.
+fn kept_down_to(portion_id: Int) -> List<Split> {
+  path = json.parse(admin().get("/portions/{portion_id}/path").body)
+  path.at("items").items().map(item => item.at("kept").decode<Split>())
+}
+
+test "two local vendors that pass a job back and forth share one markup cap" {
+  with_server(() => {
+    pat = add_person("pat", :producer)
+    (a, b, x) = (add_vendor("a", :local), add_vendor("b", :local), add_vendor("x", :outside))
+    film = enroll("film", pat, allowance_bps: 0)
+
+    at_a = pat.invoice_from(a, film, 133_100)
+    at_b = a.cost_from(b, at_a, 121_000)
+    at_a_again = b.cost_from(a, at_b, 110_000)
+    at_x = a.cost_from(x, at_a_again, 100_000)
+    _ = a.state(at_a, markup: 12_100)
+    _ = b.state(at_b, markup: 11_000)
+    _ = a.state(at_a_again, markup: 10_000)
+    _ = x.state(at_x, own_work: 100_000)
+
+    expect pat.total_of(film) == Split { qualifying: 12_100, excluded: 121_000 }
+    expect kept_down_to(at_x) == [
+      Split { qualifying: 1_100, excluded: 11_000 },
+      Split { qualifying: 1_000, excluded: 10_000 },
+      Split { qualifying: 10_000 },
+      Split { excluded: 100_000 },
+    ]
+  })
+}
+
+test "markup beneath an outside vendor uses up the cap, and markup that's excluded doesn't" {
+  with_server(() => {
+    (pat, x) = (add_person("pat", :producer), add_vendor("x", :outside))
+    (a, b) = (add_vendor("a", :local), add_vendor("b", :local))
+    (c, d) = (add_vendor("c", :local), add_vendor("d", :local))
+    film = enroll("film", pat, allowance_bps: 0)
+
+    at_a = pat.invoice_from(a, film, 100_000)
+    at_x = a.cost_from(x, at_a, 50_000)
+    at_b = x.cost_from(b, at_x, 44_000)
+    _ = a.state(at_a, own_work: 10_000, markup: 10_000)
+    _ = c.state(a.cost_from(c, at_a, 30_000), own_work: 25_000, markup: 5_000)
+    _ = x.state(at_x, own_work: 6_000)
+    _ = b.state(at_b, markup: 4_000)
+    _ = d.state(b.cost_from(d, at_b, 40_000), own_work: 40_000)
+
+    expect pat.total_of(film) == Split { qualifying: 83_000, excluded: 17_000 }
+    expect kept_down_to(at_a) == [Split { qualifying: 14_000, excluded: 6_000 }]
+
+    _ = b.state(at_b)
+    expect pat.total_of(film) == Split { qualifying: 83_000, excluded: 13_000, undocumented: 4_000 }
+    expect kept_down_to(at_a) == [Split { qualifying: 18_000, excluded: 2_000 }]
   })
 }
