@@ -86,13 +86,23 @@ fn Model.unexplained_in(self, job: Entry) -> Int {
   job.cents - job.own_work - job.markup - @passed_on_by(job)
 }
 
+fn Model.cap_on(self, job: Entry) -> Int {
+  @passed_on_by(job) * @productions[job.production].cap_percent / 100
+}
+
+fn Model.qualifying_markup_of(self, job: Entry) -> Int {
+  if @productions[job.production].locations[job.bill.vendor] == :outside { return 0 }
+  beneath = @entries.filter(entry => entry.above.has(job.id))
+  min(job.markup, @cap_on(job) - beneath.sum(entry => @qualifying_markup_of(entry)))
+}
+
 fn Model.kept_in(self, job: Entry) -> Split {
   production = @productions[job.production]
   if production.locations[job.bill.vendor] == :outside {
     return Split { excluded: job.own_work + job.markup, undocumented: @unexplained_in(job) }
   }
 
-  excluded = max(job.markup - @passed_on_by(job) * production.cap_percent / 100, 0)
+  excluded = job.markup - @qualifying_markup_of(job)
   undocumented = max(@unexplained_in(job) - job.own_work * production.allowance_percent / 100, 0)
   Split {
     qualifying: job.cents - @passed_on_by(job) - excluded - undocumented,
@@ -432,9 +442,13 @@ test "they agree through a long run, which meets every outcome" {
       expect model.outcomes.has("{request} 201") and model.outcomes.has("{request} 409")
     }
 
-    // There's a deep chain, markup on both sides of a cap, and an allowance that ran out.
+    // There's a deep chain, markup on both sides of a cap, a cap that was partly used further down,
+    // and an allowance that ran out.
     expect model.entries.any(entry => entry.above.size >= 3)
     expect model.entries.any(entry => 0 < model.kept_in(entry).excluded < entry.markup)
+    expect model.entries.any(
+      entry => 0 < model.qualifying_markup_of(entry) < min(entry.markup, model.cap_on(entry))
+    )
     expect model.entries.any(
       entry => 0 < model.kept_in(entry).undocumented < model.unexplained_in(entry)
     )

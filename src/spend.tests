@@ -68,35 +68,39 @@ fn tree_of(steps: Steps) -> List<Portion> {
   portions
 }
 
-fn classes_of(rules: Rules, portions: [Portion], top: Portion) -> List<Class> {
+data Cent { class: Class, is_markup: Bool = false }
+
+fn cents_of(rules: Rules, portions: [Portion], top: Portion) -> List<Cent> {
   (job, is_local) = (top.job, top.job.location == :local)
   var cents = portions
     .filter(each => each.parent_id == top.id)
-    .flat_map(each => classes_of(rules, portions, each))
+    .flat_map(each => cents_of(rules, portions, each))
   paid_out = cents.size
+  cap_used = cents.count(cent => cent.is_markup and cent.class == :qualifying)
 
   for _ in 0..job.own_work_cents {
-    cents.push(if is_local { :qualifying } else { :excluded })
+    cents.push(Cent { class: if is_local { :qualifying } else { :excluded } })
   }
 
   for nth in 1..=job.markup_cents {
-    is_under_cap = nth * 10_000 <= paid_out * rules.markup_cap_bps
-    cents.push(if is_local and is_under_cap { :qualifying } else { :excluded })
+    is_under_cap = (cap_used + nth) * 10_000 <= paid_out * rules.markup_cap_bps
+    class: Class = if is_local and is_under_cap { :qualifying } else { :excluded }
+    cents.push(Cent { class, is_markup: true })
   }
 
   for nth in 1..=job.cents - cents.size {
     is_allowed = nth * 10_000 <= job.own_work_cents * rules.undocumented_allowance_bps
-    cents.push(if is_local and is_allowed { :qualifying } else { :undocumented })
+    cents.push(Cent { class: if is_local and is_allowed { :qualifying } else { :undocumented } })
   }
 
   cents
 }
 
-fn count_up(cents: [Class]) -> Split {
+fn count_up(cents: [Cent]) -> Split {
   Split {
-    qualifying: cents.count(class => class == :qualifying),
-    excluded: cents.count(class => class == :excluded),
-    undocumented: cents.count(class => class == :undocumented),
+    qualifying: cents.count(cent => cent.class == :qualifying),
+    excluded: cents.count(cent => cent.class == :excluded),
+    undocumented: cents.count(cent => cent.class == :undocumented),
   }
 }
 
@@ -104,12 +108,12 @@ test "every branch and the total agree with the model" (rules: Rules, steps: Ste
   portions = tree_of(steps)
   findings = follow(rules, portions.reversed())
   for finding in findings {
-    expect finding.branch == count_up(classes_of(rules, portions, finding.portion))
+    expect finding.branch == count_up(cents_of(rules, portions, finding.portion))
   }
 
   total = total_of(findings)
   invoices = portions.filter(each => each.parent_id is none)
-  expect total == count_up(invoices.flat_map(each => classes_of(rules, portions, each)))
+  expect total == count_up(invoices.flat_map(each => cents_of(rules, portions, each)))
 
   // Every undocumented cent is at one vendor, so the gaps add up to the total.
   expect total.undocumented == findings.sum(finding => finding.kept.undocumented)

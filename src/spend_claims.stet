@@ -49,6 +49,34 @@ pub proof fn nothing_qualifies_without_a_local_statement(
   }
 }
 
+// The part of a vendor's stated markup that wasn't excluded.
+spec fn Finding.qualifying_markup(self) -> Int {
+  if @portion.job.location == :local { @portion.job.markup_cents - @kept.excluded } else { 0 }
+}
+
+// The markup that qualifies anywhere beneath a portion, however far down. A cost's own costs are
+// newer than it is, so they come before it.
+spec fn markup_beneath(newest_first: [Finding], id: Int) -> Int {
+  oldest = newest_first.last() else return 0
+  newer = newest_first[..newest_first.size - 1]
+  markup_beneath(newer, id)
+    + if oldest.portion.parent_id == id {
+      oldest.qualifying_markup() + markup_beneath(newer, oldest.portion.id)
+    } else {
+      0
+    }
+}
+
+// However many vendors a job passes through, their markup is capped by what the first one paid out.
+pub proof fn a_branch_stays_under_the_cap(rules: Rules, newest_first: [Portion], top: Size) {
+  require is_newest_first(newest_first), top < newest_first.size
+
+  claim if follow(rules, newest_first) returns findings {
+    (findings[top].qualifying_markup() + markup_beneath(findings, newest_first[top].id)) * 10_000
+      <= paid_out_by(newest_first, newest_first[top].id) * rules.markup_cap_bps
+  }
+}
+
 // ## A production
 
 // What a portion's vendor paid to its suppliers.
