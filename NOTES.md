@@ -4,11 +4,6 @@
 SPEC.md names rules on location, markup and undocumented spending, but doesn't give them. These are
 the readings that the program takes.
 
-- **What is markup capped against?** Against all the suppliers' bills that the vendor attached,
-  wherever those suppliers are, since a local vendor's markup stays in the region either way. The
-  cap applies at each level, even to a vendor that's already in the chain. So two local vendors that
-  pass a job back and forth get round it: under a 10% cap, eight levels make a 100% markup qualify in
-  full. The alternative is to cap a whole chain's markup against the costs at its foot.
 - **Does any spending qualify without paperwork?** Only a local vendor's, and only up to a share of
   the work that it documented as its own. So a vendor that has filed nothing gets nothing. The
   vendor gains by leaving a small outside bill unattached, since that money then qualifies, in spite
@@ -53,11 +48,18 @@ Rule 7 isn't in SPEC.md, and some things show in spite of it. Are these acceptab
    beneath it.
 4. No vendor accounts for more money than it was paid.
 5. Auditors are shown the largest gaps in the paperwork first.
-6. Once a total is certified it never changes, and the bills behind it stay claimed.
+6. A certified production's figures never change, and the bills behind them stay claimed.
 7. Nobody but the commission sees another business's suppliers or margins, and nobody files
    paperwork for another business.
+8. However many vendors a job passes through, all the markup that qualifies in a branch is at most
+   the cap's share of what its top vendor paid suppliers. Only productions that were certified before
+   the cap was shared are exempt.
 
 ## Other rules
+- Markup is capped against all the suppliers' bills that the vendor attached, wherever those suppliers
+  are, since a local vendor's markup stays in the region either way.
+- Markup that qualifies beneath a portion comes off its cap, even from beneath an outside vendor.
+  Markup that's excluded uses up nothing.
 - A bill is known by its vendor and its number, whoever records it. Case, spaces and punctuation in
   the number don't count, except that moving a break between digits makes another number. So 1-23
   isn't 12-3, but 123 is the same as either. A second recording gets 409.

@@ -13,11 +13,13 @@ paid for, and so on to any depth. Each vendor also files a **statement** of its 
 |-|-|-|
 | Paid to suppliers | Judged at each supplier | Judged at each supplier |
 | Own work | Qualifying | Excluded |
-| Markup | Qualifying up to `markup_cap_bps` of what it paid suppliers, and then excluded | Excluded |
+| Markup | Qualifying up to `markup_cap_bps` of what it paid suppliers, less the markup that qualifies beneath it, and then excluded | Excluded |
 | Unexplained | Qualifying up to `undocumented_allowance_bps` of its own work, and then undocumented | Undocumented |
 
 The two rates come from the production's rulebook. They're in hundredths of a percent, and a share
-is rounded down to the cent. NOTES.md has the reasons for these readings of the spec.
+is rounded down to the cent. So a chain shares one markup cap, and passing a job around doesn't raise
+it. Only a production that was certified with a cap for each level keeps that. NOTES.md has the
+reasons for these readings of the spec.
 
 ## Running it
 `stet build` writes tmp/main. It needs ADMIN_TOKEN, of at least 16 bytes, and a Postgres 14 or later
@@ -87,6 +89,8 @@ and `branch` is all of it, wherever it went.
   sum of what its vendors kept in that class.
 - Each level is split as the table above says, and a branch is the sum of that and the branches
   beneath it.
+- Under the shared cap, all the markup that qualifies in a branch is at most the cap's share of what
+  its top vendor paid suppliers, however deep it goes.
 - An outside vendor's branch qualifies only by what qualifies at its suppliers. A branch qualifies for
   nothing unless a local vendor somewhere in it has stated some work or markup, and a production
   qualifies for no more than the money that stopped at such vendors.
@@ -100,7 +104,8 @@ and `branch` is all of it, wherever it went.
 **Where the proofs stop.** They can't see into SQL. So it's only tested that the database holds no
 other kind of tree, that the right portions and rulebook are loaded, newest first, and that each gap's
 paperwork is found. It's also only tested that all of those portions are passed to the calculation,
-that its total reaches the reply or the certificate, and that the walks show the right portions.
+that only an older build's certificates escape the shared cap (src/upgrade.tests), that the total
+reaches the reply or the certificate, and that the walks show the right portions.
 
 **Checked by the database on every write,** and tested with plain SQL and with requests that race:
 - A bill is never claimed beyond its value, across all productions. A copy that's recorded under

@@ -29,7 +29,8 @@ fn certify(auditor: Auditor, edit tx: Tx, id: Int, reviewed: Reviewed) {
 
   tx.must_change("""
     update {access.productions_to_certify(auditor)}
-    set certified_cents = {qualifying}, certified_by = {auditor.user.id}, certified_at = now()
+    set certified_cents = {qualifying}, certified_by = {auditor.user.id}, certified_at = now(),
+      certified_with_shared_cap = true
     where id = {id}
     """)
 }

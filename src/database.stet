@@ -211,5 +211,16 @@ pub Migrations is db.Schema {
       "validate_parent_key",
       "alter table portion validate constraint portion_parent_id_fkey",
     ),
+    // A certificate from before this step keeps a markup cap for each level. An older build would
+    // judge every production that way, so it may neither start again nor certify.
+    db.step(
+      "add_shared_cap",
+      "alter table production add certified_with_shared_cap boolean not null default false",
+    ).block_rollback(),
+    db_rules.on_update(
+      "certificate_shares_the_cap",
+      "production",
+      "new.certified_with_shared_cap = (new.certified_at is not null)",
+    ),
   ]
 }

@@ -118,3 +118,14 @@ test "a token that an older build stored for the admin is ended, and nobody else
     },
   )
 }
+
+test "no write certifies a production with a markup cap for each level" {
+  with_server(() => {
+    film = harbor_lights()
+    expect refusal_of("""
+      update production set certified_cents = 4700, certified_by = 1, certified_at = now()
+      where id = {film.id}
+      """)
+      .contains("certificate_shares_the_cap")
+  })
+}

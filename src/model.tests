@@ -46,6 +46,7 @@ data Model {
   bills: List<Bill> = [],
   entries: List<Entry> = [],
   outcomes: Set<Text> = Set(),  // each kind of request that was sent, with its status
+  has_met_a_partly_used_cap: Bool = false,
 }
 
 fn Model.new() -> Model {
@@ -379,6 +380,9 @@ fn Model.run(edit self, actions: [Action]) {
   for action in actions {
     @act(action)
     @check_totals()
+    if @entries.any(job => 0 < @qualifying_markup_of(job) < min(job.markup, @cap_on(job))) {
+      @has_met_a_partly_used_cap = true
+    }
   }
 
   for limit in [2, 100] { @check_reports(limit) }
@@ -446,9 +450,7 @@ test "they agree through a long run, which meets every outcome" {
     // and an allowance that ran out.
     expect model.entries.any(entry => entry.above.size >= 3)
     expect model.entries.any(entry => 0 < model.kept_in(entry).excluded < entry.markup)
-    expect model.entries.any(
-      entry => 0 < model.qualifying_markup_of(entry) < min(entry.markup, model.cap_on(entry))
-    )
+    expect model.has_met_a_partly_used_cap
     expect model.entries.any(
       entry => 0 < model.kept_in(entry).undocumented < model.unexplained_in(entry)
     )

@@ -9,7 +9,7 @@ pub Location is Json
 pub Location is Row
 
 pub data Rules is Json, Row {
-  // How much of a local vendor's markup qualifies, as a share of what it paid its suppliers.
+  // How much markup qualifies in a branch, as a share of what its top vendor paid its suppliers.
   markup_cap_bps: BasisPoints,
   // How much of a local vendor's unexplained spending qualifies, as a share of its own work.
   undocumented_allowance_bps: BasisPoints,
@@ -23,8 +23,15 @@ pub data Job is Row {
   markup_cents: Cents = 0,
 }
 
+// The part of a vendor's markup that qualifies. `cap_used` is the markup that has already qualified
+// under the same cap.
+pub fn Rules.allowed_markup(self, job: Job, passed_on: Cents, cap_used: Cents) -> Cents {
+  if job.location == :outside { return 0 }
+  min(job.markup_cents, max(share_of(passed_on, @markup_cap_bps) - cap_used, 0))
+}
+
 // Splits the money that stopped at this vendor. What it passed on is judged at its suppliers.
-pub fn Rules.split_kept(self, job: Job, passed_on: Cents) -> Split {
+pub fn Rules.split_kept(self, job: Job, passed_on: Cents, cap_used: Cents) -> Split {
   require job.own_work_cents + job.markup_cents + passed_on <= job.cents
 
   claim result.total() == job.cents - passed_on
@@ -34,10 +41,12 @@ pub fn Rules.split_kept(self, job: Job, passed_on: Cents) -> Split {
     result.qualifying == 0 and result.excluded == job.own_work_cents + job.markup_cents
   }
 
-  // A local vendor's own work qualifies in full, and it only loses markup that's over the cap.
+  // A local vendor's own work qualifies in full, and it only loses markup that's over what's left
+  // of the cap.
   claim if job.location == :local {
+    cap_left = max(passed_on * @markup_cap_bps / 10_000 - cap_used, 0)
     result.qualifying >= job.own_work_cents
-      and result.excluded == max(job.markup_cents - passed_on * @markup_cap_bps / 10_000, 0)
+      and result.excluded == max(job.markup_cents - cap_left, 0)
   }
 
   // The allowance comes off what a local vendor hasn't explained, and the rest is undocumented.
@@ -62,7 +71,7 @@ pub fn Rules.split_kept(self, job: Job, passed_on: Cents) -> Split {
   match job.location {
     :outside => Split { excluded: job.own_work_cents + job.markup_cents, undocumented: unexplained }
     :local => {
-      markup = min(job.markup_cents, share_of(passed_on, @markup_cap_bps))
+      markup = @allowed_markup(job, passed_on, cap_used)
       tolerated = min(unexplained, share_of(job.own_work_cents, @undocumented_allowance_bps))
       Split {
         qualifying: job.own_work_cents + markup + tolerated,

@@ -12,7 +12,12 @@ import ./rules { Job, Rules }
 pub data Portion is Row { id: Int, parent_id: Int?, job: Job }
 
 // `kept` is the money that stopped at this portion's vendor, and `branch` is all that it was paid.
-pub data Finding { portion: Portion, kept: Split, branch: Split }
+// `markup_below` is the markup that qualifies anywhere beneath it.
+pub data Finding { portion: Portion, kept: Split, branch: Split, markup_below: Int }
+
+// A chain of vendors shares one markup cap. Each level has its own only in a production that was
+// certified that way, since its figures never change.
+pub type Cap = shared | per_level
 
 // The cents of one class in the branches directly beneath a portion, or for none, in the invoices.
 spec fn cents_beneath(findings: [Finding], parent_id: Int?, class: Class) -> Int {
@@ -31,7 +36,7 @@ pub spec fn is_one_per_portion(findings: [Finding]) -> Bool {
 
 // A portion is always newer than its parent, so going from the newest to the oldest finishes each
 // branch before its parent needs it. That takes no recursion, however deep the chain is.
-pub fn follow(rules: Rules, newest_first: [Portion]) -> List<Finding> {
+pub fn follow(rules: Rules, cap: Cap, newest_first: [Portion]) -> List<Finding> {
   require every at in 1..newest_first.size { newest_first[at].id < newest_first[at - 1].id }
   require every portion in newest_first { portion.parent_id is not some(id) or id < portion.id }
 
@@ -50,7 +55,10 @@ pub fn follow(rules: Rules, newest_first: [Portion]) -> List<Finding> {
   }
 
   // What a vendor kept is split by the rules.
-  claim every finding in result { finding.follows(rules) }
+  claim every finding in result { finding.follows(rules, cap) }
+  claim every finding in result {
+    finding.markup_below == markup_beneath(result, finding.portion.id)
+  }
 
   // An outside vendor's branch qualifies only as far as its suppliers' branches do.
   claim every finding in result {
@@ -60,13 +68,26 @@ pub fn follow(rules: Rules, newest_first: [Portion]) -> List<Finding> {
   }
 
   var findings = List<Finding>(), passed_on_by = Map<Int, Split>()
+  var markup_under = Map<Int, Int>()
   for at, portion in newest_first {
     invariant findings.map(finding => finding.portion) == newest_first[..at]
     invariant every finding in findings {
       at == newest_first.size or newest_first[at].id < finding.portion.id
     }
 
-    invariant every finding in findings { finding.follows(rules) }
+    invariant every finding in findings { finding.follows(rules, cap) }
+    invariant every finding in findings {
+      finding.markup_below == markup_beneath(findings, finding.portion.id)
+    }
+
+    invariant every id: Int {
+      (markup_under.get(id) else 0) == markup_beneath(findings, id)
+    }
+
+    invariant every id: Int {
+      0 <= (markup_under.get(id) else 0) <= (passed_on_by.get(id) else Split {}).qualifying
+    }
+
     invariant every id: Int {
       every class: Class {
         (passed_on_by.get(id) else Split {}).cents_in(class) == cents_beneath(findings, id, class)
@@ -85,22 +106,26 @@ pub fn follow(rules: Rules, newest_first: [Portion]) -> List<Finding> {
     proof beneath_is_paid_out(newest_first, findings, portion.parent_id else 0)
 
     passed_on = passed_on_by.get(portion.id) else Split {}
-    kept = rules.split_kept(portion.job, passed_on.total())
+    markup_below = markup_under.get(portion.id) else 0
+    cap_used = if cap == :shared { markup_below } else { 0 }
+    kept = rules.split_kept(portion.job, passed_on.total(), cap_used)
     branch = kept.plus(passed_on)
     if portion.parent_id is some(parent_id) {
       passed_on_by[parent_id] = branch.plus(passed_on_by.get(parent_id) else Split {})
+      markup = markup_below + rules.allowed_markup(portion.job, passed_on.total(), cap_used)
+      markup_under[parent_id] = markup + (markup_under.get(parent_id) else 0)
     }
 
-    findings.push(Finding { portion, kept, branch })
+    findings.push(Finding { portion, kept, branch, markup_below })
   }
 
   findings
 }
 
-spec fn Finding.follows(self, rules: Rules) -> Bool {
+spec fn Finding.follows(self, rules: Rules, cap: Cap) -> Bool {
   (job, passed_on) = (@portion.job, @branch.total() - @kept.total())
-  0 <= passed_on <= job.cents - job.own_work_cents - job.markup_cents
-    and @kept == rules.split_kept(job, passed_on)
+  0 <= @markup_below <= passed_on <= job.cents - job.own_work_cents - job.markup_cents
+    and @kept == rules.split_kept(job, passed_on, if cap == :shared { @markup_below } else { 0 })
 }
 
 pub fn Finding.is_invoice(self) -> Bool { @portion.parent_id is none }

@@ -5,7 +5,7 @@ const usual = Rules { markup_cap_bps: 1_000, undocumented_allowance_bps: 500 }
 fn portion(id: Int, parent_id: Int?, job: Job) -> Portion { Portion { id, parent_id, job } }
 
 test "money that leaves the region qualifies only where it comes back" {
-  findings = follow(usual, [
+  findings = follow(usual, :shared, [
     portion(3, 2, Job { cents: 2_000, location: :local, own_work_cents: 2_000 }),
     portion(2, 1, Job { cents: 7_000, location: :outside, own_work_cents: 3_000 }),
     portion(1, none, Job {
@@ -20,7 +20,7 @@ test "money that leaves the region qualifies only where it comes back" {
   expect total_of(findings) == Split { qualifying: 4_700, excluded: 3_300, undocumented: 2_000 }
 }
 
-expect total_of(follow(usual, [])) == Split {}
+expect total_of(follow(usual, :shared, [])) == Split {}
 
 test "a chain may be very deep" {
   depth = 100_000
@@ -35,7 +35,7 @@ test "a chain may be very deep" {
     portion(id, if id > 1 { id - 1 } else { none }, job)
   })
 
-  expect total_of(follow(usual, chain)) == Split { qualifying: 7, undocumented: 2 }
+  expect total_of(follow(usual, :shared, chain)) == Split { qualifying: 7, undocumented: 2 }
 }
 
 // ## A plain model
@@ -70,13 +70,13 @@ fn tree_of(steps: Steps) -> List<Portion> {
 
 data Cent { class: Class, is_markup: Bool = false }
 
-fn cents_of(rules: Rules, portions: [Portion], top: Portion) -> List<Cent> {
+fn cents_of(rules: Rules, cap: Cap, portions: [Portion], top: Portion) -> List<Cent> {
   (job, is_local) = (top.job, top.job.location == :local)
   var cents = portions
     .filter(each => each.parent_id == top.id)
-    .flat_map(each => cents_of(rules, portions, each))
+    .flat_map(each => cents_of(rules, cap, portions, each))
   paid_out = cents.size
-  cap_used = cents.count(cent => cent.is_markup and cent.class == :qualifying)
+  cap_used = cents.count(cent => cap == :shared and cent.is_markup and cent.class == :qualifying)
 
   for _ in 0..job.own_work_cents {
     cents.push(Cent { class: if is_local { :qualifying } else { :excluded } })
@@ -104,16 +104,16 @@ fn count_up(cents: [Cent]) -> Split {
   }
 }
 
-test "every branch and the total agree with the model" (rules: Rules, steps: Steps) {
+test "every branch and the total agree with the model" (rules: Rules, cap: Cap, steps: Steps) {
   portions = tree_of(steps)
-  findings = follow(rules, portions.reversed())
+  findings = follow(rules, cap, portions.reversed())
   for finding in findings {
-    expect finding.branch == count_up(cents_of(rules, portions, finding.portion))
+    expect finding.branch == count_up(cents_of(rules, cap, portions, finding.portion))
   }
 
   total = total_of(findings)
   invoices = portions.filter(each => each.parent_id is none)
-  expect total == count_up(invoices.flat_map(each => cents_of(rules, portions, each)))
+  expect total == count_up(invoices.flat_map(each => cents_of(rules, cap, portions, each)))
 
   // Every undocumented cent is at one vendor, so the gaps add up to the total.
   expect total.undocumented == findings.sum(finding => finding.kept.undocumented)

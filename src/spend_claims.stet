@@ -26,24 +26,27 @@ spec fn branch_has_local_statement(newest_first: [Portion], top: Int) -> Bool {
 
 pub proof fn nothing_qualifies_without_a_local_statement(
   rules: Rules,
+  cap: Cap,
   newest_first: [Portion],
   top: Size,
 ) {
   require is_newest_first(newest_first)
   require top < newest_first.size, not branch_has_local_statement(newest_first, top)
 
-  claim if follow(rules, newest_first) returns findings { findings[top].branch.qualifying == 0 }
+  claim if follow(rules, cap, newest_first) returns findings {
+    findings[top].branch.qualifying == 0
+  }
 
   decreases top
 
-  if follow(rules, newest_first) returns findings {
+  if follow(rules, cap, newest_first) returns findings {
     prove every cost in 0..top {
       if newest_first[cost].parent_id == newest_first[top].id {
         findings[cost].branch.qualifying == 0
       }
     } by {
       if newest_first[cost].parent_id == newest_first[top].id {
-        nothing_qualifies_without_a_local_statement(rules, newest_first, cost)
+        nothing_qualifies_without_a_local_statement(rules, cap, newest_first, cost)
       }
     }
   }
@@ -71,9 +74,19 @@ spec fn markup_beneath(newest_first: [Finding], id: Int) -> Int {
 pub proof fn a_branch_stays_under_the_cap(rules: Rules, newest_first: [Portion], top: Size) {
   require is_newest_first(newest_first), top < newest_first.size
 
-  claim if follow(rules, newest_first) returns findings {
+  claim if follow(rules, :shared, newest_first) returns findings {
     (findings[top].qualifying_markup() + markup_beneath(findings, newest_first[top].id)) * 10_000
       <= paid_out_by(newest_first, newest_first[top].id) * rules.markup_cap_bps
+  }
+
+  if follow(rules, :shared, newest_first) returns findings {
+    prove every finding in findings {
+      finding.branch.total() - finding.kept.total() == paid_out_by(newest_first, finding.portion.id)
+    } by {
+      classes_add_up(findings, finding.portion.id)
+    }
+
+    finding_is_under_cap(rules, findings, top)
   }
 }
 
@@ -91,14 +104,19 @@ spec fn has_every_parent(portions: [Portion]) -> Bool {
 }
 
 // No cent is lost or counted twice on its way up. So the gaps add up to the undocumented total.
-pub proof fn the_total_is_what_vendors_kept(rules: Rules, newest_first: [Portion], class: Class) {
+pub proof fn the_total_is_what_vendors_kept(
+  rules: Rules,
+  cap: Cap,
+  newest_first: [Portion],
+  class: Class,
+) {
   require is_newest_first(newest_first), has_every_parent(newest_first)
 
-  claim if follow(rules, newest_first) returns findings and total_of(findings) returns total {
+  claim if follow(rules, cap, newest_first) returns findings and total_of(findings) returns total {
     total.cents_in(class) == findings.sum(each => each.kept.cents_in(class))
   }
 
-  if follow(rules, newest_first) returns findings {
+  if follow(rules, cap, newest_first) returns findings {
     levels_add_up(findings, findings.size, class)
 
     // Every branch is either an invoice's or beneath another.
@@ -115,11 +133,12 @@ pub proof fn the_total_is_what_vendors_kept(rules: Rules, newest_first: [Portion
 // The limit comes from the portions alone, and no rulebook can raise it.
 pub proof fn no_more_qualifies_than_stopped_at_local_vendors(
   rules: Rules,
+  cap: Cap,
   newest_first: [Portion],
 ) {
   require is_newest_first(newest_first), has_every_parent(newest_first)
 
-  claim if follow(rules, newest_first) returns findings and total_of(findings) returns total {
+  claim if follow(rules, cap, newest_first) returns findings and total_of(findings) returns total {
     total.qualifying <= newest_first.sum(each => if each.has_local_statement() {
       each.job.cents - paid_out_by(newest_first, each.id)
     } else {
@@ -127,8 +146,8 @@ pub proof fn no_more_qualifies_than_stopped_at_local_vendors(
     })
   }
 
-  the_total_is_what_vendors_kept(rules, newest_first, :qualifying)
-  if follow(rules, newest_first) returns findings {
+  the_total_is_what_vendors_kept(rules, cap, newest_first, :qualifying)
+  if follow(rules, cap, newest_first) returns findings {
     prove every finding in findings {
       finding.kept.total()
         == finding.portion.job.cents - paid_out_by(newest_first, finding.portion.id)
@@ -152,25 +171,30 @@ spec fn is_storable(newest_first: [Portion]) -> Bool {
 }
 
 // The other claims only cover calls that return, and this says that they all do.
-pub fn every_production_has_a_total(rules: Rules, newest_first: [Portion]) -> Int {
+pub fn every_production_has_a_total(rules: Rules, cap: Cap, newest_first: [Portion]) -> Int {
   proved require is_storable(newest_first)
 
   claim never panics
   claim terminates
   claim result == newest_first.sum(each => if each.parent_id is none { each.job.cents } else { 0 })
 
-  total_of(follow(rules, newest_first)).total()
+  total_of(follow(rules, cap, newest_first)).total()
 }
 
 // The report and the walks look each portion up by its id.
-pub fn every_portion_has_a_finding(rules: Rules, newest_first: [Portion], at: Size) -> Finding {
+pub fn every_portion_has_a_finding(
+  rules: Rules,
+  cap: Cap,
+  newest_first: [Portion],
+  at: Size,
+) -> Finding {
   proved require is_storable(newest_first) and at < newest_first.size
 
   claim never panics
   claim terminates
   claim result.portion == newest_first[at]
 
-  findings = follow(rules, newest_first)
+  findings = follow(rules, cap, newest_first)
   proof ids_descend(newest_first)
   prove every other, finding in findings { finding.portion == newest_first[other] }
   prove findings.partition_point(each => each.portion.id > newest_first[at].id) == at
@@ -189,6 +213,79 @@ proof fn classes_add_up(findings: [Finding], id: Int) {
       + cents_beneath(findings, id, :excluded)
       + cents_beneath(findings, id, :undocumented)
     == paid_out_by(findings.map(finding => finding.portion), id)
+}
+
+spec fn shares_the_cap(rules: Rules, findings: [Finding]) -> Bool {
+  is_newest_first(findings.map(finding => finding.portion)) and every finding in findings {
+    finding.follows(rules, :shared)
+      and finding.markup_below == markup_beneath(findings, finding.portion.id)
+      and finding.branch.total() - finding.kept.total()
+        == paid_out_by(findings.map(each => each.portion), finding.portion.id)
+  }
+}
+
+// The markup beneath a vendor is under its cap, and its own only fills what's left.
+proof fn finding_is_under_cap(rules: Rules, findings: [Finding], at: Int) {
+  require shares_the_cap(rules, findings), 0 <= at < findings.size
+
+  claim (findings[at].qualifying_markup() + findings[at].markup_below) * 10_000
+    <= paid_out_by(findings.map(each => each.portion), findings[at].portion.id)
+      * rules.markup_cap_bps
+
+  decreases at
+
+  spec id = findings[at].portion.id
+  spec portions = findings.map(each => each.portion)
+  ids_descend(portions)
+  prove every cost in 0..findings.size {
+    if findings[cost].portion.parent_id == id {
+      (findings[cost].qualifying_markup() + findings[cost].markup_below) * 10_000
+        <= findings[cost].portion.job.cents * rules.markup_cap_bps
+    }
+  } by {
+    if findings[cost].portion.parent_id == id {
+      prove portions[cost].id > portions[at].id
+      finding_is_under_cap(rules, findings, cost)
+      prove paid_out_by(portions, findings[cost].portion.id) <= findings[cost].portion.job.cents
+    }
+  }
+
+  costs_are_under_cap(findings, findings.size, id, rules.markup_cap_bps)
+  prove findings[at].markup_below * 10_000 <= paid_out_by(portions, id) * rules.markup_cap_bps
+}
+
+// Adds up the limits on one portion's costs, over the first `done` findings.
+proof fn costs_are_under_cap(findings: [Finding], done: Int, id: Int, cap_bps: Int) {
+  require 0 <= done <= findings.size, is_newest_first(findings.map(each => each.portion))
+  require every cost in findings {
+    if cost.portion.parent_id == id {
+      (cost.qualifying_markup() + markup_beneath(findings, cost.portion.id)) * 10_000
+        <= cost.portion.job.cents * cap_bps
+    }
+  }
+
+  claim markup_beneath(findings[..done], id) * 10_000
+    <= paid_out_by(findings[..done].map(each => each.portion), id) * cap_bps
+
+  decreases done
+
+  if done > 0 {
+    costs_are_under_cap(findings, done - 1, id, cap_bps)
+    only_newer_ones_are_beneath(findings, done - 1, findings.size)
+  }
+}
+
+proof fn only_newer_ones_are_beneath(findings: [Finding], at: Int, done: Int) {
+  require 0 <= at < findings.size, at <= done <= findings.size
+  require is_newest_first(findings.map(each => each.portion))
+
+  claim markup_beneath(findings[..done], findings[at].portion.id)
+    == markup_beneath(findings[..at], findings[at].portion.id)
+
+  decreases done
+
+  ids_descend(findings.map(each => each.portion))
+  if done > at { only_newer_ones_are_beneath(findings, at, done - 1) }
 }
 
 proof fn ids_descend(portions: [Portion]) {

@@ -1,6 +1,7 @@
 // Works out what a production's claim comes to, from its portions as they are now.
 import error
 import json { Json }
+import sql { Row }
 import server/db { Tx }
 import server/http
 import server/row
@@ -9,7 +10,7 @@ import ./access { User }
 import ./money { Split }
 import ./productions { Production }
 import ./rulebooks { Rulebook }
-import ./spend { Finding, Portion }
+import ./spend { Cap, Finding, Portion }
 
 // For a route that follows a whole production, which may have 100,000 portions.
 pub const options = http.Options { cpu: 2s }
@@ -20,17 +21,28 @@ pub fn add_routes(edit router: http.Router<Text>) {
 
 pub data Followed { production: Production, rulebook: Rulebook, findings: List<Finding> }
 
+data Enrolled is Row { production: Production, certified_with_shared_cap: Bool }
+
+fn Enrolled.cap(self) -> Cap {
+  if @production.certified_at is none or @certified_with_shared_cap { :shared } else { :per_level }
+}
+
 pub fn follow_production(user: User, edit tx: Tx, id: Int) -> Followed {
   claim if succeeds { spend.is_one_per_portion(result.findings) }
 
-  production = error.found(tx.find<Production>(access.visible_productions(user), id))
+  enrolled = error.found(tx.find<Enrolled>(access.visible_productions(user), id))
+  production = enrolled.production
   rulebook = row.required(tx.find<Rulebook>(access.rulebooks(), production.rulebook_id))
   portions = tx.all<Portion>("""
     select id, parent_id, cents, location, own_work_cents, markup_cents
     from {access.portions_to_follow(user, id)} order by id desc
     """)
 
-  Followed { production, findings: spend.follow(rulebook.rules, portions), rulebook }
+  Followed {
+    production,
+    findings: spend.follow(rulebook.rules, enrolled.cap(), portions),
+    rulebook,
+  }
 }
 
 pub data Total is Json { claimed_cents: Int, split: Split }

@@ -1,0 +1,77 @@
+// Starts the server on what an older build stored.
+import json
+import keys
+import sql
+import server/scenarios
+import server/test_db
+import ./database
+import ./main as server
+import ./money { Split }
+import ./scenes { Party, admin, test_keys }
+
+with scenarios, Keys, keys.KeyChecks = test_keys()
+
+// The database has had the migrations before add_shared_cap.
+fn with_old_rows(inserts: [Sql], scene: fn()) {
+  test_db.run(server.main, database.Migrations.steps[..26], inserts: inserts, scene)
+}
+
+const add_businesses: Sql = """
+  insert into account (id, name, role, location) values
+    (2, 'pat', 'producer', null), (3, 'a', 'vendor', 'local'), (4, 'b', 'vendor', 'local'),
+    (5, 'x', 'vendor', 'outside')
+  """
+
+// In productions 1 and 2, a and b pass a job back and forth. The first is certified.
+const add_stacked_markup: Sql = """
+  insert into rulebook values (1, '2027', 1000, 0);
+  insert into production values (1, 'certified', 2, 1), (2, 'open', 2, 1);
+  insert into bill (id, vendor_id, customer_id, number, number_key, description, cents) values
+    (1, 3, 2, '1', '1', 'job', 266200), (2, 4, 3, '2', '2', 'job', 242000),
+    (3, 3, 4, '3', '3', 'job', 220000), (4, 5, 3, '4', '4', 'steel', 200000);
+  insert into portion (id, production_id, parent_id, bill_id, vendor_id, customer_id, location,
+      cents, own_work_cents, markup_cents)
+    select film * 10 + bill.id, film, film * 10 + nullif(bill.id - 1, 0), bill.id, vendor_id,
+      customer_id, location, cents / 2, (array[0, 0, 0, 100000])[bill.id],
+      (array[12100, 11000, 10000, 0])[bill.id]
+    from generate_series(1, 2) film, bill join account on account.id = vendor_id
+  """
+
+const certify_the_first: Sql = """
+  update production set certified_cents = 33100, certified_by = 1, certified_at = now() where id = 1
+  """
+
+fn split_at(path: Str, field: Str) -> Split { json.decode<Split>(admin().get(path).json_at(field)) }
+
+fn expect_figures(film: Int, total: Split, at_top: Split, at_second: Split) {
+  top = film * 10 + 1
+  expect split_at("/productions/{film}/total", "split") == total
+  expect split_at("/productions/{film}/report", "total.split") == total
+  expect split_at("/productions/{film}/invoices", "items.0.branch") == total
+  expect split_at("/productions/{film}/invoices", "items.0.kept") == at_top
+  expect split_at("/portions/{top}/costs", "items.0.kept") == at_second
+  expect split_at("/portions/{top + 3}/path", "items.1.kept") == at_second
+}
+
+test "only a production that an older build certified keeps a markup cap for each level" {
+  with_old_rows([add_businesses, add_stacked_markup, certify_the_first], () => {
+    for is_certified in [false, true] {
+      if is_certified {
+        expect Party { id: 1, client: admin() }.certify(2, 12_100).status() == 204
+      }
+
+      expect_figures(
+        1,
+        Split { qualifying: 33_100, excluded: 100_000 },
+        at_top: Split { qualifying: 12_100 },
+        at_second: Split { qualifying: 11_000 },
+      )
+      expect_figures(
+        2,
+        Split { qualifying: 12_100, excluded: 121_000 },
+        at_top: Split { qualifying: 1_100, excluded: 11_000 },
+        at_second: Split { qualifying: 1_000, excluded: 10_000 },
+      )
+    }
+  })
+}
