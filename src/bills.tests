@@ -36,6 +36,26 @@ test "a bill isn't recorded again with the hyphen between its digits left out" {
   })
 }
 
+test "a bill isn't recorded again with zeros before its digits, or without them" {
+  with_server(() => {
+    (pat, sets) = (add_person("pat", :producer), add_vendor("sets", :local))
+    for (number, status) in [
+      ("INV-7", 201),
+      ("INV-007", 409),
+      ("INV-70", 201),
+      ("A0", 201),
+      ("A000", 409),
+      ("A", 201),
+      ("INV-2027-0042", 201),
+      ("INV-2027-42", 409),
+      ("INV20270042", 409),
+      ("INV202742", 201),
+    ] {
+      expect (number, pat.record_bill(sets, number, 500).status()) == (number, status)
+    }
+  })
+}
+
 // What may stand between two characters of a number.
 table Separator | text: Str {
   nothing       | ""
