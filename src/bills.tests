@@ -1,4 +1,5 @@
 import keys
+import random
 import tasks
 import server/scenarios
 import ./scenes { add_person, add_vendor, admin, enroll, test_keys, with_server }
@@ -98,10 +99,53 @@ test "two ways to type a number are two bills only if a break between digits has
   })
 }
 
-test "when two ways to type a number race, only one is recorded" {
+data Run { zeros: Size, value: Int }
+
+fn Run.digits(self) -> Text { "0".repeat(@zeros) + "{@value}" }
+
+// A number such as N-001-10, in Latin or Devanagari digits.
+data Padded { is_devanagari: Bool, runs: List<Run> }
+
+fn Padded.number(self) -> Text {
+  number = "N-" + @runs.map(run => run.digits()).join("-")
+  if @is_devanagari { number.replace("0", "०").replace("1", "१") } else { number }
+}
+
+fn Padded.is_same_bill_as(self, other: Padded) -> Bool {
+  has_same_values = @runs.map(run => run.value) == other.runs.map(run => run.value)
+  only_adds_a_break =
+    @runs.size != other.runs.size and @number().replace("-", "") == other.number().replace("-", "")
+  @is_devanagari == other.is_devanagari and (has_same_values or only_adds_a_break)
+}
+
+fn Padded.draw(edit rng: random.Rng) -> Padded {
+  runs = List.filled_by(1 + rng.below(2), _ => Run {
+    zeros: rng.below(3),
+    value: [0, 1, 10][rng.below(3)],
+  })
+
+  Padded { is_devanagari: rng.below(2) == 0, runs }
+}
+
+test "leading zeros never make another bill, and other zeros and scripts do" (seed: u32) {
+  var rng = random.new(seed)
+  numbers = List.filled_by(40, _ => Padded.draw(edit rng))
   with_server(() => {
     (pat, sets) = (add_person("pat", :producer), add_vendor("sets", :local))
-    numbers = ["1-234", "1234"]
+    var recorded = List<Padded>()
+    for padded in numbers {
+      is_new = not recorded.any(earlier => padded.is_same_bill_as(earlier))
+      expect pat.record_bill(sets, padded.number(), 500).status() == if is_new { 201 } else { 409 }
+      if is_new { recorded.push(padded) }
+    }
+  })
+}
+
+test "when two ways to type a number race, only one is recorded" {
+  other_way = each("1234", "01-0234")
+  with_server(() => {
+    (pat, sets) = (add_person("pat", :producer), add_vendor("sets", :local))
+    numbers = ["1-234", other_way]
     statuses = simulate(only: [], () => {
       tasks.map_index(2, at => pat.record_bill(sets, numbers[at], 500).status())
     })
