@@ -19,8 +19,8 @@ the readings that the program takes.
   vendor confirm each bill, which would also check its value.
 - **When are two numbers the same bill?** Rule 2 rests on this (see "Other rules"). A vendor that
   really has both 12-1 and 121 has the second refused, and so does one whose numbers differ only in a
-  Hindi or Thai vowel sign. But 042 and 42 are two bills, as are look-alike letters and the digits of
-  different scripts, so an auditor has to spot those. Changing that means new keys for stored bills.
+  Hindi or Thai vowel sign. But look-alike letters and the digits of different scripts make two
+  bills, so an auditor has to spot those.
 - **What does a certificate vouch for?** Only the qualifying total that the auditor sends. Paperwork
   that's swapped after their review is certified too, if that total comes out the same. The
   alternative is to refuse after any change.
@@ -63,6 +63,9 @@ Rule 7 isn't in SPEC.md, and some things show in spite of it. Are these acceptab
 - A bill is known by its vendor and its number, whoever records it. Case, spaces and punctuation in
   the number don't count, except that moving a break between digits makes another number. So 1-23
   isn't 12-3, but 123 is the same as either. A second recording gets 409.
+- Two numbers are also the same bill if they match, break for break, without the zeros that lead each
+  run of digits, in any script. A run of nothing but zeros counts as one. So 2027-42 is 2027-0042, but
+  202742 isn't. A matching pair that an older build stored stays as it is.
 - A bill has one customer, who alone can claim it, and that can't be its own vendor.
 - A bill, a portion's amount and a rulebook are never edited. A wrong bill or portion is removed and
   entered again.

@@ -50,6 +50,10 @@ Once it's listening, here a local set builder passes 70% of a job to an outside 
 
 The report has 2,700 cents qualifying, 300 excluded and 7,000 undocumented, with Steel as the gap.
 
+Before it serves, it migrates the database, and works out new keys for any bills that an older build
+stored. From then on an older build can't start, and one that's still running can't record a bill or
+certify, so stop it first.
+
 ## Routes
 Each takes a bearer token, apart from `GET /healthz`. Staff can do whatever an auditor can. A list
 takes `limit`, and its `next` is the `after` of the following page. A write that's sent again with

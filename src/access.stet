@@ -139,6 +139,9 @@ pub fn removable_bills(user: MaybeStaff<Text>) -> Writable<Bills, Everyone> {
   if user.staff is not none { Bills.rows() } else { received_bills(user_of(user.caller)) }
 }
 
+// Those that an older build stored, whoever's they are. There are none once the server is serving.
+pub fn unkeyed_bills() -> Writable<Bills, Everyone> { Bills.rows().where("unpadded_key is null") }
+
 // ## Portions
 
 pub type Portions {}

@@ -27,3 +27,19 @@ pub fn key_of(number: Str) -> Text {
 
   key
 }
+
+// Drops the zeros that lead each run of digits in a key, in any script. A run of nothing but zeros
+// keeps its last. The database refuses a key that comes to the same as another's.
+pub fn unpadded(key: Str) -> Text {
+  var shorter = "", ends_in_digit = false, ends_in_leading_zero = false
+  for char in key.chars {
+    is_digit = unicode.is_digit(char)
+    if is_digit and ends_in_leading_zero { _ = shorter.pop() }
+    shorter.push_char(char)
+    ends_in_leading_zero =
+      unicode.digit_value(char) == 0 and (ends_in_leading_zero or not ends_in_digit)
+    ends_in_digit = is_digit
+  }
+
+  shorter
+}

@@ -8,4 +8,10 @@ test "different numbers stay apart" {
   expect key_of("А-1") != key_of("Б-1")
 }
 
+test "only the zeros that lead a run of digits are dropped" {
+  expect unpadded("a007b0100-000-0c") == "a7b100-0-0c"
+  expect unpadded("a००७") == "a७"
+  expect unpadded("a००") == "a०"
+}
+
 expect BillNumber.of("--") is none

@@ -49,10 +49,12 @@ fn record_bill(user: User, edit tx: Tx, new: NewBill) -> Created<Added> {
     fail error.bad_request("A vendor can't be its own supplier.")
   }
 
+  key = bill_numbers.key_of(new.number)
   Created(
     tx.execute_one<Added>("""
-      insert into {bills} (vendor_id, customer_id, number, number_key, description, cents)
-      values ({new.vendor_id}, {user.id}, {new.number}, {bill_numbers.key_of(new.number)},
+      insert into {bills}
+        (vendor_id, customer_id, number, number_key, unpadded_key, description, cents)
+      values ({new.vendor_id}, {user.id}, {new.number}, {key}, {bill_numbers.unpadded(key)},
         {new.description}, {new.cents})
       on conflict (vendor_id, number_key) do nothing returning id
       """)
@@ -64,4 +66,27 @@ fn record_bill(user: User, edit tx: Tx, new: NewBill) -> Created<Added> {
 // key refuses this while any of it is claimed.
 fn remove_bill(user: MaybeStaff<Text>, edit tx: Tx, id: Int) {
   tx.must_change("delete from {access.removable_bills(user)} where id = {id}")
+}
+
+data Stored is Row { id: Int, number: Text }
+
+// Works out the keys of the bills that an older build stored, which a migration can't do in SQL.
+// The server calls this before it serves. Copies may run it together, and it can be interrupted.
+pub fn key_older_bills() {
+  bills = access.unkeyed_bills()
+  var after = 0
+  loop {
+    batch =
+      db.all<Stored>("select id, number from {bills} where id > {after} order by id limit 1000")
+    after = batch.last()?.id else return
+    db.transaction(tx => {
+      for bill in batch {
+        key = bill_numbers.key_of(bill.number)
+        tx.execute("""
+          update {bills} set number_key = {key}, unpadded_key = {bill_numbers.unpadded(key)}
+          where id = {bill.id}
+          """)
+      }
+    })
+  }
 }

@@ -222,5 +222,39 @@ pub Migrations is db.Schema {
       "production",
       "new.certified_with_shared_cap = (new.certified_at is not null)",
     ),
+    // An older build's bills have none, until `bills.key_older_bills` has reached them.
+    db.step("add_unpadded_key", "alter table bill add unpadded_key text").block_rollback(),
+    db.step(
+      "index_bill_without_zeros",
+      "create index concurrently if not exists bill_without_zeros on bill (vendor_id, unpadded_key)",
+    ),
+    db.step(
+      "index_unkeyed_bill",
+      "create index concurrently if not exists unkeyed_bill on bill (id) where unpadded_key is null",
+    ),
+    // An older build that's still serving would add a bill that the next rule can't see.
+    db_rules.on_insert("bill_has_its_keys", "bill", "new.unpadded_key is not null"),
+    // A unique key can't say this, since pairs that an older build stored may match.
+    db_rules.on_insert(
+      "bill_is_not_padded",
+      "bill",
+      """
+        not exists (
+          select 1 from bill other
+          where other.vendor_id = new.vendor_id and other.unpadded_key = new.unpadded_key
+            and other.id <> new.id)
+        """,
+      message: "That vendor's bill has already been recorded.",
+    ),
+    db_rules.on_update(
+      "bill_is_final_but_for_old_keys",
+      "bill",
+      """
+        old.unpadded_key is null
+          and (new.id, new.vendor_id, new.customer_id, new.number, new.description, new.cents)
+            = (old.id, old.vendor_id, old.customer_id, old.number, old.description, old.cents)
+        """,
+    ),
+    db_rules.drop("bill_is_final"),
   ]
 }

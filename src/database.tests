@@ -77,6 +77,12 @@ test "no write claims a bill beyond its value, or accounts for more than a vendo
     expect refusal_of("update portion set cents = 501 where id = {film.catering_job}")
       .contains("beyond its value")
     expect refusal_of("update bill set cents = cents + 1").contains("bill_is_final")
+    expect refusal_of("update bill set unpadded_key = null").contains("bill_is_final")
+    expect refusal_of("""
+      insert into bill (vendor_id, customer_id, number, number_key, description, cents)
+      values ({film.sets.id}, {film.producer.id}, 'x', 'x', 'x', 1)
+      """)
+      .contains("bill_has_its_keys")
     expect refusal_of("delete from bill").contains("portion_bill_id")
 
     expect refusal_of("update portion set cents = 4999 where id = {film.steel_job}")

@@ -7,7 +7,7 @@ import server/test_db
 import ./database
 import ./main as server
 import ./money { Split }
-import ./scenes { Party, admin, test_keys }
+import ./scenes { Party, admin, test_keys, with_token }
 
 with scenarios, Keys, keys.KeyChecks = test_keys()
 
@@ -73,5 +73,28 @@ test "only a production that an older build certified keeps a markup cap for eac
         at_second: Split { qualifying: 1_000, excluded: 10_000 },
       )
     }
+  })
+}
+
+// Each has the key that the older build gave it.
+const add_bills: Sql = """
+  insert into bill (vendor_id, customer_id, number, number_key, description, cents) values
+    (3, 2, 'INV-007', 'inv007', 'job', 500), (3, 2, 'B-8', 'b8', 'job', 500),
+    (3, 2, 'B-08', 'b08', 'job', 500)
+  """
+
+fn account(id: Int) -> Party {
+  token = admin().post("/accounts/{id}/token", "").text_at("token")
+  Party { id, client: with_token("account {id}", token) }
+}
+
+test "stored bills are matched by today's rules, and a stored pair that matches stays" {
+  with_old_rows([add_businesses, add_bills], () => {
+    (pat, vendor) = (account(2), account(3))
+    listed = json.parse(pat.client.get("/bills").body)
+    expect listed.at("items").items().map(bill => copy bill.at("number").text())
+      == ["INV-007", "B-8", "B-08"]
+
+    for number in ["INV-7", "B-008"] { expect pat.record_bill(vendor, number, 500).status() == 409 }
   })
 }

@@ -92,8 +92,9 @@ def load(first_id, production, parent, vendor, customer, cents, bill="id", count
     sql(f"""
         alter table bill disable trigger user;
         alter table portion disable trigger user;
-        insert into bill (id, vendor_id, customer_id, number, number_key, description, cents)
-          select id, {vendor}, {customer}, id, id, 'work', {MOST_CENTS} from {numbers}
+        insert into bill
+          (id, vendor_id, customer_id, number, number_key, unpadded_key, description, cents)
+          select id, {vendor}, {customer}, id, id, id, 'work', {MOST_CENTS} from {numbers}
           where id = {bill};
         insert into portion
           (id, production_id, parent_id, bill_id, vendor_id, customer_id, location, cents)
