@@ -57,6 +57,15 @@ test "a bill isn't recorded again with zeros before its digits, or without them"
   })
 }
 
+test "a number with another vowel sign is another bill" {
+  with_server(() => {
+    (pat, sets) = (add_person("pat", :producer), add_vendor("sets", :local))
+    expect pat.record_bill(sets, "कि1", 500).status() == 201
+    expect pat.record_bill(sets, "की1", 500).status() == 201
+    expect pat.record_bill(sets, "कि-1", 500).status() == 409
+  })
+}
+
 // What may stand between two characters of a number.
 table Separator | text: Str {
   nothing       | ""

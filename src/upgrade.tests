@@ -79,8 +79,8 @@ test "only a production that an older build certified keeps a markup cap for eac
 // Each has the key that the older build gave it.
 const add_bills: Sql = """
   insert into bill (vendor_id, customer_id, number, number_key, description, cents) values
-    (3, 2, 'INV-007', 'inv007', 'job', 500), (3, 2, 'B-8', 'b8', 'job', 500),
-    (3, 2, 'B-08', 'b08', 'job', 500)
+    (3, 2, 'INV-007', 'inv007', 'job', 500), (3, 2, 'कि1', 'क1', 'job', 500),
+    (3, 2, 'B-8', 'b8', 'job', 500), (3, 2, 'B-08', 'b08', 'job', 500)
   """
 
 fn account(id: Int) -> Party {
@@ -93,8 +93,13 @@ test "stored bills are matched by today's rules, and a stored pair that matches 
     (pat, vendor) = (account(2), account(3))
     listed = json.parse(pat.client.get("/bills").body)
     expect listed.at("items").items().map(bill => copy bill.at("number").text())
-      == ["INV-007", "B-8", "B-08"]
+      == ["INV-007", "कि1", "B-8", "B-08"]
 
-    for number in ["INV-7", "B-008"] { expect pat.record_bill(vendor, number, 500).status() == 409 }
+    for number in ["INV-7", "B-008", "कि-1", "कि01"] {
+      expect pat.record_bill(vendor, number, 500).status() == 409
+    }
+
+    // The second of these has the key that the older build gave to कि1.
+    for number in ["की1", "क1"] { expect pat.record_bill(vendor, number, 500).status() == 201 }
   })
 }
