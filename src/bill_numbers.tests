@@ -8,6 +8,35 @@ test "different numbers stay apart" {
   expect key_of("А-1") != key_of("Б-1")
 }
 
+// A consonant, and the first and last code points of a run of its script's vowel signs.
+table Script | consonant: Str | first: u32 | last: u32 {
+  hindi      | "क"            | 0x93e      | 0x94c
+  bengali    | "ক"            | 0x9be      | 0x9c4
+  tamil      | "க"            | 0xbc6      | 0xbc8
+  sinhala    | "ක"            | 0xdd8      | 0xddf
+  thai       | "ก"            | 0xe30      | 0xe39
+  tibetan    | "ཀ"            | 0xf7a      | 0xf7d
+  myanmar    | "က"            | 0x102b     | 0x1035
+  khmer      | "ក"            | 0x17b6     | 0x17c5
+  hebrew     | "ב"            | 0x5b0      | 0x5bb
+  arabic     | "ب"            | 0x64b      | 0x650
+}
+
+test "every vowel sign makes another number, however the rest is typed" {
+  script = each(Script.all)
+  var keys = Set.of([key_of("{script.consonant}1")])
+  for code in script.first..=script.last {
+    syllable = "{script.consonant}{Char.of(code) else panic("it's a vowel sign")}"
+    expect keys.add(key_of("{syllable}1"))
+    expect key_of(" {syllable} - 1.") == key_of("{syllable}1")
+  }
+}
+
+// These are an underline, a keycap, a variation selector, and the dot that's left of İ.
+test "a mark that only decorates a number doesn't make a new bill" {
+  expect key_of(each("INV-17\u{332}", "INV-17\u{20e3}", "INV-1\u{fe0f}7", "İNV-17")) == "inv17"
+}
+
 test "only the zeros that lead a run of digits are dropped" {
   expect unpadded("a007b0100-000-0c") == "a7b100-0-0c"
   expect unpadded("a००७") == "a७"
@@ -15,3 +44,4 @@ test "only the zeros that lead a run of digits are dropped" {
 }
 
 expect BillNumber.of("--") is none
+expect BillNumber.of("\u{93f}") is none  // A vowel sign alone is neither a letter nor a digit.
