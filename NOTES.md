@@ -18,8 +18,7 @@ the readings that the program takes.
   can undo that, and not once the bill is in a certified production. The alternative is to have the
   vendor confirm each bill, which would also check its value.
 - **When are two numbers the same bill?** Rule 2 rests on this (see "Other rules"). A vendor that
-  really has both 12-1 and 121 has the second refused, and so does one whose numbers differ only in a
-  Hindi or Thai vowel sign. But look-alike letters and the digits of different scripts make two
+  really has both 12-1 and 121 has the second refused. But look-alike letters and the digits of different scripts make two
   bills, so an auditor has to spot those.
 - **What does a certificate vouch for?** Only the qualifying total that the auditor sends. Paperwork
   that's swapped after their review is certified too, if that total comes out the same. The
@@ -66,6 +65,10 @@ Rule 7 isn't in SPEC.md, and some things show in spite of it. Are these acceptab
 - Two numbers are also the same bill if they match, break for break, without the zeros that lead each
   run of digits, in any script. A run of nothing but zeros counts as one. So 2027-42 is 2027-0042, but
   202742 isn't. A matching pair that an older build stored stays as it is.
+- A vowel sign is part of a bill's number, in any script. That's taken to mean any mark that Unicode
+  calls alphabetic, which includes Hindi's anusvara, and Thai's maitaikhu too. Other combining marks
+  don't count, such as a virama, a nukta, a Thai tone mark or an underline, unless they make one
+  character with their letter, as in é.
 - A bill has one customer, who alone can claim it, and that can't be its own vendor.
 - A bill, a portion's amount and a rulebook are never edited. A wrong bill or portion is removed and
   entered again.

@@ -3,18 +3,30 @@
 import unicode
 
 pub type BillNumber = Text
-  where it.char_count() <= 60 and not key_of(it).is_empty(),
+  where it.char_count() <= 60 and key_of(it).chars.any(char => not is_vowel_sign(char)),
     "must have a letter or a digit, and at most 60 characters"
 
-// Keeps the letters and digits, without their case. It also keeps a break between two digits, since
-// 1-23 and 12-3 are different bills. The database refuses a key that only adds or drops breaks.
+// The first and last code point of each range.
+const alphabetic: List<Int> = unicode.property_ranges("Alphabetic") else panic("it's a property")
+
+// Whether this is a mark that Unicode counts as part of a word's spelling, as it does vowel signs.
+// Accents, tone marks and decorations aren't.
+fn is_vowel_sign(char: Char) -> Bool {
+  if char == '\u{e47}' { return true }  // Unicode leaves out this one, which is Thai's short vowel.
+  unicode.category(char) is :nonspacing_mark | :spacing_mark
+    and alphabetic.chunks(2).any(range => range[0] <= Int(char) <= range[1])
+}
+
+// Keeps the letters, vowel signs and digits, without their case. It also keeps a break between two
+// digits, since 1-23 and 12-3 are different bills. The database refuses a key that only adds or
+// drops breaks.
 pub fn key_of(number: Str) -> Text {
   var key = "", ends_in_digit = false, has_break = false
   for char in unicode.name_key(unicode.nfkc(number)).chars {
     if unicode.is_default_ignorable(char) { continue }
 
     is_digit = unicode.is_digit(char)
-    if not is_digit and not unicode.is_letter(char) {
+    if not is_digit and not unicode.is_letter(char) and not is_vowel_sign(char) {
       has_break = true
       continue
     }

@@ -32,6 +32,8 @@ test "every vowel sign makes another number, however the rest is typed" {
   }
 }
 
+expect key_of("เล็น1") != key_of("เลน1")
+
 // These are an underline, a keycap, a variation selector, and the dot that's left of İ.
 test "a mark that only decorates a number doesn't make a new bill" {
   expect key_of(each("INV-17\u{332}", "INV-17\u{20e3}", "INV-1\u{fe0f}7", "İNV-17")) == "inv17"
