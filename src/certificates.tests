@@ -1,7 +1,7 @@
 import keys
 import tasks
 import server/scenarios { kill, start }
-import ./scenes { admin, enroll, harbor_lights, test_keys, with_server }
+import ./scenes { add_person, add_vendor, admin, enroll, harbor_lights, test_keys, with_server }
 
 with scenarios, Keys, keys.KeyChecks = test_keys()
 
@@ -18,6 +18,41 @@ test "an auditor certifies the total that they reviewed, once" {
     listed = film.producer.client.get("/productions")
     expect listed.int_at("items.0.certified_cents") == 4_700
     expect listed.int_at("items.0.certified_by") == film.auditor.id
+  })
+}
+
+test "evidence that was replaced after the auditor read the report isn't certified" {
+  with_server(() => {
+    (pat, ada) = (add_person("pat", :producer), add_person("ada", :auditor))
+    (a, film) = (add_vendor("a", :local), enroll("film", pat))
+    job = pat.invoice_from(a, film, 10_000)
+    _ = a.state(job, own_work: 10_000, evidence: "March payroll")
+
+    report = ada.report_on(film)
+    _ = a.state(job, own_work: 10_000, evidence: "none")
+    expect ada.certify_report(report).status() == 409
+    expect ada.client.post("/productions/{film}/certify", `{"qualifying_cents":10000}`).status()
+      == 400
+    expect ada.certify_report(ada.report_on(film)).status() == 204
+  })
+}
+
+test "a swapped invoice makes a report stale, and work on another production doesn't" {
+  with_server(() => {
+    (pat, ada) = (add_person("pat", :producer), add_person("ada", :auditor))
+    (a, b) = (add_vendor("a", :local), add_vendor("b", :local))
+    (film, sequel) = (enroll("film", pat), enroll("sequel", pat))
+    job = pat.invoice_from(a, film, 10_000)
+    _ = a.state(job, own_work: 10_000, evidence: "March payroll")
+
+    first = ada.report_on(film)
+    _ = pat.client.delete("/portions/{job}")
+    _ = b.state(pat.invoice_from(b, film, 10_000), own_work: 10_000, evidence: "March payroll")
+    expect ada.certify_report(first).status() == 409
+
+    second = ada.report_on(film)
+    expect b.state(pat.invoice_from(b, sequel, 500), own_work: 500).status() == 204
+    expect ada.certify_report(second).status() == 204
   })
 }
 

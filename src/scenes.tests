@@ -80,11 +80,12 @@ pub fn Party.invoice_from(self, vendor: Party, production_id: Int, cents: Int) -
   @submit(production_id, @record_bill(vendor, "{cents}", cents).int_at("id"), cents).int_at("id")
 }
 
-pub fn Party.state(self, portion_id: Int, own_work: Int = 0, markup: Int = 0) -> Reply {
+pub fn Party.state(self, portion_id: Int, own_work: Int = 0, markup: Int = 0, evidence: Str? = none) -> Reply {
   body = json.object().put("own_work_cents", own_work).put("markup_cents", markup)
+  usual = "payroll of {@client.name}"
   @client.put(
     "/portions/{portion_id}/statement",
-    body.put("evidence", "payroll of {@client.name}").finish(),
+    body.put("evidence", evidence else usual).finish(),
   )
 }
 
@@ -109,6 +110,20 @@ pub fn Party.total_of(self, production_id: Int) -> Split {
 pub fn Party.certify(self, production_id: Int, qualifying_cents: Int) -> Reply {
   body = json.object().put("qualifying_cents", qualifying_cents).finish()
   @client.post("/productions/{production_id}/certify", body)
+}
+
+pub fn Party.report_on(self, production_id: Int) -> Reply {
+  @client.get("/productions/{production_id}/report")
+}
+
+// Certifies what a report showed, which may have been read some time ago.
+pub fn Party.certify_report(self, report: Reply) -> Reply {
+  var body = json.object().put("qualifying_cents", report.int_at("total.split.qualifying_cents"))
+  if json.parse(report.body).at("revision").opt_text() is some(revision) {
+    body = body.put("revision", revision)
+  }
+
+  @client.post("/productions/{report.int_at("production.id")}/certify", body.finish())
 }
 
 pub data Film {
