@@ -1,7 +1,9 @@
 import keys
 import tasks
-import server/scenarios { kill, start }
-import ./scenes { add_person, add_vendor, admin, enroll, harbor_lights, test_keys, with_server }
+import server/scenarios { Reply, kill, start }
+import ./scenes {
+  Film, add_person, add_vendor, admin, enroll, harbor_lights, test_keys, with_server,
+}
 
 with scenarios, Keys, keys.KeyChecks = test_keys()
 
@@ -100,9 +102,55 @@ test "when a change races a certification, only one of them happens" {
   })
 }
 
-type Change = invoice | cost | statement | withdrawal | correction
+// None of these changes the qualifying total of `harbor_lights`.
+type Quiet =
+  | invoice
+  | cost
+  | first_statement
+  | own_work
+  | markup
+  | evidence
+  | withdrawal
+  | correction
 
-test "whatever races a certification, in any order, the certificate matches the total" {
+fn Quiet.make(self, film: Film) -> Reply {
+  match self {
+    :invoice => {
+      bill = film.producer.record_bill(film.sets, "late", 100).int_at("id")
+      film.producer.submit(film.id, bill, 100)
+    }
+    :cost => {
+      bill = film.steel.record_bill(film.welders, "late", 100).int_at("id")
+      film.steel.attach(film.steel_job, bill, 100)
+    }
+    :first_statement => film.catering.state(film.catering_job, evidence: "null")
+    :own_work => film.steel.state(film.steel_job, own_work: 3_001)
+    :markup => film.steel.state(film.steel_job, own_work: 3_000, markup: 1)
+    :evidence => film.welders.state(film.welding_job, own_work: 2_000, evidence: `\x "é",(`)
+    :withdrawal => film.producer.client.delete("/portions/{film.catering_job}")
+    :correction => admin().put("/accounts/{film.catering.id}/location", `{"location":"outside"}`)
+  }
+}
+
+test "after any change to the paperwork, only a new report can be certified" {
+  set_time_limit(120s)
+  change = each(Quiet.all)
+  with_server(() => {
+    film = harbor_lights()
+    before = film.auditor.report_on(film.id)
+    expect change.make(film).status() < 300
+    after = film.auditor.client.get("/productions/{film.id}/report?limit=1")
+
+    expect after.int_at("total.split.qualifying_cents") == 4_700
+    expect film.auditor.certify_report(before).status() == 409
+    expect not film.auditor.report_on(film.id).contains("certified_at")
+    expect film.auditor.certify_report(after).status() == 204
+  })
+}
+
+type Change = invoice | cost | statement | evidence | withdrawal | correction
+
+test "whatever races a certification, in any order, the certificate matches the report" {
   set_time_limit(120s)
   change = each(Change.all)
   with_server(() => {
@@ -110,13 +158,15 @@ test "whatever races a certification, in any order, the certificate matches the 
     late_invoice = film.producer.record_bill(film.sets, "late", 100).int_at("id")
     late_cost = film.catering.record_bill(film.welders, "late", 100).int_at("id")
     _ = film.catering.state(film.catering_job, markup: 10)  // This qualifies once it has a cost.
+    report = film.auditor.report_on(film.id)
 
     replies = simulate(only: [], () => tasks.map_index(2, at => {
-      if at == 0 { return film.auditor.certify(film.id, 4_700) }
+      if at == 0 { return film.auditor.certify_report(report) }
       match change {
         :invoice => film.producer.submit(film.id, late_invoice, 100)
         :cost => film.catering.attach(film.catering_job, late_cost, 100)
         :statement => film.welders.state(film.welding_job, own_work: 0)
+        :evidence => film.welders.state(film.welding_job, own_work: 2_000, evidence: "none")
         :withdrawal => film.steel.client.delete("/portions/{film.welding_job}")
         :correction => admin().put("/accounts/{film.welders.id}/location", `{"location":"outside"}`)
       }
@@ -126,7 +176,8 @@ test "whatever races a certification, in any order, the certificate matches the 
     outcome = (certified, changed, film.producer.total_of(film.id).qualifying)
     certified_first = (204, if change == :correction { 204 } else { 409 }, 4_700)
     changed_first = match change {
-      :invoice => (204, 201, 4_700)  // None of it qualifies yet, so the reviewed total stands.
+      :invoice => (409, 201, 4_700)
+      :evidence => (409, 204, 4_700)
       :cost => (409, 201, 4_710)
       :statement | :withdrawal | :correction => (409, 204, 2_700)
     }

@@ -28,6 +28,7 @@ data Entry {
   cents: Int,
   own_work: Int = 0,
   markup: Int = 0,
+  has_evidence: Bool = false,
 }
 
 data Production {
@@ -39,12 +40,19 @@ data Production {
   certified_cents: Int? = none,
 }
 
+// A production's portions, each with its vendor's location.
+data Paperwork { production: ProductionAt, entries: List<(Entry, Location)> }
+
+// What there was when an auditor read a report, and what the report called it.
+data Reading { paperwork: Paperwork, revision: Text }
+
 data Model {
   businesses: List<Party>,
   auditor: Party,
   productions: List<Production>,
   bills: List<Bill> = [],
   entries: List<Entry> = [],
+  readings: List<Reading> = [],
   outcomes: Set<Text> = Set(),  // each kind of request that was sent, with its status
   has_met_a_partly_used_cap: Bool = false,
 }
@@ -226,7 +234,7 @@ fn Model.state(edit self, job: Entry, work_amount: Amount, markup_amount: Amount
   reply = @businesses[job.bill.vendor].state(job.id, own_work, markup)
   if @answers("state", reply, if fits { 204 } else { 409 }) {
     for edit entry in @entries {
-      if entry.id == job.id { entry = Entry { ..job, own_work, markup } }
+      if entry.id == job.id { entry = Entry { ..job, own_work, markup, has_evidence: true } }
     }
   }
 }
@@ -267,6 +275,28 @@ fn Model.check_totals(self) {
     expect total == @total_of(at)
     expect total.total() == @invoices_of(at).sum(invoice => invoice.cents)
     if production.certified_cents is some(cents) { expect total.qualifying == cents }
+  }
+}
+
+// A revision never stands for two sets of paperwork, and lasts until its own production changes.
+fn Model.check_revisions(edit self) {
+  var latest = List<Reading>()
+  for at, production in @productions {
+    entries = @entries
+      .filter(entry => entry.production == at)
+      .map(entry => (entry, production.locations[entry.bill.vendor]))
+    revision = @auditor.report_on(production.id).text_at("revision")
+    latest.push(Reading { paperwork: Paperwork { production: at, entries }, revision })
+  }
+
+  for now in take latest {
+    expect @readings.all(each => each.revision != now.revision or each.paperwork == now.paperwork)
+    last = @readings.last_where(each => each.paperwork.production == now.paperwork.production)
+    if last is some(reading) and reading.paperwork == now.paperwork {
+      expect reading.revision == now.revision
+    } else {
+      @readings.push(now)
+    }
   }
 }
 
@@ -377,9 +407,11 @@ fn Model.check_lists(self) {
 // ## Runs
 
 fn Model.run(edit self, actions: [Action]) {
+  @check_revisions()
   for action in actions {
     @act(action)
     @check_totals()
+    @check_revisions()
     if @entries.any(job => 0 < @qualifying_markup_of(job) < min(job.markup, @cap_on(job))) {
       @has_met_a_partly_used_cap = true
     }
