@@ -20,9 +20,6 @@ the readings that the program takes.
 - **When are two numbers the same bill?** Rule 2 rests on this (see "Other rules"). A vendor that
   really has both 12-1 and 121 has the second refused. But look-alike letters and the digits of different scripts make two
   bills, so an auditor has to spot those.
-- **What does a certificate vouch for?** Only the qualifying total that the auditor sends. Paperwork
-  that's swapped after their review is certified too, if that total comes out the same. The
-  alternative is to refuse after any change.
 - **May one vendor fill a production?** A vendor at any depth can use up its 100,000 portions a cent
   at a time. Nobody can then add one until that branch is withdrawn. Nothing limits a business's
   bills either. The alternative is a quota for each business.
@@ -53,6 +50,7 @@ Rule 7 isn't in SPEC.md, and some things show in spite of it. Are these acceptab
 8. However many vendors a job passes through, all the markup that qualifies in a branch is at most
    the cap's share of what its top vendor paid suppliers. Only productions that were certified before
    the cap was shared are exempt.
+9. A certificate covers exactly the paperwork of the report that it names.
 
 ## Other rules
 - Markup is capped against all the suppliers' bills that the vendor attached, wherever those suppliers
@@ -75,6 +73,10 @@ Rule 7 isn't in SPEC.md, and some things show in spite of it. Are these acceptab
 - A vendor accounts for each portion of its bill separately, so nothing is prorated. A new statement
   replaces the last one.
 - Only staff say where a vendor is. A correction reaches every production that isn't certified.
+- A report's `revision` stands for its production's portions, their statements with their evidence,
+  and their vendors' locations. Certifying gets 400 without one, and 409 if any of those differs now,
+  whatever the total. Work on another production doesn't count, and nor does a statement or a location
+  that was changed and put back. Only the commission sees a revision.
 - A production can be certified with gaps still in it, and can't be reopened.
 - Everyone can see the vendors and the rulebooks. A bill and its portions are seen by its vendor, its
   customer and the commission, and a statement only by its vendor and the commission.

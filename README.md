@@ -75,10 +75,10 @@ the same `idempotency-key` header is only done once. An error is `{"error": "…
 | `DELETE /portions/:id` | Its customer, staff | Withdraws it, with everything beneath it |
 | `DELETE /bills/:id` | Its customer, staff | Removes a bill that isn't claimed |
 | `GET /productions/:id/total` | Its producer, auditor | Splits the claim into the three classes |
-| `GET /productions/:id/report` | Auditor | The total, and the `gaps` and `invoices` with the most undocumented money, up to `limit` (10) of each |
+| `GET /productions/:id/report` | Auditor | The total, a `revision` that stands for the paperwork, and the `gaps` and `invoices` with the most undocumented money, up to `limit` (10) of each |
 | `GET /productions/:id/invoices`, `/portions/:id/costs` | Auditor | Walks down a level |
 | `GET /portions/:id/path` | Auditor | Lists the chain from the invoice down to this portion |
-| `POST /productions/:id/certify` | Auditor | Makes the production final, if `qualifying_cents` is still its total |
+| `POST /productions/:id/certify` | Auditor | Makes the production final, if `qualifying_cents` is still its total and `revision` still stands for its paperwork |
 
 An auditor's lists give two splits for each portion. `kept` is the money that stopped at its vendor,
 and `branch` is all of it, wherever it went.
@@ -120,7 +120,9 @@ reaches the reply or the certificate, and that the walks show the right portions
 **Only tested:**
 - That the server agrees with a plain model, on generated runs of bills, claims, statements,
   withdrawals, corrected locations and certifications. That covers which are accepted, the totals, the
-  report, the walks and each business's lists (src/model.tests).
+  report and its revision, the walks and each business's lists (src/model.tests).
+- That a certification is refused after each kind of change to the paperwork, even one that races it
+  (src/certificates.tests). A revision is a SHA-256 hash of the production's portions.
 - That a business's replies and refusals don't depend on another's suppliers, amounts or markup
   (src/privacy.tests). NOTES.md lists what does show, such as a producer's totals.
 - Who may see and change what, that an account has only one token, recognizing a bill that's recorded

@@ -7,6 +7,7 @@ import server/http
 import server/verbs { Verbs }
 import ./access { Auditor }
 import ./api { Paging }
+import ./certificates
 import ./gaps { Gap }
 import ./money { Split }
 import ./productions { Production }
@@ -75,6 +76,7 @@ fn with_finding(followed: Followed, take portion: Paperwork) -> Audited {
 data Report is Json {
   production: Production,
   rulebook: Rulebook,
+  revision: Text,
   total: Total,
   gaps: List<Audited>,
   invoices: List<Audited>,
@@ -115,6 +117,7 @@ fn show_report(auditor: Auditor, edit tx: Tx, id: Int, ranking: Ranking) -> Repo
   Report {
     production: followed.production,
     rulebook: followed.rulebook,
+    revision: certificates.revision_of(auditor, edit tx, id),
     total: followed.total(),
     gaps: rank_vendors(auditor, edit tx, followed, ranking.limit),
     invoices: rank_invoices(auditor, edit tx, followed, ranking.limit),

@@ -5,6 +5,7 @@ import error
 import json { Json }
 import server/db { Tx }
 import server/http
+import server/row
 import server/verbs { Verbs }
 import ./access { Auditor }
 import ./totals
@@ -13,8 +14,20 @@ pub fn add_routes(edit router: http.Router<Text>) {
   router.with(totals.options, group => group.change("POST /productions/:id/certify", certify))
 }
 
-// The auditor sends the total that they reviewed, since vendors can change it until this commits.
-data Reviewed is Json { qualifying_cents: Int }
+// Stands for a production's paperwork as it is now. A portion's row has its statement and its
+// vendor's location, and its bill never changes. So this is a hash of those rows, with every
+// column.
+pub fn revision_of(auditor: Auditor, edit tx: Tx, production_id: Int) -> Text {
+  row.required(tx.one<Text>("""
+    select encode(sha256(int8send({production_id}) || coalesce(
+      string_agg(sha256(convert_to(portion::text, 'UTF8')), '' order by id), '')), 'hex')
+    from {access.visible_portions(auditor.user)} where production_id = {production_id}
+    """))
+}
+
+// These come from the report that the auditor reviewed, since vendors can change the paperwork
+// until this commits.
+data Reviewed is Json { qualifying_cents: Int, revision: Text }
 
 fn certify(auditor: Auditor, edit tx: Tx, id: Int, reviewed: Reviewed) {
   followed = totals.follow_production(auditor.user, edit tx, id)
@@ -25,6 +38,10 @@ fn certify(auditor: Auditor, edit tx: Tx, id: Int, reviewed: Reviewed) {
   qualifying = followed.total().split.qualifying
   if qualifying != reviewed.qualifying_cents {
     fail error.conflict("The qualifying total is now {qualifying} cents.")
+  }
+
+  if revision_of(auditor, edit tx, id) != reviewed.revision {
+    fail error.conflict("The paperwork isn't what that report was made from.")
   }
 
   tx.must_change("""

@@ -234,7 +234,9 @@ fn Model.state(edit self, job: Entry, work_amount: Amount, markup_amount: Amount
   reply = @businesses[job.bill.vendor].state(job.id, own_work, markup)
   if @answers("state", reply, if fits { 204 } else { 409 }) {
     for edit entry in @entries {
-      if entry.id == job.id { entry = Entry { ..job, own_work, markup, has_evidence: true } }
+      if entry.id == job.id {
+        entry = Entry { ..job, own_work, markup, has_evidence: true }
+      }
     }
   }
 }

@@ -80,7 +80,13 @@ pub fn Party.invoice_from(self, vendor: Party, production_id: Int, cents: Int) -
   @submit(production_id, @record_bill(vendor, "{cents}", cents).int_at("id"), cents).int_at("id")
 }
 
-pub fn Party.state(self, portion_id: Int, own_work: Int = 0, markup: Int = 0, evidence: Str? = none) -> Reply {
+pub fn Party.state(
+  self,
+  portion_id: Int,
+  own_work: Int = 0,
+  markup: Int = 0,
+  evidence: Str? = none,
+) -> Reply {
   body = json.object().put("own_work_cents", own_work).put("markup_cents", markup)
   usual = "payroll of {@client.name}"
   @client.put(
@@ -107,9 +113,15 @@ pub fn Party.total_of(self, production_id: Int) -> Split {
   }
 }
 
+fn Party.send_certificate(self, production_id: Int, qualifying_cents: Int, revision: Str) -> Reply {
+  body = json.object().put("qualifying_cents", qualifying_cents).put("revision", revision)
+  @client.post("/productions/{production_id}/certify", body.finish())
+}
+
+// Certifies the paperwork as it is now.
 pub fn Party.certify(self, production_id: Int, qualifying_cents: Int) -> Reply {
-  body = json.object().put("qualifying_cents", qualifying_cents).finish()
-  @client.post("/productions/{production_id}/certify", body)
+  revision = admin().get("/productions/{production_id}/report").text_at("revision")
+  @send_certificate(production_id, qualifying_cents, revision)
 }
 
 pub fn Party.report_on(self, production_id: Int) -> Reply {
@@ -118,12 +130,11 @@ pub fn Party.report_on(self, production_id: Int) -> Reply {
 
 // Certifies what a report showed, which may have been read some time ago.
 pub fn Party.certify_report(self, report: Reply) -> Reply {
-  var body = json.object().put("qualifying_cents", report.int_at("total.split.qualifying_cents"))
-  if json.parse(report.body).at("revision").opt_text() is some(revision) {
-    body = body.put("revision", revision)
-  }
-
-  @client.post("/productions/{report.int_at("production.id")}/certify", body.finish())
+  @send_certificate(
+    report.int_at("production.id"),
+    report.int_at("total.split.qualifying_cents"),
+    report.text_at("revision"),
+  )
 }
 
 pub data Film {

@@ -64,7 +64,10 @@ def most_invoices():
     call(pats_token, "POST", f"/productions/{film}/invoices", one_more, expect=[409])
     call(pats_token, "DELETE", f"/portions/{first}")
     call(pats_token, "POST", f"/productions/{film}/invoices", one_more)
-    call(ADMIN, "POST", f"/productions/{film}/certify", {"qualifying_cents": 0})
+    stale = {"qualifying_cents": 0, "revision": report["revision"]}
+    call(ADMIN, "POST", f"/productions/{film}/certify", stale, expect=[409])
+    revision = call(ADMIN, "GET", f"/productions/{film}/report")["revision"]
+    call(ADMIN, "POST", f"/productions/{film}/certify", {**stale, "revision": revision})
 
 
 with serving(PORTS[0]), serving(PORTS[1]):
