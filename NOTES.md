@@ -1,52 +1,20 @@
 # Notes
 
 ## Open questions
-SPEC.md names rules on location, markup and undocumented spending, but doesn't give them. These are
-the readings that the program takes.
-
-- **Does any spending qualify without paperwork?** Only a local vendor's, and only up to a share of
-  the work that it documented as its own. So a vendor that has filed nothing gets nothing. The
-  vendor gains by leaving a small outside bill unattached, since that money then qualifies, in spite
-  of rule 3. The commission can set that share to zero.
-- **Is an outside vendor's unexplained money excluded or undocumented?** Undocumented, since
-  paperwork could still show that it came back to the region.
-- **Is a local supplier's bill enough to count as local spending?** No. That supplier may have passed
-  the money on too, so it has to account for it like any other vendor.
-- **Who says what a bill is worth?** The customer who records it. The vendor that issued it can see
-  it, and auditors can check it against the paper. The service holds references, and not scans.
-  So any business can record a vendor's number first, which shuts out the real customer. Only staff
-  can undo that, and not once the bill is in a certified production. The alternative is to have the
-  vendor confirm each bill, which would also check its value.
-- **When are two numbers the same bill?** Rule 2 rests on this (see "Other rules"). A vendor that
-  really has both 12-1 and 121 has the second refused. But look-alike letters and the digits of different scripts make two
-  bills, so an auditor has to spot those.
-- **May one vendor fill a production?** A vendor at any depth can use up its 100,000 portions a cent
-  at a time. Nobody can then add one until that branch is withdrawn. Nothing limits a business's
-  bills either. The alternative is a quota for each business.
-
-Rule 7 isn't in SPEC.md, and some things show in spite of it. Are these acceptable?
-
-- **A producer's totals can give away a margin.** A producer sees its production's three totals at any
-  time. If its only vendor is local and has no suppliers, the excluded total is exactly that vendor's
-  markup, and watching the totals move can tell as much in a larger production. Showing them only to
-  auditors would stop that.
-- **A business that guesses a vendor's bill number learns whether it's recorded,** from the 409, though
-  not by whom or for how much. Rule 2 needs that refusal.
-- **Counts show.** Ids count up, so they tell how many bills and portions everyone has added, and a
-  refusal tells when a production has reached its limit of portions.
-- **Staff can act as any business,** by issuing its token and keeping it. That ends the business's own
-  token, but the paperwork doesn't record who filed it.
+- **Which marks in a bill's number are vowel signs?** They're taken to be those that Unicode calls
+  alphabetic, which include Hindi's anusvara, and also Thai's maitaikhu. So numbers that differ only in
+  a virama, a nukta or a Thai tone mark are one bill. Counting more means new keys for stored bills.
 
 ## Rules that must always hold
 1. Every claimed cent is qualifying, excluded or undocumented, and only one of them.
 2. A supplier's bill is never claimed beyond its value, across all productions.
 3. Money passed to an outside vendor qualifies only where that vendor documents local spending
-   beneath it.
+   beneath it. This is about money that the paperwork shows going outside.
 4. No vendor accounts for more money than it was paid.
 5. Auditors are shown the largest gaps in the paperwork first.
 6. A certified production's figures never change, and the bills behind them stay claimed.
 7. Nobody but the commission sees another business's suppliers or margins, and nobody files
-   paperwork for another business.
+   paperwork for another business. The four exceptions are under "Known limits".
 8. However many vendors a job passes through, all the markup that qualifies in a branch is at most
    the cap's share of what its top vendor paid suppliers. Only productions that were certified before
    the cap was shared are exempt.
@@ -57,16 +25,22 @@ Rule 7 isn't in SPEC.md, and some things show in spite of it. Are these acceptab
   are, since a local vendor's markup stays in the region either way.
 - Markup that qualifies beneath a portion comes off its cap, even from beneath an outside vendor.
   Markup that's excluded uses up nothing.
+- Only a local vendor's spending qualifies without paperwork, and only up to a share of the work that
+  it documented as its own. So a vendor that has filed nothing gets nothing.
+- An outside vendor's unexplained money is undocumented and not excluded, since paperwork could still
+  show that it came back to the region.
+- A local supplier's bill isn't enough to count as local spending. That supplier may have passed the
+  money on too, so it has to account for it like any other vendor.
+- The customer who records a bill says what it's worth. The vendor that issued it can see it, and
+  auditors can check it against the paper. The service holds references, and not scans.
 - A bill is known by its vendor and its number, whoever records it. Case, spaces and punctuation in
   the number don't count, except that moving a break between digits makes another number. So 1-23
   isn't 12-3, but 123 is the same as either. A second recording gets 409.
 - Two numbers are also the same bill if they match, break for break, without the zeros that lead each
   run of digits, in any script. A run of nothing but zeros counts as one. So 2027-42 is 2027-0042, but
   202742 isn't. A matching pair that an older build stored stays as it is.
-- A vowel sign is part of a bill's number, in any script. That's taken to mean any mark that Unicode
-  calls alphabetic, which includes Hindi's anusvara, and Thai's maitaikhu too. Other combining marks
-  don't count, such as a virama, a nukta, a Thai tone mark or an underline, unless they make one
-  character with their letter, as in é.
+- A vowel sign is part of a bill's number, in any script. Other combining marks don't count, unless
+  they make one character with their letter, as in é.
 - A bill has one customer, who alone can claim it, and that can't be its own vendor.
 - A bill, a portion's amount and a rulebook are never edited. A wrong bill or portion is removed and
   entered again.
@@ -85,3 +59,23 @@ Rule 7 isn't in SPEC.md, and some things show in spite of it. Are these acceptab
 - All money is in one currency. A bill is for at most 100,000,000,000 cents, and a production has at
   most 100,000 portions. A name, a description or evidence has up to 200 characters, and a bill's
   number up to 60.
+
+## Known limits
+- The allowance may cover an outside bill that was never attached. The commission can set it to zero.
+- Any business can record a vendor's number first, which shuts out the real customer. Staff settle
+  that by removing the bill, which they can't do once it's in a certified production.
+- A vendor that really has both 12-1 and 121, or both 7 and 007, has the second refused. Look-alike
+  letters and the digits of different scripts make different bills, so an auditor has to spot those.
+- There are no quotas. A vendor at any depth can use up a production's 100,000 portions, and nobody
+  can then add one until that branch is withdrawn. Nothing limits a business's bills either.
+
+These show in spite of rule 7:
+- A producer's totals can give away a margin. If its only vendor is local and has no suppliers, the
+  excluded total is exactly that vendor's markup, and watching the totals move can tell as much in a
+  larger production.
+- A business that guesses a vendor's bill number learns whether it's recorded, from the 409, though
+  not by whom or for how much.
+- Ids count up, so they tell how many bills and portions everyone has added, and a refusal tells when
+  a production has reached its limit of portions.
+- Staff can act as any business, by issuing its token and keeping it. That ends the business's own
+  token, but the paperwork doesn't record who filed it.

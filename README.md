@@ -55,9 +55,10 @@ stored. From then on an older build can't start, and one that's still running ca
 certify, so stop it first.
 
 ## Routes
-Each takes a bearer token, apart from `GET /healthz`. Staff can do whatever an auditor can. A list
-takes `limit`, and its `next` is the `after` of the following page. A write that's sent again with
-the same `idempotency-key` header is only done once. An error is `{"error": "…"}`.
+Each takes a bearer token, apart from `GET /healthz`. That doesn't check the database, so it answers
+200 even while the database is down. Staff can do whatever an auditor can. A list takes `limit`,
+and its `next` is the `after` of the following page. A write that's sent again with the same
+`idempotency-key` header is only done once. An error is `{"error": "…"}`.
 
 | Route | Who | What it does |
 |-|-|-|
@@ -113,7 +114,8 @@ reaches the reply or the certificate, and that the walks show the right portions
 
 **Checked by the database on every write,** and tested with plain SQL and with requests that race:
 - A bill is never claimed beyond its value, across all productions. A copy that's recorded under
-  another number counts as another bill (NOTES.md).
+  another number counts as another bill. Case, punctuation and leading zeros don't make another number
+  (NOTES.md), but look-alike letters and the digits of different scripts do.
 - No vendor accounts for more than it was paid.
 - A certificate is never edited, and its production's portions and rates never change.
 
@@ -127,6 +129,8 @@ reaches the reply or the certificate, and that the walks show the right portions
   (src/privacy.tests). NOTES.md lists what does show, such as a producer's totals.
 - Who may see and change what, that an account has only one token, recognizing a bill that's recorded
   twice, and retries.
+- That an older build's bills get their new keys, even when two copies start together
+  (src/upgrade.tests and test/older_bills.py).
 - Productions of 100,000 portions, whose report takes about 0.2 s (test/largest.py and
   test/deepest.py), and that the work on a new production grows in step with its size
   (test/stale_statistics.py). Those need psql.
