@@ -51,8 +51,8 @@ Once it's listening, here a local set builder passes 70% of a job to an outside 
 The report has 2,700 cents qualifying, 300 excluded and 7,000 undocumented, with Steel as the gap.
 
 Before it serves, it migrates the database, and works out new keys for any bills that an older build
-stored. From then on an older build can't start, and one that's still running can't record a bill or
-certify, so stop it first.
+stored, which takes about 12 s for each 100,000. From then on an older build can't start, and one
+that's still running can't record a bill or certify, so stop it first.
 
 ## Routes
 Each takes a bearer token, apart from `GET /healthz`. That doesn't check the database, so it answers
@@ -131,6 +131,6 @@ reaches the reply or the certificate, and that the walks show the right portions
   twice, and retries.
 - That an older build's bills get their new keys, even when two copies start together
   (src/upgrade.tests and test/older_bills.py).
-- Productions of 100,000 portions, whose report takes about 0.2 s (test/largest.py and
-  test/deepest.py), and that the work on a new production grows in step with its size
-  (test/stale_statistics.py). Those need psql.
+- Productions of 100,000 portions, whose report takes about 0.6 s, or 1.3 s with the longest
+  evidence (test/largest.py and test/deepest.py), and that the work on a new production grows in step
+  with its size (test/stale_statistics.py). The scripts need psql.

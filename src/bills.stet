@@ -79,14 +79,14 @@ pub fn key_older_bills() {
     batch =
       db.all<Stored>("select id, number from {bills} where id > {after} order by id limit 1000")
     after = batch.last()?.id else return
-    db.transaction(tx => {
-      for bill in batch {
-        key = bill_numbers.key_of(bill.number)
-        tx.execute("""
-          update {bills} set number_key = {key}, unpadded_key = {bill_numbers.unpadded(key)}
-          where id = {bill.id}
-          """)
-      }
-    })
+
+    (ids, keys) = (batch.map(bill => bill.id), batch.map(bill => bill_numbers.key_of(bill.number)))
+    unpadded = keys.map(key => bill_numbers.unpadded(key))
+    _ = db.execute("""
+      update {bills}
+      set number_key = ({keys}::text[])[array_position({ids}::bigint[], id)],
+        unpadded_key = ({unpadded}::text[])[array_position({ids}::bigint[], id)]
+      where id = any({ids})
+      """)
   }
 }
