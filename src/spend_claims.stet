@@ -235,23 +235,16 @@ proof fn finding_is_under_cap(rules: Rules, findings: [Finding], at: Int) {
   decreases at
 
   spec id = findings[at].portion.id
-  spec portions = findings.map(each => each.portion)
-  ids_descend(portions)
   prove every cost in 0..findings.size {
     if findings[cost].portion.parent_id == id {
       (findings[cost].qualifying_markup() + findings[cost].markup_below) * 10_000
         <= findings[cost].portion.job.cents * rules.markup_cap_bps
     }
   } by {
-    if findings[cost].portion.parent_id == id {
-      prove portions[cost].id > portions[at].id
-      finding_is_under_cap(rules, findings, cost)
-      prove paid_out_by(portions, findings[cost].portion.id) <= findings[cost].portion.job.cents
-    }
+    if findings[cost].portion.parent_id == id { finding_is_under_cap(rules, findings, cost) }
   }
 
   costs_are_under_cap(findings, findings.size, id, rules.markup_cap_bps)
-  prove findings[at].markup_below * 10_000 <= paid_out_by(portions, id) * rules.markup_cap_bps
 }
 
 // Adds up the limits on one portion's costs, over the first `done` findings.
@@ -284,7 +277,6 @@ proof fn only_newer_ones_are_beneath(findings: [Finding], at: Int, done: Int) {
 
   decreases done
 
-  ids_descend(findings.map(each => each.portion))
   if done > at { only_newer_ones_are_beneath(findings, at, done - 1) }
 }
 
