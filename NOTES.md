@@ -1,9 +1,10 @@
 # Notes
 
 ## Open questions
-- **Which marks in a bill's number are vowel signs?** They're taken to be those that Unicode calls
-  alphabetic, which include Hindi's anusvara, and also Thai's maitaikhu. So numbers that differ only in
-  a virama, a nukta or a Thai tone mark are one bill. Counting more means new keys for stored bills.
+- **Do the bills beneath a struck portion have to stay claimed too?** A withdrawal is only refused for
+  a ruling on the portion or beneath it. So a struck vendor can still withdraw a cost that has no
+  ruling, and claim that supplier's bill elsewhere. The struck branch stays wholly excluded. To keep
+  such a bill claimed, an auditor strikes its portion too.
 
 ## Rules that must always hold
 1. Every claimed cent is qualifying, excluded or undocumented, and only one of them.
@@ -16,9 +17,18 @@
 7. Nobody but the commission sees another business's suppliers or margins, and nobody files
    paperwork for another business. The four exceptions are under "Known limits".
 8. However many vendors a job passes through, all the markup that qualifies in a branch is at most
-   the cap's share of what its top vendor paid suppliers. Only productions that were certified before
-   the cap was shared are exempt.
-9. A certificate covers exactly the paperwork of the report that it names.
+   the cap's share of what its top vendor paid suppliers, less any of that money that's struck. Only
+   productions that were certified before the cap was shared are exempt.
+9. A certificate covers exactly the paperwork and standing rulings of the report that it names.
+10. Whatever a business files, nothing in a struck branch qualifies, and no more of a portion's own
+    work qualifies than its limit.
+11. Limiting or striking a portion that had no standing ruling never raises what qualifies in any
+    branch or production.
+12. Nobody withdraws a portion while a ruling stands on it or anywhere beneath it, so a struck
+    portion's bill stays claimed.
+13. The record of a ruling never changes or disappears.
+14. No business changes a production's paperwork while it's under review.
+15. Only the commission and the portion's own vendor see a ruling's reason or limit.
 
 ## Other rules
 - Markup is capped against all the suppliers' bills that the vendor attached, wherever those suppliers
@@ -39,8 +49,10 @@
 - Two numbers are also the same bill if they match, break for break, without the zeros that lead each
   run of digits, in any script. A run of nothing but zeros counts as one. So 2027-42 is 2027-0042, but
   202742 isn't. A matching pair that an older build stored stays as it is.
-- A vowel sign is part of a bill's number, in any script. Other combining marks don't count, unless
-  they make one character with their letter, as in é.
+- A vowel sign is part of a bill's number, in any script. Those are the marks that Unicode calls
+  alphabetic, which include Hindi's anusvara, and also Thai's maitaikhu. Other combining marks don't
+  count, unless they make one character with their letter, as in é. So numbers that differ only in a
+  virama, a nukta or a Thai tone mark are one bill.
 - A bill has one customer, who alone can claim it, and that can't be its own vendor.
 - A bill, a portion's amount and a rulebook are never edited. A wrong bill or portion is removed and
   entered again.
@@ -48,9 +60,13 @@
   replaces the last one.
 - Only staff say where a vendor is. A correction reaches every production that isn't certified.
 - A report's `revision` stands for its production's portions, their statements with their evidence,
-  and their vendors' locations. Certifying gets 400 without one, and 409 if any of those differs now,
-  whatever the total. Work on another production doesn't count, and nor does a statement or a location
-  that was changed and put back. Only the commission sees a revision.
+  their vendors' locations, and their standing rulings with their reasons. Certifying gets 400 without
+  one, and 409 if any of those differs now, whatever the total. Work on another production doesn't
+  count, nor does a review, and nor does a statement, a location or a ruling that was changed and put
+  back. Only the commission sees a revision.
+- Any auditor can end a review or replace a ruling, whoever made it. A review leaves no record.
+- A lift needs a reason too. Like a name, a reason can't be only spaces.
+- A vendor beneath a struck portion isn't shown that strike, and can go on filing.
 - A production can be certified with gaps still in it, and can't be reopened.
 - Everyone can see the vendors and the rulebooks. A bill and its portions are seen by its vendor, its
   customer and the commission, and a statement only by its vendor and the commission.
@@ -61,6 +77,7 @@
   number up to 60.
 
 ## Known limits
+- A customer may infer a ruling from its totals, or from a withdrawal that's refused.
 - The allowance may cover an outside bill that was never attached. The commission can set it to zero.
 - Any business can record a vendor's number first, which shuts out the real customer. Staff settle
   that by removing the bill, which they can't do once it's in a certified production.
