@@ -107,7 +107,7 @@ pub fn productions_for_staff(_: Staff<Text>) -> Writable<Productions, Everyone> 
   Productions.rows()
 }
 
-pub fn productions_to_certify(_: Auditor) -> Writable<Productions, Everyone> { Productions.rows() }
+pub fn productions_to_audit(_: Auditor) -> Writable<Productions, Everyone> { Productions.rows() }
 
 pub fn visible_productions(user: User) -> Rows<Productions> {
   if user.is_commission() { return Productions.rows().read_only() }
@@ -170,6 +170,17 @@ pub fn claimed_portions(user: User) -> Writable<Portions, Everyone> {
 
 pub fn removable_portions(user: MaybeStaff<Text>) -> Writable<Portions, Everyone> {
   if user.staff is not none { Portions.rows() } else { claimed_portions(user_of(user.caller)) }
+}
+
+// The production that a portion is in, if the user may remove that portion. Only writable rows can
+// be locked.
+pub fn production_to_lock(
+  user: MaybeStaff<Text>,
+  portion_id: Int,
+) -> Writable<Productions, Everyone> {
+  Productions.rows().where(
+    "id = (select production_id from {removable_portions(user)} where portion.id = {portion_id})"
+  )
 }
 
 pub fn uncertified_portions(_: Staff<Text>) -> Writable<Portions, Everyone> {

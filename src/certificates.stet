@@ -45,9 +45,9 @@ fn certify(auditor: Auditor, edit tx: Tx, id: Int, reviewed: Reviewed) {
   }
 
   tx.must_change("""
-    update {access.productions_to_certify(auditor)}
+    update {access.productions_to_audit(auditor)}
     set certified_cents = {qualifying}, certified_by = {auditor.user.id}, certified_at = now(),
-      certified_with_shared_cap = true
+      certified_with_shared_cap = true, under_review = false
     where id = {id}
     """)
 }

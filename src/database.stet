@@ -4,6 +4,7 @@ import server/db_rules
 import server/idempotency_sql
 
 const is_certified: Literal = "That production is certified, so it can't change."
+const is_under_review: Literal = "That production is under review, so you can't change it."
 
 pub type Migrations {}
 
@@ -256,5 +257,32 @@ pub Migrations is db.Schema {
         """,
     ),
     db_rules.drop("bill_is_final"),
+    // An older build would let a business withdraw a portion during a review.
+    db.step(
+      "add_review",
+      """
+        alter table production
+          add under_review boolean not null default false,
+          add constraint certifying_ends_review check (certified_at is null or not under_review)
+        """,
+    ).block_rollback(),
+    db_rules.on_insert(
+      "reviewed_gains_no_portion",
+      "portion",
+      "(select not under_review from production where id = new.production_id)",
+      message: is_under_review,
+    ),
+    db_rules.on_update(
+      "reviewed_only_changes_location",
+      "portion",
+      """
+        (new.location <> old.location
+            and (new.parent_id, new.bill_id, new.cents, new.own_work_cents, new.markup_cents, new.evidence)
+              is not distinct from
+              (old.parent_id, old.bill_id, old.cents, old.own_work_cents, old.markup_cents, old.evidence))
+          or (select not under_review from production where id = old.production_id)
+        """,
+      message: is_under_review,
+    ),
   ]
 }

@@ -19,6 +19,7 @@ import ./jobs
 import ./portions
 import ./bills
 import ./productions
+import ./reviews
 import ./rulebooks
 
 fn add_routes(edit router: http.Router<Text>) {
@@ -30,6 +31,7 @@ fn add_routes(edit router: http.Router<Text>) {
   jobs.add_routes(edit router)
   totals.add_routes(edit router)
   audit.add_routes(edit router)
+  reviews.add_routes(edit router)
   certificates.add_routes(edit router)
   router.health("/healthz", () => true)
 }

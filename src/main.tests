@@ -32,6 +32,7 @@ fn set_up_chain(name: Str) -> Customer {
   read_second_page(vendor, "/jobs")
 
   auditor = add_person("{name} auditor", :auditor)
+  _ = auditor.set_review(film, false)
   Customer {
     people: [producer.client, vendor.client, supplier.client],
     staff: [admin(), auditor.client],
@@ -41,10 +42,16 @@ fn set_up_chain(name: Str) -> Customer {
       "POST /productions",
       "/productions/:id/report",
       "/productions/:id/certify",
+      "/productions/:id/review",
       "GET /productions/:id/invoices",
       "GET /portions/:id/*",
     ],
-    refused: [(auditor.client, "POST PUT DELETE /* except /productions/:id/certify")],
+    refused: [
+      (
+        auditor.client,
+        "POST PUT DELETE /* except /productions/:id/certify /productions/:id/review",
+      ),
+    ],
     never_sees: [
       ([producer.client], "select evidence from portion"),
       ([producer.client], "select number from bill where id = {timber}"),

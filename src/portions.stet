@@ -11,6 +11,7 @@ import server/verbs { Verbs }
 import ./access { User }
 import ./api { Added, Paging }
 import ./money { PositiveCents }
+import ./reviews
 import ./rules { Location }
 
 pub fn add_routes(edit router: http.Router<Text>) {
@@ -70,5 +71,6 @@ fn add_portion(
 
 // Everything beneath the portion goes with it, and all of those bills can be claimed again.
 fn withdraw(user: MaybeStaff<Text>, edit tx: Tx, id: Int) {
+  reviews.check_withdrawal(user, edit tx, id)
   tx.must_change("delete from {access.removable_portions(user)} where id = {id}")
 }

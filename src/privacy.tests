@@ -15,6 +15,7 @@ const commission_writes: List<Str> = [
   "POST /rulebooks",
   "POST /productions",
   "POST /productions/:id/certify",
+  "PUT /productions/:id/review",
 ]
 
 const business_writes: List<Str> = [

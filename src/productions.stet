@@ -19,6 +19,7 @@ pub data Production is Json, Row {
   title: Text,
   producer_id: Int,
   rulebook_id: Int,
+  under_review: Bool,
   certified_cents: Int?,
   certified_by: Int?,
   certified_at: Moment?,

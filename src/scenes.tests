@@ -28,6 +28,9 @@ pub fn admin() -> TestClient { with_token("admin", admin_token) }
 
 pub data Party { id: Int, client: TestClient }
 
+// The admin, for the steps below.
+pub fn staff() -> Party { Party { id: 1, client: admin() } }
+
 fn add_account(name: Str, body: Str) -> Party {
   id = admin().post("/accounts", body).int_at("id")
   Party { id, client: with_token(name, admin().post("/accounts/{id}/token", "").text_at("token")) }
@@ -102,6 +105,13 @@ pub fn Party.attach(self, portion_id: Int, bill_id: Int, cents: Int) -> Reply {
 // Like `invoice_from`, for a cost of one of this vendor's jobs.
 pub fn Party.cost_from(self, supplier: Party, portion_id: Int, cents: Int) -> Int {
   @attach(portion_id, @record_bill(supplier, "{cents}", cents).int_at("id"), cents).int_at("id")
+}
+
+pub fn Party.withdraw(self, portion_id: Int) -> Reply { @client.delete("/portions/{portion_id}") }
+
+pub fn Party.set_review(self, production_id: Int, under_review: Bool) -> Reply {
+  body = json.object().put("under_review", under_review).finish()
+  @client.put("/productions/{production_id}/review", body)
 }
 
 pub fn Party.total_of(self, production_id: Int) -> Split {
@@ -184,4 +194,41 @@ pub fn harbor_lights() -> Film {
     welding_job,
     catering_job,
   }
+}
+
+// A production whose payroll an auditor doubts. It has these portions:
+//
+//     a, local        200,000   own work 60,000, markup 12,000
+//       b, local       80,000   own work 27,000, markup 3,000
+//         c, local     50,000   own work 30,000
+//       x, outside     40,000   own work 40,000
+pub data Payroll {
+  id: Int,
+  producer: Party,
+  auditor: Party,
+  a: Party,
+  b: Party,
+  c: Party,
+  x: Party,
+  at_a: Int,
+  at_b: Int,
+  at_c: Int,
+  at_x: Int,
+}
+
+pub fn Payroll.new() -> Payroll {
+  (producer, auditor) = (add_person("pat", :producer), add_person("ada", :auditor))
+  (a, b) = (add_vendor("a", :local), add_vendor("b", :local))
+  (c, x) = (add_vendor("c", :local), add_vendor("x", :outside))
+  id = enroll("Payroll", producer)
+
+  at_a = producer.invoice_from(a, id, 200_000)
+  at_b = a.cost_from(b, at_a, 80_000)
+  at_x = a.cost_from(x, at_a, 40_000)
+  at_c = b.cost_from(c, at_b, 50_000)
+  _ = a.state(at_a, own_work: 60_000, markup: 12_000)
+  _ = b.state(at_b, own_work: 27_000, markup: 3_000)
+  _ = c.state(at_c, own_work: 30_000)
+  _ = x.state(at_x, own_work: 40_000)
+  Payroll { id, producer, auditor, a, b, c, x, at_a, at_b, at_c, at_x }
 }

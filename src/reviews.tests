@@ -1,0 +1,120 @@
+import keys
+import tasks
+import server/scenarios { Reply }
+import ./scenes { Payroll, admin, enroll, staff, test_keys, with_server }
+
+with scenarios, Keys, keys.KeyChecks = test_keys()
+
+fn Payroll.is_under_review(self) -> Bool {
+  json.decode<Bool>(@producer.client.get("/productions").json_at("items.0.under_review"))
+}
+
+test "a review stops businesses from filing in that production, and doesn't stop staff" {
+  with_server(() => {
+    film = Payroll()
+    elsewhere = film.producer.invoice_from(film.c, enroll("sequel", film.producer), 500)
+    revision = film.auditor.report_on(film.id).text_at("revision")
+    expect not film.is_under_review()
+    for _ in 0..2 {
+      expect film.auditor.set_review(film.id, true).status() == 204
+    }
+
+    expect film.is_under_review()
+
+    late_invoice = film.producer.record_bill(film.a, "late", 1_000)
+    late_cost = film.a.record_bill(film.b, "late", 1_000)
+    expect late_invoice.status() == 201 and late_cost.status() == 201
+    for refused in [
+      film.producer.submit(film.id, late_invoice.int_at("id"), 1_000),
+      film.a.attach(film.at_a, late_cost.int_at("id"), 1_000),
+      film.c.state(film.at_c, own_work: 31_000),
+      film.c.state(film.at_c, own_work: 30_000),  // This is what it has already stated.
+      film.b.withdraw(film.at_c),
+      film.producer.withdraw(film.at_a),
+    ] {
+      expect refused.status() == 409 and refused.contains("under review")
+    }
+
+    expect film.c.state(elsewhere, own_work: 500).status() == 204
+    expect film.auditor.report_on(film.id).text_at("revision") == revision
+
+    for _ in 0..2 {
+      expect film.auditor.set_review(film.id, false).status() == 204
+    }
+
+    expect not film.is_under_review()
+    expect film.auditor.report_on(film.id).text_at("revision") == revision
+    expect film.c.state(film.at_c, own_work: 31_000).status() == 204
+
+    expect staff().set_review(film.id, true).status() == 204
+    for _ in 0..2 {
+      expect admin().put("/accounts/{film.x.id}/location", `{"location":"local"}`).status() == 204
+      expect film.producer.total_of(film.id).excluded == 3_000
+    }
+
+    expect staff().withdraw(film.at_x).status() == 204
+  })
+}
+
+test "only the commission sets a review, and a stranger can't tell that there's one" {
+  with_server(() => {
+    film = Payroll()
+    for business in [film.producer, film.a] {
+      expect business.set_review(film.id, true).status() == 403
+    }
+
+    expect film.auditor.set_review(99, true).status() == 404
+    expect film.auditor.client.put("/productions/{film.id}/review", `{}`).status() == 400
+    expect not film.is_under_review()
+
+    _ = film.auditor.set_review(film.id, true)
+    expect film.producer.set_review(film.id, false).status() == 403
+    expect film.x.withdraw(film.at_c).status() == 404 and film.x.state(film.at_c).status() == 404
+  })
+}
+
+test "certifying ends a review, and there can't be another" {
+  with_server(() => {
+    film = Payroll()
+    report = film.auditor.report_on(film.id)
+    _ = film.auditor.set_review(film.id, true)
+    expect film.auditor.certify_report(report).status() == 204
+    for setting in [true, false] {
+      expect film.auditor.set_review(film.id, setting).status() == 409
+    }
+
+    expect not film.is_under_review()
+  })
+}
+
+type Filing = invoice | cost | statement | withdrawal
+
+test "whatever races a review, nothing changes once the review has been answered" {
+  set_time_limit(120s)
+  filing = each(Filing.all)
+  with_server(() => {
+    film = Payroll()
+    late_invoice = film.producer.record_bill(film.a, "late", 100).int_at("id")
+    late_cost = film.a.record_bill(film.b, "late", 100).int_at("id")
+    before = film.auditor.report_on(film.id).text_at("revision")
+
+    replies = simulate(only: [], () => tasks.map_index(2, at => {
+      if at == 0 {
+        expect film.auditor.set_review(film.id, true).status() == 204
+        return film.auditor.report_on(film.id)
+      }
+
+      match filing {
+        :invoice => film.producer.submit(film.id, late_invoice, 100)
+        :cost => film.a.attach(film.at_a, late_cost, 100)
+        :statement => film.c.state(film.at_c, own_work: 1)
+        :withdrawal => film.b.withdraw(film.at_c)
+      }
+    }))
+
+    held = replies[0].text_at("revision")
+    accepted = if filing is :invoice | :cost { 201 } else { 204 }
+    expect replies[1].status() == if held == before { 409 } else { accepted }
+    expect film.auditor.report_on(film.id).text_at("revision") == held
+  })
+}
