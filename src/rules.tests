@@ -31,3 +31,25 @@ test "with no paperwork, everything is undocumented" {
   job = Job { cents: 1_000, location: each(Location.all) }
   expect usual.split_kept(job, 0, 0) == Split { undocumented: 1_000 }
 }
+
+test "own work over a limit is excluded, and earns no allowance" {
+  job = Job { cents: 2_000, location: :local, own_work_cents: 1_000 }
+  expect usual.split_kept(job, 0, 0, ruling: :limit(200))
+    == Split { qualifying: 210, excluded: 800, undocumented: 990 }
+  expect usual.split_kept(job, 0, 0, ruling: :limit(0))
+    == Split { excluded: 1_000, undocumented: 1_000 }
+  expect usual.split_kept(job, 0, 0, ruling: :limit(each(1_000, 2_000)))
+    == Split { qualifying: 1_050, undocumented: 950 }
+  expect usual.split_kept(Job { ..job, location: :outside }, 0, 0, ruling: :limit(200))
+    == Split { excluded: 1_000, undocumented: 1_000 }
+}
+
+test "a strike excludes all that a vendor kept, even what it hasn't explained" {
+  job = Job { cents: 1_000, location: each(Location.all), own_work_cents: 300, markup_cents: 20 }
+  expect usual.split_kept(job, 500, 0, struck: 500, ruling: :strike) == Split { excluded: 500 }
+}
+
+test "struck money earns no markup" {
+  job = Job { cents: 1_100, location: :local, markup_cents: 100 }
+  expect usual.split_kept(job, 1_000, 30, struck: 400) == Split { qualifying: 30, excluded: 70 }
+}

@@ -7,13 +7,22 @@ part spend_claims
 
 import sql { Row }
 import ./money { Class, Split }
-import ./rules { Job, Rules }
+import ./rules { Job, Rules, Ruling }
 
 pub data Portion is Row { id: Int, parent_id: Int?, job: Job }
 
 // `kept` is the money that stopped at this portion's vendor, and `branch` is all that it was paid.
-// `markup_below` is the markup that qualifies anywhere beneath it.
-pub data Finding { portion: Portion, kept: Split, branch: Split, markup_below: Int }
+pub data Finding {
+  portion: Portion,
+  ruling: Ruling?,  // a strike anywhere above it, or else its own
+  kept: Split,
+  branch: Split,
+  markup_below: Int,  // the markup that qualifies anywhere beneath it
+  struck_below: Int,  // the money that's struck anywhere beneath it
+}
+
+// Rulings, by their portions' ids.
+pub type Rulings = Map<Int, Ruling>
 
 // A chain of vendors shares one markup cap. Each level has its own only in a production that was
 // certified that way, since its figures never change.
@@ -34,9 +43,21 @@ pub spec fn is_one_per_portion(findings: [Finding]) -> Bool {
   }
 }
 
+// The ruling that each portion is judged by, where a strike reaches everything beneath it.
+fn spread_strikes(newest_first: [Portion], standing: Rulings) -> Rulings {
+  var in_force = standing
+  for portion in reverse newest_first {
+    if portion.parent_id is some(id) and in_force.get(id) is some(:strike) {
+      in_force[portion.id] = :strike
+    }
+  }
+
+  in_force
+}
+
 // A portion is always newer than its parent, so going from the newest to the oldest finishes each
 // branch before its parent needs it. That takes no recursion, however deep the chain is.
-pub fn follow(rules: Rules, cap: Cap, newest_first: [Portion]) -> List<Finding> {
+pub fn follow(rules: Rules, cap: Cap, newest_first: [Portion], standing: Rulings) -> List<Finding> {
   require every at in 1..newest_first.size { newest_first[at].id < newest_first[at - 1].id }
   require every portion in newest_first { portion.parent_id is not some(id) or id < portion.id }
 
@@ -67,8 +88,9 @@ pub fn follow(rules: Rules, cap: Cap, newest_first: [Portion]) -> List<Finding> 
     }
   }
 
+  in_force = spread_strikes(newest_first, standing)
   var findings = List<Finding>(), passed_on_by = Map<Int, Split>()
-  var markup_under = Map<Int, Int>()
+  var markup_under = Map<Int, Int>(), struck_under = Map<Int, Int>()
   for at, portion in newest_first {
     invariant findings.map(finding => finding.portion) == newest_first[..at]
     invariant every finding in findings {
@@ -108,15 +130,22 @@ pub fn follow(rules: Rules, cap: Cap, newest_first: [Portion]) -> List<Finding> 
     passed_on = passed_on_by.get(portion.id) else Split {}
     markup_below = markup_under.get(portion.id) else 0
     cap_used = if cap == :shared { markup_below } else { 0 }
-    kept = rules.split_kept(portion.job, passed_on.total(), cap_used)
+    struck_below = struck_under.get(portion.id) else 0
+    ruling: Ruling? = in_force.get(portion.id)
+    kept = rules.split_kept(portion.job, passed_on.total(), cap_used, struck_below, ruling)
     branch = kept.plus(passed_on)
     if portion.parent_id is some(parent_id) {
       passed_on_by[parent_id] = branch.plus(passed_on_by.get(parent_id) else Split {})
-      markup = markup_below + rules.allowed_markup(portion.job, passed_on.total(), cap_used)
+      markup = markup_below
+        + rules.allowed_markup(portion.job, passed_on.total(), cap_used, struck_below, ruling)
       markup_under[parent_id] = markup + (markup_under.get(parent_id) else 0)
+      struck = if ruling is some(:strike) { portion.job.cents } else { struck_below }
+      if struck > 0 {
+        struck_under[parent_id] = struck + (struck_under.get(parent_id) else 0)
+      }
     }
 
-    findings.push(Finding { portion, kept, branch, markup_below })
+    findings.push(Finding { portion, ruling, kept, branch, markup_below, struck_below })
   }
 
   findings
@@ -124,8 +153,10 @@ pub fn follow(rules: Rules, cap: Cap, newest_first: [Portion]) -> List<Finding> 
 
 spec fn Finding.follows(self, rules: Rules, cap: Cap) -> Bool {
   (job, passed_on) = (@portion.job, @branch.total() - @kept.total())
+  cap_used = if cap == :shared { @markup_below } else { 0 }
   0 <= @markup_below <= passed_on <= job.cents - job.own_work_cents - job.markup_cents
-    and @kept == rules.split_kept(job, passed_on, if cap == :shared { @markup_below } else { 0 })
+    and 0 <= @struck_below <= passed_on
+    and @kept == rules.split_kept(job, passed_on, cap_used, @struck_below, @ruling)
 }
 
 pub fn Finding.is_invoice(self) -> Bool { @portion.parent_id is none }

@@ -28,25 +28,26 @@ pub proof fn nothing_qualifies_without_a_local_statement(
   rules: Rules,
   cap: Cap,
   newest_first: [Portion],
+  standing: Rulings,
   top: Size,
 ) {
   require is_newest_first(newest_first)
   require top < newest_first.size, not branch_has_local_statement(newest_first, top)
 
-  claim if follow(rules, cap, newest_first) returns findings {
+  claim if follow(rules, cap, newest_first, standing) returns findings {
     findings[top].branch.qualifying == 0
   }
 
   decreases top
 
-  if follow(rules, cap, newest_first) returns findings {
+  if follow(rules, cap, newest_first, standing) returns findings {
     prove every cost in 0..top {
       if newest_first[cost].parent_id == newest_first[top].id {
         findings[cost].branch.qualifying == 0
       }
     } by {
       if newest_first[cost].parent_id == newest_first[top].id {
-        nothing_qualifies_without_a_local_statement(rules, cap, newest_first, cost)
+        nothing_qualifies_without_a_local_statement(rules, cap, newest_first, standing, cost)
       }
     }
   }
@@ -54,7 +55,8 @@ pub proof fn nothing_qualifies_without_a_local_statement(
 
 // The part of a vendor's stated markup that wasn't excluded.
 spec fn Finding.qualifying_markup(self) -> Int {
-  if @portion.job.location == :local { @portion.job.markup_cents - @kept.excluded } else { 0 }
+  if @portion.job.location == :outside or @ruling is some(:strike) { return 0 }
+  @portion.job.markup_cents - (@kept.excluded - @portion.job.work_over(@ruling))
 }
 
 // The markup that qualifies anywhere beneath a portion, however far down. A cost's own costs are
@@ -71,15 +73,20 @@ spec fn markup_beneath(newest_first: [Finding], id: Int) -> Int {
 }
 
 // However many vendors a job passes through, their markup is capped by what the first one paid out.
-pub proof fn a_branch_stays_under_the_cap(rules: Rules, newest_first: [Portion], top: Size) {
+pub proof fn a_branch_stays_under_the_cap(
+  rules: Rules,
+  newest_first: [Portion],
+  standing: Rulings,
+  top: Size,
+) {
   require is_newest_first(newest_first), top < newest_first.size
 
-  claim if follow(rules, :shared, newest_first) returns findings {
+  claim if follow(rules, :shared, newest_first, standing) returns findings {
     (findings[top].qualifying_markup() + markup_beneath(findings, newest_first[top].id)) * 10_000
       <= paid_out_by(newest_first, newest_first[top].id) * rules.markup_cap_bps
   }
 
-  if follow(rules, :shared, newest_first) returns findings {
+  if follow(rules, :shared, newest_first, standing) returns findings {
     prove every finding in findings {
       finding.branch.total() - finding.kept.total() == paid_out_by(newest_first, finding.portion.id)
     } by {
@@ -108,15 +115,17 @@ pub proof fn the_total_is_what_vendors_kept(
   rules: Rules,
   cap: Cap,
   newest_first: [Portion],
+  standing: Rulings,
   class: Class,
 ) {
   require is_newest_first(newest_first), has_every_parent(newest_first)
 
-  claim if follow(rules, cap, newest_first) returns findings and total_of(findings) returns total {
+  claim if follow(rules, cap, newest_first, standing) returns findings
+      and total_of(findings) returns total {
     total.cents_in(class) == findings.sum(each => each.kept.cents_in(class))
   }
 
-  if follow(rules, cap, newest_first) returns findings {
+  if follow(rules, cap, newest_first, standing) returns findings {
     levels_add_up(findings, findings.size, class)
 
     // Every branch is either an invoice's or beneath another.
@@ -135,10 +144,12 @@ pub proof fn no_more_qualifies_than_stopped_at_local_vendors(
   rules: Rules,
   cap: Cap,
   newest_first: [Portion],
+  standing: Rulings,
 ) {
   require is_newest_first(newest_first), has_every_parent(newest_first)
 
-  claim if follow(rules, cap, newest_first) returns findings and total_of(findings) returns total {
+  claim if follow(rules, cap, newest_first, standing) returns findings
+      and total_of(findings) returns total {
     total.qualifying <= newest_first.sum(each => if each.has_local_statement() {
       each.job.cents - paid_out_by(newest_first, each.id)
     } else {
@@ -146,8 +157,8 @@ pub proof fn no_more_qualifies_than_stopped_at_local_vendors(
     })
   }
 
-  the_total_is_what_vendors_kept(rules, cap, newest_first, :qualifying)
-  if follow(rules, cap, newest_first) returns findings {
+  the_total_is_what_vendors_kept(rules, cap, newest_first, standing, :qualifying)
+  if follow(rules, cap, newest_first, standing) returns findings {
     prove every finding in findings {
       finding.kept.total()
         == finding.portion.job.cents - paid_out_by(newest_first, finding.portion.id)
@@ -171,14 +182,19 @@ spec fn is_storable(newest_first: [Portion]) -> Bool {
 }
 
 // The other claims only cover calls that return, and this says that they all do.
-pub fn every_production_has_a_total(rules: Rules, cap: Cap, newest_first: [Portion]) -> Int {
+pub fn every_production_has_a_total(
+  rules: Rules,
+  cap: Cap,
+  newest_first: [Portion],
+  standing: Rulings,
+) -> Int {
   proved require is_storable(newest_first)
 
   claim never panics
   claim terminates
   claim result == newest_first.sum(each => if each.parent_id is none { each.job.cents } else { 0 })
 
-  total_of(follow(rules, cap, newest_first)).total()
+  total_of(follow(rules, cap, newest_first, standing)).total()
 }
 
 // The report and the walks look each portion up by its id.
@@ -186,6 +202,7 @@ pub fn every_portion_has_a_finding(
   rules: Rules,
   cap: Cap,
   newest_first: [Portion],
+  standing: Rulings,
   at: Size,
 ) -> Finding {
   proved require is_storable(newest_first) and at < newest_first.size
@@ -194,7 +211,7 @@ pub fn every_portion_has_a_finding(
   claim terminates
   claim result.portion == newest_first[at]
 
-  findings = follow(rules, cap, newest_first)
+  findings = follow(rules, cap, newest_first, standing)
   proof ids_descend(newest_first)
   prove every other, finding in findings { finding.portion == newest_first[other] }
   prove findings.partition_point(each => each.portion.id > newest_first[at].id) == at

@@ -40,7 +40,7 @@ pub fn follow_production(user: User, edit tx: Tx, id: Int) -> Followed {
 
   Followed {
     production,
-    findings: spend.follow(rulebook.rules, enrolled.cap(), portions),
+    findings: spend.follow(rulebook.rules, enrolled.cap(), portions, Map()),
     rulebook,
   }
 }
