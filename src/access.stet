@@ -203,3 +203,10 @@ pub fn portions_to_follow(user: User, production_id: Int) -> Rows<Portions> {
       """)
     .read_only()
 }
+
+// ## Rulings
+
+pub type Rulings {}
+Rulings is tables.Shared { name = "ruling" }
+
+pub fn all_rulings(_: Auditor) -> Writable<Rulings, Everyone> { Rulings.rows() }

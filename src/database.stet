@@ -284,5 +284,64 @@ pub Migrations is db.Schema {
         """,
       message: is_under_review,
     ),
+    // A ruling outlasts its portion and its bill, so it has no key to them, and copies what it
+    // shows. An older build would leave rulings out of its totals.
+    db.step(
+      "create_ruling",
+      """
+        create table ruling (
+          id bigserial primary key,
+          production_id bigint not null references production,
+          portion_id bigint not null,
+          vendor_id bigint not null references account,
+          bill_number text not null,
+          kind text not null check (kind in ('limit', 'strike', 'lift')),
+          own_work_cents bigint check (own_work_cents >= 0),
+          reason text not null,
+          auditor_id bigint not null references account,
+          at timestamptz not null default now(),
+          constraint only_limits_have_amounts check ((kind = 'limit') = (own_work_cents is not null)));
+        create index ruling_by_production on ruling (production_id, id);
+        create index ruling_by_portion on ruling (portion_id, id)
+        """,
+    ).block_rollback(),
+    db_rules.on_update("ruling_is_final", "ruling", "false"),
+    db_rules.on_delete("ruling_is_kept", "ruling", "false"),
+    db_rules.on_insert(
+      "ruling_fits_its_portion",
+      "ruling",
+      """
+        (select (production_id, vendor_id) = (new.production_id, new.vendor_id)
+            and (new.own_work_cents is null or new.own_work_cents <= cents)
+          from portion where id = new.portion_id)
+        """,
+    ),
+    db_rules.on_insert(
+      "certified_gains_no_ruling",
+      "ruling",
+      "(select certified_at is null from production where id = new.production_id)",
+      message: is_certified,
+    ),
+    db_rules.on_insert(
+      "lift_follows_a_ruling",
+      "ruling",
+      """
+        new.kind <> 'lift' or (
+          select earlier.kind <> 'lift' from ruling earlier
+          where earlier.portion_id = new.portion_id and earlier.id < new.id
+          order by earlier.id desc limit 1)
+        """,
+      message: "That portion has no standing ruling.",
+    ),
+    // A withdrawal cascades, so this also keeps every portion above one that has a ruling.
+    db_rules.on_delete(
+      "ruled_portion_stays",
+      "portion",
+      """
+        coalesce(
+          (select kind = 'lift' from ruling where portion_id = old.id order by id desc limit 1), true)
+        """,
+      message: "A ruling stands on that portion or beneath it, so it can't be withdrawn.",
+    ),
   ]
 }

@@ -21,6 +21,7 @@ import ./bills
 import ./productions
 import ./reviews
 import ./rulebooks
+import ./rulings
 
 fn add_routes(edit router: http.Router<Text>) {
   accounts.add_routes(edit router)
@@ -32,6 +33,7 @@ fn add_routes(edit router: http.Router<Text>) {
   totals.add_routes(edit router)
   audit.add_routes(edit router)
   reviews.add_routes(edit router)
+  rulings.add_routes(edit router)
   certificates.add_routes(edit router)
   router.health("/healthz", () => true)
 }

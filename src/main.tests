@@ -33,6 +33,11 @@ fn set_up_chain(name: Str) -> Customer {
 
   auditor = add_person("{name} auditor", :auditor)
   _ = auditor.set_review(film, false)
+  cost = supplier.client.get("/jobs").int_at("items.0.portion_id")
+  _ = auditor.strike(cost, reason: "{name} timber was made up")
+  _ = auditor.limit(cost, 20, reason: "{name} timber was padded")
+  read_second_page(auditor, "/productions/{film}/rulings")
+
   Customer {
     people: [producer.client, vendor.client, supplier.client],
     staff: [admin(), auditor.client],
@@ -43,17 +48,20 @@ fn set_up_chain(name: Str) -> Customer {
       "/productions/:id/report",
       "/productions/:id/certify",
       "/productions/:id/review",
+      "/productions/:id/rulings",
+      "/portions/:id/rulings",
       "GET /productions/:id/invoices",
       "GET /portions/:id/*",
     ],
     refused: [
       (
         auditor.client,
-        "POST PUT DELETE /* except /productions/:id/certify /productions/:id/review",
+        "POST PUT DELETE /* except /productions/:id/certify /productions/:id/review /portions/:id/rulings",
       ),
     ],
     never_sees: [
       ([producer.client], "select evidence from portion"),
+      ([producer.client, vendor.client], "select reason from ruling"),
       ([producer.client], "select number from bill where id = {timber}"),
       ([vendor.client], "select evidence from portion where vendor_id = {supplier.id}"),
     ],

@@ -16,6 +16,7 @@ const commission_writes: List<Str> = [
   "POST /productions",
   "POST /productions/:id/certify",
   "PUT /productions/:id/review",
+  "POST /portions/:id/rulings",
 ]
 
 const business_writes: List<Str> = [

@@ -114,6 +114,20 @@ pub fn Party.set_review(self, production_id: Int, under_review: Bool) -> Reply {
   @client.put("/productions/{production_id}/review", body)
 }
 
+pub fn Party.limit(self, portion_id: Int, cents: Int, reason: Str = "padded") -> Reply {
+  body = json.object().put("kind", "limit").put("own_work_cents", cents).put("reason", reason)
+  @client.post("/portions/{portion_id}/rulings", body.finish())
+}
+
+pub fn Party.strike(self, portion_id: Int, reason: Str = "made up") -> Reply {
+  body = json.object().put("reason", reason).put("kind", "strike")
+  @client.post("/portions/{portion_id}/rulings", body.finish())
+}
+
+pub fn Party.lift(self, portion_id: Int) -> Reply {
+  @client.post("/portions/{portion_id}/rulings", `{"kind":"lift","reason":"cleared up"}`)
+}
+
 pub fn Party.total_of(self, production_id: Int) -> Split {
   reply = @client.get("/productions/{production_id}/total")
   Split {

@@ -1,0 +1,131 @@
+import keys
+import tasks
+import server/scenarios { kill, start }
+import ./scenes { Payroll, enroll, staff, test_keys, with_server }
+
+with scenarios, Keys, keys.KeyChecks = test_keys()
+
+fn Payroll.entries(self, query: Str = "") -> List<Entry> {
+  page = @auditor.client.get("/productions/{@id}/rulings{query}")
+  json.decode<List<Entry>>(page.json_at("items"))
+}
+
+test "a production's list has each of its rulings, oldest first" {
+  with_server(() => {
+    film = Payroll()
+    elsewhere = film.producer.invoice_from(film.c, enroll("sequel", film.producer), 500)
+    began = Clock.now()
+    made = film.auditor.limit(film.at_a, 200_000, reason: "é".repeat(200))
+    ended = Clock.now()
+    expect made.status() == 201 and film.auditor.strike(elsewhere).status() == 201
+    expect staff().strike(film.at_c).status() == 201
+    expect film.auditor.limit(film.at_a, 0).status() == 201
+
+    kill()
+    start([])
+    entries = film.entries()
+    expect began <= entries[0].at <= ended
+    expect entries[0] == Entry {
+      id: made.int_at("id"),
+      portion_id: film.at_a,
+      vendor_id: film.a.id,
+      bill_number: "200000",
+      kind: :limit,
+      own_work_cents: 200_000,
+      reason: "é".repeat(200),
+      auditor_id: film.auditor.id,
+      at: entries[0].at,
+    }
+
+    expect entries.map(each => each.own_work_cents) == [200_000, none, 0]
+    expect entries[1].kind == :strike and entries[1].auditor_id == staff().id
+
+    next = staff().client.get("/productions/{film.id}/rulings?limit=2").text_at("next")
+    expect film.entries("?after={next}") == entries[2..]
+    expect film.auditor.client.get("/productions/99/rulings").status() == 404
+  })
+}
+
+test "a ruling with a bad body, or from a business, is refused and leaves no record" {
+  with_server(() => {
+    film = Payroll()
+    for cents in [200_001, -1] { expect film.auditor.limit(film.at_a, cents).status() == 400 }
+    expect film.auditor.strike(film.at_a, reason: "x".repeat(201)).status() == 400
+    for body in [
+      `{"kind":"limit","reason":"why"}`,
+      `{"kind":"limit","own_work_cents":null,"reason":"why"}`,
+      `{"kind":"strike","own_work_cents":1,"reason":"why"}`,
+      `{"own_work_cents":0,"reason":"why","kind":"strike"}`,
+      `{"kind":"strike","reason":""}`,
+      `{"kind":"strike","reason":" "}`,
+      `{"kind":"lift"}`,
+      `{"kind":"lift","own_work_cents":1,"reason":"why"}`,
+      `{"kind":"waive","reason":"why"}`,
+      `{"reason":"why"}`,
+    ] {
+      expect film.auditor.client.post("/portions/{film.at_a}/rulings", body).status() == 400
+    }
+
+    for business in [film.producer, film.a] {
+      expect business.strike(film.at_a).status() == 403
+      expect business.client.get("/productions/{film.id}/rulings").status() == 403
+    }
+
+    expect film.auditor.strike(99).status() == 404
+    expect film.auditor.lift(film.at_a).status() == 409
+    expect film.entries().is_empty()
+  })
+}
+
+test "nobody withdraws a portion above a ruling, and the record outlasts the portion and its bill" {
+  with_server(() => {
+    film = Payroll()
+    bill = film.c.client.get("/jobs").int_at("items.0.bill_id")
+    _ = film.auditor.limit(film.at_c, 10_000)
+    for refused in [
+      film.b.withdraw(film.at_c),
+      film.producer.withdraw(film.at_a),
+      staff().withdraw(film.at_a),
+    ] {
+      expect refused.status() == 409 and refused.contains("ruling")
+    }
+
+    expect film.a.withdraw(film.at_x).status() == 204
+
+    expect film.auditor.lift(film.at_c).status() == 201
+    entries = film.entries()
+    expect film.producer.withdraw(film.at_a).status() == 204
+    expect film.b.client.delete("/bills/{bill}").status() == 204
+    expect film.entries() == entries and entries.map(each => each.kind) == [:limit, :lift]
+    expect entries.all(each => each.portion_id == film.at_c and each.bill_number == "50000")
+  })
+}
+
+test "of several lifts that race, only one is made" {
+  set_time_limit(120s)
+  with_server(() => {
+    film = Payroll()
+    _ = film.auditor.strike(film.at_c)
+    statuses =
+      simulate(only: [], () => tasks.map_index(3, _ => film.auditor.lift(film.at_c).status()))
+    expect statuses.sorted() == [201, 409, 409]
+    expect film.entries().map(each => each.kind) == [:strike, :lift]
+  })
+}
+
+test "when a ruling races a withdrawal above it, only one of them happens" {
+  set_time_limit(120s)
+  with_server(() => {
+    film = Payroll()
+    statuses = simulate(only: [], () => tasks.map_index(2, at => {
+      if at == 0 {
+        film.auditor.strike(film.at_c).status()
+      } else {
+        film.producer.withdraw(film.at_a).status()
+      }
+    }))
+
+    outcome = (statuses[0], statuses[1], film.entries().size)
+    expect outcome == (201, 409, 1) or outcome == (404, 204, 0)
+  })
+}
