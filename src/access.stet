@@ -210,3 +210,26 @@ pub type Rulings {}
 Rulings is tables.Shared { name = "ruling" }
 
 pub fn all_rulings(_: Auditor) -> Writable<Rulings, Everyone> { Rulings.rows() }
+
+// A portion's latest ruling stands, unless it's a lift.
+fn standing_rulings() -> Rows<Rulings> {
+  Rulings.rows()
+    .where("""
+      kind <> 'lift'
+        and id = (select max(later.id) from {Rulings.rows()} later where later.portion_id = ruling.portion_id)
+      """)
+    .read_only()
+}
+
+// A vendor sees those on its own jobs. Its customer doesn't.
+pub fn visible_standing_rulings(user: User) -> Rows<Rulings> {
+  if user.is_commission() { return standing_rulings() }
+  standing_rulings().where("vendor_id = {user.id}")
+}
+
+// These go with `portions_to_follow`, and only totals.stet may call this either.
+pub fn rulings_to_follow(user: User, production_id: Int) -> Rows<Rulings> {
+  standing_rulings().where("""
+    production_id = (select id from {visible_productions(user)} where production.id = {production_id})
+    """)
+}

@@ -14,14 +14,19 @@ pub fn add_routes(edit router: http.Router<Text>) {
   router.with(totals.options, group => group.change("POST /productions/:id/certify", certify))
 }
 
-// Stands for a production's paperwork as it is now. A portion's row has its statement and its
-// vendor's location, and its bill never changes. So this is a hash of those rows, with every
-// column.
+// Stands for a production's paperwork and standing rulings as they are now. A portion's row has its
+// statement and its vendor's location, and its bill never changes. So this is a hash of those rows,
+// with every column, and then of what each standing ruling says.
 pub fn revision_of(auditor: Auditor, edit tx: Tx, production_id: Int) -> Text {
   row.required(tx.one<Text>("""
-    select encode(sha256(int8send({production_id}) || coalesce(
-      string_agg(sha256(convert_to(portion::text, 'UTF8')), '' order by id), '')), 'hex')
-    from {access.visible_portions(auditor.user)} where production_id = {production_id}
+    select encode(sha256(int8send({production_id})
+      || (select coalesce(string_agg(sha256(convert_to(portion::text, 'UTF8')), '' order by id), '')
+        from {access.visible_portions(auditor.user)} where production_id = {production_id})
+      || (select coalesce(string_agg(
+          sha256(convert_to((portion_id, kind, own_work_cents, reason)::text, 'UTF8')),
+          '' order by portion_id), '')
+        from {access.visible_standing_rulings(auditor.user)} where production_id = {production_id})
+      ), 'hex')
     """))
 }
 
@@ -41,7 +46,7 @@ fn certify(auditor: Auditor, edit tx: Tx, id: Int, reviewed: Reviewed) {
   }
 
   if revision_of(auditor, edit tx, id) != reviewed.revision {
-    fail error.conflict("The paperwork isn't what that report was made from.")
+    fail error.conflict("The paperwork and rulings aren't what that report was made from.")
   }
 
   tx.must_change("""

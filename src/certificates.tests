@@ -2,7 +2,7 @@ import keys
 import tasks
 import server/scenarios { Reply, kill, start }
 import ./scenes {
-  Film, add_person, add_vendor, admin, enroll, harbor_lights, test_keys, with_server,
+  Film, Payroll, add_person, add_vendor, admin, enroll, harbor_lights, test_keys, with_server,
 }
 
 with scenarios, Keys, keys.KeyChecks = test_keys()
@@ -183,5 +183,84 @@ test "whatever races a certification, in any order, the certificate matches the 
     }
 
     expect outcome == certified_first or outcome == changed_first
+  })
+}
+
+test "a ruling that changes no figure makes a report stale, and none follows a certificate" {
+  with_server(() => {
+    film = Payroll()
+    _ = film.auditor.set_review(film.id, true)
+    report = film.auditor.report_on(film.id)
+    expect add_person("bo", :auditor).limit(film.at_a, 60_000).status() == 201
+    expect film.auditor.certify_report(report).status() == 409
+    expect film.auditor.certify(film.id, 133_500).status() == 204
+
+    expect film.auditor.report_on(film.id).json_at("production.under_review") == "false"
+    for refused in [
+      film.auditor.lift(film.at_a),
+      film.auditor.strike(film.at_b),
+      film.auditor.limit(film.at_c, 0),
+      film.auditor.set_review(film.id, true),
+    ] {
+      expect refused.status() == 409 and refused.contains("certified")
+    }
+  })
+}
+
+test "a revision covers each standing ruling's portion, kind, amount and reason" {
+  with_server(() => {
+    film = Payroll()
+    ada = film.auditor
+    unruled = ada.report_on(film.id)
+    var seen = Set.of([unruled.text_at("revision")])
+    for portion in [film.at_x, film.at_c] {
+      for step in 0..4 {
+        _ = match step {
+          0 => ada.limit(portion, 1, reason: "one")
+          1 => ada.limit(portion, 0, reason: "one")
+          2 => ada.limit(portion, 0, reason: "two")
+          else => ada.strike(portion, reason: "two")
+        }
+
+        seen.add(ada.report_on(film.id).text_at("revision"))
+      }
+
+      ruled = ada.report_on(film.id)
+      _ = ada.lift(portion)
+      expect ada.certify_report(ruled).status() == 409
+    }
+
+    expect seen.size == 9
+
+    _ = ada.strike(film.producer.invoice_from(film.c, enroll("sequel", film.producer), 500))
+    expect ada.certify_report(unruled).status() == 204
+  })
+}
+
+type Act = limit | lift | review
+
+test "when a ruling or a review races a certification, the certificate matches the report" {
+  set_time_limit(120s)
+  act = each(Act.all)
+  with_server(() => {
+    film = Payroll()
+    _ = film.auditor.limit(film.at_x, 0)
+    report = film.auditor.report_on(film.id)
+
+    statuses = simulate(only: [], () => tasks.map_index(2, at => {
+      if at == 0 { return film.auditor.certify_report(report).status() }
+      match act {
+        :limit => film.auditor.limit(film.at_a, 60_000).status()
+        :lift => film.auditor.lift(film.at_x).status()
+        :review => film.auditor.set_review(film.id, true).status()
+      }
+    }))
+
+    expect statuses == [204, 409]
+      or statuses == if act == :review { [204, 204] } else { [409, 201] }
+
+    after = film.auditor.report_on(film.id)
+    expect (after.text_at("revision") == report.text_at("revision")) == (statuses[0] == 204)
+    expect after.json_at("production.under_review") == "false"
   })
 }

@@ -186,6 +186,14 @@ pub fn total_of(findings: [Finding]) -> Split {
   total
 }
 
+// What would qualify on the same paperwork with no rulings, less what does.
+pub fn disallowed_in(rules: Rules, cap: Cap, findings: [Finding]) -> Int {
+  if findings.all(each => each.ruling is none) { return 0 }
+
+  unruled = follow(rules, cap, findings.map(each => each.portion), Map())
+  total_of(unruled).qualifying - total_of(findings).qualifying
+}
+
 // Looks a portion up in what `follow` returned.
 pub fn finding_for(findings: [Finding], id: Int) -> read Finding {
   finding = findings[findings.partition_point(each => each.portion.id > id)]

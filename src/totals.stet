@@ -7,9 +7,10 @@ import server/http
 import server/row
 import server/verbs { Verbs }
 import ./access { User }
-import ./money { Split }
+import ./money { Cents, Split }
 import ./productions { Production }
 import ./rulebooks { Rulebook }
+import ./rules { Ruling }
 import ./spend { Cap, Finding, Portion }
 
 // For a route that follows a whole production, which may have 100,000 portions.
@@ -19,12 +20,19 @@ pub fn add_routes(edit router: http.Router<Text>) {
   router.with(options, group => group.query("GET /productions/:id/total", show_total))
 }
 
-pub data Followed { production: Production, rulebook: Rulebook, findings: List<Finding> }
+pub data Followed { production: Production, rulebook: Rulebook, cap: Cap, findings: List<Finding> }
 
 data Enrolled is Row { production: Production, certified_with_shared_cap: Bool }
 
 fn Enrolled.cap(self) -> Cap {
   if @production.certified_at is none or @certified_with_shared_cap { :shared } else { :per_level }
+}
+
+// A limit always has an amount, and a strike never does.
+data Standing is Row { portion_id: Int, own_work_cents: Cents? }
+
+fn Standing.ruling(self) -> Ruling {
+  if @own_work_cents is some(cents) { :limit(cents) } else { :strike }
 }
 
 pub fn follow_production(user: User, edit tx: Tx, id: Int) -> Followed {
@@ -38,18 +46,24 @@ pub fn follow_production(user: User, edit tx: Tx, id: Int) -> Followed {
     from {access.portions_to_follow(user, id)} order by id desc
     """)
 
+  standing =
+    tx.all<Standing>("select portion_id, own_work_cents from {access.rulings_to_follow(user, id)}")
+
+  rulings = Map.of(standing, each => (each.portion_id, each.ruling()))
   Followed {
     production,
-    findings: spend.follow(rulebook.rules, enrolled.cap(), portions, Map()),
+    cap: enrolled.cap(),
+    findings: spend.follow(rulebook.rules, enrolled.cap(), portions, rulings),
     rulebook,
   }
 }
 
-pub data Total is Json { claimed_cents: Int, split: Split }
+pub data Total is Json { claimed_cents: Int, disallowed_cents: Int, split: Split }
 
 pub fn Followed.total(self) -> Total {
   split = spend.total_of(@findings)
-  Total { claimed_cents: split.total(), split }
+  disallowed_cents = spend.disallowed_in(@rulebook.rules, @cap, @findings)
+  Total { claimed_cents: split.total(), disallowed_cents, split }
 }
 
 fn show_total(user: User, edit tx: Tx, id: Int) -> Total {

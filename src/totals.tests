@@ -1,6 +1,8 @@
 import keys
 import server/scenarios
-import ./scenes { add_person, add_vendor, admin, enroll, harbor_lights, test_keys, with_server }
+import ./scenes {
+  Payroll, add_person, add_vendor, admin, enroll, harbor_lights, test_keys, with_server,
+}
 
 with scenarios, Keys, keys.KeyChecks = test_keys()
 
@@ -99,5 +101,93 @@ test "markup beneath an outside vendor uses up the cap, and markup that's exclud
     _ = b.state(at_b)
     expect pat.total_of(film) == Split { qualifying: 83_000, excluded: 13_000, undocumented: 4_000 }
     expect kept_down_to(at_a) == [Split { qualifying: 18_000, excluded: 2_000 }]
+  })
+}
+
+// ## Rulings
+
+fn split(qualifying: Size, excluded: Size, undocumented: Size) -> Split {
+  Split { qualifying, excluded, undocumented }
+}
+
+fn Payroll.expect_total(self, expected: Split, disallowed: Int) {
+  total = Total { claimed_cents: 200_000, disallowed_cents: disallowed, split: expected }
+  expect json.decode<Total>(@producer.client.get("/productions/{@id}/total").body) == total
+  expect json.decode<Total>(@auditor.report_on(@id).json_at("total")) == total
+}
+
+test "a limit holds whatever the vendor states later, until it's lifted" {
+  with_server(() => {
+    film = Payroll()
+    film.expect_total(split(133_500, 43_000, 23_500), disallowed: 0)
+    expect kept_down_to(film.at_a) == [split(72_000, 3_000, 5_000)]
+
+    expect film.auditor.limit(film.at_a, 20_000, reason: "Crew lived elsewhere").status() == 201
+    film.expect_total(split(91_500, 83_000, 25_500), disallowed: 42_000)
+    expect kept_down_to(film.at_a) == [split(30_000, 43_000, 7_000)]
+
+    expect film.a.state(film.at_a, own_work: 68_000, markup: 12_000).status() == 204
+    film.expect_total(split(90_500, 91_000, 18_500), disallowed: 48_000)
+
+    expect film.auditor.lift(film.at_a).status() == 201
+    film.expect_total(split(138_500, 43_000, 18_500), disallowed: 0)
+    expect film.auditor.lift(film.at_a).status() == 409
+  })
+}
+
+test "struck money earns no markup at any level above it, and its bill stays claimed" {
+  with_server(() => {
+    film = Payroll()
+    expect film.auditor.strike(film.at_c).status() == 201
+    film.expect_total(split(97_000, 98_000, 5_000), disallowed: 36_500)
+    expect kept_down_to(film.at_c)
+      == [split(70_000, 5_000, 5_000), split(27_000, 3_000, 0), split(0, 50_000, 0)]
+
+    report = film.auditor.report_on(film.id)
+    expect report.int_at("gaps.size") == 1 and report.int_at("gaps.0.portion.id") == film.at_a
+
+    elsewhere = film.producer.invoice_from(film.b, enroll("sequel", film.producer), 500)
+    refused = film.b.attach(elsewhere, film.c.client.get("/jobs").int_at("items.0.bill_id"), 1)
+    expect refused.status() == 409 and refused.contains("beyond its value")
+  })
+}
+
+test "a strike covers the rulings beneath it, and money is only struck once" {
+  with_server(() => {
+    film = Payroll()
+    first = film.auditor.limit(film.at_c, 10_000)
+    film.expect_total(split(112_500, 63_000, 24_500), disallowed: 21_000)
+    second = film.auditor.strike(film.at_b)
+    film.expect_total(split(67_000, 128_000, 5_000), disallowed: 66_500)
+    third = film.auditor.strike(film.at_c)
+    film.expect_total(split(67_000, 128_000, 5_000), disallowed: 66_500)
+    fourth = film.auditor.lift(film.at_b)
+    film.expect_total(split(97_000, 98_000, 5_000), disallowed: 36_500)
+
+    listed = json.parse(film.auditor.client.get("/productions/{film.id}/rulings").body)
+    expect listed.at("items").items().map(item => item.at("id").int())
+      == [first, second, third, fourth].map(made => made.int_at("id"))
+  })
+}
+
+test "nothing that's filed in a struck branch changes the split" {
+  with_server(() => {
+    film = Payroll()
+    _ = film.auditor.strike(film.at_b)
+    expect film.a.state(film.c.cost_from(film.a, film.at_c, 9_000), own_work: 9_000).status() == 204
+    expect film.producer.total_of(film.id) == split(67_000, 128_000, 5_000)
+    expect film.b.withdraw(film.at_c).status() == 204
+    expect film.b.state(film.at_b, own_work: 80_000).status() == 204
+    expect film.producer.total_of(film.id) == split(67_000, 128_000, 5_000)
+  })
+}
+
+test "a limit on an outside vendor only counts once it's corrected to local" {
+  with_server(() => {
+    film = Payroll()
+    _ = film.auditor.limit(film.at_x, 15_000)
+    film.expect_total(split(133_500, 43_000, 23_500), disallowed: 0)
+    _ = admin().put("/accounts/{film.x.id}/location", `{"location":"local"}`)
+    film.expect_total(split(148_500, 28_000, 23_500), disallowed: 25_000)
   })
 }

@@ -7,7 +7,7 @@ import server/test_db
 import ./database
 import ./main as server
 import ./money { Split }
-import ./scenes { Party, admin, test_keys, with_token }
+import ./scenes { Party, admin, staff, test_keys, with_token }
 
 with scenarios, Keys, keys.KeyChecks = test_keys()
 
@@ -101,5 +101,21 @@ test "stored bills are matched by today's rules, and a stored pair that matches 
 
     // The second of these has the key that the older build gave to कि1.
     for number in ["की1", "क1"] { expect pat.record_bill(vendor, number, 500).status() == 201 }
+  })
+}
+
+test "stored productions start with no review or rulings" {
+  with_old_rows([add_businesses, add_stacked_markup, certify_the_first], () => {
+    for film in [1, 2] {
+      report = staff().report_on(film)
+      expect report.json_at("production.under_review") == "false"
+      expect report.int_at("total.disallowed_cents") == 0
+      expect admin().get("/productions/{film}/rulings").int_at("items.size") == 0
+    }
+
+    expect staff().strike(14).status() == 409 and staff().strike(24).status() == 201
+
+    // Of the 121,000 that the top vendor paid, 21,000 still earns markup.
+    expect staff().report_on(2).int_at("total.disallowed_cents") == 12_100 - 2_100
   })
 }
