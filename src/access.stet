@@ -156,7 +156,7 @@ pub fn visible_portions(user: User) -> Rows<Portions> {
   Portions.rows().where_any(["customer_id = {user.id}", "vendor_id = {user.id}"]).read_only()
 }
 
-// The same rows, for a subquery that finds them by their bill or their parent. No index fits this
+// The same rows, for a subquery that finds them by their id, bill or parent. No index fits this
 // condition, or Postgres might go through all of a new business's portions each time.
 pub fn visible_portions_to_sum(user: User) -> Rows<Portions> {
   if user.is_commission() { return Portions.rows().read_only() }
@@ -225,6 +225,17 @@ fn standing_rulings() -> Rows<Rulings> {
 pub fn visible_standing_rulings(user: User) -> Rows<Rulings> {
   if user.is_commission() { return standing_rulings() }
   standing_rulings().where("vendor_id = {user.id}")
+}
+
+pub data Struck is Row { portion_id: Int }
+
+// Which of the portions that the user can see have a strike on them. That's all a customer is told.
+pub fn struck_portions(user: User) -> Rows<Struck> {
+  """
+    select portion_id from {standing_rulings()}
+    where kind = 'strike'
+      and (select true from {visible_portions_to_sum(user)} where portion.id = ruling.portion_id)
+    """
 }
 
 // These go with `portions_to_follow`, and only totals.stet may call this either.

@@ -13,6 +13,7 @@ import ./money { Split }
 import ./productions { Production }
 import ./rulebooks { Rulebook }
 import ./rules { Location }
+import ./rulings { Standing }
 import ./spend { Finding }
 import ./totals { Followed, Total }
 
@@ -39,6 +40,7 @@ data Paperwork is Json, Row {
   own_work_cents: Int,
   markup_cents: Int,
   evidence: Text?,
+  ruling: json.AsText<Standing>?,
 }
 
 fn paperwork(auditor: Auditor) -> Rows<Paperwork> {
@@ -46,7 +48,8 @@ fn paperwork(auditor: Auditor) -> Rows<Paperwork> {
   """
     select portion.id, parent_id, portion.cents, portion.vendor_id, vendor.name as vendor,
       portion.location, customer.name as customer, bill_id, bill.number as bill_number,
-      own_work_cents, markup_cents, evidence
+      own_work_cents, markup_cents, evidence,
+      (select ruling from {rulings.standing(auditor.user)} standing where portion_id = portion.id) as ruling
     from {access.visible_portions(auditor.user)}
       join {access.visible_bills(auditor.user)} on bill.id = portion.bill_id
       join {accounts} vendor on vendor.id = portion.vendor_id

@@ -9,6 +9,7 @@ import server/verbs { Verbs }
 import ./access { User }
 import ./api { Name, Paging }
 import ./money { Cents }
+import ./rulings { Standing }
 
 pub fn add_routes(edit router: http.Router<Text>) {
   router.read("GET /jobs", list_jobs)
@@ -25,12 +26,14 @@ data Listed is Json, Row {
   passed_on_cents: Int,
   unexplained_cents: Int,
   evidence: Text?,
+  ruling: json.AsText<Standing>?,
 }
 
 fn list_jobs(user: User, paging: Paging) -> Page<Listed> {
   jobs: Rows<Listed> = """
     select id as portion_id, bill_id, customer_id, cents, own_work_cents, markup_cents, evidence,
-      passed_on_cents, cents - own_work_cents - markup_cents - passed_on_cents as unexplained_cents
+      passed_on_cents, cents - own_work_cents - markup_cents - passed_on_cents as unexplained_cents,
+      (select ruling from {rulings.standing(user)} standing where portion_id = job.id) as ruling
     from {access.own_jobs(user)} job, lateral (
       select coalesce(sum(cost.cents), 0)::bigint as passed_on_cents
       from {access.visible_portions_to_sum(user)} cost where cost.parent_id = job.id) costs

@@ -3,7 +3,7 @@
 // doesn't fit, by the rules in database.stet.
 import error
 import json { Json }
-import sql { Row }
+import sql { Row, Rows }
 import server/db { Page, Tx }
 import server/http { Created, MaybeStaff }
 import server/row
@@ -21,7 +21,14 @@ pub fn add_routes(edit router: http.Router<Text>) {
   router.with(api.bulk_change, group => group.change("DELETE /portions/:id", withdraw))
 }
 
-data Claimed is Json, Row { id: Int, production_id: Int, parent_id: Int?, bill_id: Int, cents: Int }
+data Claimed is Json, Row {
+  id: Int,
+  production_id: Int,
+  parent_id: Int?,
+  bill_id: Int,
+  cents: Int,
+  struck: Bool,
+}
 
 data Filter is http.Query { production_id: Int? = none, bill_id: Int? = none }
 
@@ -29,7 +36,13 @@ fn list_portions(user: User, filter: Filter, paging: Paging) -> Page<Claimed> {
   var rows = access.visible_portions(user)
   if filter.production_id is some(id) { rows = rows.where("production_id = {id}") }
   if filter.bill_id is some(id) { rows = rows.where("bill_id = {id}") }
-  db.page<Claimed>(rows, "id", paging.page())
+  claimed: Rows<Claimed> = """
+    select id, production_id, parent_id, bill_id, cents,
+      (select count(*) > 0 from {access.struck_portions(user)} strike
+        where strike.portion_id = portion.id) as struck
+    from {rows}
+    """
+  db.page<Claimed>(claimed, "id", paging.page())
 }
 
 data NewPortion is Json { bill_id: Int, cents: PositiveCents }
@@ -39,8 +52,10 @@ fn submit_invoice(user: User, edit tx: Tx, id: Int, new: NewPortion) -> Created<
   add_portion(user, edit tx, production.id, none, new)
 }
 
+data Parent is Row { id: Int, production_id: Int }
+
 fn attach_cost(user: User, edit tx: Tx, id: Int, new: NewPortion) -> Created<Added> {
-  job = error.found(tx.find<Claimed>(access.own_jobs(user), id))
+  job = error.found(tx.find<Parent>(access.own_jobs(user), id))
   add_portion(user, edit tx, job.production_id, job.id, new)
 }
 

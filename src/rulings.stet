@@ -2,12 +2,12 @@
 // the one that stands, unless that's a lift.
 import error
 import json { Json }
-import sql { Row }
+import sql { Row, Rows }
 import server/db { Page, Tx }
 import server/http { Created }
 import server/row
 import server/verbs { Verbs }
-import ./access { Auditor }
+import ./access { Auditor, User }
 import ./api { Added, Name, Paging }
 import ./money { Cents }
 
@@ -19,6 +19,18 @@ pub fn add_routes(edit router: http.Router<Text>) {
 pub type Kind = limit | strike | lift
 pub Kind is Json
 pub Kind is Row
+
+// A standing ruling, as it's shown beside its portion.
+pub data Standing is Json { kind: Kind, own_work_cents: Int?, reason: Text }
+pub data OnPortion is Row { portion_id: Int, ruling: json.AsText<Standing> }
+
+pub fn standing(user: User) -> Rows<OnPortion> {
+  """
+    select portion_id,
+      jsonb_build_object('kind', kind, 'own_work_cents', own_work_cents, 'reason', reason) as ruling
+    from {access.visible_standing_rulings(user)}
+    """
+}
 
 data Entry is Json, Row {
   id: Int,

@@ -1,7 +1,7 @@
 import keys
 import tasks
 import server/scenarios { kill, start }
-import ./scenes { Payroll, enroll, staff, test_keys, with_server }
+import ./scenes { Party, Payroll, enroll, staff, test_keys, with_server }
 
 with scenarios, Keys, keys.KeyChecks = test_keys()
 
@@ -127,5 +127,57 @@ test "when a ruling races a withdrawal above it, only one of them happens" {
 
     outcome = (statuses[0], statuses[1], film.entries().size)
     expect outcome == (201, 409, 1) or outcome == (404, 204, 0)
+  })
+}
+
+fn struck_for(reader: Party) -> List<(Int, Bool)> {
+  page = json.parse(reader.client.get("/portions").body)
+  page.at("items").items().map(item => (item.at("id").int(), item.at("struck").bool()))
+}
+
+test "a limit shows to the auditor and its vendor beside the statement, and not to the customer" {
+  with_server(() => {
+    film = Payroll()
+    customers_view = film.producer.client.get("/portions").body
+    _ = film.auditor.strike(film.at_a)
+    _ = film.auditor.limit(film.at_a, 20_000, reason: "Crew lived elsewhere")
+
+    for (reader, path, field) in [
+      (film.a, "/jobs", "items.0"),
+      (film.auditor, "/productions/{film.id}/report", "gaps.1.portion"),
+      (film.auditor, "/productions/{film.id}/report", "invoices.0.portion"),
+      (film.auditor, "/productions/{film.id}/invoices", "items.0.portion"),
+      (film.auditor, "/portions/{film.at_c}/path", "items.0.portion"),
+    ] {
+      reply = reader.client.get(path)
+      expect reply.int_at("{field}.own_work_cents") == 60_000
+      expect reply.json_at("{field}.ruling")
+        == `{"kind":"limit","own_work_cents":20000,"reason":"Crew lived elsewhere"}`
+    }
+
+    expect film.producer.client.get("/portions").body == customers_view
+
+    _ = film.auditor.lift(film.at_a)
+    expect not film.a.client.get("/jobs").contains("ruling")
+    expect not film.auditor.report_on(film.id).contains("ruling")
+  })
+}
+
+test "a customer sees that a portion is struck, and only its vendor sees why" {
+  with_server(() => {
+    film = Payroll()
+    _ = film.auditor.strike(film.at_c, reason: "No such crew")
+    expect film.c.client.get("/jobs").json_at("items.0.ruling")
+      == `{"kind":"strike","reason":"No such crew"}`
+    expect struck_for(film.b) == [(film.at_b, false), (film.at_c, true)]
+    for path in ["/jobs", "/portions", "/bills"] {
+      expect not film.b.client.get(path).contains("No such crew")
+    }
+
+    // A strike doesn't show on the portions beneath it.
+    _ = film.auditor.lift(film.at_c)
+    _ = film.auditor.strike(film.at_b)
+    expect struck_for(film.b) == [(film.at_b, true), (film.at_c, false)]
+    expect not film.c.client.get("/jobs").contains("ruling")
   })
 }

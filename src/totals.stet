@@ -29,9 +29,9 @@ fn Enrolled.cap(self) -> Cap {
 }
 
 // A limit always has an amount, and a strike never does.
-data Standing is Row { portion_id: Int, own_work_cents: Cents? }
+data Stored is Row { portion_id: Int, own_work_cents: Cents? }
 
-fn Standing.ruling(self) -> Ruling {
+fn Stored.ruling(self) -> Ruling {
   if @own_work_cents is some(cents) { :limit(cents) } else { :strike }
 }
 
@@ -47,7 +47,7 @@ pub fn follow_production(user: User, edit tx: Tx, id: Int) -> Followed {
     """)
 
   standing =
-    tx.all<Standing>("select portion_id, own_work_cents from {access.rulings_to_follow(user, id)}")
+    tx.all<Stored>("select portion_id, own_work_cents from {access.rulings_to_follow(user, id)}")
 
   rulings = Map.of(standing, each => (each.portion_id, each.ruling()))
   Followed {
