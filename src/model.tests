@@ -7,6 +7,7 @@ import random
 import server/scenarios { Reply }
 import ./money { Split }
 import ./rules { Location }
+import ./rulings { Kind }
 import ./scenes { Party, add_person, add_vendor, admin, enroll, test_keys, with_server }
 
 with scenarios, Keys, keys.KeyChecks = test_keys()
@@ -20,6 +21,8 @@ type ProductionAt = Int where 0 <= it < 3
 
 data Bill { id: Int, vendor: Vendor, customer: Business, number: Int, cents: Int }
 
+data Ruling is Json { kind: Kind, own_work_cents: Int?, reason: Text }
+
 data Entry {
   id: Int,
   production: ProductionAt,
@@ -29,6 +32,7 @@ data Entry {
   own_work: Int = 0,
   markup: Int = 0,
   has_evidence: Bool = false,
+  ruling: Ruling? = none,  // the one that stands
 }
 
 data Production {
@@ -38,6 +42,8 @@ data Production {
   allowance_percent: Int,
   locations: List<Location>,  // of each vendor
   certified_cents: Int? = none,
+  under_review: Bool = false,
+  rulings: List<(Int, Ruling)> = [],  // every one that was made, with its portion's id
 }
 
 // A production's portions, each with its vendor's location.
@@ -95,8 +101,17 @@ fn Model.unexplained_in(self, job: Entry) -> Int {
   job.cents - job.own_work - job.markup - @passed_on_by(job)
 }
 
+fn Entry.has_strike(self) -> Bool { @ruling?.kind == :strike }
+
+fn Model.is_struck(self, job: Entry) -> Bool {
+  @entries.any(top => top.has_strike() and job.is_in_branch_of(top))
+}
+
 fn Model.cap_on(self, job: Entry) -> Int {
-  @passed_on_by(job) * @productions[job.production].cap_percent / 100
+  struck = @entries
+    .filter(entry => entry.above.has(job.id) and @is_struck(entry))
+    .sum(entry => entry.cents - @passed_on_by(entry))
+  (@passed_on_by(job) - struck) * @productions[job.production].cap_percent / 100
 }
 
 fn Model.qualifying_markup_of(self, job: Entry) -> Int {
@@ -106,13 +121,16 @@ fn Model.qualifying_markup_of(self, job: Entry) -> Int {
 }
 
 fn Model.kept_in(self, job: Entry) -> Split {
+  if @is_struck(job) { return Split { excluded: job.cents - @passed_on_by(job) } }
+
   production = @productions[job.production]
   if production.locations[job.bill.vendor] == :outside {
     return Split { excluded: job.own_work + job.markup, undocumented: @unexplained_in(job) }
   }
 
-  excluded = job.markup - @qualifying_markup_of(job)
-  undocumented = max(@unexplained_in(job) - job.own_work * production.allowance_percent / 100, 0)
+  allowed = min(job.own_work, job.ruling?.own_work_cents else job.own_work)
+  excluded = job.own_work - allowed + job.markup - @qualifying_markup_of(job)
+  undocumented = max(@unexplained_in(job) - allowed * production.allowance_percent / 100, 0)
   Split {
     qualifying: job.cents - @passed_on_by(job) - excluded - undocumented,
     excluded,
@@ -132,6 +150,11 @@ fn Model.kept_in_all(self, is_counted: fn(Entry) -> Bool) -> Split {
 
 fn Model.total_of(self, production: ProductionAt) -> Split {
   @kept_in_all(entry => entry.production == production)
+}
+
+fn Model.disallowed_in(self, production: ProductionAt) -> Int {
+  unruled = Model { ..self, entries: @entries.map(entry => Entry { ..entry, ruling: none }) }
+  unruled.total_of(production).qualifying - @total_of(production).qualifying
 }
 
 // ## Requests
@@ -159,6 +182,8 @@ type Action =
   | withdraw(u8)
   | correct(Vendor, Location)
   | certify(ProductionAt, is_stale: Bool)
+  | review(ProductionAt, under_review: Bool)
+  | rule(job: u8, Kind, limit: Amount)
 
 fn pick<T: Copy>(items: [T], choice: u8) -> T? {
   if items.is_empty() { none } else { items[choice % items.size] }
@@ -174,6 +199,8 @@ fn Model.act(edit self, action: Action) {
     :withdraw(entry) => @withdraw(pick(@entries, entry) else return)
     :correct(vendor, location) => @correct(vendor, location)
     :certify(production, is_stale) => @certify(production, is_stale)
+    :review(production, under_review) => @review(production, under_review)
+    :rule(job, kind, limit) => @rule(pick(@entries, job) else return, kind, limit)
   }
 }
 
@@ -186,6 +213,10 @@ fn Model.answers(edit self, request: Str, reply: Reply, status: Int) -> Bool {
 
 fn Model.is_open(self, production: ProductionAt) -> Bool {
   @productions[production].certified_cents is none
+}
+
+fn Model.takes_filings(self, production: ProductionAt) -> Bool {
+  @is_open(production) and not @productions[production].under_review
 }
 
 fn Model.record(edit self, vendor: Vendor, customer: Business, number: Int, cents: Int) {
@@ -210,7 +241,11 @@ fn Model.invoice(edit self, production: ProductionAt, choice: u8, amount: Amount
   room = bill.cents - @claimed_of(bill)
   cents = max(amount.out_of(room), 1)
   reply = @businesses[producer].submit(@productions[production].id, bill.id, cents)
-  if @answers("invoice", reply, if @is_open(production) and cents <= room { 201 } else { 409 }) {
+  if @answers(
+    "invoice",
+    reply,
+    if @takes_filings(production) and cents <= room { 201 } else { 409 },
+  ) {
     @entries.push(Entry { id: reply.int_at("id"), production, above: [], bill, cents })
   }
 }
@@ -220,7 +255,11 @@ fn Model.attach(edit self, job: Entry, choice: u8, amount: Amount) {
   room = min(bill.cents - @claimed_of(bill), @unexplained_in(job))
   cents = max(amount.out_of(room), 1)
   reply = @businesses[job.bill.vendor].attach(job.id, bill.id, cents)
-  if @answers("cost", reply, if @is_open(job.production) and cents <= room { 201 } else { 409 }) {
+  if @answers(
+    "cost",
+    reply,
+    if @takes_filings(job.production) and cents <= room { 201 } else { 409 },
+  ) {
     (id, above) = (reply.int_at("id"), job.above + [job.id])
     @entries.push(Entry { id, production: job.production, above, bill, cents })
   }
@@ -230,7 +269,7 @@ fn Model.state(edit self, job: Entry, work_amount: Amount, markup_amount: Amount
   room = job.cents - @passed_on_by(job)
   own_work = work_amount.out_of(room)
   markup = markup_amount.out_of(max(room - own_work, 0))
-  fits = @is_open(job.production) and own_work + markup <= room
+  fits = @takes_filings(job.production) and own_work + markup <= room
   reply = @businesses[job.bill.vendor].state(job.id, own_work, markup)
   if @answers("state", reply, if fits { 204 } else { 409 }) {
     for edit entry in @entries {
@@ -243,7 +282,9 @@ fn Model.state(edit self, job: Entry, work_amount: Amount, markup_amount: Amount
 
 fn Model.withdraw(edit self, gone: Entry) {
   reply = @businesses[gone.bill.customer].client.delete("/portions/{gone.id}")
-  if @answers("withdraw", reply, if @is_open(gone.production) { 204 } else { 409 }) {
+  is_ruled_on = @entries.any(entry => entry.is_in_branch_of(gone) and entry.ruling is not none)
+  may_go = @takes_filings(gone.production) and not is_ruled_on
+  if @answers("withdraw", reply, if may_go { 204 } else { 409 }) {
     @entries.retain(entry => not entry.is_in_branch_of(gone))
   }
 }
@@ -266,6 +307,30 @@ fn Model.certify(edit self, production: ProductionAt, is_stale: Bool) {
   )
   if @answers("certify", reply, if @is_open(production) and not is_stale { 204 } else { 409 }) {
     @productions[production].certified_cents = qualifying
+    @productions[production].under_review = false
+  }
+}
+
+fn Model.review(edit self, production: ProductionAt, under_review: Bool) {
+  reply = @auditor.set_review(@productions[production].id, under_review)
+  if @answers("review", reply, if @is_open(production) { 204 } else { 409 }) {
+    @productions[production].under_review = under_review
+  }
+}
+
+fn Model.rule(edit self, job: Entry, kind: Kind, limit: Amount) {
+  (cents, reason) = (limit.out_of(job.cents), "reason {@productions[job.production].rulings.size}")
+  ruling = Ruling { kind, own_work_cents: if kind == :limit { cents } else { none }, reason }
+  is_possible = @is_open(job.production) and (kind != :lift or job.ruling is not none)
+  status = if kind == :limit and cents > job.cents { 400 } else if is_possible { 201 } else { 409 }
+  reply = @auditor.client.post("/portions/{job.id}/rulings", json.encode(ruling))
+  if @answers(kind.name, reply, status) {
+    @productions[job.production].rulings.push((job.id, ruling))
+    for edit entry in @entries {
+      if entry.id == job.id {
+        entry.ruling = if kind == :lift { none } else { ruling }
+      }
+    }
   }
 }
 
@@ -287,7 +352,9 @@ fn Model.check_revisions(edit self) {
     entries = @entries
       .filter(entry => entry.production == at)
       .map(entry => (entry, production.locations[entry.bill.vendor]))
-    revision = @auditor.report_on(production.id).text_at("revision")
+    report = @auditor.report_on(production.id)
+    expect report.int_at("total.disallowed_cents") == @disallowed_in(at)
+    revision = report.text_at("revision")
     latest.push(Reading { paperwork: Paperwork { production: at, entries }, revision })
   }
 
@@ -316,6 +383,7 @@ data Paper {
   cents: Int,
   own_work_cents: Int,
   markup_cents: Int,
+  ruling: Ruling?,
 }
 
 data Audited is Json { portion: Paper, kept: Split, branch: Split }
@@ -331,6 +399,7 @@ fn Model.audited(self, entry: Entry) -> Audited {
       cents: entry.cents,
       own_work_cents: entry.own_work,
       markup_cents: entry.markup,
+      ruling: entry.ruling,
     },
     kept: @kept_in(entry),
     branch: @kept_in_all(each => each.is_in_branch_of(entry)),
@@ -367,6 +436,13 @@ fn Model.check_reports(self, limit: Size) {
       == ranked(invoices, limit, each => each.branch.undocumented)
     expect json.parse(report.body).at("production").at("certified_cents").opt_int()
       == production.certified_cents
+    expect report.json_at("production.under_review") == "{production.under_review}"
+
+    made = json.parse(@auditor.client.get("/productions/{production.id}/rulings").body)
+    expect made.at("items")
+        .items()
+        .map(item => (item.at("portion_id").int(), item.decode<Ruling>()))
+      == production.rulings
   }
 }
 
@@ -391,6 +467,9 @@ fn listed(business: Party, path: Str, first: Str, second: Str) -> List<(Int, Int
   page.at("items").items().map(item => (item.at(first).int(), item.at(second).int()))
 }
 
+data Flag is Json { struck: Bool }
+data Ruled is Json { ruling: Ruling? }
+
 fn Model.check_lists(self) {
   for at, business in @businesses {
     bills = @bills.filter(bill => bill.vendor == at or bill.customer == at)
@@ -403,6 +482,10 @@ fn Model.check_lists(self) {
       == portions.map(entry => (entry.id, entry.cents))
     expect listed(business, "/jobs", "portion_id", "unexplained_cents")
       == jobs.map(job => (job.id, @unexplained_in(job)))
+    expect json.decode<List<Flag>>(business.client.get("/portions").json_at("items"))
+      == portions.map(entry => Flag { struck: entry.has_strike() })
+    expect json.decode<List<Ruled>>(business.client.get("/jobs").json_at("items"))
+      == jobs.map(job => Ruled { ruling: job.ruling })
   }
 }
 
@@ -452,6 +535,24 @@ fn busy_actions(seed: u32, count: Size) -> List<Action> {
   })
 }
 
+// The same, with an auditor at work in between.
+fn audited_actions(seed: u32, count: Size) -> List<Action> {
+  var rng = random.new(~seed), actions = List<Action>()
+  for action in busy_actions(seed, count) {
+    actions.push(action)
+    job = u8(rng.below(256))
+    actions.push(match rng.below(14) {
+      0..=2 => :rule(job, :limit, draw_amount(edit rng))
+      3 => :rule(job, :strike, :half)
+      4..=7 => :rule(job, :lift, :half)
+      8..=9 => :review(rng.below(3), rng.below(3) == 0)
+      else => continue
+    })
+  }
+
+  actions
+}
+
 type Actions = List<Action> where it.size <= 20
 
 test "the server agrees with the model" (seed: u32, actions: Actions) {
@@ -489,5 +590,48 @@ test "they agree through a long run, which meets every outcome" {
       entry => 0 < model.kept_in(entry).undocumented < model.unexplained_in(entry)
     )
     expect model.productions.any(each => each.locations != model.productions[0].locations)
+  })
+}
+
+test "they agree through a long audit, which meets every outcome of a ruling" {
+  set_time_limit(5m)
+  with_server(() => {
+    var model = Model()
+    for action in busy_actions(0, 80) { model.act(action) }
+
+    // Random rulings seldom meet, so first limit the top two levels and strike all the rest.
+    model.run(List.filled_by(model.entries.size, at => {
+      Action.rule(
+        u8(at),
+        if model.entries[at].above.size < 2 { :limit } else { :strike },
+        :exactly(6),
+      )
+    }))
+
+    // There's a strike beneath another, money struck two levels down, and work over a limit.
+    expect model.entries.any(
+      top => top.has_strike()
+        and model.entries.any(entry => entry.has_strike() and entry.above.has(top.id))
+    )
+    expect model.entries.any(
+      top => not model.is_struck(top)
+        and model.costs_of(top).any(
+          cost => not model.is_struck(cost) and model.costs_of(cost).any(each => each.has_strike())
+        )
+    )
+    expect model.entries.any(
+      entry => not model.is_struck(entry)
+        and entry.ruling?.own_work_cents is some(limit)
+        and limit < entry.own_work
+    )
+
+    model.run(audited_actions(1, 70))
+    model.run([:review(0, true), :certify(0, false), :certify(1, false), :review(2, true)])
+    model.run(List.filled_by(8, at => Action.rule(u8(at), :strike, :half)) + audited_actions(2, 40))
+    expect model.outcomes.has("review 204") and model.outcomes.has("review 409")
+    expect model.outcomes.has("limit 400")
+    for kind in Kind.all {
+      expect model.outcomes.has("{kind.name} 201") and model.outcomes.has("{kind.name} 409")
+    }
   })
 }

@@ -166,3 +166,26 @@ test "no write that a business can make up tells it those secrets" {
     )
   }, except: commission_writes)
 }
+
+// Steel is outside, so its limit changes no total.
+test "only its vendor is told a ruling's reason or limit" {
+  set_time_limit(5m)
+  is_strike = each(true, false)
+  two_worlds.run(
+    with_server,
+    worlds => {
+      film = harbor_lights()
+      (ada, job) = (film.auditor, film.steel_job)
+      _ = worlds.secretly_either(
+        owner: film.steel.client,
+        outsiders: [film.producer.client, film.sets.client, film.welders.client],
+        () => if is_strike { ada.strike(job, "one") } else { ada.limit(job, 10, "one") },
+        () => if is_strike { ada.strike(job, "two") } else { ada.limit(job, 20, "two") },
+      )
+
+      _ = film.sets.withdraw(job)
+      _ = film.producer.withdraw(film.sets_job)
+    },
+    except: commission_writes + business_writes,
+  )
+}
