@@ -172,15 +172,12 @@ pub fn removable_portions(user: MaybeStaff<Text>) -> Writable<Portions, Everyone
   if user.staff is not none { Portions.rows() } else { claimed_portions(user_of(user.caller)) }
 }
 
-// The production that a portion is in, if the user may remove that portion. Only writable rows can
-// be locked.
+// The production that one of these portions is in. Only writable rows can be locked.
 pub fn production_to_lock(
-  user: MaybeStaff<Text>,
-  portion_id: Int,
+  portions: Writable<Portions, Everyone>,
+  id: Int,
 ) -> Writable<Productions, Everyone> {
-  Productions.rows().where(
-    "id = (select production_id from {removable_portions(user)} where portion.id = {portion_id})"
-  )
+  Productions.rows().where("id = (select production_id from {portions} where portion.id = {id})")
 }
 
 pub fn uncertified_portions(_: Staff<Text>) -> Writable<Portions, Everyone> {
@@ -211,15 +208,7 @@ Rulings is tables.Shared { name = "ruling" }
 
 pub fn all_rulings(_: Auditor) -> Writable<Rulings, Everyone> { Rulings.rows() }
 
-// A portion's latest ruling stands, unless it's a lift.
-fn standing_rulings() -> Rows<Rulings> {
-  Rulings.rows()
-    .where("""
-      kind <> 'lift'
-        and id = (select max(later.id) from {Rulings.rows()} later where later.portion_id = ruling.portion_id)
-      """)
-    .read_only()
-}
+fn standing_rulings() -> Rows<Rulings> { Rulings.rows().where("stands_on is not null").read_only() }
 
 // A vendor sees those on its own jobs. Its customer doesn't.
 pub fn visible_standing_rulings(user: User) -> Rows<Rulings> {

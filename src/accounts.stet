@@ -53,7 +53,7 @@ fn correct_location(staff: Staff<Text>, edit tx: Tx, id: Int, correction: Correc
     """)
   tx.execute("""
     update {access.uncertified_portions(staff)} set location = {correction.location}
-    where vendor_id = {id} and location <> {correction.location}
+    where vendor_id = {id}
     """)
 }
 

@@ -4,7 +4,6 @@ import server/db_rules
 import server/idempotency_sql
 
 const is_certified: Literal = "That production is certified, so it can't change."
-const is_under_review: Literal = "That production is under review, so you can't change it."
 
 pub type Migrations {}
 
@@ -257,7 +256,7 @@ pub Migrations is db.Schema {
         """,
     ),
     db_rules.drop("bill_is_final"),
-    // An older build would let a business withdraw a portion during a review.
+    // An older build would let a business state or withdraw during a review.
     db.step(
       "add_review",
       """
@@ -270,22 +269,11 @@ pub Migrations is db.Schema {
       "reviewed_gains_no_portion",
       "portion",
       "(select not under_review from production where id = new.production_id)",
-      message: is_under_review,
+      message: "That production is under review, so you can't change it.",
     ),
-    db_rules.on_update(
-      "reviewed_only_changes_location",
-      "portion",
-      """
-        (new.location <> old.location
-            and (new.parent_id, new.bill_id, new.cents, new.own_work_cents, new.markup_cents, new.evidence)
-              is not distinct from
-              (old.parent_id, old.bill_id, old.cents, old.own_work_cents, old.markup_cents, old.evidence))
-          or (select not under_review from production where id = old.production_id)
-        """,
-      message: is_under_review,
-    ),
-    // A ruling outlasts its portion and its bill, so it has no key to them, and copies what it
-    // shows. An older build would leave rulings out of its totals.
+    // A ruling outlasts its portion and its bill, so it copies what it shows. While it stands, the
+    // key in stands_on keeps its portion, and so every one above, since a withdrawal cascades. An
+    // older build would leave rulings out of its totals.
     db.step(
       "create_ruling",
       """
@@ -293,6 +281,7 @@ pub Migrations is db.Schema {
           id bigserial primary key,
           production_id bigint not null references production,
           portion_id bigint not null,
+          stands_on bigint unique references portion check (stands_on = portion_id),
           vendor_id bigint not null references account,
           bill_number text not null,
           kind text not null check (kind in ('limit', 'strike', 'lift')),
@@ -305,7 +294,26 @@ pub Migrations is db.Schema {
         create index ruling_by_portion on ruling (portion_id, id)
         """,
     ).block_rollback(),
-    db_rules.on_update("ruling_is_final", "ruling", "false"),
+    db_rules.on_insert(
+      "new_ruling_stands",
+      "ruling",
+      "(new.stands_on is null) = (new.kind = 'lift')",
+    ),
+    // It only stops standing, and only for a later one.
+    db_rules.on_update(
+      "ruling_is_final",
+      "ruling",
+      """
+        (new.id, new.production_id, new.portion_id, new.vendor_id, new.bill_number, new.kind,
+            new.own_work_cents, new.reason, new.auditor_id, new.at)
+          is not distinct from
+          (old.id, old.production_id, old.portion_id, old.vendor_id, old.bill_number, old.kind,
+            old.own_work_cents, old.reason, old.auditor_id, old.at)
+          and new.stands_on is null
+          and exists (
+            select 1 from ruling later where later.portion_id = old.portion_id and later.id > old.id)
+        """,
+    ),
     db_rules.on_delete("ruling_is_kept", "ruling", "false"),
     db_rules.on_insert(
       "ruling_fits_its_portion",
@@ -327,21 +335,11 @@ pub Migrations is db.Schema {
       "ruling",
       """
         new.kind <> 'lift' or (
-          select earlier.kind <> 'lift' from ruling earlier
+          select earlier.kind <> 'lift' and earlier.stands_on is null from ruling earlier
           where earlier.portion_id = new.portion_id and earlier.id < new.id
           order by earlier.id desc limit 1)
         """,
       message: "That portion has no standing ruling.",
-    ),
-    // A withdrawal cascades, so this also keeps every portion above one that has a ruling.
-    db_rules.on_delete(
-      "ruled_portion_stays",
-      "portion",
-      """
-        coalesce(
-          (select kind = 'lift' from ruling where portion_id = old.id order by id desc limit 1), true)
-        """,
-      message: "A ruling stands on that portion or beneath it, so it can't be withdrawn.",
     ),
   ]
 }

@@ -142,20 +142,23 @@ test "no write changes the record of a ruling, or adds one that doesn't fit its 
     _ = film.auditor.limit(film.welding_job, 5)
     expect refusal_of("update ruling set reason = 'none'").contains("ruling_is_final")
     expect refusal_of("delete from ruling").contains("ruling_is_kept")
-    expect refusal_of("delete from portion where parent_id is null").contains("A ruling stands")
+    expect refusal_of("delete from portion where parent_id is null").contains("ruling_stands_on")
+    expect refusal_of("update ruling set stands_on = null").contains("ruling_is_final")
 
-    for (production, portion, vendor, limit) in [
-      (enroll("sequel", film.producer), film.catering_job, film.catering.id, 500),
-      (film.id, 99, film.catering.id, 500),
-      (film.id, film.catering_job, film.sets.id, 500),
-      (film.id, film.catering_job, film.catering.id, 501),
+    misfit = "ruling_fits_its_portion"
+    for (production, portion, vendor, limit, why) in [
+      (enroll("sequel", film.producer), film.catering_job, film.catering.id, 500, misfit),
+      (film.id, 99, film.catering.id, 500, "ruling_stands_on"),
+      (film.id, film.catering_job, film.sets.id, 500, misfit),
+      (film.id, film.catering_job, film.catering.id, 501, misfit),
     ] {
       expect refusal_of("""
         insert into ruling
-          (production_id, portion_id, vendor_id, bill_number, kind, own_work_cents, reason, auditor_id)
-        values ({production}, {portion}, {vendor}, '500', 'limit', {limit}, 'why', 1)
+          (production_id, portion_id, stands_on, vendor_id, bill_number, kind,
+            own_work_cents, reason, auditor_id)
+        values ({production}, {portion}, {portion}, {vendor}, '500', 'limit', {limit}, 'why', 1)
         """)
-        .contains("ruling_fits_its_portion")
+        .contains(why)
     }
   })
 }

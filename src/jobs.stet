@@ -9,6 +9,7 @@ import server/verbs { Verbs }
 import ./access { User }
 import ./api { Name, Paging }
 import ./money { Cents }
+import ./reviews
 import ./rulings { Standing }
 
 pub fn add_routes(edit router: http.Router<Text>) {
@@ -45,8 +46,10 @@ fn list_jobs(user: User, paging: Paging) -> Page<Listed> {
 data Statement is Json { own_work_cents: Cents, markup_cents: Cents, evidence: Name }
 
 fn file_statement(user: User, edit tx: Tx, id: Int, statement: Statement) {
+  jobs = access.own_jobs(user)
+  reviews.require_none(edit tx, jobs, id)
   tx.must_change("""
-    update {access.own_jobs(user)}
+    update {jobs}
     set own_work_cents = {statement.own_work_cents}, markup_cents = {statement.markup_cents},
       evidence = {statement.evidence}
     where id = {id}

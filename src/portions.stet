@@ -86,6 +86,13 @@ fn add_portion(
 
 // Everything beneath the portion goes with it, and all of those bills can be claimed again.
 fn withdraw(user: MaybeStaff<Text>, edit tx: Tx, id: Int) {
-  reviews.check_withdrawal(user, edit tx, id)
-  tx.must_change("delete from {access.removable_portions(user)} where id = {id}")
+  portions = access.removable_portions(user)
+  if user.staff is none { reviews.require_none(edit tx, portions, id) }
+
+  removed = tx.execute_and_count("delete from {portions} where id = {id}") catch e {
+    if e.cause is not :foreign_key(_) { fail e }
+    fail error.conflict("A ruling stands on that portion or beneath it, so it can't be withdrawn.")
+  }
+
+  if removed == 0 { fail error.not_found() }
 }

@@ -1,11 +1,13 @@
 // An auditor holds a production for review, so that no business changes its paperwork meanwhile.
-// The database refuses invoices, costs and statements, by the rules in database.stet.
+// The database refuses new portions by itself. It has to let staff update and delete them, so
+// statements and withdrawals are checked here.
 import error
 import json { Json }
+import sql { Everyone, Writable }
 import server/db { Tx }
-import server/http { MaybeStaff }
+import server/http
 import server/verbs { Verbs }
-import ./access { Auditor }
+import ./access { Auditor, Portions }
 import ./productions { Production }
 
 pub fn add_routes(edit router: http.Router<Text>) {
@@ -23,13 +25,12 @@ fn set_review(auditor: Auditor, edit tx: Tx, id: Int, review: Review) {
   tx.must_change("update {productions} set under_review = {review.under_review} where id = {id}")
 }
 
-// The database can't refuse a withdrawal itself, since staff may still make one. The lock makes a
-// review wait for a withdrawal that has already passed this check.
-pub fn check_withdrawal(user: MaybeStaff<Text>, edit tx: Tx, portion_id: Int) {
-  if user.staff is not none { return }
-
-  production = access.production_to_lock(user, portion_id)
+// Refuses a change to one of these portions if it's under review. The lock makes a review wait for
+// a change that has already passed this check. It isn't a shared one, or a stream of overlapping
+// requests could keep the review waiting forever.
+pub fn require_none(edit tx: Tx, portions: Writable<Portions, Everyone>, id: Int) {
+  production = access.production_to_lock(portions, id)
   if error.found(tx.one<Bool>("select under_review from {production} for no key update")) {
-    fail error.conflict("That production is under review, so only staff can withdraw from it.")
+    fail error.conflict("That production is under review, so you can't change it.")
   }
 }

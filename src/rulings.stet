@@ -1,4 +1,4 @@
-// An auditor rules on a portion's spending. Rulings are only ever added, and a portion's latest is
+// An auditor rules on a portion's spending. Every ruling is kept, and a portion's latest is
 // the one that stands, unless that's a lift.
 import error
 import json { Json }
@@ -77,11 +77,14 @@ fn add_ruling(auditor: Auditor, edit tx: Tx, id: Int, new: NewRuling) -> Created
     fail error.bad_request("A limit can't be more than the portion's amount.")
   }
 
+  rulings = access.all_rulings(auditor)
+  tx.execute("update {rulings} set stands_on = null where stands_on = {id}")
+  stands_on: Int? = if kind == :lift { none } else { id }
   Created(row.required(tx.execute_one<Added>("""
-    insert into {access.all_rulings(auditor)}
-      (production_id, portion_id, vendor_id, bill_number, kind, own_work_cents, reason, auditor_id)
-    values ({portion.production_id}, {id}, {portion.vendor_id}, {portion.bill_number}, {kind},
-      {limit}, {reason}, {auditor.user.id})
+    insert into {rulings} (production_id, portion_id, stands_on, vendor_id, bill_number,
+      kind, own_work_cents, reason, auditor_id)
+    values ({portion.production_id}, {id}, {stands_on}, {portion.vendor_id}, {portion.bill_number},
+      {kind}, {limit}, {reason}, {auditor.user.id})
     returning id
     """)))
 }
