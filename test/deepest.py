@@ -1,7 +1,7 @@
 #!/usr/bin/env python3
 """Runs the built server on the longest chain of subcontractors that it allows."""
 from harness import ADMIN, MOST_CENTS, MOST_PORTIONS, add_account, add_vendor, analyze, call
-from harness import enroll, load, serving
+from harness import enroll, load, rule, serving
 
 
 def deepest_chain():
@@ -32,6 +32,15 @@ def deepest_chain():
         "excluded_cents": 0,
         "undocumented_cents": MOST_PORTIONS - 1,
     }
+
+    rule(top, "strike")
+    total = call(pats_token, "GET", f"/productions/{film}/total")
+    assert (total["disallowed_cents"], total["split"]["excluded_cents"]) == (kept, MOST_CENTS)
+    rule(top, "lift")
+    rule(bottom, "limit", own_work_cents=1)
+    assert call(pats_token, "GET", f"/productions/{film}/total")["disallowed_cents"] == kept - 1
+    call(pats_token, "DELETE", f"/portions/{top}", expect=[409])
+    rule(bottom, "lift")
 
     call(ADMIN, "PUT", f"/accounts/{odd}/location", {"location": "outside"})
     assert call(pats_token, "GET", f"/productions/{film}/total")["split"]["excluded_cents"] == kept

@@ -106,5 +106,22 @@ def load(first_id, production, parent, vendor, customer, cents, bill="id", count
         """)
 
 
+def rule(portion, kind, **rest):
+    call(ADMIN, "POST", f"/portions/{portion}/rulings", {"kind": kind, "reason": "why", **rest})
+
+
+def load_limits(production):
+    """Limits every portion of a production to nothing, each with the longest reason."""
+    sql(f"""
+        alter table ruling disable trigger user;
+        insert into ruling
+          (production_id, portion_id, stands_on, vendor_id, bill_number, kind, own_work_cents,
+            reason, auditor_id)
+          select production_id, id, id, vendor_id, bill_id, 'limit', 0, repeat('x', 200), 1
+          from portion where production_id = {production} order by id;
+        alter table ruling enable trigger user;
+        """)
+
+
 def analyze():
-    sql("analyze bill, portion")
+    sql("analyze bill, portion, ruling")

@@ -3,7 +3,7 @@
 from concurrent.futures import ThreadPoolExecutor
 
 from harness import ADMIN, MOST_CENTS, MOST_PORTIONS, PORTS, add_account, add_vendor, analyze
-from harness import call, enroll, load, record_bill, send, serving
+from harness import call, enroll, load, load_limits, record_bill, rule, send, serving
 
 
 def race_for_one_bill():
@@ -70,7 +70,35 @@ def most_invoices():
     call(ADMIN, "POST", f"/productions/{film}/certify", {**stale, "revision": revision})
 
 
+def most_rulings():
+    (pat, pats_token), (sets, sets_token) = add_account("pat", "producer"), add_vendor("sets")
+    film, first = enroll(pat), 4_000_000
+    load(first, film, parent="null", vendor=sets, customer=pat, cents=MOST_CENTS)
+    load_limits(film)
+    analyze()
+
+    statement = {"own_work_cents": MOST_CENTS, "markup_cents": 0, "evidence": "payroll"}
+    call(sets_token, "PUT", f"/portions/{first}/statement", statement)
+    call(ADMIN, "PUT", f"/productions/{film}/review", {"under_review": True})
+    rule(first + 1, "strike")
+    for token, path in [
+        (ADMIN, f"/productions/{film}/rulings"),
+        (ADMIN, f"/productions/{film}/invoices"),
+        (pats_token, "/portions"),
+        (sets_token, "/jobs"),
+    ]:
+        assert len(call(token, "GET", path)["items"]) == 100
+
+    report = call(ADMIN, "GET", f"/productions/{film}/report?limit=100")
+    assert report["total"] == call(pats_token, "GET", f"/productions/{film}/total")
+    assert report["total"]["disallowed_cents"] == MOST_CENTS
+    assert report["total"]["split"]["excluded_cents"] == 2 * MOST_CENTS
+    reviewed = {"qualifying_cents": 0, "revision": report["revision"]}
+    call(ADMIN, "POST", f"/productions/{film}/certify", reviewed)
+
+
 with serving(PORTS[0]), serving(PORTS[1]):
     race_for_one_bill()
     most_invoices()
     widest_job()
+    most_rulings()

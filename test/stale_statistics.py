@@ -4,7 +4,8 @@
 Postgres only analyzes a table again once a tenth of it has changed, so that's usual for a new
 production. Work is counted in rows read, which doesn't depend on the machine's speed.
 """
-from harness import ADMIN, add_account, add_vendor, analyze, call, enroll, load, serving, sql
+from harness import ADMIN, add_account, add_vendor, analyze, call, enroll, load, load_limits
+from harness import serving, sql
 
 PORTIONS = 2_000
 MOST_READS_EACH = 20
@@ -74,6 +75,18 @@ def check_routes(top, shape):
     check_work(pats_token, "DELETE", f"/portions/{top}")
 
 
+def check_rulings(top, shape):
+    film, (_, pats_token), _, (_, odds_token) = add_production(top, **shape)
+    load_limits(film)
+    check_work(pats_token, "GET", f"/productions/{film}/total")
+    for path in ["report?limit=100", "rulings"]:
+        check_work(ADMIN, "GET", f"/productions/{film}/{path}")
+    check_work(ADMIN, "GET", f"/portions/{top}/costs")
+    for path in ["/portions", "/jobs"]:
+        check_work(odds_token, "GET", path)
+    check_work(ADMIN, "POST", f"/portions/{top}/rulings", {"kind": "lift", "reason": "why"})
+
+
 DEEP = {"parent": "n - 1", "depth": "n"}
 WIDE = {"parent": "0", "depth": "least(n, 1)"}
 BUSHY = {
@@ -88,8 +101,10 @@ for older in range(1, 13):
     add_production(older * PORTIONS, **BUSHY, bill=shared_bill)
 sql("alter table bill set (autovacuum_enabled = false)")
 sql("alter table portion set (autovacuum_enabled = false)")
+sql("alter table ruling set (autovacuum_enabled = false)")
 analyze()
 
 for at, shape in enumerate([BUSHY, WIDE, DEEP], 1):
     check_routes(at * 1_000_000, shape)
+check_rulings(4_000_000, BUSHY)
 assert not failures, "\n".join(failures)
