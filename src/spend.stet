@@ -3,7 +3,7 @@
 // A portion is the part of a bill that's claimed for one job. An invoice is a portion with no
 // parent, and every other portion is a cost of its parent. A portion's branch is itself and
 // everything beneath it.
-part spend_claims
+part spend_claims, ruling_claims
 
 import sql { Row }
 import ./money { Class, Split }
@@ -43,10 +43,44 @@ pub spec fn is_one_per_portion(findings: [Finding]) -> Bool {
   }
 }
 
+// Whether a strike stands on the portion at this position, or on any above it, however far up.
+spec fn is_struck(newest_first: [Portion], standing: Rulings, at: Int) -> Bool {
+  decreases max(newest_first.size - at, 0)
+
+  portion = newest_first.get(at) else return false
+  if standing.get(portion.id) is some(:strike) { return true }
+  parent_id = portion.parent_id else return false
+  standing.get(parent_id) is some(:strike) or any parent in at + 1..newest_first.size {
+    newest_first[parent].id == parent_id and is_struck(newest_first, standing, parent)
+  }
+}
+
+spec fn ruling_at(newest_first: [Portion], standing: Rulings, at: Int) -> Ruling? {
+  portion = newest_first.get(at) else return none
+  if is_struck(newest_first, standing, at) { return Ruling.strike }
+  standing.get(portion.id)
+}
+
 // The ruling that each portion is judged by, where a strike reaches everything beneath it.
 fn spread_strikes(newest_first: [Portion], standing: Rulings) -> Rulings {
+  proved require is_newest_first(newest_first)
+
+  claim every at, portion in newest_first {
+    result.get(portion.id) == ruling_at(newest_first, standing, at)
+  }
+
+  proof ids_descend(newest_first)
   var in_force = standing
-  for portion in reverse newest_first {
+  for at, portion in reverse newest_first {
+    invariant every done in at..newest_first.size {
+      in_force.get(newest_first[done].id) == ruling_at(newest_first, standing, done)
+    }
+
+    invariant every id: Int {
+      in_force.get(id) == standing.get(id)
+        or any done in at..newest_first.size { newest_first[done].id == id }
+    }
+
     if portion.parent_id is some(id) and in_force.get(id) is some(:strike) {
       in_force[portion.id] = :strike
     }
@@ -81,6 +115,12 @@ pub fn follow(rules: Rules, cap: Cap, newest_first: [Portion], standing: Rulings
     finding.markup_below == markup_beneath(result, finding.portion.id)
   }
 
+  claim every finding in result {
+    finding.struck_below == struck_beneath(result, finding.portion.id)
+  }
+
+  claim every at, finding in result { finding.ruling == ruling_at(newest_first, standing, at) }
+
   // An outside vendor's branch qualifies only as far as its suppliers' branches do.
   claim every finding in result {
     if finding.portion.job.location == :outside {
@@ -108,6 +148,20 @@ pub fn follow(rules: Rules, cap: Cap, newest_first: [Portion], standing: Rulings
 
     invariant every id: Int {
       0 <= (markup_under.get(id) else 0) <= (passed_on_by.get(id) else Split {}).qualifying
+    }
+
+    invariant every finding in findings { finding.ruling == in_force.get(finding.portion.id) }
+    invariant every finding in findings {
+      finding.struck_below == struck_beneath(findings, finding.portion.id)
+    }
+
+    invariant every id: Int {
+      (struck_under.get(id) else 0) == struck_beneath(findings, id)
+    }
+
+    invariant every id: Int {
+      paid = passed_on_by.get(id) else Split {}
+      0 <= (struck_under.get(id) else 0) <= paid.qualifying + paid.excluded + paid.undocumented
     }
 
     invariant every id: Int {

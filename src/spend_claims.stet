@@ -72,7 +72,17 @@ spec fn markup_beneath(newest_first: [Finding], id: Int) -> Int {
     }
 }
 
-// However many vendors a job passes through, their markup is capped by what the first one paid out.
+// How much of a branch is struck. Money that's under two strikes counts once.
+spec fn Finding.struck_cents(self) -> Int {
+  if @ruling is some(:strike) { @portion.job.cents } else { @struck_below }
+}
+
+spec fn struck_beneath(findings: [Finding], id: Int) -> Int {
+  findings.sum(cost => if cost.portion.parent_id == id { cost.struck_cents() } else { 0 })
+}
+
+// However many vendors a job passes through, their markup is capped by what the first one paid out,
+// less what's struck.
 pub proof fn a_branch_stays_under_the_cap(
   rules: Rules,
   newest_first: [Portion],
@@ -83,7 +93,10 @@ pub proof fn a_branch_stays_under_the_cap(
 
   claim if follow(rules, :shared, newest_first, standing) returns findings {
     (findings[top].qualifying_markup() + markup_beneath(findings, newest_first[top].id)) * 10_000
-      <= paid_out_by(newest_first, newest_first[top].id) * rules.markup_cap_bps
+      <= (
+        paid_out_by(newest_first, newest_first[top].id)
+          - struck_beneath(findings, newest_first[top].id)
+      ) * rules.markup_cap_bps
   }
 
   if follow(rules, :shared, newest_first, standing) returns findings {
@@ -91,6 +104,14 @@ pub proof fn a_branch_stays_under_the_cap(
       finding.branch.total() - finding.kept.total() == paid_out_by(newest_first, finding.portion.id)
     } by {
       classes_add_up(findings, finding.portion.id)
+    }
+
+    prove every at in 0..findings.size {
+      findings[at].ruling is not some(:strike) or findings[at].markup_below == 0
+    } by {
+      if is_struck(newest_first, standing, at) {
+        a_struck_branch_is_excluded(rules, :shared, newest_first, standing, at)
+      }
     }
 
     finding_is_under_cap(rules, findings, top)
@@ -236,6 +257,8 @@ spec fn shares_the_cap(rules: Rules, findings: [Finding]) -> Bool {
   is_newest_first(findings.map(finding => finding.portion)) and every finding in findings {
     finding.follows(rules, :shared)
       and finding.markup_below == markup_beneath(findings, finding.portion.id)
+      and finding.struck_below == struck_beneath(findings, finding.portion.id)
+      and (finding.ruling is not some(:strike) or finding.markup_below == 0)
       and finding.branch.total() - finding.kept.total()
         == paid_out_by(findings.map(each => each.portion), finding.portion.id)
   }
@@ -246,8 +269,10 @@ proof fn finding_is_under_cap(rules: Rules, findings: [Finding], at: Int) {
   require shares_the_cap(rules, findings), 0 <= at < findings.size
 
   claim (findings[at].qualifying_markup() + findings[at].markup_below) * 10_000
-    <= paid_out_by(findings.map(each => each.portion), findings[at].portion.id)
-      * rules.markup_cap_bps
+    <= (
+      paid_out_by(findings.map(each => each.portion), findings[at].portion.id)
+        - findings[at].struck_below
+    ) * rules.markup_cap_bps
 
   decreases at
 
@@ -255,7 +280,7 @@ proof fn finding_is_under_cap(rules: Rules, findings: [Finding], at: Int) {
   prove every cost in 0..findings.size {
     if findings[cost].portion.parent_id == id {
       (findings[cost].qualifying_markup() + findings[cost].markup_below) * 10_000
-        <= findings[cost].portion.job.cents * rules.markup_cap_bps
+        <= (findings[cost].portion.job.cents - findings[cost].struck_cents()) * rules.markup_cap_bps
     }
   } by {
     if findings[cost].portion.parent_id == id { finding_is_under_cap(rules, findings, cost) }
@@ -270,12 +295,15 @@ proof fn costs_are_under_cap(findings: [Finding], done: Int, id: Int, cap_bps: I
   require every cost in findings {
     if cost.portion.parent_id == id {
       (cost.qualifying_markup() + markup_beneath(findings, cost.portion.id)) * 10_000
-        <= cost.portion.job.cents * cap_bps
+        <= (cost.portion.job.cents - cost.struck_cents()) * cap_bps
     }
   }
 
   claim markup_beneath(findings[..done], id) * 10_000
-    <= paid_out_by(findings[..done].map(each => each.portion), id) * cap_bps
+    <= (
+      paid_out_by(findings[..done].map(each => each.portion), id)
+        - struck_beneath(findings[..done], id)
+    ) * cap_bps
 
   decreases done
 
