@@ -6,7 +6,7 @@
 part spend_claims, ruling_claims
 
 import sql { Row }
-import ./money { Class, Split }
+import ./money { Cents, Class, Split }
 import ./rules { Job, Rules, Ruling }
 
 pub data Portion is Row { id: Int, parent_id: Int?, job: Job }

@@ -100,12 +100,7 @@ pub proof fn a_branch_stays_under_the_cap(
   }
 
   if follow(rules, :shared, newest_first, standing) returns findings {
-    prove every finding in findings {
-      finding.branch.total() - finding.kept.total() == paid_out_by(newest_first, finding.portion.id)
-    } by {
-      classes_add_up(findings, finding.portion.id)
-    }
-
+    each_level_is_followed(rules, :shared, newest_first, standing)
     prove every at in 0..findings.size {
       findings[at].ruling is not some(:strike) or findings[at].markup_below == 0
     } by {
@@ -253,14 +248,44 @@ proof fn classes_add_up(findings: [Finding], id: Int) {
     == paid_out_by(findings.map(finding => finding.portion), id)
 }
 
-spec fn shares_the_cap(rules: Rules, findings: [Finding]) -> Bool {
+// What `follow` claims of each level.
+spec fn is_followed(rules: Rules, cap: Cap, findings: [Finding]) -> Bool {
   is_newest_first(findings.map(finding => finding.portion)) and every finding in findings {
-    finding.follows(rules, :shared)
-      and finding.markup_below == markup_beneath(findings, finding.portion.id)
-      and finding.struck_below == struck_beneath(findings, finding.portion.id)
-      and (finding.ruling is not some(:strike) or finding.markup_below == 0)
+    id = finding.portion.id
+    finding.follows(rules, cap)
+      and finding.markup_below == markup_beneath(findings, id)
+      and finding.struck_below == struck_beneath(findings, id)
+      and finding.branch.qualifying
+        == finding.kept.qualifying + cents_beneath(findings, id, :qualifying)
       and finding.branch.total() - finding.kept.total()
-        == paid_out_by(findings.map(each => each.portion), finding.portion.id)
+        == paid_out_by(findings.map(each => each.portion), id)
+  }
+}
+
+proof fn each_level_is_followed(
+  rules: Rules,
+  cap: Cap,
+  newest_first: [Portion],
+  standing: Rulings,
+) {
+  require is_newest_first(newest_first)
+
+  claim if follow(rules, cap, newest_first, standing) returns findings {
+    is_followed(rules, cap, findings)
+  }
+
+  if follow(rules, cap, newest_first, standing) returns findings {
+    prove every finding in findings {
+      finding.branch.total() - finding.kept.total() == paid_out_by(newest_first, finding.portion.id)
+    } by {
+      classes_add_up(findings, finding.portion.id)
+    }
+  }
+}
+
+spec fn shares_the_cap(rules: Rules, findings: [Finding]) -> Bool {
+  is_followed(rules, :shared, findings) and every finding in findings {
+    finding.ruling is not some(:strike) or finding.markup_below == 0
   }
 }
 
