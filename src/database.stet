@@ -288,7 +288,7 @@ pub Migrations is db.Schema {
           own_work_cents bigint check (own_work_cents >= 0),
           reason text not null,
           auditor_id bigint not null references account,
-          at timestamptz not null default now(),
+          at timestamptz not null default clock_timestamp(),
           constraint only_limits_have_amounts check ((kind = 'limit') = (own_work_cents is not null)));
         create index ruling_by_production on ruling (production_id, id);
         create index ruling_by_portion on ruling (portion_id, id)

@@ -113,6 +113,19 @@ test "of several lifts that race, only one is made" {
   })
 }
 
+test "rulings that race are all made, and the last in the list stands" {
+  set_time_limit(120s)
+  with_server(() => {
+    film = Payroll()
+    statuses =
+      simulate(only: [], () => tasks.map_index(3, at => film.auditor.limit(film.at_c, at).status()))
+    entries = film.entries()
+    expect statuses == [201, 201, 201] and entries.size == 3
+    expect entries[2].own_work_cents
+      == film.c.client.get("/jobs").int_at("items.0.ruling.own_work_cents")
+  })
+}
+
 test "when a ruling races a withdrawal above it, only one of them happens" {
   set_time_limit(120s)
   with_server(() => {
