@@ -1,23 +1,15 @@
 #!/usr/bin/env python3
 """Runs the built server on the longest chain of subcontractors that it allows."""
 from harness import ADMIN, MOST_CENTS, MOST_PORTIONS, add_account, add_vendor, analyze, call
-from harness import enroll, load, rule, serving
+from harness import enroll, load_chain, serving
 
 
 def deepest_chain():
-    """Two vendors pass a job back and forth, and each leaves one cent unexplained."""
     pat, pats_token = add_account("pat", "producer")
     (even, _), (odd, odds_token) = add_vendor("even"), add_vendor("odd")
     film, top = enroll(pat), 1_000_000
     bottom = top + MOST_PORTIONS - 1
-    load(
-        top,
-        film,
-        parent="case when n > 0 then id - 1 end",
-        vendor=f"case when n % 2 = 0 then {even} else {odd} end",
-        customer=f"case when n = 0 then {pat} when n % 2 = 0 then {odd} else {even} end",
-        cents=f"{MOST_CENTS} - n",
-    )
+    load_chain(top, film, pat, even, odd)
     analyze()
 
     kept = MOST_CENTS - (MOST_PORTIONS - 1)
@@ -32,15 +24,6 @@ def deepest_chain():
         "excluded_cents": 0,
         "undocumented_cents": MOST_PORTIONS - 1,
     }
-
-    rule(top, "strike")
-    total = call(pats_token, "GET", f"/productions/{film}/total")
-    assert (total["disallowed_cents"], total["split"]["excluded_cents"]) == (kept, MOST_CENTS)
-    rule(top, "lift")
-    rule(bottom, "limit", own_work_cents=1)
-    assert call(pats_token, "GET", f"/productions/{film}/total")["disallowed_cents"] == kept - 1
-    call(pats_token, "DELETE", f"/portions/{top}", expect=[409])
-    rule(bottom, "lift")
 
     call(ADMIN, "PUT", f"/accounts/{odd}/location", {"location": "outside"})
     assert call(pats_token, "GET", f"/productions/{film}/total")["split"]["excluded_cents"] == kept

@@ -106,6 +106,18 @@ def load(first_id, production, parent, vendor, customer, cents, bill="id", count
         """)
 
 
+def load_chain(top, film, pat, even, odd):
+    """Two vendors pass a job back and forth, and each leaves one cent unexplained."""
+    load(
+        top,
+        film,
+        parent="case when n > 0 then id - 1 end",
+        vendor=f"case when n % 2 = 0 then {even} else {odd} end",
+        customer=f"case when n = 0 then {pat} when n % 2 = 0 then {odd} else {even} end",
+        cents=f"{MOST_CENTS} - n",
+    )
+
+
 def rule(portion, kind, **rest):
     call(ADMIN, "POST", f"/portions/{portion}/rulings", {"kind": kind, "reason": "why", **rest})
 
