@@ -77,6 +77,8 @@
   number up to 60.
 
 ## Known limits
+- A limit is only on own work. Outside a review, the vendor can restate the rest as markup or attach
+  a supplier's bill for it, and that's judged as usual.
 - A customer may infer a ruling from its totals, or from a withdrawal that's refused.
 - The allowance may cover an outside bill that was never attached. The commission can set it to zero.
 - Any business can record a vendor's number first, which shuts out the real customer. Staff settle

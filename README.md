@@ -21,6 +21,24 @@ is rounded down to the cent. So a chain shares one markup cap, and passing a job
 it. Only a production that was certified with a cap for each level keeps that. NOTES.md has the
 reasons for these readings of the spec.
 
+## Reviews and rulings
+While an auditor has a production `under_review`, a business gets 409 for any invoice, cost, statement
+or withdrawal in it. Staff can still withdraw and correct locations. Neither ruling nor certifying
+needs a review, and certifying ends one.
+
+An auditor makes a **ruling** on a portion, with a `kind` and a `reason`. Only its latest stands.
+
+| Kind | What it does to the table above |
+|-|-|
+| `limit` | A local vendor's own work above `own_work_cents` is excluded, whatever it states now or later, and earns no allowance. The limit is from 0 to the portion's amount |
+| `strike` | Every cent of the branch is excluded, at the vendor that kept it. For the markup cap, it comes off what each vendor above paid suppliers, once |
+| `lift` | Leaves the portion with no standing ruling. If it has none, that's 409 |
+
+Nobody can withdraw a portion while a ruling stands on it or beneath it, and a certified production
+takes no rulings or reviews. A total's `disallowed_cents` is what would qualify with no rulings, less
+what does. A standing ruling shows as `ruling` in an auditor's lists and in its vendor's job. A
+customer only sees whether that very portion is `struck`.
+
 ## Running it
 `stet build` writes tmp/main. It needs ADMIN_TOKEN, of at least 16 bytes, and a Postgres 14 or later
 in DATABASE_URL. It listens on HOST and PORT, which default to 127.0.0.1:8080. This starts it on a
@@ -52,7 +70,7 @@ The report has 2,700 cents qualifying, 300 excluded and 7,000 undocumented, with
 
 Before it serves, it migrates the database, and works out new keys for any bills that an older build
 stored, which takes about 12 s for each 100,000. From then on an older build can't start, and one
-that's still running can't record a bill or certify, so stop it first.
+that's still running knows nothing of rulings or reviews, and may certify without them. So stop it first.
 
 ## Routes
 Each takes a bearer token, apart from `GET /healthz`. That doesn't check the database, so it answers
@@ -75,30 +93,38 @@ and its `next` is the `after` of the following page. A write that's sent again w
 | `PUT /portions/:id/statement` | Its vendor | States own work and markup, and names the evidence |
 | `DELETE /portions/:id` | Its customer, staff | Withdraws it, with everything beneath it |
 | `DELETE /bills/:id` | Its customer, staff | Removes a bill that isn't claimed |
-| `GET /productions/:id/total` | Its producer, auditor | Splits the claim into the three classes |
-| `GET /productions/:id/report` | Auditor | The total, a `revision` that stands for the paperwork, and the `gaps` and `invoices` with the most undocumented money, up to `limit` (10) of each |
+| `GET /productions/:id/total` | Its producer, auditor | Splits the claim into the three classes, and says how much the rulings disallow |
+| `GET /productions/:id/report` | Auditor | The total, a `revision` that stands for the paperwork and standing rulings, and the `gaps` and `invoices` with the most undocumented money, up to `limit` (10) of each |
 | `GET /productions/:id/invoices`, `/portions/:id/costs` | Auditor | Walks down a level |
 | `GET /portions/:id/path` | Auditor | Lists the chain from the invoice down to this portion |
-| `POST /productions/:id/certify` | Auditor | Makes the production final, if `qualifying_cents` is still its total and `revision` still stands for its paperwork |
+| `PUT /productions/:id/review` | Auditor | Starts or ends a review, by `under_review` |
+| `POST /portions/:id/rulings` | Auditor | Makes a ruling |
+| `GET /productions/:id/rulings` | Auditor | Lists every ruling made, oldest first, even once its portion is gone |
+| `POST /productions/:id/certify` | Auditor | Makes the production final, if `qualifying_cents` is still its total and `revision` still stands for its paperwork and standing rulings |
 
 An auditor's lists give two splits for each portion. `kept` is the money that stopped at its vendor,
 and `branch` is all of it, wherever it went.
 
 ## How we know it's right
-**Proved,** of the calculation (src/rules.stet, src/spend.stet and src/spend_claims.stet):
+**Proved,** of the calculation (src/rules.stet, src/spend.stet and the two src/*_claims.stet):
 - Working out the splits and the total finishes, with no panic or overflow, on every tree that the
   database allows. That's up to 100,000 portions, where each cost has an older parent, and no vendor
-  accounts for more than it was paid. So the rest of this list holds for all of those.
+  accounts for more than it was paid. So the rest of this list holds for all of those, with any rulings.
 - Each portion's qualifying, excluded and undocumented cents are never negative, and add up to
   exactly its amount. The production's three totals add up to exactly its invoices, and each is the
   sum of what its vendors kept in that class.
-- Each level is split as the table above says, and a branch is the sum of that and the branches
+- Each level is split as the two tables above say, and a branch is the sum of that and the branches
   beneath it.
 - Under the shared cap, all the markup that qualifies in a branch is at most the cap's share of what
-  its top vendor paid suppliers, however deep it goes.
+  its top vendor paid suppliers, less what's struck, however deep it goes.
 - An outside vendor's branch qualifies only by what qualifies at its suppliers. A branch qualifies for
   nothing unless a local vendor somewhere in it has stated some work or markup, and a production
   qualifies for no more than the money that stopped at such vendors.
+- Every cent of a struck branch is excluded, whatever is filed or ruled beneath the strike.
+- Own work above a limit is excluded. What a limited vendor keeps qualifies for at most its limit, the
+  allowance on that limit, and the markup that it states, up to the cap.
+- Limiting or striking portions that had no ruling never raises what qualifies in any branch, or in
+  the production. `disallowed_cents` is exactly what the rulings take off, and is never negative.
 
 **Proved,** of the report that the route's handler returns (src/gaps.stet and src/audit.stet):
 - `gaps` is ranked by the undocumented money that each vendor kept, and `invoices` by that in each
@@ -107,30 +133,37 @@ and `branch` is all of it, wherever it went.
   shows nothing twice or with no money missing, and leaves out nothing that's ahead of what it shows.
 
 **Where the proofs stop.** They can't see into SQL. So it's only tested that the database holds no
-other kind of tree, that the right portions and rulebook are loaded, newest first, and that each gap's
-paperwork is found. It's also only tested that all of those portions are passed to the calculation,
-that only an older build's certificates escape the shared cap (src/upgrade.tests), that the total
-reaches the reply or the certificate, and that the walks show the right portions.
+other kind of tree, that the right rulebook, rulings and portions are loaded, the portions newest
+first, and that each gap's paperwork is found. It's also only tested that all of those portions are
+passed to the calculation, that only an older build's certificates escape the shared cap
+(src/upgrade.tests), that the total reaches the reply or the certificate, and that the walks show the
+right portions.
 
 **Checked by the database on every write,** and tested with plain SQL and with requests that race:
 - A bill is never claimed beyond its value, across all productions. A copy that's recorded under
   another number counts as another bill. Case, punctuation and leading zeros don't make another number
   (NOTES.md), but look-alike letters and the digits of different scripts do.
 - No vendor accounts for more than it was paid.
-- A certificate is never edited, and its production's portions and rates never change.
+- A certificate is never edited, and its production's portions, rulings and rates never change.
+- A portion stays while a ruling stands on it or beneath it, and a ruling's entry in the list is never
+  edited or removed.
 
 **Only tested:**
 - That the server agrees with a plain model, on generated runs of bills, claims, statements,
-  withdrawals, corrected locations and certifications. That covers which are accepted, the totals, the
-  report and its revision, the walks and each business's lists (src/model.tests).
-- That a certification is refused after each kind of change to the paperwork, even one that races it
-  (src/certificates.tests). A revision is a SHA-256 hash of the production's portions.
-- That a business's replies and refusals don't depend on another's suppliers, amounts or markup
-  (src/privacy.tests). NOTES.md lists what does show, such as a producer's totals.
+  withdrawals, corrected locations, reviews, rulings and certifications. That covers which are accepted,
+  the totals, the report and its revision, the walks and the lists (src/model.tests).
+- That a certification is refused after each kind of change to the paperwork or the standing rulings,
+  even one that races it (src/certificates.tests). A revision is a SHA-256 hash of those.
+- That no business changes a production once its review has started, even by a request that was already
+  under way (src/reviews.tests and test/slow_filing.py).
+- That a business's replies and refusals don't depend on another's suppliers, amounts or markup, or on
+  the reason or the amount in another's ruling (src/privacy.tests). NOTES.md lists what does show, such
+  as a producer's totals.
 - Who may see and change what, that an account has only one token, recognizing a bill that's recorded
   twice, and retries.
 - That an older build's bills get their new keys, even when two copies start together
   (src/upgrade.tests and test/older_bills.py).
 - Productions of 100,000 portions, whose report takes about 0.6 s, or 1.3 s with the longest
-  evidence (test/largest.py and test/deepest.py), and that the work on a new production grows in step
-  with its size (test/stale_statistics.py). The scripts need psql.
+  evidence, and 0.5 s more with a ruling on every portion (test/largest.py and test/deepest*.py), and
+  that the work on a new production grows in step with its size (test/stale_statistics.py). The scripts
+  need psql.
