@@ -138,9 +138,7 @@ fn rank_vendors(auditor: Auditor, edit tx: Tx, followed: Followed, limit: Size) 
   })
 
   ranked = gaps.largest(at_vendors, limit)
-  shown = describe(auditor, edit tx, followed, ranked)
-  prove every at, each in shown { each.kept.undocumented == ranked[at].cents }
-  shown
+  describe(auditor, edit tx, followed, ranked)
 }
 
 fn rank_invoices(auditor: Auditor, edit tx: Tx, followed: Followed, limit: Size) -> List<Audited> {

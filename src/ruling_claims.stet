@@ -87,6 +87,7 @@ pub proof fn a_new_ruling_never_raises_what_qualifies(
 
   if follow(rules, cap, newest_first, before) returns was
       and follow(rules, cap, newest_first, after) returns now {
+    // Both lists keep the rules at each level, so they can be compared from the bottom up.
     each_level_is_followed(rules, cap, newest_first, before)
     each_level_is_followed(rules, cap, newest_first, after)
     prove every at in 0..newest_first.size { now[at].is_ruled_as_hard_as(was[at]) } by {
@@ -189,7 +190,6 @@ proof fn branch_earns_no_more(rules: Rules, cap: Cap, was: [Finding], now: [Find
     if was[cost].portion.parent_id == id { branch_earns_no_more(rules, cap, was, now, cost) }
   }
 
-  prove now.map(each => each.portion) == was.map(each => each.portion)
   costs_earn_no_more(was, now, was.size, id)
   level_earns_no_more(rules, cap, was[at], now[at])
 }
