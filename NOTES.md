@@ -1,10 +1,12 @@
 # Notes
 
 ## Open questions
-- **Do the bills beneath a struck portion have to stay claimed too?** A withdrawal is only refused for
-  a ruling on the portion or beneath it. So a struck vendor can still withdraw a cost that has no
-  ruling, and claim that supplier's bill elsewhere. The struck branch stays wholly excluded. To keep
-  such a bill claimed, an auditor strikes its portion too.
+- **Are a bill's description and amount part of a production's paperwork?** A report only shows its
+  number, but auditors check all three against the paper, so all three count. Rules 9 and 14 then
+  refuse any change to a bill that's in a certified production or one under review, even a raise that
+  another production needs.
+- **May a struck portion's bill be raised?** It may today, since the struck cents stay claimed. But
+  its customer can claim the added cents elsewhere, as it can any that were never claimed.
 
 ## Rules that must always hold
 1. Every claimed cent is qualifying, excluded or undocumented, and only one of them.
@@ -29,6 +31,8 @@
 13. The record of a ruling never changes or disappears.
 14. No business changes a production's paperwork while it's under review.
 15. Only the commission and the portion's own vendor see a ruling's reason or limit.
+16. Correcting a bill loses nobody's paperwork, and changes no production's total.
+17. A refused correction changes nothing.
 
 ## Other rules
 - Markup is capped against all the suppliers' bills that the vendor attached, wherever those suppliers
@@ -54,16 +58,27 @@
   count, unless they make one character with their letter, as in é. So numbers that differ only in a
   virama, a nukta or a Thai tone mark are one bill.
 - A bill has one customer, who alone can claim it, and that can't be its own vendor.
-- A bill, a portion's amount and a rulebook are never edited. A wrong bill or portion is removed and
-  entered again.
+- A portion's amount and a rulebook are never edited. A wrong portion is withdrawn and entered again.
+- Only its customer corrects a bill, and only its number, description and amount. The old number can
+  then be recorded. A changed number is judged as a new bill's is, against the vendor's other bills.
+  So one of an older build's matching pair can keep its number exactly, but can't retype it.
+- A correction gets 409 if the amount is less than what's claimed (rule 2), or if it changes anything
+  while a portion of the bill is in a certified production (rules 6 and 9) or one under review (rule
+  14). One that changes nothing always gets 204.
+- While a strike stands on a portion of a bill, its number can't change beyond case and punctuation
+  (409), or the bill could be recorded and claimed again (rule 12). Zeros and breaks between digits
+  have to stay too, since INV-1042 can be retyped in two steps as INV-010-42, which is another number.
+- A struck vendor may still withdraw a cost that has no ruling on it or beneath it, since that
+  supplier may be honest. To keep such a bill claimed, an auditor strikes its portion too.
+- The record of a ruling keeps the number that its bill had at the time.
 - A vendor accounts for each portion of its bill separately, so nothing is prorated. A new statement
   replaces the last one.
 - Only staff say where a vendor is. A correction reaches every production that isn't certified.
-- A report's `revision` stands for its production's portions, their statements with their evidence,
-  their vendors' locations, and their standing rulings with their reasons. Certifying gets 400 without
-  one, and 409 if any of those differs now, whatever the total. Work on another production doesn't
-  count, nor does a review, and nor does a statement, a location or a ruling that was changed and put
-  back. Only the commission sees a revision.
+- A report's `revision` stands for its production's portions, their bills' numbers, descriptions and
+  amounts, their statements with their evidence, their vendors' locations, and their standing rulings
+  with their reasons. Certifying gets 400 without one, and 409 if any of those differs now, whatever
+  the total. Work on another production doesn't count, nor does a review, and nor does a bill, a
+  statement, a location or a ruling that was changed and put back. Only the commission sees a revision.
 - Any auditor can end a review or replace a ruling, whoever made it. A review leaves no record.
 - A lift needs a reason too. Like a name, a reason can't be only spaces.
 - A vendor beneath a struck portion isn't shown that strike, and can go on filing.
