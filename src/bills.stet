@@ -13,6 +13,7 @@ import ./money { PositiveCents }
 pub fn add_routes(edit router: http.Router<Text>) {
   router.read("GET /bills", list_bills)
   router.change("POST /bills", record_bill)
+  router.change("PUT /bills/:id", correct_bill)
   router.change("DELETE /bills/:id", remove_bill)
 }
 
@@ -62,8 +63,30 @@ fn record_bill(user: User, edit tx: Tx, new: NewBill) -> Created<Added> {
   )
 }
 
-// A bill never changes, so one that's wrong is removed and recorded again. The portions' foreign
-// key refuses this while any of it is claimed.
+data Correction is Json { number: BillNumber, description: Name, cents: PositiveCents }
+data Recorded is Row { id: Int, number: Text, description: Text, cents: Int }
+
+// The database refuses another bill's number, and an amount that's less than what's claimed.
+fn correct_bill(user: User, edit tx: Tx, id: Int, new: Correction) {
+  bills = access.received_bills(user)
+  bill = error.found(tx.find<Recorded>(bills, id))
+  if bill.number == new.number and bill.description == new.description and bill.cents == new.cents {
+    return
+  }
+
+  key = bill_numbers.key_of(new.number)
+  _ = tx.execute_and_count("""
+    update {bills}
+    set number = {new.number}, number_key = {key}, unpadded_key = {bill_numbers.unpadded(key)},
+      description = {new.description}, cents = {new.cents}
+    where id = {id}
+    """) catch e {
+    if e.cause is not :duplicate(_) { fail e }
+    fail error.conflict("That vendor's bill has already been recorded.")
+  }
+}
+
+// The portions' foreign key refuses this while any of the bill is claimed.
 fn remove_bill(user: MaybeStaff<Text>, edit tx: Tx, id: Int) {
   tx.must_change("delete from {access.removable_bills(user)} where id = {id}")
 }

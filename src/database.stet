@@ -4,6 +4,7 @@ import server/db_rules
 import server/idempotency_sql
 
 const is_certified: Literal = "That production is certified, so it can't change."
+const already_recorded: Literal = "That vendor's bill has already been recorded."
 
 pub type Migrations {}
 
@@ -341,5 +342,43 @@ pub Migrations is db.Schema {
         """,
       message: "That portion has no standing ruling.",
     ),
+    // A bill's customer can correct it. Its keys only change with its number, so that the next two
+    // rules see every change to them.
+    db_rules.on_update(
+      "bill_keeps_its_parties_and_keys",
+      "bill",
+      """
+        (new.id, new.vendor_id, new.customer_id) = (old.id, old.vendor_id, old.customer_id)
+          and new.unpadded_key is not null
+          and (new.number <> old.number or old.unpadded_key is null
+            or (new.number_key, new.unpadded_key) = (old.number_key, old.unpadded_key))
+        """,
+    ),
+    // These judge a corrected number as a new bill's is. One that's left alone may be in a pair
+    // that an older build stored.
+    db_rules.on_update(
+      "correction_is_not_retyped",
+      "bill",
+      """
+        new.number = old.number or not exists (
+          select 1 from bill other
+          where other.vendor_id = new.vendor_id
+            and replace(other.number_key, '-', '') = replace(new.number_key, '-', '')
+            and length(other.number_key) <> length(new.number_key))
+        """,
+      message: already_recorded,
+    ),
+    db_rules.on_update(
+      "correction_is_not_padded",
+      "bill",
+      """
+        new.number = old.number or not exists (
+          select 1 from bill other
+          where other.vendor_id = new.vendor_id and other.unpadded_key = new.unpadded_key
+            and other.id <> new.id)
+        """,
+      message: already_recorded,
+    ),
+    db_rules.drop("bill_is_final_but_for_old_keys"),
   ]
 }

@@ -76,8 +76,17 @@ test "no write claims a bill beyond its value, or accounts for more than a vendo
     film = harbor_lights()
     expect refusal_of("update portion set cents = 501 where id = {film.catering_job}")
       .contains("beyond its value")
-    expect refusal_of("update bill set cents = cents + 1").contains("bill_is_final")
-    expect refusal_of("update bill set unpadded_key = null").contains("bill_is_final")
+    expect refusal_of("update bill set cents = cents - 1").contains("beyond its value")
+    spare = film.producer.record_bill(film.sets, "spare", 1).int_at("id")
+    for refusal in [
+      refusal_of("update bill set unpadded_key = null"),
+      refusal_of("update bill set number_key = 'x' where id = {spare}"),
+      refusal_of("update bill set vendor_id = {film.steel.id} where id = {spare}"),
+      refusal_of("update bill set customer_id = {film.steel.id} where id = {spare}"),
+    ] {
+      expect refusal.contains("bill_keeps_its_parties_and_keys")
+    }
+
     expect refusal_of("""
       insert into bill (vendor_id, customer_id, number, number_key, description, cents)
       values ({film.sets.id}, {film.producer.id}, 'x', 'x', 'x', 1)

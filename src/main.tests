@@ -18,7 +18,8 @@ fn set_up_chain(name: Str) -> Customer {
 
   bill = producer.record_bill(vendor, "{name} 1", 1_000_000).int_at("id")
   timber = vendor.record_bill(supplier, "{name} 2", 1_000_000).int_at("id")
-  _ = producer.record_bill(vendor, "{name} 3", 100)
+  mistyped = producer.record_bill(vendor, "{name} 4", 10).int_at("id")
+  _ = producer.correct_bill(mistyped, "{name} 3", 100)
   for cents in [90_000, 80_000] {
     job = producer.submit(film, bill, cents).int_at("id")
     _ = vendor.state(job, own_work: 100, markup: 10)

@@ -21,6 +21,7 @@ const commission_writes: List<Str> = [
 
 const business_writes: List<Str> = [
   "POST /bills",
+  "PUT /bills/:id",
   "DELETE /bills/:id",
   "POST /productions/:id/invoices",
   "POST /portions/:id/costs",
@@ -96,6 +97,7 @@ fn Market.pry(self, outsider: Party, own_job: Int, hidden_bill: Int, hidden_cost
   for cents in [1, 4_000] {
     _ = outsider.submit(@film.id, hidden_bill, cents)
     _ = outsider.attach(own_job, hidden_bill, cents)
+    _ = outsider.correct_bill(hidden_bill, secret_number, cents)
     for job in [@film.steel_job, hidden_cost, own_job] {
       _ = outsider.attach(job, own_bill, cents)
       _ = outsider.state(job, own_work: cents)
@@ -103,6 +105,7 @@ fn Market.pry(self, outsider: Party, own_job: Int, hidden_bill: Int, hidden_cost
   }
 
   for supplier in [@mill, @mine] { _ = outsider.record_bill(supplier, secret_number, 4_000) }
+  _ = outsider.correct_bill(own_bill, secret_number, 9_000)
   _ = outsider.client.delete("/bills/{hidden_bill}")
   _ = outsider.client.delete("/portions/{hidden_cost}")
 }

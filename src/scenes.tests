@@ -70,6 +70,18 @@ pub fn Party.record_bill(self, vendor: Party, number: Str, cents: Int) -> Reply 
   @client.post("/bills", body.put("description", "for {@client.name}").finish())
 }
 
+pub fn Party.correct_bill(
+  self,
+  bill_id: Int,
+  number: Str,
+  cents: Int,
+  description: Str? = none,
+) -> Reply {
+  body = json.object().put("number", number).put("cents", cents)
+  usual = "for {@client.name}"
+  @client.put("/bills/{bill_id}", body.put("description", description else usual).finish())
+}
+
 fn portion_of(bill_id: Int, cents: Int) -> Text {
   json.object().put("bill_id", bill_id).put("cents", cents).finish()
 }

@@ -104,6 +104,24 @@ test "stored bills are matched by today's rules, and a stored pair that matches 
   })
 }
 
+test "a bill in a stored pair can be corrected, if its number is left exactly as it was or moved away" {
+  with_old_rows([add_businesses, add_bills], () => {
+    pat = account(2)
+    for (id, number, cents, status) in [
+      (3, "B-8", 600, 204),
+      (4, "B-08", 700, 204),
+      (4, "b 08", 700, 409),
+      (4, "B-8", 700, 409),
+      (1, "B-008", 500, 409),
+      (4, "B-80", 700, 204),
+      (3, "b 08", 600, 204),
+      (4, "B-8", 700, 409),
+    ] {
+      expect (id, number, pat.correct_bill(id, number, cents).status()) == (id, number, status)
+    }
+  })
+}
+
 test "stored productions start with no review or rulings" {
   with_old_rows([add_businesses, add_stacked_markup, certify_the_first], () => {
     for film in [1, 2] {

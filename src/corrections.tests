@@ -1,0 +1,208 @@
+// A customer corrects a bill that it mistyped.
+import json { Json }
+import keys
+import tasks
+import server/scenarios { Reply }
+import ./money { Split }
+import ./scenes { Party, add_person, add_vendor, enroll, staff, test_keys, with_server }
+
+with scenarios, Keys, keys.KeyChecks = test_keys()
+
+// P is the producer, and Q is another. The production has these portions:
+//
+//     a, local     200,000 of INV-1042, for 2,000,000   own work 60,000, markup 12,000
+//       b, local    80,000 of 77, for 80,000            own work 80,000
+data Pier {
+  id: Int,
+  p: Party,
+  q: Party,
+  a: Party,
+  b: Party,
+  auditor: Party,
+  from_a: Int,
+  from_b: Int,
+  at_a: Int,
+  at_b: Int,
+}
+
+fn Pier.new() -> Pier {
+  (p, q) = (add_person("p", :producer), add_person("q", :producer))
+  (a, b) = (add_vendor("a", :local), add_vendor("b", :local))
+  id = enroll("Pier", p)
+
+  body = json.object().put("vendor_id", a.id).put("number", "INV-1042").put("cents", 2_000_000)
+  from_a = p.client.post("/bills", body.put("description", "Pier set").finish()).int_at("id")
+  at_a = p.submit(id, from_a, 200_000).int_at("id")
+  _ = a.state(at_a, own_work: 60_000, markup: 12_000)
+  from_b = a.record_bill(b, "77", 80_000).int_at("id")
+  at_b = a.attach(at_a, from_b, 80_000).int_at("id")
+  _ = b.state(at_b, own_work: 80_000)
+  Pier { id, p, q, a, b, auditor: add_person("ada", :auditor), from_a, from_b, at_a, at_b }
+}
+
+const first_total = Split { qualifying: 151_000, excluded: 4_000, undocumented: 45_000 }
+
+// P corrects A's bill. What's left out is sent as it was recorded.
+fn Pier.correct(
+  self,
+  number: Str = "INV-1042",
+  description: Str = "Pier set",
+  cents: Int = 2_000_000,
+) -> Reply {
+  @p.correct_bill(@from_a, number, cents, description)
+}
+
+data Shown is Json { id: Int, number: Text, description: Text, cents: Int, claimed_cents: Int }
+
+fn first_bill_of(reader: Party) -> Shown {
+  json.decode<Shown>(reader.client.get("/bills").json_at("items.0"))
+}
+
+fn Pier.jobs(self) -> List<Text> { [@a, @b].map(vendor => copy vendor.client.get("/jobs").body) }
+
+test "a corrected bill keeps its id, its portions and everything beneath them" {
+  with_server(() => {
+    pier = Pier()
+    jobs = pier.jobs()
+    for _ in 0..2 {
+      expect pier.correct("INV-1024", "Pier set, act 2", 200_000).status() == 204
+      for reader in [pier.p, pier.a, pier.auditor] {
+        expect first_bill_of(reader) == Shown {
+          id: pier.from_a,
+          number: "INV-1024",
+          description: "Pier set, act 2",
+          cents: 200_000,
+          claimed_cents: 200_000,
+        }
+      }
+
+      invoices = pier.auditor.client.get("/productions/{pier.id}/invoices")
+      expect invoices.text_at("items.0.portion.bill_number") == "INV-1024"
+      expect pier.jobs() == jobs and pier.p.total_of(pier.id) == first_total
+    }
+  })
+}
+
+test "the corrected number is taken, and the mistyped one can be recorded" {
+  with_server(() => {
+    pier = Pier()
+    expect pier.correct("INV-1024").status() == 204
+    for (number, status) in [("inv 1024", 409), ("INV-01024", 409), ("INV-1042", 201)] {
+      expect pier.q.record_bill(pier.a, number, 500).status() == status
+    }
+  })
+}
+
+test "a raised amount leaves more to claim, and claims nothing by itself" {
+  with_server(() => {
+    pier = Pier()
+    expect pier.a.attach(pier.at_a, pier.from_b, 10_000).status() == 409
+    expect pier.a.correct_bill(pier.from_b, "77", 90_000).status() == 204
+    expect pier.p.total_of(pier.id) == first_total
+    expect pier.a.attach(pier.at_a, pier.from_b, 10_000).status() == 201
+    expect pier.p.total_of(pier.id)
+      == Split { qualifying: 152_000, excluded: 3_000, undocumented: 45_000 }
+  })
+}
+
+test "a bill can't take the number of another from its vendor" {
+  with_server(() => {
+    pier = Pier()
+    for number in ["INV-7", "1-23"] { _ = pier.q.record_bill(pier.a, number, 500) }
+    before = first_bill_of(pier.p)
+    for number in ["inv 7", "INV-007", "123"] {
+      refused = pier.correct(number, cents: 300_000)
+      expect refused.status() == 409 and refused.contains("already been recorded")
+      expect first_bill_of(pier.p) == before
+    }
+
+    for number in ["12-3", "77"] { expect pier.correct(number, cents: 300_000).status() == 204 }
+  })
+}
+
+test "a bill's own number can be retyped, and is shown as typed" {
+  with_server(() => {
+    pier = Pier()
+    for number in ["inv 1042", "INV-01042", "INV-010-42"] {
+      expect pier.correct(number).status() == 204 and first_bill_of(pier.p).number == number
+    }
+  })
+}
+
+test "only its customer corrects a bill, and only with all three details" {
+  with_server(() => {
+    pier = Pier()
+    before = first_bill_of(pier.p)
+    for cents in [0, 100_000_000_001] { expect pier.correct(cents: cents).status() == 400 }
+    for number in ["--", "x".repeat(61)] { expect pier.correct(number).status() == 400 }
+    for text in ["", "x".repeat(201)] { expect pier.correct(description: text).status() == 400 }
+    for body in [
+      `{"number":"1","description":"Pier set"}`,
+      `{"number":"1","cents":300000}`,
+      `{"description":"Pier set","cents":300000}`,
+      `{"number":"1","description":"Pier set","cents":300000,"vendor_id":4}`,
+    ] {
+      expect pier.p.client.put("/bills/{pier.from_a}", body).status() == 400
+    }
+
+    for (caller, status) in [
+      (pier.a, 404),
+      (pier.b, 404),
+      (pier.q, 404),
+      (pier.auditor, 403),
+      (staff(), 403),
+    ] {
+      for number in ["INV-1024", "INV-1042"] {
+        expect caller.correct_bill(pier.from_a, number, 2_000_000, "Pier set").status() == status
+      }
+    }
+
+    expect pier.p.correct_bill(99, "1", 500).status() == 404
+    expect first_bill_of(pier.p) == before
+    expect pier.correct("é".repeat(60), "é".repeat(200), 100_000_000_000).status() == 204
+  })
+}
+
+test "a bill can't be lowered below what all productions claim of it" {
+  with_server(() => {
+    pier = Pier()
+    _ = pier.p.submit(enroll("sequel", pier.p), pier.from_a, 50_000)
+    before = first_bill_of(pier.p)
+    refused = pier.correct("INV-1024", "Pier set, act 2", 249_999)
+    expect refused.status() == 409 and refused.contains("beyond its value")
+    expect first_bill_of(pier.p) == before
+    expect pier.q.record_bill(pier.a, "INV-1024", 500).status() == 201
+    expect pier.correct(cents: 250_000).status() == 204
+  })
+}
+
+test "when lowering a bill races a claim on it, only one of them happens" {
+  set_time_limit(120s)
+  with_server(() => {
+    pier = Pier()
+    statuses = simulate(only: [], () => tasks.map_index(2, at => {
+      if at == 0 { return pier.correct(cents: 200_000).status() }
+      pier.p.submit(pier.id, pier.from_a, 1).status()
+    }))
+
+    bill = first_bill_of(pier.p)
+    outcome = (statuses[0], statuses[1], bill.cents, bill.claimed_cents)
+    expect outcome == (204, 409, 200_000, 200_000) or outcome == (409, 201, 2_000_000, 200_001)
+  })
+}
+
+test "when a correction races another bill for a number, only one of them gets it" {
+  set_time_limit(120s)
+  (other_way, is_new) = (each("1 234", "1234", "01-0234"), each(true, false))
+  with_server(() => {
+    pier = Pier()
+    rival = pier.q.record_bill(pier.a, "5", 500).int_at("id")
+    statuses = simulate(only: [], () => tasks.map_index(2, at => {
+      if at == 0 { return pier.correct("1-234").status() }
+      if is_new { return pier.q.record_bill(pier.a, other_way, 500).status() }
+      pier.q.correct_bill(rival, other_way, 500).status()
+    }))
+
+    expect statuses == [204, 409] or statuses == [409, if is_new { 201 } else { 204 }]
+  })
+}
