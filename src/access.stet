@@ -180,6 +180,14 @@ pub fn production_to_lock(
   Productions.rows().where("id = (select production_id from {portions} where portion.id = {id})")
 }
 
+// Likewise, each production that claims a portion of one of the user's bills.
+pub fn claimants_to_lock(user: User, bill_id: Int) -> Writable<Productions, Everyone> {
+  Productions.rows().where("""
+    id = any(array(
+      select distinct production_id from {visible_portions_to_sum(user)} where portion.bill_id = {bill_id}))
+    """)
+}
+
 pub fn uncertified_portions(_: Staff<Text>) -> Writable<Portions, Everyone> {
   Portions.rows().where(
     "production_id in (select id from {Productions.rows()} where production.certified_at is null)"

@@ -9,6 +9,7 @@ import ./access { Role, User }
 import ./api { Added, Name, Paging }
 import ./bill_numbers { BillNumber }
 import ./money { PositiveCents }
+import ./reviews
 
 pub fn add_routes(edit router: http.Router<Text>) {
   router.read("GET /bills", list_bills)
@@ -73,6 +74,8 @@ fn correct_bill(user: User, edit tx: Tx, id: Int, new: Correction) {
   if bill.number == new.number and bill.description == new.description and bill.cents == new.cents {
     return
   }
+
+  reviews.require_bill_is_open(user, edit tx, id)
 
   key = bill_numbers.key_of(new.number)
   _ = tx.execute_and_count("""

@@ -206,3 +206,74 @@ test "when a correction races another bill for a number, only one of them gets i
     expect statuses == [204, 409] or statuses == [409, if is_new { 201 } else { 204 }]
   })
 }
+
+type Detail = number | typing | description | cents
+
+fn Detail.change(self, pier: Pier) -> Reply {
+  match self {
+    :number => pier.correct("INV-1024")
+    :typing => pier.correct("inv 1042")
+    :description => pier.correct(description: "Yacht")
+    :cents => pier.correct(cents: 2_000_001)
+  }
+}
+
+test "a bill doesn't change while any production that claims it is under review" {
+  with_server(() => {
+    pier = Pier()
+    sequel = enroll("sequel", pier.p)
+    _ = pier.p.submit(sequel, pier.from_a, 1)
+    unclaimed = pier.p.record_bill(pier.a, "2", 500).int_at("id")
+    before = first_bill_of(pier.p)
+    for production in [pier.id, sequel] {
+      _ = pier.auditor.set_review(production, true)
+      for detail in Detail.all {
+        refused = detail.change(pier)
+        expect refused.status() == 409 and refused.contains("under review")
+      }
+
+      expect pier.correct().status() == 204 and first_bill_of(pier.p) == before
+      expect pier.a.correct_bill(pier.from_a, "3", 2_000_000).status() == 404
+      expect pier.p.correct_bill(unclaimed, "2", 500 + production).status() == 204
+      expect pier.a.correct_bill(pier.from_b, "78", 80_000).status()
+        == if production == sequel { 204 } else { 409 }
+      _ = pier.auditor.set_review(production, false)
+    }
+
+    for detail in Detail.all { expect detail.change(pier).status() == 204 }
+  })
+}
+
+test "a bill in a certified production doesn't change, so it can't be recorded and repaid again" {
+  with_server(() => {
+    pier = Pier()
+    _ = pier.p.submit(enroll("sequel", pier.p), pier.from_a, 1)
+    expect pier.auditor.certify(pier.id, 151_000).status() == 204
+    before = (first_bill_of(pier.p), pier.auditor.report_on(pier.id).body)
+
+    for refused in Detail.all.map(detail => detail.change(pier))
+        + [pier.a.correct_bill(pier.from_b, "78", 80_000)] {
+      expect refused.status() == 409 and refused.contains("certified")
+    }
+
+    expect pier.correct().status() == 204
+    expect (first_bill_of(pier.p), pier.auditor.report_on(pier.id).body) == before
+    expect pier.p.record_bill(pier.a, "INV-1042", 2_000_000).status() == 409
+  })
+}
+
+test "when a correction races a review, nothing changes once the review has been answered" {
+  set_time_limit(120s)
+  with_server(() => {
+    pier = Pier()
+    replies = simulate(only: [], () => tasks.map_index(2, at => {
+      if at == 0 { return pier.correct("INV-1024") }
+      expect pier.auditor.set_review(pier.id, true).status() == 204
+      pier.auditor.client.get("/bills")
+    }))
+
+    held = replies[1].text_at("items.0.number")
+    expect replies[0].status() == if held == "INV-1042" { 409 } else { 204 }
+    expect first_bill_of(pier.p).number == held
+  })
+}

@@ -18,33 +18,37 @@ def wait_until_sessions(condition, count):
         """
 
 
-def check_filing(token, method, path, body=None):
+def check_filing(token, method, path, body=None, table="portion"):
     film = enroll(pat)
+    bill = record_bill(pats_token, sets, str(film), 100)
     job = call(pats_token, "POST", f"/productions/{film}/invoices", {"bill_id": bill, "cents": 9})["id"]
+    row = bill if table == "bill" else job
 
-    def revision():
-        return call(ADMIN, "GET", f"/productions/{film}/report")["revision"]
+    def paperwork():
+        report = call(ADMIN, "GET", f"/productions/{film}/report")
+        return report["revision"], report["invoices"]
 
-    before, is_blocked = revision(), "wait_event_type = 'Lock'"
+    before, is_blocked = paperwork(), "wait_event_type = 'Lock'"
     with ThreadPoolExecutor(2) as pool:
-        # This holds the portion until the filing waits for it, and the review waits for the filing.
+        # This holds the row until the filing waits for it, and the review waits for the filing.
         holder = pool.submit(sql, f"""
-            begin; select from portion where id = {job} for update;
+            begin; select from {table} where id = {row} for update;
             set application_name = 'holder'; {wait_until_sessions(is_blocked, 2)} commit
             """)
         sql(wait_until_sessions("application_name = 'holder'", 1))
-        filing = pool.submit(call, token, method, path.format(job), body)
+        filing = pool.submit(call, token, method, path.format(row), body)
         sql(wait_until_sessions(is_blocked, 1))
 
         call(ADMIN, "PUT", f"/productions/{film}/review", {"under_review": True})
-        held = revision()
+        held = paperwork()
         holder.result(), filing.result()
-    assert before != held == revision()
+    assert before != held == paperwork()
 
 
 with serving():
     (pat, pats_token), (sets, sets_token) = add_account("pat", "producer"), add_vendor("sets")
-    bill = record_bill(pats_token, sets, "1", 100)
     statement = {"own_work_cents": 5, "markup_cents": 0, "evidence": "payroll"}
     check_filing(sets_token, "PUT", "/portions/{}/statement", statement)
     check_filing(pats_token, "DELETE", "/portions/{}")
+    correction = {"number": "corrected", "description": "work", "cents": 100}
+    check_filing(pats_token, "PUT", "/bills/{}", correction, table="bill")
