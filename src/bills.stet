@@ -65,7 +65,7 @@ fn record_bill(user: User, edit tx: Tx, new: NewBill) -> Created<Added> {
 }
 
 data Correction is Json { number: BillNumber, description: Name, cents: PositiveCents }
-data Recorded is Row { id: Int, number: Text, description: Text, cents: Int }
+data Recorded is Row { id: Int, number: Text, number_key: Text, description: Text, cents: Int }
 
 // The database refuses another bill's number, and an amount that's less than what's claimed.
 fn correct_bill(user: User, edit tx: Tx, id: Int, new: Correction) {
@@ -77,7 +77,12 @@ fn correct_bill(user: User, edit tx: Tx, id: Int, new: Correction) {
 
   reviews.require_bill_is_open(user, edit tx, id)
 
+  // Another key frees some way to type the old number, and a struck bill has to stay claimed.
   key = bill_numbers.key_of(new.number)
+  if key != bill.number_key and is_struck(user, edit tx, id) {
+    fail error.conflict("A portion of that bill is struck, so its number can't change.")
+  }
+
   _ = tx.execute_and_count("""
     update {bills}
     set number = {new.number}, number_key = {key}, unpadded_key = {bill_numbers.unpadded(key)},
@@ -87,6 +92,16 @@ fn correct_bill(user: User, edit tx: Tx, id: Int, new: Correction) {
     if e.cause is not :duplicate(_) { fail e }
     fail error.conflict("That vendor's bill has already been recorded.")
   }
+}
+
+fn is_struck(user: User, edit tx: Tx, bill_id: Int) -> Bool {
+  tx.one<Int>("""
+    select id from {access.visible_portions_to_sum(user)}
+    where bill_id = {bill_id}
+      and (select true from {access.struck_portions(user)} strike where strike.portion_id = portion.id)
+    limit 1
+    """)
+    is not none
 }
 
 // The portions' foreign key refuses this while any of the bill is claimed.

@@ -277,3 +277,73 @@ test "when a correction races a review, nothing changes once the review has been
     expect first_bill_of(pier.p).number == held
   })
 }
+
+test "a struck bill keeps its number, so it can't be recorded and claimed again" {
+  with_server(() => {
+    pier = Pier()
+    elsewhere = pier.p.submit(enroll("sequel", pier.p), pier.from_a, 1).int_at("id")
+    _ = pier.auditor.strike(elsewhere)
+    before = first_bill_of(pier.p)
+    for number in ["INV-1024", "INV-01042", "INV-10-42"] {
+      refused = pier.correct(number, cents: 300_000)
+      expect refused.status() == 409 and refused.contains("struck")
+    }
+
+    expect first_bill_of(pier.p) == before
+    for detail in [Detail.typing, Detail.description, Detail.cents] {
+      expect detail.change(pier).status() == 204
+      expect pier.p.record_bill(pier.a, "INV-1042", 2_000_000).status() == 409
+    }
+
+    _ = pier.auditor.lift(elsewhere)
+    expect pier.correct("INV-1024").status() == 204
+  })
+}
+
+test "a bill that's limited, or above or beneath a strike, is renumbered, and its rulings stay" {
+  with_server(() => {
+    pier = Pier()
+    (ada, list) = (pier.auditor, "/productions/{pier.id}/rulings")
+    for (limited, struck, customer, bill) in [
+      (pier.at_a, pier.at_b, pier.p, pier.from_a),
+      (pier.at_b, pier.at_a, pier.a, pier.from_b),
+    ] {
+      expect ada.limit(limited, 10).status() == 201 and ada.strike(struck).status() == 201
+      before = (ada.client.get(list).body, pier.jobs(), pier.p.total_of(pier.id))
+      expect customer.correct_bill(bill, "9", 200_000).status() == 204
+      expect (ada.client.get(list).body, pier.jobs(), pier.p.total_of(pier.id)) == before
+    }
+
+    expect ada.client.get(list).text_at("items.0.bill_number") == "INV-1042"
+    expect ada.client.get(list).text_at("items.3.bill_number") == "9"
+  })
+}
+
+test "when a correction races a strike, the bill keeps the number that it was struck under" {
+  set_time_limit(120s)
+  with_server(() => {
+    pier = Pier()
+    statuses = simulate(only: [], () => tasks.map_index(2, at => {
+      if at == 0 {
+        pier.correct("INV-1024").status()
+      } else {
+        pier.auditor.strike(pier.at_a).status()
+      }
+    }))
+
+    struck =
+      pier.auditor.client.get("/productions/{pier.id}/rulings").text_at("items.0.bill_number")
+    expect statuses == [if struck == "INV-1042" { 409 } else { 204 }, 201]
+    expect first_bill_of(pier.p).number == struck
+  })
+}
+
+test "a struck vendor can withdraw a cost that has no ruling, and claim that bill again" {
+  with_server(() => {
+    pier = Pier()
+    _ = pier.auditor.strike(pier.at_a)
+    expect pier.a.withdraw(pier.at_b).status() == 204
+    job = pier.q.invoice_from(pier.a, enroll("rival", pier.q), 90_000)
+    expect pier.a.attach(job, pier.from_b, 80_000).status() == 201
+  })
+}
