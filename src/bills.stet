@@ -86,7 +86,8 @@ fn correct_bill(user: User, edit tx: Tx, id: Int, new: Correction) {
   _ = tx.execute_and_count("""
     update {bills}
     set number = {new.number}, number_key = {key}, unpadded_key = {bill_numbers.unpadded(key)},
-      description = {new.description}, cents = {new.cents}
+      description = {new.description}, cents = {new.cents},
+      first_details = coalesce(first_details, (number, description, cents)::text)
     where id = {id}
     """) catch e {
     if e.cause is not :duplicate(_) { fail e }

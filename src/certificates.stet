@@ -15,8 +15,9 @@ pub fn add_routes(edit router: http.Router<Text>) {
 }
 
 // Stands for a production's paperwork and standing rulings as they are now. A portion's row has its
-// statement and its vendor's location, and its bill never changes. So this is a hash of those rows,
-// with every column, and then of what each standing ruling says.
+// statement and its vendor's location, and its bill's id stands for what that bill first said. So
+// this is a hash of those rows, with every column, then of what each standing ruling says, and then
+// of each of those bills that now says something else.
 pub fn revision_of(auditor: Auditor, edit tx: Tx, production_id: Int) -> Text {
   row.required(tx.one<Text>("""
     select encode(sha256(int8send({production_id})
@@ -26,6 +27,13 @@ pub fn revision_of(auditor: Auditor, edit tx: Tx, production_id: Int) -> Text {
           sha256(convert_to((portion_id, kind, own_work_cents, reason)::text, 'UTF8')),
           '' order by portion_id), '')
         from {access.visible_standing_rulings(auditor.user)} where production_id = {production_id})
+      || (select coalesce(string_agg(
+          sha256(convert_to(('bill', id, number, description, cents)::text, 'UTF8')),
+          '' order by id), '')
+        from {access.visible_bills(auditor.user)}
+        where first_details <> (number, description, cents)::text and id = any(array(
+          select bill_id from {access.visible_portions(auditor.user)}
+          where production_id = {production_id})))
       ), 'hex')
     """))
 }

@@ -347,3 +347,41 @@ test "a struck vendor can withdraw a cost that has no ruling, and claim that bil
     expect pier.a.attach(job, pier.from_b, 80_000).status() == 201
   })
 }
+
+test "a correction makes a report stale in each production that claims the bill, until it's put back" {
+  with_server(() => {
+    pier = Pier()
+    (ada, sequel, other) = (pier.auditor, enroll("sequel", pier.p), enroll("other", pier.p))
+    _ = pier.p.submit(sequel, pier.from_a, 1)
+    _ = pier.p.invoice_from(pier.a, other, 500)
+    (first, unrelated) = (ada.report_on(pier.id), ada.report_on(other))
+    for detail in Detail.all {
+      reports = [ada.report_on(pier.id), ada.report_on(sequel), first]
+      expect detail.change(pier).status() == 204
+      for report in reports { expect ada.certify_report(report).status() == 409 }
+    }
+
+    expect ada.certify_report(unrelated).status() == 204
+    expect pier.correct().status() == 204
+    expect ada.report_on(pier.id).text_at("revision") == first.text_at("revision")
+
+    expect pier.a.correct_bill(pier.from_b, "78", 80_000).status() == 204
+    expect ada.certify_report(first).status() == 409
+    expect ada.certify_report(ada.report_on(pier.id)).status() == 204
+  })
+}
+
+test "when a correction races a certification, only one of them happens" {
+  set_time_limit(120s)
+  with_server(() => {
+    pier = Pier()
+    report = pier.auditor.report_on(pier.id)
+    statuses = simulate(only: [], () => tasks.map_index(2, at => {
+      if at == 0 { return pier.correct("INV-1024").status() }
+      pier.auditor.certify_report(report).status()
+    }))
+
+    outcome = (statuses[0], statuses[1], first_bill_of(pier.p).number)
+    expect outcome == (204, 409, "INV-1024") or outcome == (409, 204, "INV-1042")
+  })
+}

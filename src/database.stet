@@ -380,5 +380,23 @@ pub Migrations is db.Schema {
       message: already_recorded,
     ),
     db_rules.drop("bill_is_final_but_for_old_keys"),
+    // What a bill said before it was first corrected, or null. A revision only has to cover the
+    // bills that differ from that. An older build would certify without looking at them.
+    db.step("add_first_details", "alter table bill add first_details text").block_rollback(),
+    db.step(
+      "index_corrected_bill",
+      """
+        create index concurrently if not exists corrected_bill
+          on bill (id) where first_details is not null
+        """,
+    ),
+    db_rules.on_update(
+      "bill_keeps_its_first_details",
+      "bill",
+      """
+        coalesce(new.first_details, (new.number, new.description, new.cents)::text)
+          = coalesce(old.first_details, (old.number, old.description, old.cents)::text)
+        """,
+    ),
   ]
 }

@@ -76,7 +76,10 @@ test "no write claims a bill beyond its value, or accounts for more than a vendo
     film = harbor_lights()
     expect refusal_of("update portion set cents = 501 where id = {film.catering_job}")
       .contains("beyond its value")
-    expect refusal_of("update bill set cents = cents - 1").contains("beyond its value")
+    expect refusal_of("""
+      update bill set cents = cents - 1, first_details = (number, description, cents)::text
+      """)
+      .contains("beyond its value")
     spare = film.producer.record_bill(film.sets, "spare", 1).int_at("id")
     for refusal in [
       refusal_of("update bill set unpadded_key = null"),
@@ -169,5 +172,15 @@ test "no write changes the record of a ruling, or adds one that doesn't fit its 
         """)
         .contains(why)
     }
+  })
+}
+
+test "no write hides a correction from a revision" {
+  with_server(() => {
+    film = harbor_lights()
+    expect refusal_of("update bill set cents = cents + 1").contains("bill_keeps_its_first_details")
+    expect film.producer.correct_bill(1, "1", 10_000).status() == 204
+    expect refusal_of("update bill set first_details = (number, description, cents)::text")
+      .contains("bill_keeps_its_first_details")
   })
 }
