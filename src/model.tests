@@ -19,7 +19,14 @@ type Vendor = Int where 0 <= it < 3
 type Business = Int where 0 <= it < 5
 type ProductionAt = Int where 0 <= it < 3
 
-data Bill { id: Int, vendor: Vendor, customer: Business, number: Int, cents: Int }
+data Bill {
+  id: Int,
+  vendor: Vendor,
+  customer: Business,
+  number: Int,
+  cents: Int,
+  is_redescribed: Bool = false,
+}
 
 data Ruling is Json { kind: Kind, own_work_cents: Int?, reason: Text }
 
@@ -172,9 +179,13 @@ fn Amount.out_of(self, room: Int) -> Int {
   }
 }
 
+// What a correction changes. An amount is lowered by some of what isn't claimed.
+type Edit = nothing | number(Few) | description | lower(Amount) | raise
+
 // Each u8 picks one of the bills or the entries that there are by then.
 type Action =
   | record(Vendor, customer: Business, number: Few)
+  | correct_bill(u8, Edit)
   | remove_bill(u8)
   | invoice(ProductionAt, bill: u8, Amount)
   | cost(job: u8, bill: u8, Amount)
@@ -192,6 +203,7 @@ fn pick<T: Copy>(items: [T], choice: u8) -> T? {
 fn Model.act(edit self, action: Action) {
   match action {
     :record(vendor, customer, number) => @record(vendor, customer, number, 300)
+    :correct_bill(bill, change) => @correct_bill(pick(@bills, bill) else return, change)
     :remove_bill(bill) => @remove_bill(pick(@bills, bill) else return)
     :invoice(production, bill, amount) => @invoice(production, bill, amount)
     :cost(job, bill, amount) => @attach(pick(@entries, job) else return, bill, amount)
@@ -225,6 +237,37 @@ fn Model.record(edit self, vendor: Vendor, customer: Business, number: Int, cent
   reply = @businesses[customer].record_bill(@businesses[vendor], "{number}", cents)
   if @answers("record", reply, status) {
     @bills.push(Bill { id: reply.int_at("id"), vendor, customer, number, cents })
+  }
+}
+
+fn Model.correct_bill(edit self, was: Bill, change: Edit) {
+  now = match change {
+    :nothing => was
+    :number(number) => Bill { ..was, number }
+    :description => Bill { ..was, is_redescribed: not was.is_redescribed }
+    :lower(amount) => Bill { ..was, cents: was.cents - amount.out_of(was.cents - @claimed_of(was)) }
+    :raise => Bill { ..was, cents: was.cents + 100 }
+  }
+
+  portions = @entries.filter(entry => entry.bill.id == was.id)
+  is_repeat = @bills.any(
+    bill => bill.id != now.id and bill.vendor == now.vendor and bill.number == now.number
+  )
+  is_held = now != was and portions.any(entry => not @takes_filings(entry.production))
+  frees_a_struck_bill = now.number != was.number and portions.any(entry => entry.has_strike())
+  is_refused = is_repeat or is_held or frees_a_struck_bill or now.cents < @claimed_of(was)
+
+  description: Str? = if now.is_redescribed { "something else" } else { none }
+  reply = @businesses[was.customer].correct_bill(was.id, "{now.number}", now.cents, description)
+  status = if now.cents < 1 { 400 } else if is_refused { 409 } else { 204 }
+  if @answers("correct_bill", reply, status) {
+    for edit bill in @bills {
+      if bill.id == now.id { bill = now }
+    }
+
+    for edit entry in @entries {
+      if entry.bill.id == now.id { entry.bill = now }
+    }
   }
 }
 
@@ -378,6 +421,7 @@ data Paper {
   id: Int,
   parent_id: Int?,
   bill_id: Int,
+  bill_number: Text,
   vendor_id: Int,
   location: Location,
   cents: Int,
@@ -394,6 +438,7 @@ fn Model.audited(self, entry: Entry) -> Audited {
       id: entry.id,
       parent_id: entry.above.last(),
       bill_id: entry.bill.id,
+      bill_number: "{entry.bill.number}",
       vendor_id: @businesses[entry.bill.vendor].id,
       location: @productions[entry.production].locations[entry.bill.vendor],
       cents: entry.cents,
@@ -478,6 +523,7 @@ fn Model.check_lists(self) {
 
     expect listed(business, "/bills", "id", "claimed_cents")
       == bills.map(bill => (bill.id, @claimed_of(bill)))
+    expect listed(business, "/bills", "id", "cents") == bills.map(bill => (bill.id, bill.cents))
     expect listed(business, "/portions", "id", "cents")
       == portions.map(entry => (entry.id, entry.cents))
     expect listed(business, "/jobs", "portion_id", "unexplained_cents")
@@ -548,6 +594,23 @@ fn audited_actions(seed: u32, count: Size) -> List<Action> {
       8..=9 => :review(rng.below(3), rng.below(3) == 0)
       else => continue
     })
+  }
+
+  actions
+}
+
+// The same again, with a correction of a bill after each.
+fn corrected_actions(seed: u32, count: Size) -> List<Action> {
+  var rng = random.new(seed ^ 1), actions = List<Action>()
+  for action in audited_actions(seed, count) {
+    actions.push(action)
+    actions.push(:correct_bill(u8(rng.below(256)), match rng.below(8) {
+      0 => :nothing
+      1..=3 => :number(rng.below(7))
+      4 => :description
+      5 => :raise
+      else => :lower(draw_amount(edit rng))
+    }))
   }
 
   actions
@@ -633,5 +696,30 @@ test "they agree through a long audit, which meets every outcome of a ruling" {
     for kind in Kind.all {
       expect model.outcomes.has("{kind.name} 201") and model.outcomes.has("{kind.name} 409")
     }
+  })
+}
+
+test "they agree through many corrections of bills, before and after a strike and a certificate" {
+  set_time_limit(5m)
+  with_server(() => {
+    var model = Model()
+    for action in busy_actions(0, 30) { model.act(action) }
+    model.run(corrected_actions(3, 40))
+
+    // Random corrections seldom meet these, so try each bill at both sides of what's claimed, and
+    // under a strike.
+    for production in 0..3 { model.act(:review(production, false)) }
+    model.act(:rule(0, :strike, :half))
+    for change in [
+      Edit.lower(:one_too_many),
+      Edit.lower(:all_that_fits),
+      Edit.number(5),
+      Edit.number(6),
+    ] {
+      model.run(List.filled_by(model.bills.size, at => Action.correct_bill(u8(at), change)))
+    }
+
+    model.run([Action.certify(0, false)] + corrected_actions(4, 15))
+    expect model.outcomes.has("correct_bill 204") and model.outcomes.has("correct_bill 409")
   })
 }
