@@ -77,6 +77,10 @@ def record_bill(token, vendor, number, cents):
     return call(token, "POST", "/bills", body)["id"]
 
 
+def correction(number, cents=MOST_CENTS):
+    return {"number": number, "description": "work", "cents": cents}
+
+
 def sql(statements):
     psql = ["psql", "-qAt", "-v", "ON_ERROR_STOP=1", os.environ["DATABASE_URL"]]
     return subprocess.check_output(psql, input=statements, text=True).strip()

@@ -2,7 +2,8 @@
 """Starts a review while a filing is held up in the database, after it has been let through."""
 from concurrent.futures import ThreadPoolExecutor
 
-from harness import ADMIN, add_account, add_vendor, call, enroll, record_bill, serving, sql
+from harness import ADMIN, add_account, add_vendor, call, correction, enroll, record_bill
+from harness import serving, sql
 
 
 def wait_until_sessions(condition, count):
@@ -50,5 +51,4 @@ with serving():
     statement = {"own_work_cents": 5, "markup_cents": 0, "evidence": "payroll"}
     check_filing(sets_token, "PUT", "/portions/{}/statement", statement)
     check_filing(pats_token, "DELETE", "/portions/{}")
-    correction = {"number": "corrected", "description": "work", "cents": 100}
-    check_filing(pats_token, "PUT", "/bills/{}", correction, table="bill")
+    check_filing(pats_token, "PUT", "/bills/{}", correction("corrected"), table="bill")
