@@ -94,6 +94,8 @@
 ## Known limits
 - A limit is only on own work. Outside a review, the vendor can restate the rest as markup or attach
   a supplier's bill for it, and that's judged as usual.
+- Only a strike holds a bill's number. A limited bill can be renumbered, and its old number recorded
+  and claimed elsewhere. An auditor has to spot that, from the number in the list of rulings.
 - A customer may infer a ruling from its totals, or from a withdrawal that's refused.
 - The allowance may cover an outside bill that was never attached. The commission can set it to zero.
 - Any business can record a vendor's number first, which shuts out the real customer. Staff settle

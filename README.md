@@ -21,10 +21,19 @@ is rounded down to the cent. So a chain shares one markup cap, and passing a job
 it. Only a production that was certified with a cap for each level keeps that. NOTES.md has the
 reasons for these readings of the spec.
 
+## Correcting a bill
+A bill's customer can correct its `number`, `description` and `cents`, even once it's claimed. It keeps
+its id, its portions and everything beneath them, so no total changes. A report that was read before
+the correction can't be certified. A correction gets 409, and changes nothing, if:
+- the new number is that of another bill from the same vendor
+- the new amount is less than what's claimed
+- it changes a bill that's claimed in a certified production, or in one that's under review
+- it changes more of the number than case and punctuation while a portion of the bill is struck
+
 ## Reviews and rulings
 While an auditor has a production `under_review`, a business gets 409 for any invoice, cost, statement
-or withdrawal in it. Staff can still withdraw and correct locations. Neither ruling nor certifying
-needs a review, and certifying ends one.
+or withdrawal in it, or for changing one of its bills. Staff can still withdraw and correct locations.
+Neither ruling nor certifying needs a review, and certifying ends one.
 
 An auditor makes a **ruling** on a portion, with a `kind` and a `reason`. Only its latest stands.
 
@@ -69,8 +78,8 @@ Once it's listening, here a local set builder passes 70% of a job to an outside 
 The report has 2,700 cents qualifying, 300 excluded and 7,000 undocumented, with Steel as the gap.
 
 Before it serves, it migrates the database, and works out new keys for any bills that an older build
-stored, which takes about 12 s for each 100,000. From then on an older build can't start, and one
-that's still running knows nothing of rulings or reviews, and may certify without them. So stop it first.
+stored, which takes about 22 s for each 100,000 that lack them. From then on an older build can't start.
+One that's still running may certify without seeing rulings, reviews or corrected bills, so stop it first.
 
 ## Routes
 Each takes a bearer token, apart from `GET /healthz`. That doesn't check the database, so it answers
@@ -87,6 +96,7 @@ and its `next` is the `after` of the following page. A write that's sent again w
 | `GET /accounts`, `/rulebooks`, `/productions`, `/bills` | Anyone | Lists those that the caller may see |
 | `GET /portions` | Anyone | The same, by `production_id` or `bill_id` if given |
 | `POST /bills` | Producer, vendor | Records a bill that the caller received |
+| `PUT /bills/:id` | Its customer | Corrects its `number`, `description` and `cents`, which are all needed |
 | `POST /productions/:id/invoices` | Its producer | Claims a portion of a bill |
 | `GET /jobs` | Vendor | Lists the portions that it was paid for, and what's unexplained in each |
 | `POST /portions/:id/costs` | Its vendor | Attaches a portion of a supplier's bill |
@@ -143,6 +153,7 @@ right portions.
 - A bill is never claimed beyond its value, across all productions. A copy that's recorded under
   another number counts as another bill. Case, punctuation and leading zeros don't make another number
   (NOTES.md), but look-alike letters and the digits of different scripts do.
+- A corrected number is never another bill's, and a bill's vendor and customer never change.
 - No vendor accounts for more than it was paid.
 - A certificate is never edited, and its production's portions, rulings and rates never change.
 - A portion stays while a ruling stands on it or beneath it, and a ruling's entry in the list is never
@@ -150,10 +161,15 @@ right portions.
 
 **Only tested:**
 - That the server agrees with a plain model, on generated runs of bills, claims, statements,
-  withdrawals, corrected locations, reviews, rulings and certifications. That covers which are accepted,
-  the totals, the report and its revision, the walks and the lists (src/model.tests).
+  withdrawals, corrected bills and locations, reviews, rulings and certifications. That covers which are
+  accepted, the totals, the report and its revision, the walks and the lists (src/model.tests).
+- That correcting a bill loses no paperwork and changes no total, and that a refused correction changes
+  nothing. Also that a bill doesn't change in a certified production or one under review, and that a
+  struck bill keeps its number, even in a race. The route checks those three, and the database doesn't
+  (src/corrections.tests).
 - That a certification is refused after each kind of change to the paperwork or the standing rulings,
-  even one that races it (src/certificates.tests). A revision is a SHA-256 hash of those.
+  even one that races it (src/certificates.tests and src/corrections.tests). A revision is a SHA-256
+  hash of those.
 - That no business changes a production once its review has started, even by a request that was already
   under way (src/reviews.tests and test/slow_filing.py).
 - That a business's replies and refusals don't depend on another's suppliers, amounts or markup, or on
