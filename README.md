@@ -28,7 +28,7 @@ the correction can't be certified. A correction gets 409, and changes nothing, i
 - the new number is that of another bill from the same vendor
 - the new amount is less than what's claimed
 - it changes a bill that's claimed in a certified production, or in one that's under review
-- it changes more of the number than case and punctuation while a portion of the bill is struck
+- a portion of the bill is struck, and the number's letters, digits or breaks between digits change
 
 ## Reviews and rulings
 While an auditor has a production `under_review`, a business gets 409 for any invoice, cost, statement
