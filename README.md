@@ -117,37 +117,44 @@ and `branch` is all of it, wherever it went.
 
 ## How we know it's right
 **Proved,** of the calculation (src/rules.stet, src/spend.stet and the two src/*_claims.stet):
-- Working out the splits and the total finishes, with no panic or overflow, on every tree that the
-  database allows. That's up to 100,000 portions, where each cost has an older parent, and no vendor
-  accounts for more than it was paid. So the rest of this list holds for all of those, with any rulings.
+- The calculation finishes, with no crash or overflow, on any well-formed production. That means up to
+  100,000 portions, where each cost is newer than the portion above it, and no vendor accounts for more
+  than it was paid. The rest of this list holds for all of those, with any rulings.
 - Each portion's qualifying, excluded and undocumented cents are never negative, and add up to
   exactly its amount. The production's three totals add up to exactly its invoices, and each is the
   sum of what its vendors kept in that class.
-- Each level is split as the two tables above say, and a branch is the sum of that and the branches
-  beneath it.
-- Under the shared cap, all the markup that qualifies in a branch is at most the cap's share of what
-  its top vendor paid suppliers, less what's struck, however deep it goes.
+- The money that each vendor kept is split as "How money is judged" says, and as any limit or strike
+  requires. A branch's split is that, plus the splits of the branches beneath it.
+- However deep a branch goes, all the markup that qualifies in it fits under one cap. That's the cap's
+  share of the unstruck money that its top vendor paid suppliers. Productions that were certified with
+  a cap for each level are exempt.
 - An outside vendor's branch qualifies only by what qualifies at its suppliers. A branch qualifies for
   nothing unless a local vendor somewhere in it has stated some work or markup, and a production
   qualifies for no more than the money that stopped at such vendors.
 - Every cent of a struck branch is excluded, whatever is filed or ruled beneath the strike.
 - Own work above a limit is excluded. What a limited vendor keeps qualifies for at most its limit, the
-  allowance on that limit, and the markup that it states, up to the cap.
+  allowance on that limit, and the markup that it states, up to the cap. This doesn't bound its branch,
+  which can still qualify in full if the vendor attaches local suppliers' bills for the money instead.
 - Limiting or striking portions that had no ruling never raises what qualifies in any branch, or in
   the production. `disallowed_cents` is exactly what the rulings take off, and is never negative.
 
 **Proved,** of the report that the route's handler returns (src/gaps.stet and src/audit.stet):
-- `gaps` is ranked by the undocumented money that each vendor kept, and `invoices` by that in each
-  invoice's branch. The undocumented amounts that they're ranked by are the ones that they show.
-- Each list has the largest first, and the older of two equal ones. It's as long as its limit allows,
-  shows nothing twice or with no money missing, and leaves out nothing that's ahead of what it shows.
+- `gaps` lists the portions whose vendors kept the most undocumented money, and `invoices` lists the
+  invoices with the most in their whole branch. Each entry shows the amount that it's ranked by.
+- Each list has the largest first, and the older first in a tie. It skips none until it reaches `limit`,
+  repeats none, and shows none that has no undocumented money.
 
-**Where the proofs stop.** They can't see into SQL. So it's only tested that the database holds no
-other kind of tree, that the right rulebook, rulings and portions are loaded, the portions newest
-first, and that each gap's paperwork is found. It's also only tested that all of those portions are
-passed to the calculation, that only an older build's certificates escape the shared cap
-(src/upgrade.tests), that the total reaches the reply or the certificate, and that the walks show the
-right portions.
+**Where the proofs stop.** They take the paperwork as it's filed. Markup that a vendor states as own work
+counts as own work, and money only counts as passed to an outside vendor once that bill is attached.
+
+They can't see into SQL either, and don't cover the code around the calculation. So it's only tested that:
+- The database holds only well-formed productions.
+- The calculation is given the right rulebook, all of the portions in order, and the rulings that stand.
+  That includes a lift ending a ruling, and a later ruling replacing an earlier one.
+- Only an older build's certificates escape the shared cap (src/upgrade.tests).
+- The calculation's answers reach the rankings, the replies and the certificate unchanged.
+- Each entry in a report has the right vendor, bill and statement, and the auditor's other lists show
+  the right portions.
 
 **Checked by the database on every write,** and tested with plain SQL and with requests that race:
 - A bill is never claimed beyond its value, across all productions. A copy that's recorded under
