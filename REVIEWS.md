@@ -66,3 +66,66 @@ What a business can learn, or have done in its name:
   strike at its bottom took 21 s.
 
 Upgrading an older build's database wasn't tried.
+
+## 2027-01-07, again, at 4ccf1be
+This looked where the review above didn't. The code is the same, so its two bugs still stand. The
+parties and rates are as above, and X is an outside vendor.
+
+### Bugs
+1. **Reading all of a large production's paperwork takes minutes.** Each request is quick, but it takes
+   longer the larger the production is, however little it returns.
+   - Input: a production has 100,000 invoices, loaded by SQL and analyzed. An auditor follows `next`
+     through `GET /productions/:id/invoices`, at the largest `limit`, 100. Another has 2,000 invoices
+     with four costs each, and the auditor reads its invoices and each portion's `/costs`.
+   - Right answer: seconds. That's the only way to read every statement and its evidence, which a
+     certificate covers. Paging through the same 100,000 with `GET /portions` took 1.6 s, and their
+     report took 0.4 s.
+   - What it did: the list took 136 s, and the walk of 10,000 portions took 281 s, on an idle server.
+
+### For the owner to decide
+Each of these was seen to happen.
+
+README.md promises more than the program does:
+- **Passing a job around does raise the markup that qualifies.** A is paid 110,000, pays X 10,000 and
+  states the rest as markup, and 1,000 qualifies. If A pays B 100,000, B pays X the 10,000, and both
+  state the rest as markup, 10,000 qualifies. That's the owner's formula, and rule 8 holds, since B's
+  excluded markup counts as money paid to a supplier. But README.md says "passing a job around doesn't
+  raise it".
+- **An idempotency key only lasts a day.** With its stored key aged by 24 hours, the same invoice under
+  the same key was claimed again, within its bill's value. That's the server library's rule, but
+  README.md says "only done once", with no limit.
+
+Money that can be repaid twice, or in spite of a ruling:
+- **A vendor that's registered twice has two sets of bill numbers.** Staff added "A" again with no
+  warning. Its "T-1" for 1,000 was recorded under each account, and 2,000 qualified.
+- **Greek capitals make another number,** since they're written without accents. "Τιμολόγιο 7" and
+  "ΤΙΜΟΛΟΓΙΟ 7" each qualified in full. "12-34" and "１２ー３４", "Nº 77" and "N° 77", and "INV-79" and
+  "#79" are different bills too.
+- **An older build that's left running can certify struck money,** as README.md warns. The build from
+  before rulings certified 12,100 for a production whose total was 0, and that can't be undone.
+
+What an auditor can miss, or be kept from:
+- **A bill that's claimed in small portions drops out of the report.** X's 1,000,000, all undocumented,
+  was claimed as 200 invoices of 5,000, beside ten of 6,000 from A. Both rankings showed only A's.
+- **A vendor can hold off a review.** A had a chain of 20,000 portions with a strike at its bottom, and
+  kept 30 withdrawals of it going, which were all refused. Starting a review got 503 after 30 s, and
+  Q's requests about other productions took 6 to 8 s. Likewise, while one honest withdrawal of 99,000
+  portions had 20 statements waiting for it, another production's total took 13 s.
+- **Staff can certify in an auditor's name,** by issuing that auditor's token, and `certified_by` shows
+  the auditor. They can also add a spare staff account, which still works once their own token is ended.
+
+### Also tried, with nothing wrong
+- Upgrading databases that four older builds filled (a598769, 750a062, d697fa3 and b128aee). Certified
+  figures, bills, matching pairs, tokens and idempotency keys all held, and no older build would start
+  afterwards. An upgrade of 60,000 bills that was killed 14 times then finished correctly.
+- Killing the server 12 times and cutting its database connections 12 times, while eight callers filed
+  and ruled, and retried under their keys. Each of 17,364 writes was done once. A large withdrawal that
+  was killed midway changed nothing. A dump and restore kept the certified reports, and the restored
+  database still refused an overclaim and a padded number.
+- 250 random productions with rulings, corrected locations and rates from 0 to 100%, against a model in
+  Python of README.md's table. Totals, rankings and paged walks all matched.
+- Certifying 100,000 portions while other productions were filed, 32 such reports at once, and 200 races
+  of a corrected location with new invoices on two servers.
+- Odd text and bodies in rulings, statements, reviews, accounts and rulebooks, and the bill numbers
+  that grow most when they're normalized.
+- Five shapes of tree, of 9,000 portions, with missing or misleading statistics. No request took over 2.3 s.
