@@ -385,3 +385,32 @@ test "when a correction races a certification, only one of them happens" {
     expect outcome == (204, 409, "INV-1024") or outcome == (409, 204, "INV-1042")
   })
 }
+
+// ## What a ruling holds
+
+// P has recorded one bill from A, and claimed 1,000 of it.
+data Claim { film: Int, p: Party, a: Party, auditor: Party, bill: Int, portion: Int }
+
+fn Claim.new(number: Str, cents: Int) -> Claim {
+  (p, a) = (add_person("p", :producer), add_vendor("a", :local))
+  (film, bill) = (enroll("film", p), p.record_bill(a, number, cents).int_at("id"))
+  portion = p.submit(film, bill, 1_000).int_at("id")
+  Claim { film, p, a, auditor: add_person("ada", :auditor), bill, portion }
+}
+
+test "a limited bill keeps its number until the limit is lifted" {
+  with_server(() => {
+    Claim { film, p, a, auditor, bill, portion } = Claim("L-1", 1_000)
+    _ = a.state(portion, own_work: 1_000)
+    _ = auditor.limit(portion, 100)
+    for (number, status) in [("L-1x", 409), ("L-01", 409), ("l 1", 204)] {
+      expect p.correct_bill(bill, number, 1_000).status() == status
+      expect p.record_bill(a, "L-1", 1_000).status() == 409
+      expect p.total_of(film) == Split { qualifying: 100, excluded: 900 }
+    }
+
+    _ = auditor.lift(portion)
+    expect p.correct_bill(bill, "L-1x", 1_000).status() == 204
+    expect p.record_bill(a, "L-1", 1_000).status() == 201
+  })
+}
