@@ -4,6 +4,7 @@ import keys
 import tasks
 import server/scenarios { Reply }
 import ./money { Split }
+import ./rulings { Kind }
 import ./scenes { Party, add_person, add_vendor, enroll, staff, test_keys, with_server }
 
 with scenarios, Keys, keys.KeyChecks = test_keys()
@@ -412,5 +413,59 @@ test "a limited bill keeps its number until the limit is lifted" {
     _ = auditor.lift(portion)
     expect p.correct_bill(bill, "L-1x", 1_000).status() == 204
     expect p.record_bill(a, "L-1", 1_000).status() == 201
+  })
+}
+
+// Each of these is the same bill as some of the others, and another bill than the rest.
+table Spelling | number: Str {
+  recorded     | "INV-1042"
+  retyped      | "inv 1042"
+  padded       | "INV-01042"
+  broken       | "INV-10-42"
+  both         | "INV-010-42"
+  moved        | "INV-104-2"
+  longer       | "INV-1042x"
+}
+
+// Those that another producer can't record.
+fn Pier.taken_spellings(self) -> List<Spelling> {
+  Spelling.all.filter(spelling => {
+    reply = @q.record_bill(@a, spelling.number, 500)
+    if reply.status() == 201 { _ = @q.client.delete("/bills/{reply.int_at("id")}") }
+    reply.status() == 409
+  })
+}
+
+// The auditor rules on one of the bill's two portions, and then P tries a correction.
+data Round { kind: Kind, is_in_sequel: Bool, spelling: Spelling }
+
+test "while any ruling stands on a bill, no correction frees its number" (rounds: [Round; 4]) {
+  set_time_limit(120s)
+  with_server(() => {
+    pier = Pier()
+    in_sequel = pier.p.submit(enroll("sequel", pier.p), pier.from_a, 1).int_at("id")
+    var ruled_on = Set<Int>()
+    for round in rounds {
+      portion = if round.is_in_sequel { in_sequel } else { pier.at_a }
+      _ = match round.kind {
+        :limit => pier.auditor.limit(portion, 1)
+        :strike => pier.auditor.strike(portion)
+        :lift => pier.auditor.lift(portion)
+      }
+
+      if round.kind == :lift {
+        _ = ruled_on.swap_remove(portion)
+      } else {
+        _ = ruled_on.add(portion)
+      }
+
+      taken = pier.taken_spellings()
+      reply = pier.correct(round.spelling.number)
+      if ruled_on.is_empty() {
+        expect reply.status() == 204
+      } else {
+        expect pier.taken_spellings() == taken
+      }
+    }
   })
 }

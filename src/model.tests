@@ -254,8 +254,8 @@ fn Model.correct_bill(edit self, was: Bill, change: Edit) {
     bill => bill.id != now.id and bill.vendor == now.vendor and bill.number == now.number
   )
   is_held = now != was and portions.any(entry => not @takes_filings(entry.production))
-  frees_a_struck_bill = now.number != was.number and portions.any(entry => entry.has_strike())
-  is_refused = is_repeat or is_held or frees_a_struck_bill or now.cents < @claimed_of(was)
+  undoes_a_ruling = now.number != was.number and portions.any(entry => entry.ruling is not none)
+  is_refused = is_repeat or is_held or undoes_a_ruling or now.cents < @claimed_of(was)
 
   description: Str? = if now.is_redescribed { "something else" } else { none }
   reply = @businesses[was.customer].correct_bill(was.id, "{now.number}", now.cents, description)
@@ -699,7 +699,7 @@ test "they agree through a long audit, which meets every outcome of a ruling" {
   })
 }
 
-test "they agree through many corrections of bills, before and after a strike and a certificate" {
+test "they agree through many corrections of bills, before and after rulings and a certificate" {
   set_time_limit(5m)
   with_server(() => {
     var model = Model()
@@ -707,9 +707,10 @@ test "they agree through many corrections of bills, before and after a strike an
     model.run(corrected_actions(3, 40))
 
     // Random corrections seldom meet these, so try each bill at both sides of what's claimed, and
-    // under a strike.
+    // with one struck and another limited.
     for production in 0..3 { model.act(:review(production, false)) }
     model.act(:rule(0, :strike, :half))
+    model.act(:rule(2, :limit, :half))
     for change in [
       Edit.lower(:one_too_many),
       Edit.lower(:all_that_fits),
