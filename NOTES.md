@@ -33,6 +33,7 @@
 15. Only the commission and the portion's own vendor see a ruling's reason or limit.
 16. Correcting a bill loses nobody's paperwork, and changes no production's total.
 17. A refused correction changes nothing.
+18. While a ruling stands on a portion of a bill, no correction frees that bill's number.
 
 ## Other rules
 - Markup is capped against all the suppliers' bills that the vendor attached, wherever those suppliers
@@ -65,9 +66,10 @@
 - A correction gets 409 if the amount is less than what's claimed (rule 2), or if it changes anything
   while a portion of the bill is in a certified production (rules 6 and 9) or one under review (rule
   14). One that changes nothing always gets 204.
-- While a strike stands on a portion of a bill, its number can't change beyond case and punctuation
-  (409), or the bill could be recorded and claimed again (rule 12). Zeros and breaks between digits
-  have to stay too, since INV-1042 can be retyped in two steps as INV-010-42, which is another number.
+- While a limit or a strike stands on a portion of a bill, its number can't change beyond case and
+  punctuation (409, rule 18). Zeros and breaks between digits have to stay too, since INV-1042 can be
+  retyped in two steps as INV-010-42, which is another number. A lift ends the hold, and a ruling
+  that's only above or beneath the bill's portions holds nothing.
 - A struck vendor may still withdraw a cost that has no ruling on it or beneath it, since that
   supplier may be honest. To keep such a bill claimed, an auditor strikes its portion too.
 - The record of a ruling keeps the number that its bill had at the time.
@@ -94,9 +96,7 @@
 ## Known limits
 - A limit is only on own work. Outside a review, the vendor can restate the rest as markup or attach
   a supplier's bill for it, and that's judged as usual.
-- Only a strike holds a bill's number. A limited bill can be renumbered, and its old number recorded
-  and claimed elsewhere. An auditor has to spot that, from the number in the list of rulings.
-- A customer may infer a ruling from its totals, or from a withdrawal that's refused.
+- A customer may infer a ruling from its totals, or from a withdrawal or a correction that's refused.
 - The allowance may cover an outside bill that was never attached. The commission can set it to zero.
 - Any business can record a vendor's number first, which shuts out the real customer. Staff settle
   that by removing the bill, which they can't do once it's in a certified production.

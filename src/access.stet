@@ -6,6 +6,7 @@ import json { Json }
 import keys
 import sql { Everyone, Row, Rows, Writable }
 import server/auth
+import server/db { Tx }
 import server/http { MaybeStaff, SignedIn, Staff }
 import server/tables
 import server/verbs
@@ -233,6 +234,17 @@ pub fn struck_portions(user: User) -> Rows<Struck> {
     where kind = 'strike'
       and (select true from {visible_portions_to_sum(user)} where portion.id = ruling.portion_id)
     """
+}
+
+// Whether a limit or a strike stands on any portion of one of the user's bills. A customer only
+// learns that from a refusal, which doesn't say which it is.
+pub fn has_ruled_portion(user: User, edit tx: Tx, bill_id: Int) -> Bool {
+  tx.one<Int>("""
+    select id from {visible_portions_to_sum(user)}
+    where bill_id = {bill_id} and (select true from {standing_rulings()} where stands_on = portion.id)
+    limit 1
+    """)
+    is not none
 }
 
 // These go with `portions_to_follow`, and only totals.stet may call this either.

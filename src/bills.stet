@@ -77,10 +77,10 @@ fn correct_bill(user: User, edit tx: Tx, id: Int, new: Correction) {
 
   reviews.require_bill_is_open(user, edit tx, id)
 
-  // Another key frees some way to type the old number, and a struck bill has to stay claimed.
+  // Another key frees some way to type the old number, which could be claimed free of the ruling.
   key = bill_numbers.key_of(new.number)
-  if key != bill.number_key and is_struck(user, edit tx, id) {
-    fail error.conflict("A portion of that bill is struck, so its number can't change.")
+  if key != bill.number_key and access.has_ruled_portion(user, edit tx, id) {
+    fail error.conflict("A portion of that bill is limited or struck, so its number can't change.")
   }
 
   _ = tx.execute_and_count("""
@@ -93,16 +93,6 @@ fn correct_bill(user: User, edit tx: Tx, id: Int, new: Correction) {
     if e.cause is not :duplicate(_) { fail e }
     fail error.conflict("That vendor's bill has already been recorded.")
   }
-}
-
-fn is_struck(user: User, edit tx: Tx, bill_id: Int) -> Bool {
-  tx.one<Int>("""
-    select id from {access.visible_portions_to_sum(user)}
-    where bill_id = {bill_id}
-      and (select true from {access.struck_portions(user)} strike where strike.portion_id = portion.id)
-    limit 1
-    """)
-    is not none
 }
 
 // The portions' foreign key refuses this while any of the bill is claimed.

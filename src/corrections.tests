@@ -301,41 +301,41 @@ test "a struck bill keeps its number, so it can't be recorded and claimed again"
   })
 }
 
-test "a bill that's limited, or above or beneath a strike, is renumbered, and its rulings stay" {
+test "a bill that's only above or beneath a ruling is renumbered, and the rulings stay" {
+  is_strike = each(true, false)
   with_server(() => {
     pier = Pier()
     (ada, list) = (pier.auditor, "/productions/{pier.id}/rulings")
-    for (limited, struck, customer, bill) in [
-      (pier.at_a, pier.at_b, pier.p, pier.from_a),
-      (pier.at_b, pier.at_a, pier.a, pier.from_b),
+    for (ruled, customer, bill) in [
+      (pier.at_b, pier.p, pier.from_a),
+      (pier.at_a, pier.a, pier.from_b),
     ] {
-      expect ada.limit(limited, 10).status() == 201 and ada.strike(struck).status() == 201
+      expect (if is_strike { ada.strike(ruled) } else { ada.limit(ruled, 10) }).status() == 201
       before = (ada.client.get(list).body, pier.jobs(), pier.p.total_of(pier.id))
       expect customer.correct_bill(bill, "9", 200_000).status() == 204
       expect (ada.client.get(list).body, pier.jobs(), pier.p.total_of(pier.id)) == before
+      _ = ada.lift(ruled)
     }
 
-    expect ada.client.get(list).text_at("items.0.bill_number") == "INV-1042"
-    expect ada.client.get(list).text_at("items.3.bill_number") == "9"
+    expect ada.client.get(list).text_at("items.0.bill_number") == "77"
+    expect ada.client.get(list).text_at("items.2.bill_number") == "9"
   })
 }
 
-test "when a correction races a strike, the bill keeps the number that it was struck under" {
+test "when a correction races a ruling, the bill keeps the number that it was ruled on under" {
   set_time_limit(120s)
+  is_strike = each(true, false)
   with_server(() => {
     pier = Pier()
     statuses = simulate(only: [], () => tasks.map_index(2, at => {
-      if at == 0 {
-        pier.correct("INV-1024").status()
-      } else {
-        pier.auditor.strike(pier.at_a).status()
-      }
+      if at == 0 { return pier.correct("INV-1024").status() }
+      if is_strike { return pier.auditor.strike(pier.at_a).status() }
+      pier.auditor.limit(pier.at_a, 10).status()
     }))
 
-    struck =
-      pier.auditor.client.get("/productions/{pier.id}/rulings").text_at("items.0.bill_number")
-    expect statuses == [if struck == "INV-1042" { 409 } else { 204 }, 201]
-    expect first_bill_of(pier.p).number == struck
+    ruled = pier.auditor.client.get("/productions/{pier.id}/rulings").text_at("items.0.bill_number")
+    expect statuses == [if ruled == "INV-1042" { 409 } else { 204 }, 201]
+    expect first_bill_of(pier.p).number == ruled
   })
 }
 

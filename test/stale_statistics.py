@@ -27,10 +27,10 @@ def rows_read():
         """))
 
 
-def check_work(token, method, path, body=None):
+def check_work(token, method, path, body=None, **options):
     before = rows_read()
     with serving():
-        call(token, method, path, body)
+        call(token, method, path, body, **options)
     reads = rows_read() - before
     if not 0 < reads <= MOST_READS_EACH * PORTIONS:
         failures.append(f"{method} {path} read {reads} rows")
@@ -79,7 +79,7 @@ def check_routes(top, shape):
 def check_rulings(top, shape):
     film, (_, pats_token), _, (_, odds_token) = add_production(top, **shape)
     load_limits(film)
-    check_work(pats_token, "PUT", f"/bills/{top}", correction("corrected"))
+    check_work(pats_token, "PUT", f"/bills/{top}", correction("corrected"), expect=[409])
     check_work(pats_token, "GET", f"/productions/{film}/total")
     for path in ["report?limit=100", "rulings"]:
         check_work(ADMIN, "GET", f"/productions/{film}/{path}")
@@ -87,6 +87,7 @@ def check_rulings(top, shape):
     for path in ["/portions", "/jobs"]:
         check_work(odds_token, "GET", path)
     check_work(ADMIN, "POST", f"/portions/{top}/rulings", {"kind": "lift", "reason": "why"})
+    check_work(pats_token, "PUT", f"/bills/{top}", correction("corrected"))
 
 
 DEEP = {"parent": "n - 1", "depth": "n"}
