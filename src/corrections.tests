@@ -416,6 +416,42 @@ test "a limited bill keeps its number until the limit is lifted" {
   })
 }
 
+test "a ruled bill can be lowered, redescribed and claimed, but only raised after a lift" {
+  with_server(() => {
+    Claim { p, auditor, bill, portion, .. } = Claim("S-1", 3_000)
+    _ = auditor.strike(portion)
+    before = first_bill_of(p)
+    expect p.correct_bill(bill, "S-1", 3_001, "Yacht").status() == 409
+    expect first_bill_of(p) == before
+    for (cents, status) in [(3_000, 204), (2_000, 204), (3_000, 409)] {
+      expect p.correct_bill(bill, "S-1", cents, "Yacht").status() == status
+    }
+
+    sequel = enroll("sequel", p)
+    expect p.submit(sequel, bill, 1_000).status() == 201
+    expect p.submit(sequel, bill, 1).status() == 409
+    _ = auditor.limit(portion, 1_000)
+    expect p.correct_bill(bill, "S-1", 3_000, "Yacht").status() == 409
+    _ = auditor.lift(portion)
+    expect p.correct_bill(bill, "S-1", 3_000, "Yacht").status() == 204
+  })
+}
+
+test "a ruling holds only the bill of its own portion" {
+  with_server(() => {
+    Claim { p, a, auditor, bill, portion, .. } = Claim("1", 1_000)
+    from_b = a.record_bill(add_vendor("b", :local), "77", 400).int_at("id")
+    cost = a.attach(portion, from_b, 400).int_at("id")
+    _ = auditor.strike(portion)
+    expect a.correct_bill(from_b, "78", 500).status() == 204
+
+    expect auditor.lift(portion).status() == 201 and auditor.limit(cost, 0).status() == 201
+    expect p.correct_bill(bill, "2", 1_500).status() == 204
+    expect a.correct_bill(from_b, "79", 500).status() == 409
+    expect a.correct_bill(from_b, "78", 501).status() == 409
+  })
+}
+
 // Each of these is the same bill as some of the others, and another bill than the rest.
 table Spelling | number: Str {
   recorded     | "INV-1042"
