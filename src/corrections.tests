@@ -1,6 +1,7 @@
 // A customer corrects a bill that it mistyped.
 import json { Json }
 import keys
+import random
 import tasks
 import server/scenarios { Reply }
 import ./money { Split }
@@ -472,35 +473,35 @@ fn Pier.taken_spellings(self) -> List<Spelling> {
   })
 }
 
-// The auditor rules on one of the bill's two portions, and then P tries a correction.
-data Round { kind: Kind, is_in_sequel: Bool, spelling: Spelling }
+fn Shown.left_to_claim(self) -> Int { @cents - @claimed_cents }
 
-test "while any ruling stands on a bill, no correction frees its number" (rounds: [Round; 4]) {
+// In each round, the auditor rules on one of the bill's two portions, and P tries a correction.
+test "while any ruling stands on a bill, no correction frees its number or leaves more to claim" (
+  seed: u32,
+) {
   set_time_limit(120s)
   with_server(() => {
     pier = Pier()
-    in_sequel = pier.p.submit(enroll("sequel", pier.p), pier.from_a, 1).int_at("id")
-    var ruled_on = Set<Int>()
-    for round in rounds {
-      portion = if round.is_in_sequel { in_sequel } else { pier.at_a }
-      _ = match round.kind {
-        :limit => pier.auditor.limit(portion, 1)
-        :strike => pier.auditor.strike(portion)
-        :lift => pier.auditor.lift(portion)
+    portions = [pier.at_a, pier.p.submit(enroll("sequel", pier.p), pier.from_a, 1).int_at("id")]
+    var rng = random.new(seed), is_ruled_on = [false, false]
+    for _ in 0..40 {
+      (at, kind) = (rng.below(2), Kind.all[rng.below(3)])
+      is_ruled_on[at] = kind != :lift
+      _ = match kind {
+        :limit => pier.auditor.limit(portions[at], 1)
+        :strike => pier.auditor.strike(portions[at])
+        :lift => pier.auditor.lift(portions[at])
       }
 
-      if round.kind == :lift {
-        _ = ruled_on.swap_remove(portion)
-      } else {
-        _ = ruled_on.add(portion)
-      }
-
-      taken = pier.taken_spellings()
-      reply = pier.correct(round.spelling.number)
-      if ruled_on.is_empty() {
-        expect reply.status() == 204
-      } else {
+      (was, taken) = (first_bill_of(pier.p), pier.taken_spellings())
+      spelling = Spelling.all[rng.below(Spelling.all.size)]
+      number: Str = if rng.below(2) == 0 { was.number } else { spelling.number }
+      reply = pier.correct(number, cents: was.cents + rng.below(3) - 1)
+      if is_ruled_on.has(true) {
         expect pier.taken_spellings() == taken
+        expect first_bill_of(pier.p).left_to_claim() <= was.left_to_claim()
+      } else {
+        expect reply.status() == 204
       }
     }
   })

@@ -254,7 +254,8 @@ fn Model.correct_bill(edit self, was: Bill, change: Edit) {
     bill => bill.id != now.id and bill.vendor == now.vendor and bill.number == now.number
   )
   is_held = now != was and portions.any(entry => not @takes_filings(entry.production))
-  undoes_a_ruling = now.number != was.number and portions.any(entry => entry.ruling is not none)
+  undoes_a_ruling = (now.number != was.number or now.cents > was.cents)
+    and portions.any(entry => entry.ruling is not none)
   is_refused = is_repeat or is_held or undoes_a_ruling or now.cents < @claimed_of(was)
 
   description: Str? = if now.is_redescribed { "something else" } else { none }
@@ -714,6 +715,7 @@ test "they agree through many corrections of bills, before and after rulings and
     for change in [
       Edit.lower(:one_too_many),
       Edit.lower(:all_that_fits),
+      Edit.raise,
       Edit.number(5),
       Edit.number(6),
     ] {
