@@ -1,12 +1,7 @@
 # Notes
 
 ## Open questions
-- **Are a bill's description and amount part of a production's paperwork?** A report only shows its
-  number, but auditors check all three against the paper, so all three count. Rules 9 and 14 then
-  refuse any change to a bill that's in a certified production or one under review, even a raise that
-  another production needs.
-- **May a struck portion's bill be raised?** It may today, since the struck cents stay claimed. But
-  its customer can claim the added cents elsewhere, as it can any that were never claimed.
+None.
 
 ## Rules that must always hold
 1. Every claimed cent is qualifying, excluded or undocumented, and only one of them.
@@ -33,7 +28,8 @@
 15. Only the commission and the portion's own vendor see a ruling's reason or limit.
 16. Correcting a bill loses nobody's paperwork, and changes no production's total.
 17. A refused correction changes nothing.
-18. While a ruling stands on a portion of a bill, no correction frees that bill's number.
+18. While a ruling stands on a portion of a bill, no correction frees that bill's number or leaves
+    more of it to claim.
 
 ## Other rules
 - Markup is capped against all the suppliers' bills that the vendor attached, wherever those suppliers
@@ -63,13 +59,17 @@
 - Only its customer corrects a bill, and only its number, description and amount. The old number can
   then be recorded. A changed number is judged as a new bill's is, against the vendor's other bills.
   So one of an older build's matching pair can keep its number exactly, but can't retype it.
+- A bill's number, description and amount are all part of a production's paperwork. So a bill in a
+  certified production can't be raised, even for another production that needs it.
 - A correction gets 409 if the amount is less than what's claimed (rule 2), or if it changes anything
   while a portion of the bill is in a certified production (rules 6 and 9) or one under review (rule
   14). One that changes nothing always gets 204.
 - While a limit or a strike stands on a portion of a bill, its number can't change beyond case and
   punctuation (409, rule 18). Zeros and breaks between digits have to stay too, since INV-1042 can be
-  retyped in two steps as INV-010-42, which is another number. A lift ends the hold, and a ruling
-  that's only above or beneath the bill's portions holds nothing.
+  retyped in two steps as INV-010-42, which is another number.
+- Nor can that bill's amount rise, even back to what it was. It can still fall as far as what's claimed,
+  and what's unclaimed can still be claimed. A lift ends both holds, and a ruling that's only above or
+  beneath the bill's portions holds nothing.
 - A struck vendor may still withdraw a cost that has no ruling on it or beneath it, since that
   supplier may be honest. To keep such a bill claimed, an auditor strikes its portion too.
 - The record of a ruling keeps the number that its bill had at the time.

@@ -28,7 +28,8 @@ the correction can't be certified. A correction gets 409, and changes nothing, i
 - the new number is that of another bill from the same vendor
 - the new amount is less than what's claimed
 - it changes a bill that's claimed in a certified production, or in one that's under review
-- a limit or a strike stands on a portion of the bill, and the number's letters, digits or breaks between digits change
+- a limit or a strike stands on a portion of the bill, and either the amount rises, or the number's
+  letters, digits or breaks between digits change
 
 ## Reviews and rulings
 While an auditor has a production `under_review`, a business gets 409 for any invoice, cost, statement
@@ -172,8 +173,8 @@ They can't see into SQL either, and don't cover the code around the calculation.
   accepted, the totals, the report and its revision, the walks and the lists (src/model.tests).
 - That correcting a bill loses no paperwork and changes no total, and that a refused correction changes
   nothing. Also that a bill doesn't change in a certified production or one under review, and that a
-  limited or struck bill keeps its number, even in a race. The route checks those three, and the database doesn't
-  (src/corrections.tests).
+  limited or struck bill keeps its number and isn't raised, even in a race. The route checks those, and
+  the database doesn't (src/corrections.tests).
 - That a certification is refused after each kind of change to the paperwork or the standing rulings,
   even one that races it (src/certificates.tests and src/corrections.tests). A revision is a SHA-256
   hash of those.

@@ -77,10 +77,14 @@ fn correct_bill(user: User, edit tx: Tx, id: Int, new: Correction) {
 
   reviews.require_bill_is_open(user, edit tx, id)
 
-  // Another key frees some way to type the old number, which could be claimed free of the ruling.
+  // Another key frees some way to type the old number, and a raise adds cents. Either could then be
+  // claimed free of the ruling.
   key = bill_numbers.key_of(new.number)
-  if key != bill.number_key and access.has_ruled_portion(user, edit tx, id) {
-    fail error.conflict("A portion of that bill is limited or struck, so its number can't change.")
+  frees_a_claim = key != bill.number_key or new.cents > bill.cents
+  if frees_a_claim and access.has_ruled_portion(user, edit tx, id) {
+    fail error.conflict(
+      "A portion of that bill is limited or struck, so its number can't change, nor its amount rise."
+    )
   }
 
   _ = tx.execute_and_count("""

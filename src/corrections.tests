@@ -293,7 +293,7 @@ test "a struck bill keeps its number, so it can't be recorded and claimed again"
 
     expect first_bill_of(pier.p) == before
     for detail in [Detail.typing, Detail.description, Detail.cents] {
-      expect detail.change(pier).status() == 204
+      expect detail.change(pier).status() == if detail == :cents { 409 } else { 204 }
       expect pier.p.record_bill(pier.a, "INV-1042", 2_000_000).status() == 409
     }
 
@@ -337,6 +337,22 @@ test "when a correction races a ruling, the bill keeps the number that it was ru
     ruled = pier.auditor.client.get("/productions/{pier.id}/rulings").text_at("items.0.bill_number")
     expect statuses == [if ruled == "INV-1042" { 409 } else { 204 }, 201]
     expect first_bill_of(pier.p).number == ruled
+  })
+}
+
+test "when a raise races a strike, the bill doesn't rise once the strike has been answered" {
+  set_time_limit(120s)
+  with_server(() => {
+    pier = Pier()
+    replies = simulate(only: [], () => tasks.map_index(2, at => {
+      if at == 0 { return pier.correct(cents: 2_000_001) }
+      expect pier.auditor.strike(pier.at_a).status() == 201
+      pier.auditor.client.get("/bills")
+    }))
+
+    held = replies[1].int_at("items.0.cents")
+    expect replies[0].status() == if held == 2_000_000 { 409 } else { 204 }
+    expect first_bill_of(pier.p).cents == held
   })
 }
 

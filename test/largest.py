@@ -44,7 +44,9 @@ def widest_job():
     call(sets_token, "PUT", bill, correction("corrected", claimed))
     rule(top + claimed, "strike")
     call(sets_token, "PUT", bill, correction("again", claimed), expect=[409])
+    call(sets_token, "PUT", bill, correction("corrected", claimed + 1), expect=[409])
     rule(top + claimed, "lift")
+    call(sets_token, "PUT", bill, correction("corrected", claimed + 1))
     call(ADMIN, "PUT", f"/accounts/{mill}/location", {"location": "outside"})
     call(pats_token, "DELETE", f"/portions/{top}")
     assert call(sets_token, "GET", "/bills")["items"][1]["claimed_cents"] == 0
