@@ -122,6 +122,18 @@ def load_chain(top, film, pat, even, odd):
     )
 
 
+def pages_of(path):
+    """Follows a list's `next` as an auditor, and yields each page's path and items."""
+    page = path
+    while True:
+        status, reply = send(ADMIN, "GET", page)
+        assert status == 200, reply
+        yield page, reply["items"]
+        if not reply.get("next"):
+            return
+        page = f"{path}{'&' if '?' in path else '?'}after={reply['next']}"
+
+
 def rule(portion, kind, **rest):
     call(ADMIN, "POST", f"/portions/{portion}/rulings", {"kind": kind, "reason": "why", **rest})
 
