@@ -1,6 +1,6 @@
 import keys
 import server/scenarios { Reply }
-import ./scenes { Film, add_vendor, harbor_lights, test_keys, with_server }
+import ./scenes { Film, add_person, add_vendor, enroll, harbor_lights, test_keys, with_server }
 
 with scenarios, Keys, keys.KeyChecks = test_keys()
 
@@ -80,5 +80,31 @@ test "an auditor can walk down from an invoice, and up from a gap" {
     rest = ada.get("/portions/{film.welding_job}/path?after={top.text_at("next")}")
     expect ids_in(rest, "items") == [film.welding_job]
     expect ada.get("/portions/99/path").status() == 404
+  })
+}
+
+fn figures_in(reply: Reply) -> List<(Split, Split)> {
+  json.decode<List<Audited>>(reply.json_at("items")).map(each => (each.kept, each.branch))
+}
+
+test "a page counts the markup beneath it and a strike above it, though it shows neither" {
+  with_server(() => {
+    (p, ada) = (add_person("p", :producer), add_person("ada", :auditor))
+    (a, b) = (add_vendor("a", :local), add_vendor("b", :local))
+    top = p.invoice_from(a, enroll("film", p), 10_000)
+    middle = a.cost_from(b, top, 9_000)
+    last = b.cost_from(a, middle, 8_000)
+    _ = a.state(top, markup: 1_000)
+    _ = b.state(middle, markup: 1_000)
+    _ = a.state(last, own_work: 8_000)
+
+    expect figures_in(ada.client.get("/portions/{top}/costs"))
+      == [(Split { qualifying: 800, excluded: 200 }, Split { qualifying: 8_800, excluded: 200 })]
+    expect figures_in(ada.client.get("/portions/{last}/path"))[0].0
+      == Split { qualifying: 100, excluded: 900 }
+
+    _ = ada.strike(top)
+    expect figures_in(ada.client.get("/portions/{middle}/costs"))
+      == [(Split { excluded: 8_000 }, Split { excluded: 8_000 })]
   })
 }

@@ -492,8 +492,20 @@ fn Model.check_reports(self, limit: Size) {
   }
 }
 
+// A portion has the same figures on a short page, which leaves out what's above it and beside it.
 fn Model.check_walk(self, path: Str, entries: [Entry]) {
-  expect audited_in(@auditor.client.get(path), "items") == entries.map(entry => @audited(entry))
+  expected = entries.map(entry => @audited(entry))
+  expect audited_in(@auditor.client.get(path), "items") == expected
+  if entries.size <= 2 { return }
+
+  var after: Text? = ""
+  for page in expected.chunks(2) {
+    reply = @auditor.client.get("{path}?limit=2&after={after else panic("the list ended early")}")
+    expect audited_in(reply, "items") == page
+    after = json.parse(reply.body).at("next").opt_text().map(next => copy next)
+  }
+
+  expect after is none
 }
 
 fn Model.check_walks(self) {

@@ -76,6 +76,27 @@ test "only a production that an older build certified keeps a markup cap for eac
   })
 }
 
+// a passes 9,000 of a job to b, which passes 8,000 back.
+const add_returned_job: Sql = """
+  insert into rulebook values (1, '2027', 1000, 500);
+  insert into production values (1, 'certified', 2, 1);
+  insert into bill (id, vendor_id, customer_id, number, number_key, description, cents) values
+    (1, 3, 2, '1', '1', 'job', 10000), (2, 4, 3, '2', '2', 'job', 9000),
+    (3, 3, 4, '3', '3', 'job', 8000);
+  insert into portion (id, production_id, parent_id, bill_id, vendor_id, customer_id, location,
+      cents, own_work_cents, markup_cents)
+    select id, 1, nullif(id - 1, 0), id, vendor_id, customer_id, 'local', cents,
+      (array[0, 0, 8000])[id], (array[1000, 1000, 0])[id]
+    from bill;
+  update production set certified_cents = 9700, certified_by = 1, certified_at = now()
+  """
+
+test "a path in a production that an older build certified has a cap for each level" {
+  with_old_rows([add_businesses, add_returned_job], () => {
+    expect split_at("/portions/3/path", "items.0.kept") == Split { qualifying: 900, excluded: 100 }
+  })
+}
+
 // Each has the key that the older build gave it.
 const add_bills: Sql = """
   insert into bill (vendor_id, customer_id, number, number_key, description, cents) values

@@ -153,3 +153,17 @@ def load_limits(production):
 
 def analyze():
     sql("analyze bill, portion, ruling")
+
+
+def rows_read():
+    """Returns how many rows have been read. A connection adds its counts when it closes."""
+    return int(sql("""
+        do $$ begin
+          while exists (select from pg_stat_activity where usename = current_user
+              and datname = current_database() and pid <> pg_backend_pid()) loop
+            perform pg_sleep(0.01), pg_stat_clear_snapshot();
+          end loop;
+        end $$;
+        select (select sum(seq_tup_read) from pg_stat_user_tables)
+          + (select sum(idx_tup_read) from pg_stat_user_indexes)
+        """))

@@ -5,26 +5,12 @@ Postgres only analyzes a table again once a tenth of it has changed, so that's u
 production. Work is counted in rows read, which doesn't depend on the machine's speed.
 """
 from harness import ADMIN, add_account, add_vendor, analyze, call, enroll, load, load_limits
-from harness import correction, serving, sql
+from harness import correction, rows_read, serving, sql
 
 PORTIONS = 2_000
 MOST_READS_EACH = 20
 
 failures = []
-
-
-def rows_read():
-    """Returns how many rows have been read. A connection adds its counts when it closes."""
-    return int(sql("""
-        do $$ begin
-          while exists (select from pg_stat_activity where usename = current_user
-              and datname = current_database() and pid <> pg_backend_pid()) loop
-            perform pg_sleep(0.01), pg_stat_clear_snapshot();
-          end loop;
-        end $$;
-        select (select sum(seq_tup_read) from pg_stat_user_tables)
-          + (select sum(idx_tup_read) from pg_stat_user_indexes)
-        """))
 
 
 def check_work(token, method, path, body=None, **options):
