@@ -30,6 +30,7 @@ None.
 17. A refused correction changes nothing.
 18. While a ruling stands on a portion of a bill, no correction frees that bill's number or leaves
     more of it to claim.
+19. A portion has the same figures in every list as in its production's report.
 
 ## Other rules
 - Markup is capped against all the suppliers' bills that the vendor attached, wherever those suppliers
@@ -88,6 +89,8 @@ None.
 - Everyone can see the vendors and the rulebooks. A bill and its portions are seen by its vendor, its
   customer and the commission, and a statement only by its vendor and the commission.
 - Auditors and staff can't record bills, claim portions or file statements.
+- A page of invoices, of costs or of a path takes a time that depends on the branches that it shows and
+  the chain above them, and not on the rest of the production.
 - Of two equal gaps, the older comes first.
 - All money is in one currency. A bill is for at most 100,000,000,000 cents, and a production has at
   most 100,000 portions. A name, a description or evidence has up to 200 characters, and a bill's

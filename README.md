@@ -114,7 +114,9 @@ and its `next` is the `after` of the following page. A write that's sent again w
 | `POST /productions/:id/certify` | Auditor | Makes the production final, if `qualifying_cents` is still its total and `revision` still stands for its paperwork and standing rulings |
 
 An auditor's lists give two splits for each portion. `kept` is the money that stopped at its vendor,
-and `branch` is all of it, wherever it went.
+and `branch` is all of it, wherever it went. A page of invoices, of costs or of a path only reads the
+branches that it shows and the chain above them, whatever else the production has. That usually takes
+a few milliseconds, and about a second if those hold 100,000 portions.
 
 ## How we know it's right
 **Proved,** of the calculation (src/rules.stet, src/spend.stet and the two src/*_claims.stet):
@@ -152,6 +154,8 @@ They can't see into SQL either, and don't cover the code around the calculation.
 - The database holds only well-formed productions.
 - The calculation is given the right rulebook, all of the portions in order, and the rulings that stand.
   That includes a lift ending a ruling, and a later ruling replacing an earlier one.
+- A page of an auditor's list, which gives the calculation only its branches and the chain above them,
+  has the same figures as the report (src/model.tests).
 - Only an older build's certificates escape the shared cap (src/upgrade.tests).
 - The calculation's answers reach the rankings, the replies and the certificate unchanged.
 - Each entry in a report has the right vendor, bill and statement, and the auditor's other lists show
@@ -189,5 +193,6 @@ They can't see into SQL either, and don't cover the code around the calculation.
   (src/upgrade.tests and test/older_bills.py).
 - Productions of 100,000 portions, whose report takes about 0.6 s, or 1.3 s with the longest
   evidence, and 0.5 s more with a ruling on every portion (test/largest.py and test/deepest*.py), and
-  that the work on a new production grows in step with its size (test/stale_statistics.py). The scripts
-  need psql.
+  that the work on a new production grows in step with its size (test/stale_statistics.py).
+- That a page of an auditor's list reads no more in a large production than in a small one, whatever
+  statistics Postgres has (test/walk_*.py). The scripts need psql.

@@ -1,5 +1,4 @@
 // What auditors are shown: a production's total, and where missing paperwork matters most.
-import error
 import json { Json }
 import sql { Row, Rows }
 import server/db { Page, Tx }
@@ -16,6 +15,7 @@ import ./rules { Location }
 import ./rulings { Standing }
 import ./spend { Finding }
 import ./totals { Followed, Total }
+import ./walks { Walk }
 
 pub fn add_routes(edit router: http.Router<Text>) {
   router.with(totals.options, group => {
@@ -65,10 +65,10 @@ spec fn Audited.is_from(self, findings: [Finding]) -> Bool {
   }
 }
 
-fn with_finding(followed: Followed, take portion: Paperwork) -> Audited {
-  claim result.portion == old portion and result.is_from(followed.findings)
+fn with_finding(findings: [Finding], take portion: Paperwork) -> Audited {
+  claim result.portion == old portion and result.is_from(findings)
 
-  finding = spend.finding_for(followed.findings, portion.id)
+  finding = spend.finding_for(findings, portion.id)
   Audited { portion, kept: finding.kept, branch: finding.branch }
 }
 
@@ -118,8 +118,8 @@ fn show_report(auditor: Auditor, edit tx: Tx, id: Int, ranking: Ranking) -> Repo
 
   followed = totals.follow_production(auditor.user, edit tx, id)
   Report {
-    production: followed.production,
-    rulebook: followed.rulebook,
+    production: followed.terms.production,
+    rulebook: followed.terms.rulebook,
     revision: certificates.revision_of(auditor, edit tx, id),
     total: followed.total(),
     gaps: rank_vendors(auditor, edit tx, followed, ranking.limit),
@@ -169,44 +169,30 @@ fn describe(auditor: Auditor, edit tx: Tx, followed: Followed, ranked: [Gap]) ->
   papers = tx.all<Paperwork>("select * from {paperwork(auditor)} portion where id = any({ids})")
   ids.map(id => {
     portion = papers.first_where(each => each.id == id) else panic("it's in the same snapshot")
-    with_finding(followed, portion)
+    with_finding(followed.findings, portion)
   })
 }
 
 // ## Walking the branches
 
 fn list_invoices(auditor: Auditor, edit tx: Tx, id: Int, paging: Paging) -> Page<Audited> {
-  followed = totals.follow_production(auditor.user, edit tx, id)
-  invoices = followed.findings.filter(each => each.is_invoice()).map(each => each.portion.id)
-  page_of(auditor, edit tx, followed, invoices, paging)
+  walk = walks.in_production(auditor, edit tx, id)
+  page_of(auditor, edit tx, walk, walk.invoices(edit tx, paging.page()), paging)
 }
 
 fn list_costs(auditor: Auditor, edit tx: Tx, id: Int, paging: Paging) -> Page<Audited> {
-  followed = follow_production_of(auditor, edit tx, id)
-  costs =
-    followed.findings.filter(each => each.portion.parent_id == id).map(each => each.portion.id)
-  page_of(auditor, edit tx, followed, costs, paging)
+  walk = walks.around_portion(auditor, edit tx, id)
+  page_of(auditor, edit tx, walk, walk.costs_of(edit tx, id, paging.page()), paging)
 }
 
 // A parent is older than its costs, so the page runs from the invoice down to this portion.
 fn show_path(auditor: Auditor, edit tx: Tx, id: Int, paging: Paging) -> Page<Audited> {
-  followed = follow_production_of(auditor, edit tx, id)
-  page_of(auditor, edit tx, followed, spend.path_up_from(followed.findings, id), paging)
+  walk = walks.around_portion(auditor, edit tx, id)
+  page_of(auditor, edit tx, walk, walk.path_to(edit tx, id), paging)
 }
 
-fn follow_production_of(auditor: Auditor, edit tx: Tx, portion_id: Int) -> Followed {
-  portions = access.visible_portions(auditor.user)
-  id = error.found(tx.one<Int>("select production_id from {portions} where id = {portion_id}"))
-  totals.follow_production(auditor.user, edit tx, id)
-}
-
-fn page_of(
-  auditor: Auditor,
-  edit tx: Tx,
-  followed: Followed,
-  ids: [Int],
-  paging: Paging,
-) -> Page<Audited> {
+fn page_of(auditor: Auditor, edit tx: Tx, walk: Walk, ids: [Int], paging: Paging) -> Page<Audited> {
   page = tx.page<Paperwork>(paperwork(auditor).where("id = any({ids})"), "id", paging.page())
-  Page { items: page.items.map(portion => with_finding(followed, portion)), next: page.next }
+  findings = walk.findings_at(edit tx, page.items.map(portion => portion.id))
+  Page { items: page.items.map(portion => with_finding(findings, portion)), next: page.next }
 }

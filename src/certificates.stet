@@ -44,7 +44,7 @@ data Reviewed is Json { qualifying_cents: Int, revision: Text }
 
 fn certify(auditor: Auditor, edit tx: Tx, id: Int, reviewed: Reviewed) {
   followed = totals.follow_production(auditor.user, edit tx, id)
-  if followed.production.certified_at is not none {
+  if followed.terms.production.certified_at is not none {
     fail error.conflict("That production is already certified.")
   }
 

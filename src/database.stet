@@ -398,5 +398,13 @@ pub Migrations is db.Schema {
           = coalesce(old.first_details, (old.number, old.description, old.cents)::text)
         """,
     ),
+    // A page of invoices doesn't have to step over the costs between them.
+    db.step(
+      "index_invoice_by_production",
+      """
+        create index concurrently if not exists invoice_by_production
+          on portion (production_id, id) where parent_id is null
+        """,
+    ),
   ]
 }

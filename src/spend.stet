@@ -254,14 +254,3 @@ pub fn finding_for(findings: [Finding], id: Int) -> read Finding {
   if finding.portion.id != id { panic("the portion is in the production that was followed") }
   finding
 }
-
-// The ids of a portion and of each one above it, ending with its invoice.
-pub fn path_up_from(findings: [Finding], id: Int) -> List<Int> {
-  var path = List<Int>(), next: Int? = id
-  while next is some(current) {
-    path.push(current)
-    next = finding_for(findings, current).portion.parent_id
-  }
-
-  path
-}

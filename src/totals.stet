@@ -20,7 +20,10 @@ pub fn add_routes(edit router: http.Router<Text>) {
   router.with(options, group => group.query("GET /productions/:id/total", show_total))
 }
 
-pub data Followed { production: Production, rulebook: Rulebook, cap: Cap, findings: List<Finding> }
+// What a production's portions are judged by.
+pub data Terms { production: Production, rulebook: Rulebook, cap: Cap }
+
+pub data Followed { terms: Terms, findings: List<Finding> }
 
 data Enrolled is Row { production: Production, certified_with_shared_cap: Bool }
 
@@ -28,19 +31,28 @@ fn Enrolled.cap(self) -> Cap {
   if @production.certified_at is none or @certified_with_shared_cap { :shared } else { :per_level }
 }
 
+pub fn terms_of(user: User, edit tx: Tx, id: Int) -> Terms {
+  enrolled = error.found(tx.find<Enrolled>(access.visible_productions(user), id))
+  rulebook = row.required(tx.find<Rulebook>(access.rulebooks(), enrolled.production.rulebook_id))
+  Terms { production: enrolled.production, rulebook, cap: enrolled.cap() }
+}
+
 // A limit always has an amount, and a strike never does.
-data Stored is Row { portion_id: Int, own_work_cents: Cents? }
+pub data Stored is Row { portion_id: Int, own_work_cents: Cents? }
 
 fn Stored.ruling(self) -> Ruling {
   if @own_work_cents is some(cents) { :limit(cents) } else { :strike }
 }
 
+pub fn Terms.follow(self, newest_first: [Portion], standing: [Stored]) -> List<Finding> {
+  rulings = Map.of(standing, each => (each.portion_id, each.ruling()))
+  spend.follow(@rulebook.rules, @cap, newest_first, rulings)
+}
+
 pub fn follow_production(user: User, edit tx: Tx, id: Int) -> Followed {
   claim if succeeds { spend.is_one_per_portion(result.findings) }
 
-  enrolled = error.found(tx.find<Enrolled>(access.visible_productions(user), id))
-  production = enrolled.production
-  rulebook = row.required(tx.find<Rulebook>(access.rulebooks(), production.rulebook_id))
+  terms = terms_of(user, edit tx, id)
   portions = tx.all<Portion>("""
     select id, parent_id, cents, location, own_work_cents, markup_cents
     from {access.portions_to_follow(user, id)} order by id desc
@@ -49,20 +61,14 @@ pub fn follow_production(user: User, edit tx: Tx, id: Int) -> Followed {
   standing =
     tx.all<Stored>("select portion_id, own_work_cents from {access.rulings_to_follow(user, id)}")
 
-  rulings = Map.of(standing, each => (each.portion_id, each.ruling()))
-  Followed {
-    production,
-    cap: enrolled.cap(),
-    findings: spend.follow(rulebook.rules, enrolled.cap(), portions, rulings),
-    rulebook,
-  }
+  Followed { findings: terms.follow(portions, standing), terms }
 }
 
 pub data Total is Json { claimed_cents: Int, disallowed_cents: Int, split: Split }
 
 pub fn Followed.total(self) -> Total {
   split = spend.total_of(@findings)
-  disallowed_cents = spend.disallowed_in(@rulebook.rules, @cap, @findings)
+  disallowed_cents = spend.disallowed_in(@terms.rulebook.rules, @terms.cap, @findings)
   Total { claimed_cents: split.total(), disallowed_cents, split }
 }
 

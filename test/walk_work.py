@@ -7,9 +7,7 @@ read, which doesn't depend on the machine's speed.
 from harness import ADMIN, add_account, add_vendor, analyze, enroll, load, load_limits, pages_of
 from harness import rows_read, send, serving, sql
 
-PORTIONS = 5_000
-MOST_READS_EACH = 12  # for each portion that a page depends on
-MOST_OTHER_READS = 30
+PORTIONS = 2_000
 REPEATS = 12  # Postgres may change its plan after five calls.
 
 failures = []
@@ -38,11 +36,12 @@ class Production:
         load(self.first, self.id, *map(nth, [parents, vendors, customers, self.sizes]), count=PORTIONS)
         load_limits(self.id)
 
-    def portions_behind(self, items):
-        """Counts those in a page's branches, and in the chain above them."""
+    def most_reads_for(self, items):
+        """A page may read a few rows for each portion in its branches, or in the chain above them."""
         shown = [item["portion"]["id"] - self.first for item in items]
         tops = [n for n in shown if self.parents[n] not in shown]
-        return sum(self.sizes[n] for n in tops) + (self.depths[tops[0]] if tops else 0)
+        portions = sum(self.sizes[n] for n in tops) + (self.depths[tops[0]] if tops else 0)
+        return 4 * portions + 8 * len(items) + 20
 
 
 def check_lists(statistics, lists):
@@ -52,15 +51,16 @@ def check_lists(statistics, lists):
         for production, path in lists:
             pages = list(pages_of(path))
             for page, items in [pages[0], pages[-1]]:
-                ends[page] = production.portions_behind(items)
+                ends[page] = production.most_reads_for(items)
 
-    for page, portions in ends.items():
-        before = rows_read()
+    after = rows_read()
+    for page, most in ends.items():
         with serving():
             assert [send(ADMIN, "GET", page)[0] for _ in range(REPEATS)] == [200] * REPEATS
-        reads = (rows_read() - before) // REPEATS
-        if not 0 < reads <= MOST_READS_EACH * portions + MOST_OTHER_READS:
-            failures.append(f"With {statistics}, {page} read {reads} rows for {portions} portions.")
+        before, after = after, rows_read()
+        reads = (after - before) // REPEATS
+        if not 0 < reads <= most:
+            failures.append(f"With {statistics}, {page} read {reads} rows, and may read {most}.")
 
 
 with serving():
@@ -82,10 +82,10 @@ LISTS = [
     (wide, f"/productions/{wide.id}/invoices?limit=1"),
     (wide, f"/portions/{wide.first + 1}/costs"),
     (bushy, f"/productions/{bushy.id}/invoices"),
-    (bushy, f"/portions/{bushy.first + 2_500}/costs"),
-    (bushy, f"/portions/{bushy.first + 2_501}/path"),
-    (chains, f"/portions/{chains.first + 2_540}/costs"),
-    (chains, f"/portions/{chains.first + 2_540}/path?limit=10"),
+    (bushy, f"/portions/{bushy.first + 1_000}/costs"),
+    (bushy, f"/portions/{bushy.first + 1_001}/path"),
+    (chains, f"/portions/{chains.first + 1_040}/costs"),
+    (chains, f"/portions/{chains.first + 1_040}/path?limit=10"),
 ]
 
 
