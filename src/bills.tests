@@ -66,6 +66,28 @@ test "a number with another vowel sign is another bill" {
   })
 }
 
+test "a bill isn't recorded again in Turkish capitals, and accents still count" {
+  with_server(() => {
+    (pat, sets) = (add_person("pat", :producer), add_vendor("sets", :local))
+    for (number, status) in [
+      ("Yapı-7", 201),
+      ("YAPI-7", 409),
+      ("YAPİ-7", 409),
+      ("yapi 07", 409),
+      ("ışık-7", 201),
+      ("IŞIK-7", 409),
+      ("ISIK-7", 201),
+      ("Τιμολόγιο 7", 201),
+      ("ΤΙΜΟΛΟΓΙΟ 7", 201),
+    ] {
+      expect (number, pat.record_bill(sets, number, 500).status()) == (number, status)
+    }
+
+    third = pat.client.get("/bills").int_at("items.2.id")
+    expect pat.correct_bill(third, "YAPI-7", 500).status() == 409
+  })
+}
+
 // What may stand between two characters of a number.
 table Separator | text: Str {
   nothing       | ""
