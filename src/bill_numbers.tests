@@ -47,3 +47,33 @@ test "only the zeros that lead a run of digits are dropped" {
 
 expect BillNumber.of("--") is none
 expect BillNumber.of("\u{93f}") is none  // A vowel sign alone is neither a letter nor a digit.
+
+fn chars_with(property: Str) -> List<Char> {
+  ranges = unicode.property_ranges(property) else panic("it's a property")
+  var chars = List<Char>()
+  for range in ranges.chunks(2) {
+    for code in range[0]..=range[1] { chars.push(Char.of(u32(code)) else continue) }
+  }
+
+  chars
+}
+
+test "no letter makes another number in capitals, or in lower case" {
+  told_apart = chars_with("Cased").filter(char => {
+    number = "{char}7"
+    key_of(unicode.upper(number)) != key_of(number)
+      or key_of(unicode.lower(number)) != key_of(number)
+  })
+
+  expect told_apart == []
+}
+
+test "i, ı, I and İ are one letter, whatever mark is on it" {
+  for mark in [""] + chars_with("Mn").map(char => "{char}") {
+    for letter in ["ı", "I", "İ", "I\u{307}", unicode.lower("İ")] {
+      expect key_of("{letter}{mark}7") == key_of("i{mark}7")
+    }
+  }
+}
+
+expect key_of(each("í7", "Í7", "ı\u{301}7")) != key_of("i7")

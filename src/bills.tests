@@ -173,7 +173,7 @@ test "leading zeros never make another bill, and other zeros and scripts do" (se
 }
 
 test "when two ways to type a number race, only one is recorded" {
-  other_way = each("1234", "01-0234")
+  other_way = each("1-234", "1234", "01-0234")
   with_server(() => {
     (pat, sets) = (add_person("pat", :producer), add_vendor("sets", :local))
     numbers = ["1-234", other_way]

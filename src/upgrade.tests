@@ -101,7 +101,8 @@ test "a path in a production that an older build certified has a cap for each le
 const add_bills: Sql = """
   insert into bill (vendor_id, customer_id, number, number_key, description, cents) values
     (3, 2, 'INV-007', 'inv007', 'job', 500), (3, 2, 'कि1', 'क1', 'job', 500),
-    (3, 2, 'B-8', 'b8', 'job', 500), (3, 2, 'B-08', 'b08', 'job', 500)
+    (3, 2, 'B-8', 'b8', 'job', 500), (3, 2, 'B-08', 'b08', 'job', 500),
+    (3, 2, 'ı-9', 'ı9', 'job', 500), (3, 2, 'I-9', 'i9', 'job', 500)
   """
 
 fn account(id: Int) -> Party {
@@ -114,7 +115,7 @@ test "stored bills are matched by today's rules, and a stored pair that matches 
     (pat, vendor) = (account(2), account(3))
     listed = json.parse(pat.client.get("/bills").body)
     expect listed.at("items").items().map(bill => copy bill.at("number").text())
-      == ["INV-007", "कि1", "B-8", "B-08"]
+      == ["INV-007", "कि1", "B-8", "B-08", "ı-9", "I-9"]
 
     for number in ["INV-7", "B-008", "कि-1", "कि01"] {
       expect pat.record_bill(vendor, number, 500).status() == 409
@@ -139,6 +140,49 @@ test "a bill in a stored pair can be corrected, if its number is left exactly as
       (4, "B-8", 700, 409),
     ] {
       expect (id, number, pat.correct_bill(id, number, cents).status()) == (id, number, status)
+    }
+  })
+}
+
+// The database has had the migrations before index_invoice_by_production.
+fn with_keyed_bills(scene: fn()) {
+  inserts = [add_businesses, add_keyed_bills]
+  test_db.run(server.main, database.Migrations.steps[..51], inserts: inserts, scene)
+}
+
+// Each has both of the keys that the build before that step gave it. The first two are claimed.
+const add_keyed_bills: Sql = """
+  insert into rulebook values (1, '2027', 1000, 500);
+  insert into production values (1, 'open', 2, 1);
+  insert into bill (vendor_id, customer_id, number, number_key, unpadded_key, description, cents)
+    select 3, 2, number, key, key, 'job', 1000
+    from (values ('Yapı-7', 'yapı7'), ('YAPI-7', 'yapi7'), ('ışık-7', 'ışık7'), ('第一〇号', '第一号'))
+      stored (number, key);
+  insert into portion (production_id, bill_id, vendor_id, customer_id, location, cents, own_work_cents)
+    select 1, id, 3, 2, 'local', 1000, 1000 from bill where id <= 2
+  """
+
+test "bills that had keys are matched by today's rules too, and a pair that now matches stays" {
+  is_limited = each(false, true)
+  with_keyed_bills(() => {
+    (pat, vendor) = (account(2), account(3))
+    listed = json.parse(pat.client.get("/bills").body)
+    expect listed.at("items").items().map(bill => copy bill.at("number").text())
+      == ["Yapı-7", "YAPI-7", "ışık-7", "第一〇号"]
+    expect pat.total_of(1) == Split { qualifying: 2_000 }
+
+    if is_limited { expect staff().limit(1, 0).status() == 201 }
+    for (id, number, status) in [
+      (1, "Yapı-7", 204),
+      (2, "YAPI-7", 204),
+      (1, "yapı 7", 409),
+      (2, "IŞIK-7", 409),
+    ] {
+      expect (id, number, pat.correct_bill(id, number, 1_000).status()) == (id, number, status)
+    }
+
+    for (number, status) in [("IŞIK-7", 409), ("第一〇号", 409)] {
+      expect (number, pat.record_bill(vendor, number, 500).status()) == (number, status)
     }
   })
 }
