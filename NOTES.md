@@ -48,9 +48,12 @@ None.
 - A bill is known by its vendor and its number, whoever records it. Case, spaces and punctuation in
   the number don't count, except that moving a break between digits makes another number. So 1-23
   isn't 12-3, but 123 is the same as either. A second recording gets 409.
+- In a bill's number, i, ı, I and İ are all one letter, so an accent counts the same on any of them.
 - Two numbers are also the same bill if they match, break for break, without the zeros that lead each
   run of digits, in any script. A run of nothing but zeros counts as one. So 2027-42 is 2027-0042, but
-  202742 isn't. A matching pair that an older build stored stays as it is.
+  202742 isn't.
+- Stored bills are matched by today's rules. A pair that an older build stored, and that matches now,
+  stays as it is.
 - A vowel sign is part of a bill's number, in any script. Those are the marks that Unicode calls
   alphabetic, which include Hindi's anusvara, and also Thai's maitaikhu. Other combining marks don't
   count, unless they make one character with their letter, as in é. So numbers that differ only in a

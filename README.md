@@ -79,8 +79,9 @@ Once it's listening, here a local set builder passes 70% of a job to an outside 
 The report has 2,700 cents qualifying, 300 excluded and 7,000 undocumented, with Steel as the gap.
 
 Before it serves, it migrates the database, and works out new keys for any bills that an older build
-stored, which takes about 22 s for each 100,000 that lack them. From then on an older build can't start.
-One that's still running may certify without seeing rulings, reviews or corrected bills, so stop it first.
+stored, which takes about 22 s for each 100,000 that need them. From then on an older build can't start.
+One that's still running can't record bills, may correct them by its own rules, and may certify without
+seeing rulings, reviews or corrected bills, so stop it first.
 
 ## Routes
 Each takes a bearer token, apart from `GET /healthz`. That doesn't check the database, so it answers
@@ -164,7 +165,8 @@ They can't see into SQL either, and don't cover the code around the calculation.
 **Checked by the database on every write,** and tested with plain SQL and with requests that race:
 - A bill is never claimed beyond its value, across all productions. A copy that's recorded under
   another number counts as another bill. Case, punctuation and leading zeros don't make another number
-  (NOTES.md), but look-alike letters and the digits of different scripts do.
+  (NOTES.md), but look-alike letters and the digits of different scripts do. So do accents, and a number
+  whose capitals were typed without them, as is usual in Greek, is another bill.
 - A corrected number is never another bill's, and a bill's vendor and customer never change.
 - No vendor accounts for more than it was paid.
 - A certificate is never edited, and its production's portions, rulings and rates never change.

@@ -4,6 +4,7 @@ import json { Json }
 import sql { Row, Rows }
 import server/db { Page, Tx }
 import server/http { Created, MaybeStaff }
+import server/row
 import server/verbs { Verbs }
 import ./access { Role, User }
 import ./api { Added, Name, Paging }
@@ -40,6 +41,7 @@ fn list_bills(user: User, paging: Paging) -> Page<Bill> {
 
 data NewBill is Json { vendor_id: Int, number: BillNumber, description: Name, cents: PositiveCents }
 
+// The database refuses the number of another bill from the same vendor.
 fn record_bill(user: User, edit tx: Tx, new: NewBill) -> Created<Added> {
   bills = access.received_bills(user)
   accounts = access.visible_accounts(user)
@@ -52,16 +54,13 @@ fn record_bill(user: User, edit tx: Tx, new: NewBill) -> Created<Added> {
   }
 
   key = bill_numbers.key_of(new.number)
-  Created(
-    tx.execute_one<Added>("""
-      insert into {bills}
-        (vendor_id, customer_id, number, number_key, unpadded_key, description, cents)
-      values ({new.vendor_id}, {user.id}, {new.number}, {key}, {bill_numbers.unpadded(key)},
-        {new.description}, {new.cents})
-      on conflict (vendor_id, number_key) do nothing returning id
-      """)
-      else fail error.conflict("That vendor's bill has already been recorded.")
-  )
+  Created(row.required(tx.execute_one<Added>("""
+    insert into {bills}
+      (vendor_id, customer_id, number, number_key, unpadded_key, description, cents)
+    values ({new.vendor_id}, {user.id}, {new.number}, {key}, {bill_numbers.unpadded(key)},
+      {new.description}, {new.cents})
+    returning id
+    """)))
 }
 
 data Correction is Json { number: BillNumber, description: Name, cents: PositiveCents }
@@ -87,16 +86,13 @@ fn correct_bill(user: User, edit tx: Tx, id: Int, new: Correction) {
     )
   }
 
-  _ = tx.execute_and_count("""
+  tx.must_change("""
     update {bills}
     set number = {new.number}, number_key = {key}, unpadded_key = {bill_numbers.unpadded(key)},
       description = {new.description}, cents = {new.cents},
       first_details = coalesce(first_details, (number, description, cents)::text)
     where id = {id}
-    """) catch e {
-    if e.cause is not :duplicate(_) { fail e }
-    fail error.conflict("That vendor's bill has already been recorded.")
-  }
+    """)
 }
 
 // The portions' foreign key refuses this while any of the bill is claimed.

@@ -406,5 +406,26 @@ pub Migrations is db.Schema {
           on portion (production_id, id) where parent_id is null
         """,
     ),
+    // Two stored bills may now get the same key, and both stay. Any new match is still refused,
+    // since equal keys are equal without their zeros too. An older build would write the old keys.
+    db.step("allow_stored_matches", "alter table bill drop constraint recorded_once")
+      .block_rollback(),
+    // This leaves `bills.key_older_bills` each bill whose key may differ now, which is any that
+    // isn't all ASCII. The rule would refuse that, so it's put back afterwards.
+    db_rules.drop("bill_keeps_its_parties_and_keys"),
+    db.step(
+      "unkey_bills_beyond_ascii",
+      "update bill set unpadded_key = null where number ~ '[^[:ascii:]]'",
+    ),
+    db_rules.on_update(
+      "bill_keeps_its_parties_and_keys_2",
+      "bill",
+      """
+        (new.id, new.vendor_id, new.customer_id) = (old.id, old.vendor_id, old.customer_id)
+          and new.unpadded_key is not null
+          and (new.number <> old.number or old.unpadded_key is null
+            or (new.number_key, new.unpadded_key) = (old.number_key, old.unpadded_key))
+        """,
+    ),
   ]
 }

@@ -95,6 +95,11 @@ test "no write claims a bill beyond its value, or accounts for more than a vendo
       values ({film.sets.id}, {film.producer.id}, 'x', 'x', 'x', 1)
       """)
       .contains("bill_has_its_keys")
+    expect refusal_of("""
+      insert into bill (vendor_id, customer_id, number, number_key, unpadded_key, description, cents)
+      values ({film.sets.id}, {film.producer.id}, 'spare', 'spare', 'spare', 'x', 1)
+      """)
+      .contains("already been recorded")
     expect refusal_of("delete from bill").contains("portion_bill_id")
 
     expect refusal_of("update portion set cents = 4999 where id = {film.steel_job}")
