@@ -88,6 +88,25 @@ test "a bill isn't recorded again in Turkish capitals, and accents still count" 
   })
 }
 
+test "a number with another numeral is another bill, though that isn't a decimal digit" {
+  with_server(() => {
+    (pat, sets) = (add_person("pat", :producer), add_vendor("sets", :local))
+    for number in [
+      "第一号", "第一〇号", "第一〇〇号", "第〇一号", "〇", "A", "A❶", "A❷", "ሀ፩", "ሀ፪", "A①",
+    ] {
+      expect (number, pat.record_bill(sets, number, 500).status()) == (number, 201)
+    }
+
+    for number in ["第 一〇 号", "a-❶", "A1"] {
+      expect (number, pat.record_bill(sets, number, 500).status()) == (number, 409)
+    }
+
+    first = pat.client.get("/bills").int_at("items.0.id")
+    expect pat.correct_bill(first, "A❸", 500).status() == 204
+    expect pat.correct_bill(first, "a ❷", 500).status() == 409
+  })
+}
+
 // What may stand between two characters of a number.
 table Separator | text: Str {
   nothing       | ""
