@@ -77,3 +77,29 @@ test "i, ı, I and İ are one letter, whatever mark is on it" {
 }
 
 expect key_of(each("í7", "Í7", "ı\u{301}7")) != key_of("i7")
+
+// Others, such as ① and Ⅷ, are ways to write digits or letters.
+fn is_its_own_numeral(char: Char) -> Bool {
+  not unicode.is_digit(char) and unicode.nfkc("{char}") == "{char}"
+}
+
+test "every character that Unicode calls a number counts, and can be a number by itself" {
+  ignored = chars_with("N").filter(char => {
+    unpadded(key_of("A{char}")) == "a" or BillNumber.of("{char}") is none
+  })
+
+  expect ignored == []
+}
+
+test "a numeral that isn't a decimal digit counts as a letter does" {
+  for char in chars_with("N").filter(char => is_its_own_numeral(char)) {
+    for around in ["_", "_1", "1_2", "1-_-2", "_007", "00_", "A _."] {
+      (key, with_letter) = (key_of(around.replace("_", "{char}")), key_of(around.replace("_", "x")))
+      expect key == with_letter.replace("x", "{char}")
+      expect unpadded(key) == unpadded(with_letter).replace("x", "{char}")
+    }
+  }
+}
+
+expect ["A①", "A²", "Ⅷ", "1½", "〸"].map(number => key_of(number))
+  == ["a1", "a2", "viii", "11-2", "十"]

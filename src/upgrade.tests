@@ -181,7 +181,7 @@ test "bills that had keys are matched by today's rules too, and a pair that now 
       expect (id, number, pat.correct_bill(id, number, 1_000).status()) == (id, number, status)
     }
 
-    for (number, status) in [("IŞIK-7", 409), ("第一〇号", 409)] {
+    for (number, status) in [("IŞIK-7", 409), ("第一〇号", 409), ("第一号", 201)] {
       expect (number, pat.record_bill(vendor, number, 500).status()) == (number, status)
     }
   })
