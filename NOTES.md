@@ -49,6 +49,9 @@ None.
   the number don't count, except that moving a break between digits makes another number. So 1-23
   isn't 12-3, but 123 is the same as either. A second recording gets 409.
 - In a bill's number, i, ı, I and İ are all one letter, so an accent counts the same on any of them.
+- Every character that Unicode calls a number is part of a bill's number. One that's a way to write
+  digits or letters is those, so ① is 1 and Ⅷ is VIII. Any other that isn't a decimal digit, such as 〇
+  or ❶, counts as a letter does.
 - Two numbers are also the same bill if they match, break for break, without the zeros that lead each
   run of digits, in any script. A run of nothing but zeros counts as one. So 2027-42 is 2027-0042, but
   202742 isn't.

@@ -166,7 +166,9 @@ They can't see into SQL either, and don't cover the code around the calculation.
 - A bill is never claimed beyond its value, across all productions. A copy that's recorded under
   another number counts as another bill. Case, punctuation and leading zeros don't make another number
   (NOTES.md), but look-alike letters and the digits of different scripts do. So do accents, and a number
-  whose capitals were typed without them, as is usual in Greek, is another bill.
+  whose capitals were typed without them, as is usual in Greek, is another bill. A numeral that
+  isn't a decimal digit counts as a letter, so a leading 〇 isn't dropped as a zero is, and 第〇一号 isn't
+  第一号.
 - A corrected number is never another bill's, and a bill's vendor and customer never change.
 - No vendor accounts for more than it was paid.
 - A certificate is never edited, and its production's portions, rulings and rates never change.

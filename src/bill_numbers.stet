@@ -17,14 +17,21 @@ fn is_vowel_sign(char: Char) -> Bool {
     and alphabetic.chunks(2).any(range => range[0] <= Int(char) <= range[1])
 }
 
+// A numeral that isn't a decimal digit, such as 〇 or ❶, counts as a letter does.
+fn counts_as_letter(char: Char) -> Bool {
+  unicode.is_letter(char)
+    or is_vowel_sign(char)
+    or unicode.category(char) is :letter_number | :other_number
+}
+
 // In Turkish, I is the capital of ı, and İ is that of i. Elsewhere I is the capital of i, so all
 // four have to be one letter. Accents are taken apart first, so that one joins the i that's left.
 fn with_one_i(number: Str) -> Text {
   unicode.nfkd(number).replace("I", "i").replace("ı", "i").replace("i\u{307}", "i")
 }
 
-// Keeps the letters, vowel signs and digits, without their case. It also keeps a break between two
-// digits, since 1-23 and 12-3 are different bills. The database refuses a key that only adds or
+// Keeps the letters, vowel signs and numerals, without their case. It also keeps a break between
+// two digits, since 1-23 and 12-3 are different bills. The database refuses a key that only adds or
 // drops breaks.
 pub fn key_of(number: Str) -> Text {
   var key = "", ends_in_digit = false, has_break = false
@@ -32,7 +39,7 @@ pub fn key_of(number: Str) -> Text {
     if unicode.is_default_ignorable(char) { continue }
 
     is_digit = unicode.is_digit(char)
-    if not is_digit and not unicode.is_letter(char) and not is_vowel_sign(char) {
+    if not is_digit and not counts_as_letter(char) {
       has_break = true
       continue
     }
