@@ -105,14 +105,27 @@ None.
 ## Known limits
 - A limit is only on own work. Outside a review, the vendor can restate the rest as markup or attach
   a supplier's bill for it, and that's judged as usual.
-- A customer may infer a ruling from its totals, or from a withdrawal or a correction that's refused.
+- A ruling doesn't name the report that it's based on. Outside a review, a bill can be renumbered just
+  before it's ruled on, and its old number recorded again. One that's only beneath a strike always can.
+- A customer may infer a ruling from a withdrawal or a correction that's refused, or from its totals,
+  which can show a limit's exact amount.
 - The allowance may cover an outside bill that was never attached. The commission can set it to zero.
 - Any business can record a vendor's number first, which shuts out the real customer. Staff settle
   that by removing the bill, which they can't do once it's in a certified production.
-- A vendor that really has both 12-1 and 121, or both 7 and 007, has the second refused. Look-alike
-  letters and the digits of different scripts make different bills, so an auditor has to spot those.
+- A vendor that really has both 12-1 and 121, 1-23-4 and 12-34, or 7 and 007, has the second refused.
+- Look-alike letters, the digits of different scripts and Greek capitals without their accents make
+  different bills, so an auditor has to spot those. Likewise 2027-0042 and 202742, 12-34 and １２ー３４,
+  Nº 77 and N° 77, or INV-79 and #79.
+- A vendor that's registered twice has two sets of bill numbers, so one bill can be claimed under each.
+- The report ranks portions, so a large undocumented bill that's claimed in small ones can drop out.
 - There are no quotas. A vendor at any depth can use up a production's 100,000 portions, and nobody
   can then add one until that branch is withdrawn. Nothing limits a business's bills either.
+- A change to tens of thousands of portions can keep getting 503 while others file in its production.
+- A vendor can hold off a review, and slow everyone down, by repeating a large withdrawal that's
+  refused. One very large withdrawal can slow other productions too.
+- An older build that's left running can certify struck money, and that can't be undone.
+- Staff can certify in an auditor's name, by issuing its token. They can also add a spare staff account,
+  which still works once their own token is ended.
 
 These show in spite of rule 7:
 - A producer's totals can give away a margin. If its only vendor is local and has no suppliers, the

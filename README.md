@@ -17,9 +17,9 @@ paid for, and so on to any depth. Each vendor also files a **statement** of its 
 | Unexplained | Qualifying up to `undocumented_allowance_bps` of its own work, and then undocumented | Undocumented |
 
 The two rates come from the production's rulebook. They're in hundredths of a percent, and a share
-is rounded down to the cent. So a chain shares one markup cap, and passing a job around doesn't raise
-it. Only a production that was certified with a cap for each level keeps that. NOTES.md has the
-reasons for these readings of the spec.
+is rounded down to the cent. So a chain shares one markup cap. An added vendor can still raise the
+markup that qualifies, up to the cap on what the top vendor paid. Only a production that was certified
+with a cap for each level keeps one for each. NOTES.md has the reasons for these readings of the spec.
 
 ## Correcting a bill
 A bill's customer can correct its `number`, `description` and `cents`, even once it's claimed. It keeps
@@ -87,7 +87,8 @@ seeing rulings, reviews or corrected bills, so stop it first.
 Each takes a bearer token, apart from `GET /healthz`. That doesn't check the database, so it answers
 200 even while the database is down. Staff can do whatever an auditor can. A list takes `limit`,
 and its `next` is the `after` of the following page. A write that's sent again with the same
-`idempotency-key` header is only done once. An error is `{"error": "…"}`.
+`idempotency-key` header is only done once while that key lasts, which is a day. An error is
+`{"error": "…"}`.
 
 | Route | Who | What it does |
 |-|-|-|
