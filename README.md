@@ -79,7 +79,7 @@ Once it's listening, here a local set builder passes 70% of a job to an outside 
 The report has 2,700 cents qualifying, 300 excluded and 7,000 undocumented, with Steel as the gap.
 
 Before it serves, it migrates the database, and works out new keys for any bills that an older build
-stored, which takes about 22 s for each 100,000 that need them. From then on an older build can't start.
+stored, which takes 20 to 40 s for each 100,000 that need them. From then on an older build can't start.
 One that's still running can't record bills, may correct them by its own rules, and may certify without
 seeing rulings, reviews or corrected bills, so stop it first.
 

@@ -417,12 +417,14 @@ pub Migrations is db.Schema {
       "unkey_bills_beyond_ascii",
       "update bill set unpadded_key = null where number ~ '[^[:ascii:]]'",
     ),
+    // With the very same text, a new database would reuse a statement that was prepared when the
+    // table had fewer columns.
     db_rules.on_update(
       "bill_keeps_its_parties_and_keys_2",
       "bill",
       """
-        (new.id, new.vendor_id, new.customer_id) = (old.id, old.vendor_id, old.customer_id)
-          and new.unpadded_key is not null
+        new.unpadded_key is not null
+          and (new.id, new.vendor_id, new.customer_id) = (old.id, old.vendor_id, old.customer_id)
           and (new.number <> old.number or old.unpadded_key is null
             or (new.number_key, new.unpadded_key) = (old.number_key, old.unpadded_key))
         """,
