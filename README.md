@@ -166,10 +166,9 @@ They can't see into SQL either, and don't cover the code around the calculation.
 **Checked by the database on every write,** and tested with plain SQL and with requests that race:
 - A bill is never claimed beyond its value, across all productions. A copy that's recorded under
   another number counts as another bill. Case, punctuation and leading zeros don't make another number
-  (NOTES.md), but look-alike letters and the digits of different scripts do. So do accents, and a number
-  whose capitals were typed without them, as is usual in Greek, is another bill. A numeral that
-  isn't a decimal digit counts as a letter, so a leading 〇 isn't dropped as a zero is, and 第〇一号 isn't
-  第一号.
+  (NOTES.md), but look-alike letters and the digits of different scripts do. Accents count, so a number
+  whose capitals were typed without them, as is usual in Greek, is another bill. A numeral such as 〇
+  counts as a letter, so a leading 〇 isn't dropped as a zero is, and 第〇一号 isn't 第一号.
 - A corrected number is never another bill's, and a bill's vendor and customer never change.
 - No vendor accounts for more than it was paid.
 - A certificate is never edited, and its production's portions, rulings and rates never change.
@@ -199,5 +198,8 @@ They can't see into SQL either, and don't cover the code around the calculation.
 - Productions of 100,000 portions, whose report takes about 0.6 s, or 1.3 s with the longest
   evidence, and 0.5 s more with a ruling on every portion (test/largest.py and test/deepest*.py), and
   that the work on a new production grows in step with its size (test/stale_statistics.py).
-- That a page of an auditor's list reads no more in a large production than in a small one, whatever
-  statistics Postgres has (test/walk_*.py). The scripts need psql.
+- That a page of an auditor's list reads only a few rows for each portion that it depends on, even when
+  Postgres has missing or misleading statistics, and takes at most twice as long in a production that's
+  100 times the size (test/walk_*.py).
+
+The scripts need psql.
