@@ -12,6 +12,10 @@ fn ids_in(reply: Reply, list: Str) -> List<Int> {
   json.decode<List<Audited>>(reply.json_at(list)).map(each => each.portion.id)
 }
 
+fn cents_in(reply: Reply, list: Str) -> List<Int> {
+  json.decode<List<Audited>>(reply.json_at(list)).map(each => each.portion.cents)
+}
+
 test "the report has the total, and the largest gaps first" {
   with_server(() => {
     film = harbor_lights()
@@ -64,6 +68,34 @@ test "a gap that's cut into small pieces still puts its invoice first" {
   })
 }
 
+test "a report ranks ten of each by default, and from 1 to 100 if it's asked to" {
+  with_server(() => {
+    (p, a, ada) = (add_person("p", :producer), add_vendor("a", :local), add_person("ada", :auditor))
+    film = enroll("film", p)
+    for cents in 1..=12 { _ = p.invoice_from(a, film, cents) }
+
+    report = ada.report_on(film)
+    for list in ["gaps", "invoices"] {
+      expect cents_in(report, list) == [12, 11, 10, 9, 8, 7, 6, 5, 4, 3]
+    }
+
+    expect report.json_at("total.split") == json.encode(Split { undocumented: 78 })
+    expect ada.client.get("/productions/{film}/report?limit=100").int_at("gaps.size") == 12
+    for limit in [0, 101] {
+      expect ada.client.get("/productions/{film}/report?limit={limit}").status() == 400
+    }
+  })
+}
+
+test "a production with no invoices has an empty report, and can be certified for nothing" {
+  with_server(() => {
+    (film, ada) = (enroll("film", add_person("q", :producer)), add_person("ada", :auditor))
+    report = ada.report_on(film)
+    expect report.json_at("gaps") == "[]" and report.json_at("invoices") == "[]"
+    expect ada.certify(film, 0).status() == 204
+  })
+}
+
 test "an auditor can walk down from an invoice, and up from a gap" {
   with_server(() => {
     film = harbor_lights()
@@ -108,3 +140,30 @@ test "a page counts the markup beneath it and a strike above it, though it shows
       == [(Split { excluded: 8_000 }, Split { excluded: 8_000 })]
   })
 }
+
+test "a page's `next` still works once the invoices around it are withdrawn" {
+  with_server(() => {
+    (p, ada) = (add_person("p", :producer), add_person("ada", :auditor))
+    (a, b, film) = (add_vendor("a", :local), add_vendor("b", :local), enroll("film", p))
+    from_b = a.record_bill(b, "1", 50).int_at("id")
+    invoices = [100, 200, 300, 400, 500].map(cents => {
+      invoice = p.invoice_from(a, film, cents)
+      expect a.attach(invoice, from_b, 10).status() == 201
+      invoice
+    })
+
+    first = ada.client.get("/productions/{film}/invoices?limit=2")
+    expect cents_in(first, "items") == [100, 200]
+    second_page = "/productions/{film}/invoices?limit=2&after={first.text_at("next")}"
+
+    for invoice in invoices[1..3] { _ = p.withdraw(invoice) }
+    second = ada.client.get(second_page)
+    expect cents_in(second, "items") == [400, 500] and not has_next(second)
+
+    for invoice in invoices[3..] { _ = p.withdraw(invoice) }
+    emptied = ada.client.get(second_page)
+    expect emptied.status() == 200 and emptied.json_at("items") == "[]" and not has_next(emptied)
+  })
+}
+
+fn has_next(page: Reply) -> Bool { json.parse(page.body).at("next").opt_text() is not none }

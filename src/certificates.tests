@@ -2,7 +2,8 @@ import keys
 import tasks
 import server/scenarios { Reply, kill, start }
 import ./scenes {
-  Film, Payroll, add_person, add_vendor, admin, enroll, harbor_lights, test_keys, with_server,
+  Film, Payroll, add_person, add_vendor, admin, conflict_in, enroll, harbor_lights, test_keys,
+  with_server,
 }
 
 with scenarios, Keys, keys.KeyChecks = test_keys()
@@ -20,6 +21,31 @@ test "an auditor certifies the total that they reviewed, once" {
     listed = film.producer.client.get("/productions")
     expect listed.int_at("items.0.certified_cents") == 4_700
     expect listed.int_at("items.0.certified_by") == film.auditor.id
+  })
+}
+
+test "a certification is told why it's refused, and so is whatever follows a certificate" {
+  with_server(() => {
+    (p, a, ada) = (add_person("p", :producer), add_vendor("a", :local), add_person("ada", :auditor))
+    film = enroll("film", p)
+    job = p.invoice_from(a, film, 1_000)
+    _ = a.state(job, own_work: 1_000)
+    stale = ada.report_on(film).text_at("revision")
+    _ = a.state(job, own_work: 900)
+
+    expect conflict_in(ada.send_certificate(film, 1_000, stale))
+      == "The qualifying total is now 945 cents."
+    expect conflict_in(ada.send_certificate(film, 945, stale))
+      == "The paperwork and rulings aren't what that report was made from."
+    expect ada.certify(film, 945).status() == 204
+
+    expect conflict_in(ada.send_certificate(film, 1_000, stale))
+      == "That production is already certified."
+    for refused in [ada.set_review(film, false), ada.limit(job, 1_000)] {
+      expect conflict_in(refused) == "That production is certified, so it can't change."
+    }
+
+    expect ada.limit(job, 1_001).status() == 400
   })
 }
 

@@ -6,7 +6,9 @@ import tasks
 import server/scenarios { Reply }
 import ./money { Split }
 import ./rulings { Kind }
-import ./scenes { Party, add_person, add_vendor, enroll, staff, test_keys, with_server }
+import ./scenes {
+  Party, add_person, add_vendor, conflict_in, enroll, staff, test_keys, with_server,
+}
 
 with scenarios, Keys, keys.KeyChecks = test_keys()
 
@@ -401,6 +403,32 @@ test "when a correction races a certification, only one of them happens" {
 
     outcome = (statuses[0], statuses[1], first_bill_of(pier.p).number)
     expect outcome == (204, 409, "INV-1024") or outcome == (409, 204, "INV-1042")
+  })
+}
+
+test "a correction that's refused for several reasons is told the most lasting one" {
+  with_server(() => {
+    (p, a, ada) = (add_person("p", :producer), add_vendor("a", :local), add_person("ada", :auditor))
+    (film, sequel) = (enroll("film", p), enroll("sequel", p))
+    bill = p.record_bill(a, "1", 1_000).int_at("id")
+    _ = p.record_bill(a, "2", 1_000)
+    first = p.submit(film, bill, 400).int_at("id")
+    _ = p.submit(sequel, bill, 400)
+    expect conflict_in(p.correct_bill(bill, "3", 799))
+      == "That would claim the bill beyond its value."
+    expect conflict_in(p.correct_bill(bill, "2", 1_000))
+      == "That vendor's bill has already been recorded."
+
+    _ = ada.strike(first)
+    expect conflict_in(p.correct_bill(bill, "2", 799))
+      == "A portion of that bill is limited or struck, so its number can't change, nor its amount rise."
+    _ = ada.set_review(film, true)
+    expect conflict_in(p.correct_bill(bill, "2", 799))
+      == "That bill is in a production under review, so you can't change it."
+    _ = ada.certify(sequel, 0)
+    expect conflict_in(p.correct_bill(bill, "2", 799))
+      == "That bill is in a certified production, so it can't change."
+    expect p.correct_bill(bill, "1", 1_000).status() == 204
   })
 }
 

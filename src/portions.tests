@@ -2,7 +2,9 @@ import keys
 import tasks
 import server/scenarios
 import ./money { Split }
-import ./scenes { add_person, add_vendor, admin, enroll, harbor_lights, test_keys, with_server }
+import ./scenes {
+  Party, add_person, add_vendor, admin, enroll, harbor_lights, test_keys, with_server,
+}
 
 with scenarios, Keys, keys.KeyChecks = test_keys()
 
@@ -54,6 +56,57 @@ test "a retry doesn't claim twice, even if a reply is lost" {
     _ = simulate(only: [:lost_reply], () => pat.submit(film, bill, 400))
     expect pat.submit(film, bill, 400).status() == 201
     expect pat.client.get("/bills").int_at("items.0.claimed_cents") == 400
+  })
+}
+
+fn with_key(party: Party, key: Str) -> Party {
+  Party { ..party, client: party.client.with_header("idempotency-key", key) }
+}
+
+test "an idempotency key belongs to one caller, and is only used up by a claim that's made" {
+  with_server(() => {
+    (p, q, a) = (add_person("p", :producer), add_person("q", :producer), add_vendor("a", :local))
+    (film, bill) = (enroll("film", p), p.record_bill(a, "1", 1_000).int_at("id"))
+    in_the_way = p.submit(film, bill, 700).int_at("id")
+    expect with_key(p, "k").submit(film, bill, 400).status() == 409
+
+    _ = p.withdraw(in_the_way)
+    made = with_key(p, "k").submit(film, bill, 400)
+    repeat = with_key(p, "k").submit(film, bill, 400)
+    expect made.status() == 201 and repeat.status() == 201
+    expect repeat.int_at("id") == made.int_at("id")
+    expect with_key(p, "k").submit(film, bill, 300).status() == 409
+    expect p.total_of(film).total() == 400
+
+    other_bill = q.record_bill(a, "2", 1_000).int_at("id")
+    expect with_key(q, "k").submit(enroll("rival", q), other_bill, 400).status() == 201
+  })
+}
+
+fn cents_listed_for(reader: Party, query: Str) -> List<Int> {
+  page = reader.client.get("/portions?{query}")
+  json.decode<List<Claimed>>(page.json_at("items")).map(portion => portion.cents)
+}
+
+test "a filter narrows the portions that a caller sees, and never shows it more" {
+  with_server(() => {
+    (p, q) = (add_person("p", :producer), add_person("q", :producer))
+    (a, b, ada) = (add_vendor("a", :local), add_vendor("b", :local), add_person("ada", :auditor))
+    (film, sequel, _) = (enroll("film", p), enroll("sequel", p), enroll("rival", q))
+    bill = p.record_bill(a, "1", 1_000).int_at("id")
+    job = p.submit(film, bill, 100).int_at("id")
+    _ = p.submit(sequel, bill, 200)
+    _ = p.submit(film, p.record_bill(a, "2", 1_000).int_at("id"), 300)
+    _ = a.cost_from(b, job, 40)
+
+    in_film = "production_id={film}"
+    expect cents_listed_for(p, in_film) == [100, 300]
+    for reader in [a, ada] { expect cents_listed_for(reader, in_film) == [100, 300, 40] }
+    expect cents_listed_for(b, in_film) == [40] and cents_listed_for(q, in_film).is_empty()
+
+    of_bill = "{in_film}&bill_id={bill}"
+    for reader in [p, a, ada] { expect cents_listed_for(reader, of_bill) == [100] }
+    for reader in [b, q] { expect cents_listed_for(reader, of_bill).is_empty() }
   })
 }
 

@@ -1,7 +1,10 @@
 import keys
 import tasks
 import server/scenarios { Reply }
-import ./scenes { Payroll, admin, enroll, staff, test_keys, with_server }
+import ./money { Split }
+import ./scenes {
+  Payroll, add_person, add_vendor, admin, conflict_in, enroll, staff, test_keys, with_server,
+}
 
 with scenarios, Keys, keys.KeyChecks = test_keys()
 
@@ -84,6 +87,34 @@ test "certifying ends a review, and there can't be another" {
     }
 
     expect not film.is_under_review()
+  })
+}
+
+test "in a review, a business can't withdraw at all, and staff can once no ruling stands" {
+  with_server(() => {
+    (p, ada) = (add_person("p", :producer), add_person("ada", :auditor))
+    (a, b, film) = (add_vendor("a", :local), add_vendor("b", :local), enroll("film", p))
+    invoice = p.invoice_from(a, film, 1_000)
+    cost = a.cost_from(b, invoice, 400)
+    _ = ada.limit(cost, 0)
+    _ = ada.set_review(film, true)
+
+    under_review = "That production is under review, so you can't change it."
+    expect conflict_in(p.withdraw(invoice)) == under_review
+    expect conflict_in(staff().withdraw(invoice))
+      == "A ruling stands on that portion or beneath it, so it can't be withdrawn."
+    _ = ada.lift(cost)
+    expect conflict_in(p.withdraw(invoice)) == under_review
+    expect staff().withdraw(invoice).status() == 204
+
+    total = p.client.get("/productions/{film}/total")
+    expect total.int_at("claimed_cents") == 0 and total.int_at("disallowed_cents") == 0
+    expect p.total_of(film) == Split {}
+    rulings = json.parse(ada.client.get("/productions/{film}/rulings").body)
+    expect rulings.at("items").items().map(item => copy item.at("kind").text()) == ["limit", "lift"]
+    for list in ["path", "costs"] {
+      expect ada.client.get("/portions/{cost}/{list}").status() == 404
+    }
   })
 }
 

@@ -149,7 +149,12 @@ pub fn Party.total_of(self, production_id: Int) -> Split {
   }
 }
 
-fn Party.send_certificate(self, production_id: Int, qualifying_cents: Int, revision: Str) -> Reply {
+pub fn Party.send_certificate(
+  self,
+  production_id: Int,
+  qualifying_cents: Int,
+  revision: Str,
+) -> Reply {
   body = json.object().put("qualifying_cents", qualifying_cents).put("revision", revision)
   @client.post("/productions/{production_id}/certify", body.finish())
 }
@@ -171,6 +176,12 @@ pub fn Party.certify_report(self, report: Reply) -> Reply {
     report.int_at("total.split.qualifying_cents"),
     report.text_at("revision"),
   )
+}
+
+// The words of a reply that has to be a 409.
+pub fn conflict_in(reply: Reply) -> Text {
+  expect reply.status() == 409
+  reply.text_at("error")
 }
 
 pub data Film {
