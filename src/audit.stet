@@ -1,11 +1,10 @@
 // What auditors are shown: a production's total, and where missing paperwork matters most.
 import json { Json }
 import sql { Row, Rows }
-import server/db { Page, Tx }
+import server/db { Tx }
 import server/http
 import server/verbs { Verbs }
 import ./access { Auditor }
-import ./api { Paging }
 import ./certificates
 import ./gaps { Gap }
 import ./money { Split }
@@ -15,19 +14,13 @@ import ./rules { Location }
 import ./rulings { Standing }
 import ./spend { Finding }
 import ./totals { Followed, Total }
-import ./walks { Walk }
 
 pub fn add_routes(edit router: http.Router<Text>) {
-  router.with(totals.options, group => {
-    group.query("GET /productions/:id/report", show_report)
-    group.query("GET /productions/:id/invoices", list_invoices)
-    group.query("GET /portions/:id/costs", list_costs)
-    group.query("GET /portions/:id/path", show_path)
-  })
+  router.with(totals.options, group => group.query("GET /productions/:id/report", show_report))
 }
 
 // A portion, with what an auditor needs to ask for the paper behind it.
-data Paperwork is Json, Row {
+pub data Paperwork is Json, Row {
   id: Int,
   parent_id: Int?,
   cents: Int,
@@ -43,7 +36,7 @@ data Paperwork is Json, Row {
   ruling: json.AsText<Standing>?,
 }
 
-fn paperwork(auditor: Auditor) -> Rows<Paperwork> {
+pub fn paperwork(auditor: Auditor) -> Rows<Paperwork> {
   accounts = access.visible_accounts(auditor.user)
   """
     select portion.id, parent_id, portion.cents, portion.vendor_id, vendor.name as vendor,
@@ -57,15 +50,15 @@ fn paperwork(auditor: Auditor) -> Rows<Paperwork> {
     """
 }
 
-data Audited is Json { portion: Paperwork, kept: Split, branch: Split }
+pub data Audited is Json { portion: Paperwork, kept: Split, branch: Split }
 
-spec fn Audited.is_from(self, findings: [Finding]) -> Bool {
+pub spec fn Audited.is_from(self, findings: [Finding]) -> Bool {
   any found in findings {
     found.portion.id == @portion.id and found.kept == @kept and found.branch == @branch
   }
 }
 
-fn with_finding(findings: [Finding], take portion: Paperwork) -> Audited {
+pub fn with_finding(findings: [Finding], take portion: Paperwork) -> Audited {
   claim result.portion == old portion and result.is_from(findings)
 
   finding = spend.finding_for(findings, portion.id)
@@ -171,28 +164,4 @@ fn describe(auditor: Auditor, edit tx: Tx, followed: Followed, ranked: [Gap]) ->
     portion = papers.first_where(each => each.id == id) else panic("it's in the same snapshot")
     with_finding(followed.findings, portion)
   })
-}
-
-// ## Walking the branches
-
-fn list_invoices(auditor: Auditor, edit tx: Tx, id: Int, paging: Paging) -> Page<Audited> {
-  walk = walks.in_production(auditor, edit tx, id)
-  page_of(auditor, edit tx, walk, walk.invoices(edit tx, paging.page()), paging)
-}
-
-fn list_costs(auditor: Auditor, edit tx: Tx, id: Int, paging: Paging) -> Page<Audited> {
-  walk = walks.around_portion(auditor, edit tx, id)
-  page_of(auditor, edit tx, walk, walk.costs_of(edit tx, id, paging.page()), paging)
-}
-
-// A parent is older than its costs, so the page runs from the invoice down to this portion.
-fn show_path(auditor: Auditor, edit tx: Tx, id: Int, paging: Paging) -> Page<Audited> {
-  walk = walks.around_portion(auditor, edit tx, id)
-  page_of(auditor, edit tx, walk, walk.path_to(edit tx, id), paging)
-}
-
-fn page_of(auditor: Auditor, edit tx: Tx, walk: Walk, ids: [Int], paging: Paging) -> Page<Audited> {
-  page = tx.page<Paperwork>(paperwork(auditor).where("id = any({ids})"), "id", paging.page())
-  findings = walk.findings_at(edit tx, page.items.map(portion => portion.id))
-  Page { items: page.items.map(portion => with_finding(findings, portion)), next: page.next }
 }

@@ -22,6 +22,7 @@ import ./productions
 import ./reviews
 import ./rulebooks
 import ./rulings
+import ./walks
 
 fn add_routes(edit router: http.Router<Text>) {
   accounts.add_routes(edit router)
@@ -32,6 +33,7 @@ fn add_routes(edit router: http.Router<Text>) {
   jobs.add_routes(edit router)
   totals.add_routes(edit router)
   audit.add_routes(edit router)
+  walks.add_routes(edit router)
   reviews.add_routes(edit router)
   rulings.add_routes(edit router)
   certificates.add_routes(edit router)

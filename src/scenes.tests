@@ -6,6 +6,7 @@ import server/db { Schema }
 import server/scenarios { Reply, TestClient, as_user }
 import server/test_db
 import ./access { Role }
+import ./audit { Audited }
 import ./database
 import ./main as server
 import ./money { BasisPoints, Split }
@@ -176,6 +177,19 @@ pub fn Party.certify_report(self, report: Reply) -> Reply {
     report.int_at("total.split.qualifying_cents"),
     report.text_at("revision"),
   )
+}
+
+// One of an auditor's lists, from a report or a page.
+pub fn audited_in(reply: Reply, list: Str) -> List<Audited> {
+  json.decode<List<Audited>>(reply.json_at(list))
+}
+
+pub fn ids_in(reply: Reply, list: Str) -> List<Int> {
+  audited_in(reply, list).map(each => each.portion.id)
+}
+
+pub fn cents_in(reply: Reply, list: Str) -> List<Int> {
+  audited_in(reply, list).map(each => each.portion.cents)
 }
 
 // The words of a reply that has to be a 409.
