@@ -143,7 +143,7 @@ a few milliseconds, and about a second if those hold 100,000 portions.
 - Limiting or striking portions that had no ruling never raises what qualifies in any branch, or in
   the production. `disallowed_cents` is exactly what the rulings take off, and is never negative.
 
-**Proved,** of the report that the route's handler returns (src/gaps.stet and src/audit.stet):
+**Proved,** of the report that the route's handler returns (src/gaps.stet, src/reports.stet and src/audit.stet):
 - `gaps` lists the portions whose vendors kept the most undocumented money, and `invoices` lists the
   invoices with the most in their whole branch. Each entry shows the amount that it's ranked by.
 - Each list has the largest first, and the older first in a tie. It skips none until it reaches `limit`,

@@ -13,7 +13,7 @@ import ./access { Role }
 import ./accounts
 import ./database
 import ./certificates
-import ./audit
+import ./reports
 import ./totals
 import ./jobs
 import ./portions
@@ -32,7 +32,7 @@ fn add_routes(edit router: http.Router<Text>) {
   portions.add_routes(edit router)
   jobs.add_routes(edit router)
   totals.add_routes(edit router)
-  audit.add_routes(edit router)
+  reports.add_routes(edit router)
   walks.add_routes(edit router)
   reviews.add_routes(edit router)
   rulings.add_routes(edit router)

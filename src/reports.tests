@@ -1,5 +1,6 @@
 import keys
 import server/scenarios { Reply }
+import ./money { Split }
 import ./scenes {
   Film, add_person, add_vendor, cents_in, enroll, harbor_lights, ids_in, test_keys, with_server,
 }
