@@ -1,7 +1,7 @@
 // Works out what a production's claim comes to, from its portions as they are now.
 import error
 import json { Json }
-import sql { Row }
+import sql { Row, Rows }
 import server/db { Tx }
 import server/http
 import server/row
@@ -37,30 +37,34 @@ pub fn terms_of(user: User, edit tx: Tx, id: Int) -> Terms {
   Terms { production: enrolled.production, rulebook, cap: enrolled.cap() }
 }
 
-// A limit always has an amount, and a strike never does.
-pub data Stored is Row { portion_id: Int, own_work_cents: Cents? }
+pub fn Terms.follow(self, newest_first: [Portion], standing: spend.Rulings) -> List<Finding> {
+  spend.follow(@rulebook.rules, @cap, newest_first, standing)
+}
 
-fn Stored.ruling(self) -> Ruling {
+// What a `Portion` is read from.
+pub const portion_columns: Sql = "id, parent_id, cents, location, own_work_cents, markup_cents"
+
+// A limit always has an amount, and a strike never does.
+data StandingRuling is Row { portion_id: Int, own_work_cents: Cents? }
+
+fn StandingRuling.ruling(self) -> Ruling {
   if @own_work_cents is some(cents) { :limit(cents) } else { :strike }
 }
 
-pub fn Terms.follow(self, newest_first: [Portion], standing: [Stored]) -> List<Finding> {
-  rulings = Map.of(standing, each => (each.portion_id, each.ruling()))
-  spend.follow(@rulebook.rules, @cap, newest_first, rulings)
+// Reads some standing rulings, as the calculation takes them.
+pub fn read_rulings(edit tx: Tx, standing: Rows<access.Rulings>) -> spend.Rulings {
+  rows = tx.all<StandingRuling>("select portion_id, own_work_cents from {standing}")
+  Map.of(rows, each => (each.portion_id, each.ruling()))
 }
 
 pub fn follow_production(user: User, edit tx: Tx, id: Int) -> Followed {
   claim if succeeds { spend.is_one_per_portion(result.findings) }
 
   terms = terms_of(user, edit tx, id)
-  portions = tx.all<Portion>("""
-    select id, parent_id, cents, location, own_work_cents, markup_cents
-    from {access.portions_to_follow(user, id)} order by id desc
-    """)
-
-  standing =
-    tx.all<Stored>("select portion_id, own_work_cents from {access.rulings_to_follow(user, id)}")
-
+  portions = tx.all<Portion>(
+    "select {portion_columns} from {access.portions_to_follow(user, id)} order by id desc"
+  )
+  standing = read_rulings(edit tx, access.rulings_to_follow(user, id))
   Followed { findings: terms.follow(portions, standing), terms }
 }
 

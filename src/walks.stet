@@ -9,7 +9,7 @@ import ./access { Auditor }
 import ./api { Added, Paging }
 import ./audit { Audited, Paperwork }
 import ./spend { Finding, Portion }
-import ./totals { Stored, Terms }
+import ./totals { Terms, portion_columns }
 
 pub fn add_routes(edit router: http.Router<Text>) {
   router.with(totals.options, group => {
@@ -133,30 +133,25 @@ fn findings_at(auditor: Auditor, edit tx: Tx, terms: Terms, ids: [Int]) -> List<
   all = access.visible_portions(auditor.user)
   var portions = tx.all<Portion>("""
     with recursive
-      shown as (
-        select id, parent_id, cents, location, own_work_cents, markup_cents
-        from {all} where id = any({ids})),
+      shown as (select {portion_columns} from {all} where id = any({ids})),
       above as (
         select * from shown
         union
         select job.* from above, lateral (
-          select id, parent_id, cents, location, own_work_cents, markup_cents
-          from {all} where portion.id = above.parent_id offset 0) job),
+          select {portion_columns} from {all} where portion.id = above.parent_id offset 0) job),
       beneath as (
         select * from shown
         union
         select cost.* from beneath, lateral (
-          select id, parent_id, cents, location, own_work_cents, markup_cents
-          from {all} where portion.parent_id = beneath.id offset 0) cost)
+          select {portion_columns} from {all} where portion.parent_id = beneath.id offset 0) cost)
     select * from above union all select * from beneath
     """)
 
   portions.sort_by_int(portion => -portion.id)
   portions.dedup()
-  standing = tx.all<Stored>("""
-    select portion_id, own_work_cents from {access.visible_standing_rulings(auditor.user)}
-    where stands_on = any({portions.map(portion => portion.id)})
-    """)
+  on_those = access.visible_standing_rulings(auditor.user)
+    .where("stands_on = any({portions.map(portion => portion.id)})")
+  standing = totals.read_rulings(edit tx, on_those)
 
   // Those above lack their other costs, so what's found at them is wrong, and is left out.
   findings = terms.follow(portions, standing)
