@@ -8,5 +8,5 @@ limits src/main.stet
   // One file says which rows a statement can reach. Plain SQL can reach any (stet doc POSTGRES).
   only src/access may use server/tables
   only src/totals may use src/access.portions_to_follow, src/access.rulings_to_follow
-  only src/reviews may use src/access.production_to_lock, src/access.claimants_to_lock
+  only src/locks may use src/access.production_to_lock, src/access.claimants_to_lock
   nobody may use db.unchecked

@@ -9,8 +9,8 @@ import server/verbs { Verbs }
 import ./access { Role, User }
 import ./api { Added, Name, Paging }
 import ./bill_numbers { BillNumber }
+import ./locks
 import ./money { PositiveCents }
-import ./reviews
 
 pub fn add_routes(edit router: http.Router<Text>) {
   router.read("GET /bills", list_bills)
@@ -74,7 +74,7 @@ fn correct_bill(user: User, edit tx: Tx, id: Int, new: Correction) {
     return
   }
 
-  reviews.require_bill_is_open(user, edit tx, id)
+  locks.require_bill_not_certified_or_under_review(user, edit tx, id)
 
   // Another key frees some way to type the old number, and a raise adds cents. Either could then be
   // claimed free of the ruling.

@@ -2,9 +2,7 @@
 import server/db
 import server/db_rules
 import server/idempotency_sql
-
-const is_certified: Literal = "That production is certified, so it can't change."
-const already_recorded: Literal = "That vendor's bill has already been recorded."
+import ./refusals
 
 pub type Migrations {}
 
@@ -141,19 +139,19 @@ pub Migrations is db.Schema {
       "certified_gains_no_portion",
       "portion",
       "(select certified_at is null from production where id = new.production_id)",
-      message: is_certified,
+      message: refusals.certified,
     ),
     db_rules.on_update(
       "certified_portion_is_final",
       "portion",
       "(select certified_at is null from production where id = old.production_id)",
-      message: is_certified,
+      message: refusals.certified,
     ),
     db_rules.on_delete(
       "certified_loses_no_portion",
       "portion",
       "(select certified_at is null from production where id = old.production_id)",
-      message: is_certified,
+      message: refusals.certified,
     ),
     // Otherwise an update could add a portion to a production that's certified or full.
     db_rules.on_update("portion_never_moves", "portion", "new.production_id = old.production_id"),
@@ -176,7 +174,7 @@ pub Migrations is db.Schema {
             and replace(other.number_key, '-', '') = replace(new.number_key, '-', '')
             and length(other.number_key) <> length(new.number_key))
         """,
-      message: "That vendor's bill has already been recorded.",
+      message: refusals.already_recorded,
     ),
     // The admin's token is a setting, which a stored one would neither end nor be ended by.
     db.step("end_stored_admin_token", "update account set token_hash = null where id = 1"),
@@ -245,7 +243,7 @@ pub Migrations is db.Schema {
           where other.vendor_id = new.vendor_id and other.unpadded_key = new.unpadded_key
             and other.id <> new.id)
         """,
-      message: "That vendor's bill has already been recorded.",
+      message: refusals.already_recorded,
     ),
     db_rules.on_update(
       "bill_is_final_but_for_old_keys",
@@ -270,7 +268,7 @@ pub Migrations is db.Schema {
       "reviewed_gains_no_portion",
       "portion",
       "(select not under_review from production where id = new.production_id)",
-      message: "That production is under review, so you can't change it.",
+      message: refusals.under_review,
     ),
     // A ruling outlasts its portion and its bill, so it copies what it shows. While it stands, the
     // key in stands_on keeps its portion, and so every one above, since a withdrawal cascades. An
@@ -329,7 +327,7 @@ pub Migrations is db.Schema {
       "certified_gains_no_ruling",
       "ruling",
       "(select certified_at is null from production where id = new.production_id)",
-      message: is_certified,
+      message: refusals.certified,
     ),
     db_rules.on_insert(
       "lift_follows_a_ruling",
@@ -366,7 +364,7 @@ pub Migrations is db.Schema {
             and replace(other.number_key, '-', '') = replace(new.number_key, '-', '')
             and length(other.number_key) <> length(new.number_key))
         """,
-      message: already_recorded,
+      message: refusals.already_recorded,
     ),
     db_rules.on_update(
       "correction_is_not_padded",
@@ -377,7 +375,7 @@ pub Migrations is db.Schema {
           where other.vendor_id = new.vendor_id and other.unpadded_key = new.unpadded_key
             and other.id <> new.id)
         """,
-      message: already_recorded,
+      message: refusals.already_recorded,
     ),
     db_rules.drop("bill_is_final_but_for_old_keys"),
     // What a bill said before it was first corrected, or null. A revision only has to cover the

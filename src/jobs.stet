@@ -8,8 +8,8 @@ import server/http
 import server/verbs { Verbs }
 import ./access { User }
 import ./api { Name, Paging }
+import ./locks
 import ./money { Cents }
-import ./reviews
 import ./rulings { Standing }
 
 pub fn add_routes(edit router: http.Router<Text>) {
@@ -47,7 +47,7 @@ data Statement is Json { own_work_cents: Cents, markup_cents: Cents, evidence: N
 
 fn file_statement(user: User, edit tx: Tx, id: Int, statement: Statement) {
   jobs = access.own_jobs(user)
-  reviews.require_none(edit tx, jobs, id)
+  locks.require_not_under_review(edit tx, jobs, id)
   tx.must_change("""
     update {jobs}
     set own_work_cents = {statement.own_work_cents}, markup_cents = {statement.markup_cents},

@@ -10,8 +10,8 @@ import server/row
 import server/verbs { Verbs }
 import ./access { User }
 import ./api { Added, Paging }
+import ./locks
 import ./money { PositiveCents }
-import ./reviews
 import ./rules { Location }
 
 pub fn add_routes(edit router: http.Router<Text>) {
@@ -87,7 +87,7 @@ fn add_portion(
 // Everything beneath the portion goes with it, and all of those bills can be claimed again.
 fn withdraw(user: MaybeStaff<Text>, edit tx: Tx, id: Int) {
   portions = access.removable_portions(user)
-  if user.staff is none { reviews.require_none(edit tx, portions, id) }
+  if user.staff is none { locks.require_not_under_review(edit tx, portions, id) }
 
   removed = tx.execute_and_count("delete from {portions} where id = {id}") catch e {
     if e.cause is not :foreign_key(_) { fail e }
