@@ -1,8 +1,9 @@
-// The tables, and the rules that the database keeps whichever route writes to it.
+// The database's history, which makes its tables and then changes them. database_rules.stet has the
+// rules that are in force today, so any rule that's written out here has since been dropped.
 import server/db
 import server/db_rules
 import server/idempotency_sql
-import ./refusals
+import ./database_rules
 
 pub type Migrations {}
 
@@ -42,7 +43,7 @@ pub Migrations is db.Schema {
         create index production_by_producer on production (producer_id, id)
         """,
     ),
-    db_rules.on_update("rulebook_is_final", "rulebook", "false"),
+    database_rules.rulebook_is_final,
     db.step(
       "create_bill",
       """
@@ -61,7 +62,7 @@ pub Migrations is db.Schema {
     ),
     db_rules.on_update("bill_is_final", "bill", "false"),
     // A portion repeats its bill's parties, so that keys can tie it to them. It has its own copy of
-    // the vendor's location, so that a production's total depends on its portions alone.
+    // the vendor's location, so that correcting that leaves a certified production's total alone.
     db.step(
       "create_portion",
       """
@@ -81,12 +82,7 @@ pub Migrations is db.Schema {
         create index portion_by_customer on portion (customer_id, id)
         """,
     ),
-    db_rules.always(
-      "bill_covers_its_portions",
-      "bill",
-      "cents >= (select coalesce(sum(cents), 0) from portion where bill_id = bill.id)",
-      message: "That would claim the bill beyond its value.",
-    ),
+    database_rules.bill_covers_its_portions,
     db.step(
       "add_statement",
       """
@@ -108,22 +104,8 @@ pub Migrations is db.Schema {
         create index portion_by_parent on portion (parent_id, id)
         """,
     ),
-    db_rules.always(
-      "portion_covers_its_costs",
-      "portion",
-      """
-        cents >= own_work_cents + markup_cents
-          + (select coalesce(sum(cost.cents), 0) from portion cost where cost.parent_id = portion.id)
-        """,
-      message: "That would account for more money than the vendor was paid.",
-    ),
-    // A total reads all of a production's portions at once.
-    db_rules.on_insert(
-      "production_has_room",
-      "portion",
-      "(select count(*) from portion other where other.production_id = new.production_id) <= 100000",
-      message: "A production can have at most 100,000 portions.",
-    ),
+    database_rules.portion_covers_its_costs,
+    database_rules.production_has_room,
     db.step(
       "add_certificate",
       """
@@ -134,27 +116,11 @@ pub Migrations is db.Schema {
           add check (num_nulls(certified_cents, certified_by, certified_at) in (0, 3))
         """,
     ),
-    db_rules.on_update("certificate_is_final", "production", "old.certified_at is null"),
-    db_rules.on_insert(
-      "certified_gains_no_portion",
-      "portion",
-      "(select certified_at is null from production where id = new.production_id)",
-      message: refusals.certified,
-    ),
-    db_rules.on_update(
-      "certified_portion_is_final",
-      "portion",
-      "(select certified_at is null from production where id = old.production_id)",
-      message: refusals.certified,
-    ),
-    db_rules.on_delete(
-      "certified_loses_no_portion",
-      "portion",
-      "(select certified_at is null from production where id = old.production_id)",
-      message: refusals.certified,
-    ),
-    // Otherwise an update could add a portion to a production that's certified or full.
-    db_rules.on_update("portion_never_moves", "portion", "new.production_id = old.production_id"),
+    database_rules.certificate_is_final,
+    database_rules.certified_gains_no_portion,
+    database_rules.certified_portion_is_final,
+    database_rules.certified_loses_no_portion,
+    database_rules.portion_never_moves,
     db.step(
       "index_bill_without_breaks",
       """
@@ -162,40 +128,13 @@ pub Migrations is db.Schema {
           on bill (vendor_id, replace(number_key, '-', ''))
         """,
     ),
-    // A key keeps the breaks between digits, so that 1-23 isn't 12-3. But 123 may be either of
-    // them, typed without its break, and a unique key can't say that.
-    db_rules.on_insert(
-      "bill_is_not_retyped",
-      "bill",
-      """
-        not exists (
-          select 1 from bill other
-          where other.vendor_id = new.vendor_id
-            and replace(other.number_key, '-', '') = replace(new.number_key, '-', '')
-            and length(other.number_key) <> length(new.number_key))
-        """,
-      message: refusals.already_recorded,
-    ),
-    // The admin's token is a setting, which a stored one would neither end nor be ended by.
+    database_rules.bill_is_not_retyped,
     db.step("end_stored_admin_token", "update account set token_hash = null where id = 1"),
-    db_rules.always(
-      "admin_has_no_stored_token",
-      "account",
-      "id <> 1 or token_hash is null",
-      message: "The admin's token is changed by setting ADMIN_TOKEN.",
-    ),
+    database_rules.admin_has_no_stored_token,
     // A cascade looks for each portion's costs by all of the key's columns. For a production that
     // it has no statistics about, Postgres would go through the whole production each time. So the
     // key is the parent alone, and a rule says the rest.
-    db_rules.always(
-      "cost_belongs_to_its_job",
-      "portion",
-      """
-        parent_id is null
-          or (select (job.production_id, job.vendor_id) = (portion.production_id, portion.customer_id)
-            from portion job where job.id = portion.parent_id)
-        """,
-    ),
+    database_rules.cost_belongs_to_its_job,
     db.step(
       "key_on_parent_alone",
       """
@@ -216,11 +155,7 @@ pub Migrations is db.Schema {
       "add_shared_cap",
       "alter table production add certified_with_shared_cap boolean not null default false",
     ).block_rollback(),
-    db_rules.on_update(
-      "certificate_shares_the_cap",
-      "production",
-      "new.certified_with_shared_cap = (new.certified_at is not null)",
-    ),
+    database_rules.certificate_shares_the_cap,
     // An older build's bills have none, until `bills.key_older_bills` has reached them.
     db.step("add_unpadded_key", "alter table bill add unpadded_key text").block_rollback(),
     db.step(
@@ -231,20 +166,8 @@ pub Migrations is db.Schema {
       "index_unkeyed_bill",
       "create index concurrently if not exists unkeyed_bill on bill (id) where unpadded_key is null",
     ),
-    // An older build that's still serving would add a bill that the next rule can't see.
-    db_rules.on_insert("bill_has_its_keys", "bill", "new.unpadded_key is not null"),
-    // A unique key can't say this, since pairs that an older build stored may match.
-    db_rules.on_insert(
-      "bill_is_not_padded",
-      "bill",
-      """
-        not exists (
-          select 1 from bill other
-          where other.vendor_id = new.vendor_id and other.unpadded_key = new.unpadded_key
-            and other.id <> new.id)
-        """,
-      message: refusals.already_recorded,
-    ),
+    database_rules.bill_has_its_keys,
+    database_rules.bill_is_not_padded,
     db_rules.on_update(
       "bill_is_final_but_for_old_keys",
       "bill",
@@ -264,12 +187,7 @@ pub Migrations is db.Schema {
           add constraint certifying_ends_review check (certified_at is null or not under_review)
         """,
     ).block_rollback(),
-    db_rules.on_insert(
-      "reviewed_gains_no_portion",
-      "portion",
-      "(select not under_review from production where id = new.production_id)",
-      message: refusals.under_review,
-    ),
+    database_rules.reviewed_gains_no_portion,
     // A ruling outlasts its portion and its bill, so it copies what it shows. While it stands, the
     // key in stands_on keeps its portion, and so every one above, since a withdrawal cascades. An
     // older build would leave rulings out of its totals.
@@ -293,55 +211,13 @@ pub Migrations is db.Schema {
         create index ruling_by_portion on ruling (portion_id, id)
         """,
     ).block_rollback(),
-    db_rules.on_insert(
-      "new_ruling_stands",
-      "ruling",
-      "(new.stands_on is null) = (new.kind = 'lift')",
-    ),
-    // It only stops standing, and only for a later one.
-    db_rules.on_update(
-      "ruling_is_final",
-      "ruling",
-      """
-        (new.id, new.production_id, new.portion_id, new.vendor_id, new.bill_number, new.kind,
-            new.own_work_cents, new.reason, new.auditor_id, new.at)
-          is not distinct from
-          (old.id, old.production_id, old.portion_id, old.vendor_id, old.bill_number, old.kind,
-            old.own_work_cents, old.reason, old.auditor_id, old.at)
-          and new.stands_on is null
-          and exists (
-            select 1 from ruling later where later.portion_id = old.portion_id and later.id > old.id)
-        """,
-    ),
-    db_rules.on_delete("ruling_is_kept", "ruling", "false"),
-    db_rules.on_insert(
-      "ruling_fits_its_portion",
-      "ruling",
-      """
-        (select (production_id, vendor_id) = (new.production_id, new.vendor_id)
-            and (new.own_work_cents is null or new.own_work_cents <= cents)
-          from portion where id = new.portion_id)
-        """,
-    ),
-    db_rules.on_insert(
-      "certified_gains_no_ruling",
-      "ruling",
-      "(select certified_at is null from production where id = new.production_id)",
-      message: refusals.certified,
-    ),
-    db_rules.on_insert(
-      "lift_follows_a_ruling",
-      "ruling",
-      """
-        new.kind <> 'lift' or (
-          select earlier.kind <> 'lift' and earlier.stands_on is null from ruling earlier
-          where earlier.portion_id = new.portion_id and earlier.id < new.id
-          order by earlier.id desc limit 1)
-        """,
-      message: "That portion has no standing ruling.",
-    ),
-    // A bill's customer can correct it. Its keys only change with its number, so that the next two
-    // rules see every change to them.
+    database_rules.new_ruling_stands,
+    database_rules.ruling_is_final,
+    database_rules.ruling_is_kept,
+    database_rules.ruling_fits_its_portion,
+    database_rules.certified_gains_no_ruling,
+    database_rules.lift_follows_a_ruling,
+    // From here on, a bill's customer can correct it.
     db_rules.on_update(
       "bill_keeps_its_parties_and_keys",
       "bill",
@@ -352,31 +228,8 @@ pub Migrations is db.Schema {
             or (new.number_key, new.unpadded_key) = (old.number_key, old.unpadded_key))
         """,
     ),
-    // These judge a corrected number as a new bill's is. One that's left alone may be in a pair
-    // that an older build stored.
-    db_rules.on_update(
-      "correction_is_not_retyped",
-      "bill",
-      """
-        new.number = old.number or not exists (
-          select 1 from bill other
-          where other.vendor_id = new.vendor_id
-            and replace(other.number_key, '-', '') = replace(new.number_key, '-', '')
-            and length(other.number_key) <> length(new.number_key))
-        """,
-      message: refusals.already_recorded,
-    ),
-    db_rules.on_update(
-      "correction_is_not_padded",
-      "bill",
-      """
-        new.number = old.number or not exists (
-          select 1 from bill other
-          where other.vendor_id = new.vendor_id and other.unpadded_key = new.unpadded_key
-            and other.id <> new.id)
-        """,
-      message: refusals.already_recorded,
-    ),
+    database_rules.correction_is_not_retyped,
+    database_rules.correction_is_not_padded,
     db_rules.drop("bill_is_final_but_for_old_keys"),
     // What a bill said before it was first corrected, or null. A revision only has to cover the
     // bills that differ from that. An older build would certify without looking at them.
@@ -388,14 +241,7 @@ pub Migrations is db.Schema {
           on bill (id) where first_details is not null
         """,
     ),
-    db_rules.on_update(
-      "bill_keeps_its_first_details",
-      "bill",
-      """
-        coalesce(new.first_details, (new.number, new.description, new.cents)::text)
-          = coalesce(old.first_details, (old.number, old.description, old.cents)::text)
-        """,
-    ),
+    database_rules.bill_keeps_its_first_details,
     // A page of invoices doesn't have to step over the costs between them.
     db.step(
       "index_invoice_by_production",
@@ -415,17 +261,8 @@ pub Migrations is db.Schema {
       "unkey_bills_beyond_ascii",
       "update bill set unpadded_key = null where number ~ '[^[:ascii:]]'",
     ),
-    // With the very same text, a new database would reuse a statement that was prepared when the
-    // table had fewer columns.
-    db_rules.on_update(
-      "bill_keeps_its_parties_and_keys_2",
-      "bill",
-      """
-        new.unpadded_key is not null
-          and (new.id, new.vendor_id, new.customer_id) = (old.id, old.vendor_id, old.customer_id)
-          and (new.number <> old.number or old.unpadded_key is null
-            or (new.number_key, new.unpadded_key) = (old.number_key, old.unpadded_key))
-        """,
-    ),
+    // Its conditions are in another order. With the very same text, a new database would reuse a
+    // statement that was prepared when the table had fewer columns.
+    database_rules.bill_keeps_its_parties_and_keys_2,
   ]
 }

@@ -1,6 +1,6 @@
 // Claims on bills. A producer claims a portion of a bill as an invoice of a production, and a
 // vendor attaches one as a cost of a job that it was paid for. The database refuses a claim that
-// doesn't fit, by the rules in database.stet.
+// doesn't fit, by the rules in database_rules.stet.
 import error
 import json { Json }
 import sql { Row, Rows }

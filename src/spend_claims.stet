@@ -186,7 +186,7 @@ pub proof fn no_more_qualifies_than_stopped_at_local_vendors(
 
 // ## Whatever the database allows
 
-// What database.stet guarantees of one production's portions, when they're read newest first.
+// What the database guarantees of one production's portions, when they're read newest first.
 spec fn is_storable(newest_first: [Portion]) -> Bool {
   newest_first.size <= 100_000
     and is_newest_first(newest_first)
