@@ -182,9 +182,9 @@ They can't see into SQL either, and don't cover the code around the calculation.
 - That correcting a bill loses no paperwork and changes no total, and that a refused correction changes
   nothing. Also that a bill doesn't change in a certified production or one under review, and that a
   limited or struck bill keeps its number and isn't raised, even in a race. The route checks those, and
-  the database doesn't (src/corrections.tests).
+  the database doesn't (src/bill_corrections.tests).
 - That a certification is refused after each kind of change to the paperwork or the standing rulings,
-  even one that races it (src/certificates.tests and src/corrections.tests). A revision is a SHA-256
+  even one that races it (src/certificates.tests and src/bill_corrections.tests). A revision is a SHA-256
   hash of those.
 - That no business changes a production once its review has started, even by a request that was already
   under way (src/reviews.tests and test/slow_filing.py).

@@ -159,7 +159,7 @@ pub fn visible_portions(user: User) -> Rows<Portions> {
 
 // The same rows, for a subquery that finds them by their id, bill or parent. No index fits this
 // condition, or Postgres might go through all of a new business's portions each time.
-pub fn visible_portions_to_sum(user: User) -> Rows<Portions> {
+pub fn visible_portions_to_look_up(user: User) -> Rows<Portions> {
   if user.is_commission() { return Portions.rows().read_only() }
   Portions.rows().where("{user.id} = any(array[customer_id, vendor_id])").read_only()
 }
@@ -185,7 +185,7 @@ pub fn production_to_lock(
 pub fn claimants_to_lock(user: User, bill_id: Int) -> Writable<Productions, Everyone> {
   Productions.rows().where("""
     id = any(array(
-      select distinct production_id from {visible_portions_to_sum(user)} where portion.bill_id = {bill_id}))
+      select distinct production_id from {visible_portions_to_look_up(user)} where portion.bill_id = {bill_id}))
     """)
 }
 
@@ -232,7 +232,7 @@ pub fn struck_portions(user: User) -> Rows<Struck> {
   """
     select portion_id from {standing_rulings()}
     where kind = 'strike'
-      and (select true from {visible_portions_to_sum(user)} where portion.id = ruling.portion_id)
+      and (select true from {visible_portions_to_look_up(user)} where portion.id = ruling.portion_id)
     """
 }
 
@@ -240,7 +240,7 @@ pub fn struck_portions(user: User) -> Rows<Struck> {
 // learns that from a refusal, which doesn't say which it is.
 pub fn has_ruled_portion(user: User, edit tx: Tx, bill_id: Int) -> Bool {
   tx.one<Int>("""
-    select id from {visible_portions_to_sum(user)}
+    select id from {visible_portions_to_look_up(user)}
     where bill_id = {bill_id} and (select true from {standing_rulings()} where stands_on = portion.id)
     limit 1
     """)

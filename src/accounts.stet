@@ -42,17 +42,17 @@ fn add_account(staff: Staff<Text>, edit tx: Tx, new: NewAccount) -> Created<Adde
     """)))
 }
 
-data Correction is Json { location: Location }
+data CorrectedLocation is Json { location: Location }
 
 // This applies to every production that isn't certified yet, as when a vendor's local office turns
 // out to be a mailbox.
-fn correct_location(staff: Staff<Text>, edit tx: Tx, id: Int, correction: Correction) {
+fn correct_location(staff: Staff<Text>, edit tx: Tx, id: Int, new: CorrectedLocation) {
   tx.must_change("""
-    update {access.accounts_for_staff(staff)} set location = {correction.location}
+    update {access.accounts_for_staff(staff)} set location = {new.location}
     where id = {id} and role = 'vendor'
     """)
   tx.execute("""
-    update {access.uncertified_portions(staff)} set location = {correction.location}
+    update {access.uncertified_portions(staff)} set location = {new.location}
     where vendor_id = {id}
     """)
 }

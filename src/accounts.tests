@@ -95,7 +95,7 @@ test "staff correct a vendor's location, in every production that isn't certifie
   })
 }
 
-test "an invoice that races a correction doesn't keep the old location" {
+test "an invoice that races a corrected location doesn't keep the old location" {
   with_server(() => {
     (pat, sets) = (add_person("pat", :producer), add_vendor("sets", :local))
     (film, bill) = (enroll("film", pat), pat.record_bill(sets, "S-1", 800).int_at("id"))

@@ -10,6 +10,9 @@ pub type Name = Text
 // The reply to a request that adds a row.
 pub data Added is Json, Row { id: Int }
 
+// Any row, for a lookup that only needs its id.
+pub data RowId is Row { id: Int }
+
 // Reads a list's `after` and `limit` from the query string.
 pub type Paging = owned.Wanted<100>
 

@@ -32,7 +32,7 @@ data Bill is Json, Row {
 fn list_bills(user: User, paging: Paging) -> Page<Bill> {
   bills: Rows<Bill> = """
     select id, vendor_id, customer_id, number, description, cents,
-      (select coalesce(sum(portion.cents), 0)::bigint from {access.visible_portions_to_sum(user)}
+      (select coalesce(sum(portion.cents), 0)::bigint from {access.visible_portions_to_look_up(user)}
         where portion.bill_id = bill.id) as claimed_cents
     from {access.visible_bills(user)}
     """
@@ -63,11 +63,11 @@ fn record_bill(user: User, edit tx: Tx, new: NewBill) -> Created<Added> {
     """)))
 }
 
-data Correction is Json { number: BillNumber, description: Name, cents: PositiveCents }
+data CorrectedBill is Json { number: BillNumber, description: Name, cents: PositiveCents }
 data Recorded is Row { id: Int, number: Text, number_key: Text, description: Text, cents: Int }
 
 // The database refuses another bill's number, and an amount that's less than what's claimed.
-fn correct_bill(user: User, edit tx: Tx, id: Int, new: Correction) {
+fn correct_bill(user: User, edit tx: Tx, id: Int, new: CorrectedBill) {
   bills = access.received_bills(user)
   bill = error.found(tx.find<Recorded>(bills, id))
   if bill.number == new.number and bill.description == new.description and bill.cents == new.cents {
@@ -98,27 +98,4 @@ fn correct_bill(user: User, edit tx: Tx, id: Int, new: Correction) {
 // The portions' foreign key refuses this while any of the bill is claimed.
 fn remove_bill(user: MaybeStaff<Text>, edit tx: Tx, id: Int) {
   tx.must_change("delete from {access.removable_bills(user)} where id = {id}")
-}
-
-data Stored is Row { id: Int, number: Text }
-
-// Works out the keys of the bills that an older build stored, which a migration can't do in SQL.
-// The server calls this before it serves. Copies may run it together, and it can be interrupted.
-pub fn key_older_bills() {
-  bills = access.unkeyed_bills()
-  var after = 0
-  loop {
-    batch =
-      db.all<Stored>("select id, number from {bills} where id > {after} order by id limit 1000")
-    after = batch.last()?.id else return
-
-    (ids, keys) = (batch.map(bill => bill.id), batch.map(bill => bill_numbers.key_of(bill.number)))
-    unpadded = keys.map(key => bill_numbers.unpadded(key))
-    _ = db.execute("""
-      update {bills}
-      set number_key = ({keys}::text[])[array_position({ids}::bigint[], id)],
-        unpadded_key = ({unpadded}::text[])[array_position({ids}::bigint[], id)]
-      where id = any({ids})
-      """)
-  }
 }

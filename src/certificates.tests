@@ -129,15 +129,7 @@ test "when a change races a certification, only one of them happens" {
 }
 
 // None of these changes the qualifying total of `harbor_lights`.
-type Quiet =
-  | invoice
-  | cost
-  | first_statement
-  | own_work
-  | markup
-  | evidence
-  | withdrawal
-  | correction
+type Quiet = invoice | cost | first_statement | own_work | markup | evidence | withdrawal | location
 
 fn Quiet.make(self, film: Film) -> Reply {
   match self {
@@ -154,7 +146,7 @@ fn Quiet.make(self, film: Film) -> Reply {
     :markup => film.steel.state(film.steel_job, own_work: 3_000, markup: 1)
     :evidence => film.welders.state(film.welding_job, own_work: 2_000, evidence: `\x "é",(`)
     :withdrawal => film.producer.client.delete("/portions/{film.catering_job}")
-    :correction => admin().put("/accounts/{film.catering.id}/location", `{"location":"outside"}`)
+    :location => admin().put("/accounts/{film.catering.id}/location", `{"location":"outside"}`)
   }
 }
 
@@ -174,7 +166,7 @@ test "after any change to the paperwork, only a new report can be certified" {
   })
 }
 
-type Change = invoice | cost | statement | evidence | withdrawal | correction
+type Change = invoice | cost | statement | evidence | withdrawal | location
 
 test "whatever races a certification, in any order, the certificate matches the report" {
   set_time_limit(120s)
@@ -194,18 +186,18 @@ test "whatever races a certification, in any order, the certificate matches the 
         :statement => film.welders.state(film.welding_job, own_work: 0)
         :evidence => film.welders.state(film.welding_job, own_work: 2_000, evidence: "none")
         :withdrawal => film.steel.client.delete("/portions/{film.welding_job}")
-        :correction => admin().put("/accounts/{film.welders.id}/location", `{"location":"outside"}`)
+        :location => admin().put("/accounts/{film.welders.id}/location", `{"location":"outside"}`)
       }
     }))
 
     (certified, changed) = (replies[0].status(), replies[1].status())
     outcome = (certified, changed, film.producer.total_of(film.id).qualifying)
-    certified_first = (204, if change == :correction { 204 } else { 409 }, 4_700)
+    certified_first = (204, if change == :location { 204 } else { 409 }, 4_700)
     changed_first = match change {
       :invoice => (409, 201, 4_700)
       :evidence => (409, 204, 4_700)
       :cost => (409, 201, 4_710)
-      :statement | :withdrawal | :correction => (409, 204, 2_700)
+      :statement | :withdrawal | :location => (409, 204, 2_700)
     }
 
     expect outcome == certified_first or outcome == changed_first

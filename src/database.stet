@@ -156,7 +156,7 @@ pub Migrations is db.Schema {
       "alter table production add certified_with_shared_cap boolean not null default false",
     ).block_rollback(),
     database_rules.certificate_shares_the_cap,
-    // An older build's bills have none, until `bills.key_older_bills` has reached them.
+    // An older build's bills have none, until `older_bills.add_keys` has reached them.
     db.step("add_unpadded_key", "alter table bill add unpadded_key text").block_rollback(),
     db.step(
       "index_bill_without_zeros",
@@ -254,7 +254,7 @@ pub Migrations is db.Schema {
     // since equal keys are equal without their zeros too. An older build would write the old keys.
     db.step("allow_stored_matches", "alter table bill drop constraint recorded_once")
       .block_rollback(),
-    // This leaves `bills.key_older_bills` each bill whose key may differ now, which is any that
+    // This leaves `older_bills.add_keys` each bill whose key may differ now, which is any that
     // isn't all ASCII. The rule would refuse that, so it's put back afterwards.
     db_rules.drop("bill_keeps_its_parties_and_keys"),
     db.step(

@@ -180,7 +180,7 @@ test "no write changes the record of a ruling, or adds one that doesn't fit its 
   })
 }
 
-test "no write hides a correction from a revision" {
+test "no write hides a corrected bill from a revision" {
   with_server(() => {
     film = harbor_lights()
     expect refusal_of("update bill set cents = cents + 1").contains("bill_keeps_its_first_details")

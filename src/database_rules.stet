@@ -117,7 +117,7 @@ pub const bill_keeps_its_parties_and_keys_2 = db_rules.on_update(
     """,
 )
 
-// Otherwise a correction could be hidden from a report's revision.
+// Otherwise a corrected bill could be hidden from a report's revision.
 pub const bill_keeps_its_first_details = db_rules.on_update(
   "bill_keeps_its_first_details",
   "bill",

@@ -37,7 +37,7 @@ fn list_jobs(user: User, paging: Paging) -> Page<Listed> {
       (select ruling from {rulings.standing(user)} standing where portion_id = job.id) as ruling
     from {access.own_jobs(user)} job, lateral (
       select coalesce(sum(cost.cents), 0)::bigint as passed_on_cents
-      from {access.visible_portions_to_sum(user)} cost where cost.parent_id = job.id) costs
+      from {access.visible_portions_to_look_up(user)} cost where cost.parent_id = job.id) costs
     """
   db.page<Listed>(jobs, "portion_id", paging.page())
 }

@@ -16,6 +16,7 @@ import ./certificates
 import ./reports
 import ./totals
 import ./jobs
+import ./older_bills
 import ./portions
 import ./bills
 import ./productions
@@ -59,7 +60,7 @@ pub fn main() {
   // handler has checked is still true when it commits.
   var opened = db.open_from_settings(db.all_serializable())
   opened.migrate<database.Migrations>()
-  with db.Pool = db.new_pool(), Db = opened { bills.key_older_bills() }
+  with db.Pool = db.new_pool(), Db = opened { older_bills.add_keys() }
 
   // Up to four cores serve requests. They share what's created above, and the database's
   // connections. Each has its own copy of anything that's created inside this call

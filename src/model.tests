@@ -179,7 +179,7 @@ fn Amount.out_of(self, room: Int) -> Int {
   }
 }
 
-// What a correction changes. An amount is lowered by some of what isn't claimed.
+// What a correction of a bill changes. An amount is lowered by some of what isn't claimed.
 type Edit = nothing | number(Few) | description | lower(Amount) | raise
 
 // Each u8 picks one of the bills or the entries that there are by then.
@@ -191,7 +191,7 @@ type Action =
   | cost(job: u8, bill: u8, Amount)
   | state(job: u8, own_work: Amount, markup: Amount)
   | withdraw(u8)
-  | correct(Vendor, Location)
+  | correct_location(Vendor, Location)
   | certify(ProductionAt, is_stale: Bool)
   | review(ProductionAt, under_review: Bool)
   | rule(job: u8, Kind, limit: Amount)
@@ -209,7 +209,7 @@ fn Model.act(edit self, action: Action) {
     :cost(job, bill, amount) => @attach(pick(@entries, job) else return, bill, amount)
     :state(job, own_work, markup) => @state(pick(@entries, job) else return, own_work, markup)
     :withdraw(entry) => @withdraw(pick(@entries, entry) else return)
-    :correct(vendor, location) => @correct(vendor, location)
+    :correct_location(vendor, location) => @correct_location(vendor, location)
     :certify(production, is_stale) => @certify(production, is_stale)
     :review(production, under_review) => @review(production, under_review)
     :rule(job, kind, limit) => @rule(pick(@entries, job) else return, kind, limit)
@@ -335,9 +335,13 @@ fn Model.withdraw(edit self, gone: Entry) {
 
 fn Entry.is_in_branch_of(self, top: Entry) -> Bool { @id == top.id or @above.has(top.id) }
 
-fn Model.correct(edit self, vendor: Vendor, location: Location) {
+fn Model.correct_location(edit self, vendor: Vendor, location: Location) {
   body = json.object().put("location", location).finish()
-  _ = @answers("correct", admin().put("/accounts/{@businesses[vendor].id}/location", body), 204)
+  _ = @answers(
+    "correct_location",
+    admin().put("/accounts/{@businesses[vendor].id}/location", body),
+    204,
+  )
   for edit production in @productions {
     if production.certified_cents is none { production.locations[vendor] = location }
   }
@@ -589,7 +593,7 @@ fn busy_actions(seed: u32, count: Size) -> List<Action> {
       16 => :record(rng.below(3), rng.below(5), rng.below(7))
       17 => :remove_bill(first)
       18 => :withdraw(first)
-      else => :correct(rng.below(3), if rng.below(3) == 0 { :outside } else { :local })
+      else => :correct_location(rng.below(3), if rng.below(3) == 0 { :outside } else { :local })
     }
   })
 }

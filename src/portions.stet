@@ -9,7 +9,7 @@ import server/http { Created, MaybeStaff }
 import server/row
 import server/verbs { Verbs }
 import ./access { User }
-import ./api { Added, Paging }
+import ./api { Added, Paging, RowId }
 import ./locks
 import ./money { PositiveCents }
 import ./rules { Location }
@@ -48,7 +48,7 @@ fn list_portions(user: User, filter: Filter, paging: Paging) -> Page<Claimed> {
 data NewPortion is Json { bill_id: Int, cents: PositiveCents }
 
 fn submit_invoice(user: User, edit tx: Tx, id: Int, new: NewPortion) -> Created<Added> {
-  production = error.found(tx.find<Added>(access.own_productions(user), id))
+  production = error.found(tx.find<RowId>(access.own_productions(user), id))
   add_portion(user, edit tx, production.id, none, new)
 }
 

@@ -7,7 +7,7 @@ import server/http { Created, Staff }
 import server/row
 import server/verbs { Verbs }
 import ./access { Role, User }
-import ./api { Added, Name, Paging }
+import ./api { Added, Name, Paging, RowId }
 
 pub fn add_routes(edit router: http.Router<Text>) {
   router.read("GET /productions", list_productions)
@@ -37,7 +37,7 @@ fn add_production(staff: Staff<Text>, edit tx: Tx, new: NewProduction) -> Create
     fail error.not_found("There's no such producer.")
   }
 
-  if tx.find<Added>(access.rulebooks(), new.rulebook_id) is none {
+  if tx.find<RowId>(access.rulebooks(), new.rulebook_id) is none {
     fail error.not_found("There's no such rulebook.")
   }
 

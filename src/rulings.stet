@@ -8,7 +8,7 @@ import server/http { Created }
 import server/row
 import server/verbs { Verbs }
 import ./access { Auditor, User }
-import ./api { Added, Name, Paging }
+import ./api { Added, Name, Paging, RowId }
 import ./money { Cents }
 
 pub fn add_routes(edit router: http.Router<Text>) {
@@ -45,7 +45,7 @@ data Entry is Json, Row {
 }
 
 fn list_rulings(auditor: Auditor, edit tx: Tx, id: Int, paging: Paging) -> Page<Entry> {
-  production = error.found(tx.find<Added>(access.visible_productions(auditor.user), id))
+  production = error.found(tx.find<RowId>(access.visible_productions(auditor.user), id))
   entries = access.all_rulings(auditor).where("production_id = {production.id}")
   tx.page<Entry>(entries, "id", paging.page())
 }

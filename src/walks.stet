@@ -6,7 +6,7 @@ import server/db { Page, PageRequest, Tx }
 import server/http
 import server/verbs { Verbs }
 import ./access { Auditor }
-import ./api { Added, Paging }
+import ./api { Paging, RowId }
 import ./audit { Audited, Paperwork }
 import ./spend { Finding, Portion }
 import ./totals { Terms, portion_columns }
@@ -108,7 +108,7 @@ fn cost_ids(auditor: Auditor, edit tx: Tx, parent_id: Int, wanted: PageRequest) 
 fn first_id(auditor: Auditor, edit tx: Tx, wanted: PageRequest) -> Int? {
   if wanted.after is none { return 0 }
   portions = access.visible_portions(auditor.user)
-  tx.page<Added>(portions, "id", PageRequest { after: wanted.after, limit: 1 }).items.first()?.id
+  tx.page<RowId>(portions, "id", PageRequest { after: wanted.after, limit: 1 }).items.first()?.id
 }
 
 // The ids of a portion and of each one above it.

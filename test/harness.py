@@ -77,7 +77,7 @@ def record_bill(token, vendor, number, cents):
     return call(token, "POST", "/bills", body)["id"]
 
 
-def correction(number, cents=MOST_CENTS):
+def corrected_bill(number, cents=MOST_CENTS):
     return {"number": number, "description": "work", "cents": cents}
 
 

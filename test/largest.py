@@ -3,7 +3,7 @@
 from concurrent.futures import ThreadPoolExecutor
 
 from harness import ADMIN, MOST_CENTS, MOST_PORTIONS, PORTS, add_account, add_vendor, analyze
-from harness import call, correction, enroll, load, load_limits, record_bill, rule, send, serving
+from harness import call, corrected_bill, enroll, load, load_limits, record_bill, rule, send, serving
 
 
 def race_for_one_bill():
@@ -40,13 +40,13 @@ def widest_job():
     assert len(call(ADMIN, "GET", f"/portions/{top}/costs")["items"]) == 100
     assert call(sets_token, "GET", "/jobs")["items"][0]["unexplained_cents"] == 1
     bill, claimed = f"/bills/{top + 1}", MOST_PORTIONS - 1
-    call(sets_token, "PUT", bill, correction("corrected", claimed - 1), expect=[409])
-    call(sets_token, "PUT", bill, correction("corrected", claimed))
+    call(sets_token, "PUT", bill, corrected_bill("corrected", claimed - 1), expect=[409])
+    call(sets_token, "PUT", bill, corrected_bill("corrected", claimed))
     rule(top + claimed, "strike")
-    call(sets_token, "PUT", bill, correction("again", claimed), expect=[409])
-    call(sets_token, "PUT", bill, correction("corrected", claimed + 1), expect=[409])
+    call(sets_token, "PUT", bill, corrected_bill("again", claimed), expect=[409])
+    call(sets_token, "PUT", bill, corrected_bill("corrected", claimed + 1), expect=[409])
     rule(top + claimed, "lift")
-    call(sets_token, "PUT", bill, correction("corrected", claimed + 1))
+    call(sets_token, "PUT", bill, corrected_bill("corrected", claimed + 1))
     call(ADMIN, "PUT", f"/accounts/{mill}/location", {"location": "outside"})
     call(pats_token, "DELETE", f"/portions/{top}")
     assert call(sets_token, "GET", "/bills")["items"][1]["claimed_cents"] == 0
@@ -68,7 +68,7 @@ def most_invoices():
     ]:
         assert len(call(token, "GET", path)["items"]) == 100
 
-    call(pats_token, "PUT", f"/bills/{first + MOST_PORTIONS - 1}", correction("corrected"))
+    call(pats_token, "PUT", f"/bills/{first + MOST_PORTIONS - 1}", corrected_bill("corrected"))
     assert call(ADMIN, "GET", f"/productions/{film}/report")["revision"] != report["revision"]
 
     one_more = {"bill_id": record_bill(pats_token, sets, "one more", 5), "cents": 5}

@@ -2,7 +2,7 @@
 """Starts a review while a filing is held up in the database, after it has been let through."""
 from concurrent.futures import ThreadPoolExecutor
 
-from harness import ADMIN, add_account, add_vendor, call, correction, enroll, record_bill
+from harness import ADMIN, add_account, add_vendor, call, corrected_bill, enroll, record_bill
 from harness import serving, sql
 
 
@@ -51,4 +51,4 @@ with serving():
     statement = {"own_work_cents": 5, "markup_cents": 0, "evidence": "payroll"}
     check_filing(sets_token, "PUT", "/portions/{}/statement", statement)
     check_filing(pats_token, "DELETE", "/portions/{}")
-    check_filing(pats_token, "PUT", "/bills/{}", correction("corrected"), table="bill")
+    check_filing(pats_token, "PUT", "/bills/{}", corrected_bill("corrected"), table="bill")

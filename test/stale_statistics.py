@@ -5,7 +5,7 @@ Postgres only analyzes a table again once a tenth of it has changed, so that's u
 production. Work is counted in rows read, which doesn't depend on the machine's speed.
 """
 from harness import ADMIN, add_account, add_vendor, analyze, call, enroll, load, load_limits
-from harness import correction, rows_read, serving, sql
+from harness import corrected_bill, rows_read, serving, sql
 
 PORTIONS = 2_000
 MOST_READS_EACH = 20
@@ -43,7 +43,7 @@ def add_production(top, parent, depth, bill="n"):
 
 def check_routes(top, shape):
     film, (_, pats_token), (even, evens_token), (odd, odds_token) = add_production(top, **shape)
-    check_work(evens_token, "PUT", f"/bills/{top + 1}", correction("corrected"))
+    check_work(evens_token, "PUT", f"/bills/{top + 1}", corrected_bill("corrected"))
     check_work(pats_token, "GET", f"/productions/{film}/total")
     check_work(ADMIN, "GET", f"/productions/{film}/report?limit=100")
     check_work(ADMIN, "GET", f"/productions/{film}/invoices")
@@ -65,7 +65,7 @@ def check_routes(top, shape):
 def check_rulings(top, shape):
     film, (_, pats_token), _, (_, odds_token) = add_production(top, **shape)
     load_limits(film)
-    check_work(pats_token, "PUT", f"/bills/{top}", correction("corrected"), expect=[409])
+    check_work(pats_token, "PUT", f"/bills/{top}", corrected_bill("corrected"), expect=[409])
     check_work(pats_token, "GET", f"/productions/{film}/total")
     for path in ["report?limit=100", "rulings"]:
         check_work(ADMIN, "GET", f"/productions/{film}/{path}")
@@ -73,7 +73,7 @@ def check_rulings(top, shape):
     for path in ["/portions", "/jobs"]:
         check_work(odds_token, "GET", path)
     check_work(ADMIN, "POST", f"/portions/{top}/rulings", {"kind": "lift", "reason": "why"})
-    check_work(pats_token, "PUT", f"/bills/{top}", correction("corrected"))
+    check_work(pats_token, "PUT", f"/bills/{top}", corrected_bill("corrected"))
 
 
 DEEP = {"parent": "n - 1", "depth": "n"}
