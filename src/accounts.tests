@@ -3,7 +3,7 @@ import tasks
 import server/scenarios { TestClient, anonymous }
 import ./money { Split }
 import ./scenes {
-  Party, add_person, add_vendor, admin, enroll, harbor_lights, test_keys, with_server, with_token,
+  add_person, add_vendor, admin, enroll, harbor_lights, staff, test_keys, with_server, with_token,
 }
 
 with scenarios, Keys, keys.KeyChecks = test_keys()
@@ -41,7 +41,7 @@ test "every account has just one token that works, whoever asks for another" {
   with_server(() => {
     sam = add_person("sam", :staff)
     holder = match each(none, some(each(Role.all))) {
-      none => Party { id: 1, client: admin() }
+      none => staff()
       some(:vendor) => add_vendor("holder", :local)
       some(role) => add_person("holder", role)
     }
@@ -77,8 +77,6 @@ test "a producer sees the vendors and their own account, and the commission sees
   })
 }
 
-const moved_out: Str = `{"location":"outside"}`
-
 test "staff correct a vendor's location, in every production that isn't certified" {
   with_server(() => {
     film = harbor_lights()
@@ -86,12 +84,11 @@ test "staff correct a vendor's location, in every production that isn't certifie
     _ = film.sets.state(film.producer.invoice_from(film.sets, sequel, 800), own_work: 800)
     _ = film.auditor.certify(film.id, 4_700)
 
-    path = "/accounts/{film.sets.id}/location"
-    expect film.sets.client.put(path, moved_out).status() == 403
-    expect admin().put(path, moved_out).status() == 204
+    expect film.sets.correct_location(film.sets, :outside).status() == 403
+    expect staff().correct_location(film.sets, :outside).status() == 204
     expect film.producer.total_of(sequel) == Split { excluded: 800 }
     expect film.producer.total_of(film.id).qualifying == 4_700
-    expect admin().put("/accounts/{film.producer.id}/location", moved_out).status() == 404
+    expect staff().correct_location(film.producer, :outside).status() == 404
   })
 }
 
@@ -100,11 +97,7 @@ test "an invoice that races a corrected location doesn't keep the old location" 
     (pat, sets) = (add_person("pat", :producer), add_vendor("sets", :local))
     (film, bill) = (enroll("film", pat), pat.record_bill(sets, "S-1", 800).int_at("id"))
     replies = tasks.map_index(2, at => {
-      if at == 0 {
-        pat.submit(film, bill, 800)
-      } else {
-        admin().put("/accounts/{sets.id}/location", moved_out)
-      }
+      if at == 0 { pat.submit(film, bill, 800) } else { staff().correct_location(sets, :outside) }
     })
 
     _ = sets.state(replies[0].int_at("id"), own_work: 800)

@@ -512,7 +512,7 @@ table Spelling | number: Str {
 fn Pier.taken_spellings(self) -> List<Spelling> {
   Spelling.all.filter(spelling => {
     reply = @q.record_bill(@a, spelling.number, 500)
-    if reply.status() == 201 { _ = @q.client.delete("/bills/{reply.int_at("id")}") }
+    if reply.status() == 201 { _ = @q.remove_bill(reply.int_at("id")) }
     reply.status() == 409
   })
 }

@@ -2,7 +2,7 @@ import keys
 import random
 import tasks
 import server/scenarios
-import ./scenes { add_person, add_vendor, admin, enroll, test_keys, with_server }
+import ./scenes { add_person, add_vendor, enroll, staff, test_keys, with_server }
 
 with scenarios, Keys, keys.KeyChecks = test_keys()
 
@@ -222,13 +222,13 @@ test "a bill's customer or the staff can remove it, unless it's claimed" {
     (pat, sets) = (add_person("pat", :producer), add_vendor("sets", :local))
     bill = pat.record_bill(sets, "S-1", 500).int_at("id")
     invoice = pat.submit(enroll("film", pat), bill, 1).int_at("id")
-    expect pat.client.delete("/bills/{bill}").status() == 409
+    expect pat.remove_bill(bill).status() == 409
 
-    _ = pat.client.delete("/portions/{invoice}")
-    expect sets.client.delete("/bills/{bill}").status() == 404
-    expect pat.client.delete("/bills/{bill}").status() == 204
+    _ = pat.withdraw(invoice)
+    expect sets.remove_bill(bill).status() == 404
+    expect pat.remove_bill(bill).status() == 204
 
     corrected = pat.record_bill(sets, "S-1", 5_000).int_at("id")
-    expect admin().delete("/bills/{corrected}").status() == 204
+    expect staff().remove_bill(corrected).status() == 204
   })
 }

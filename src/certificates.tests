@@ -2,7 +2,7 @@ import keys
 import tasks
 import server/scenarios { Reply, kill, start }
 import ./scenes {
-  Film, Payroll, add_person, add_vendor, admin, conflict_in, enroll, harbor_lights, test_keys,
+  Film, Payroll, add_person, add_vendor, conflict_in, enroll, harbor_lights, staff, test_keys,
   with_server,
 }
 
@@ -74,7 +74,7 @@ test "a swapped invoice makes a report stale, and work on another production doe
     _ = a.state(job, own_work: 10_000, evidence: "March payroll")
 
     first = ada.report_on(film)
-    _ = pat.client.delete("/portions/{job}")
+    _ = pat.withdraw(job)
     _ = b.state(pat.invoice_from(b, film, 10_000), own_work: 10_000, evidence: "March payroll")
     expect ada.certify_report(first).status() == 409
 
@@ -96,8 +96,8 @@ test "nothing in a certified production changes, and its bills stay claimed" {
       film.producer.submit(film.id, late_invoice, 100),
       film.steel.attach(film.steel_job, late_cost, 100),
       film.welders.state(film.welding_job, own_work: 0),
-      film.producer.client.delete("/portions/{film.sets_job}"),
-      admin().delete("/portions/{film.welding_job}"),
+      film.producer.withdraw(film.sets_job),
+      staff().withdraw(film.welding_job),
     ] {
       expect refused.status() == 409 and refused.contains("certified")
     }
@@ -145,8 +145,8 @@ fn Quiet.make(self, film: Film) -> Reply {
     :own_work => film.steel.state(film.steel_job, own_work: 3_001)
     :markup => film.steel.state(film.steel_job, own_work: 3_000, markup: 1)
     :evidence => film.welders.state(film.welding_job, own_work: 2_000, evidence: `\x "é",(`)
-    :withdrawal => film.producer.client.delete("/portions/{film.catering_job}")
-    :location => admin().put("/accounts/{film.catering.id}/location", `{"location":"outside"}`)
+    :withdrawal => film.producer.withdraw(film.catering_job)
+    :location => staff().correct_location(film.catering, :outside)
   }
 }
 
@@ -157,7 +157,7 @@ test "after any change to the paperwork, only a new report can be certified" {
     film = harbor_lights()
     before = film.auditor.report_on(film.id)
     expect change.make(film).status() < 300
-    after = film.auditor.client.get("/productions/{film.id}/report?limit=1")
+    after = film.auditor.report_on(film.id, limit: 1)
 
     expect after.int_at("total.split.qualifying_cents") == 4_700
     expect film.auditor.certify_report(before).status() == 409
@@ -185,8 +185,8 @@ test "whatever races a certification, in any order, the certificate matches the 
         :cost => film.catering.attach(film.catering_job, late_cost, 100)
         :statement => film.welders.state(film.welding_job, own_work: 0)
         :evidence => film.welders.state(film.welding_job, own_work: 2_000, evidence: "none")
-        :withdrawal => film.steel.client.delete("/portions/{film.welding_job}")
-        :location => admin().put("/accounts/{film.welders.id}/location", `{"location":"outside"}`)
+        :withdrawal => film.steel.withdraw(film.welding_job)
+        :location => staff().correct_location(film.welders, :outside)
       }
     }))
 

@@ -4,7 +4,7 @@ import server/access_test { Customer }
 import server/request_search
 import server/scenarios
 import server/test_db
-import ./scenes { add_person, add_vendor, admin, enroll, test_keys, with_server }
+import ./scenes { add_person, add_vendor, admin, enroll, staff, test_keys, with_server }
 
 with scenarios, Keys, keys.KeyChecks = test_keys()
 
@@ -12,7 +12,7 @@ with scenarios, Keys, keys.KeyChecks = test_keys()
 fn set_up_chain(name: Str) -> Customer {
   producer = add_person(name, :producer)
   (vendor, supplier) = (add_vendor("{name} sets", :local), add_vendor("{name} mill", :outside))
-  _ = admin().put("/accounts/{supplier.id}/location", `{"location":"outside"}`)
+  _ = staff().correct_location(supplier, :outside)
   film = enroll("{name} film", producer)
   _ = enroll("{name} sequel", producer)
 

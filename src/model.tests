@@ -8,7 +8,7 @@ import server/scenarios { Reply }
 import ./money { Split }
 import ./rules { Location }
 import ./rulings { Kind }
-import ./scenes { Party, add_person, add_vendor, admin, enroll, test_keys, with_server }
+import ./scenes { Party, add_person, add_vendor, enroll, staff, test_keys, with_server }
 
 with scenarios, Keys, keys.KeyChecks = test_keys()
 
@@ -273,7 +273,7 @@ fn Model.correct_bill(edit self, was: Bill, change: Edit) {
 }
 
 fn Model.remove_bill(edit self, gone: Bill) {
-  reply = @businesses[gone.customer].client.delete("/bills/{gone.id}")
+  reply = @businesses[gone.customer].remove_bill(gone.id)
   if @answers("remove", reply, if @claimed_of(gone) == 0 { 204 } else { 409 }) {
     @bills.retain(bill => bill.id != gone.id)
   }
@@ -325,7 +325,7 @@ fn Model.state(edit self, job: Entry, work_amount: Amount, markup_amount: Amount
 }
 
 fn Model.withdraw(edit self, gone: Entry) {
-  reply = @businesses[gone.bill.customer].client.delete("/portions/{gone.id}")
+  reply = @businesses[gone.bill.customer].withdraw(gone.id)
   is_ruled_on = @entries.any(entry => entry.is_in_branch_of(gone) and entry.ruling is not none)
   may_go = @takes_filings(gone.production) and not is_ruled_on
   if @answers("withdraw", reply, if may_go { 204 } else { 409 }) {
@@ -336,12 +336,7 @@ fn Model.withdraw(edit self, gone: Entry) {
 fn Entry.is_in_branch_of(self, top: Entry) -> Bool { @id == top.id or @above.has(top.id) }
 
 fn Model.correct_location(edit self, vendor: Vendor, location: Location) {
-  body = json.object().put("location", location).finish()
-  _ = @answers(
-    "correct_location",
-    admin().put("/accounts/{@businesses[vendor].id}/location", body),
-    204,
-  )
+  _ = @answers("correct_location", staff().correct_location(@businesses[vendor], location), 204)
   for edit production in @productions {
     if production.certified_cents is none { production.locations[vendor] = location }
   }
@@ -475,7 +470,7 @@ fn ranked(take left: List<Audited>, limit: Size, missing: fn(Audited) -> Int) ->
 
 fn Model.check_reports(self, limit: Size) {
   for at, production in @productions {
-    report = @auditor.client.get("/productions/{production.id}/report?limit={limit}")
+    report = @auditor.report_on(production.id, limit)
     portions = @entries.filter(entry => entry.production == at).map(entry => @audited(entry))
     invoices = @invoices_of(at).map(entry => @audited(entry))
 

@@ -3,7 +3,7 @@ import tasks
 import server/scenarios
 import ./money { Split }
 import ./scenes {
-  Party, add_person, add_vendor, admin, enroll, harbor_lights, test_keys, with_server,
+  Party, add_person, add_vendor, admin, enroll, harbor_lights, staff, test_keys, with_server,
 }
 
 with scenarios, Keys, keys.KeyChecks = test_keys()
@@ -176,17 +176,16 @@ test "when a cost and a statement race for the same money, only one gets it" {
 test "withdrawing a portion removes its branch, and frees the bills in it" {
   with_server(() => {
     film = harbor_lights()
-    path = "/portions/{film.steel_job}"
-    expect film.steel.client.delete(path).status() == 404
-    expect film.producer.client.delete(path).status() == 404
-    expect film.auditor.client.delete(path).status() == 403
-    expect film.sets.client.delete(path).status() == 204
+    expect film.steel.withdraw(film.steel_job).status() == 404
+    expect film.producer.withdraw(film.steel_job).status() == 404
+    expect film.auditor.withdraw(film.steel_job).status() == 403
+    expect film.sets.withdraw(film.steel_job).status() == 204
 
     expect film.welders.client.get("/bills").int_at("items.0.claimed_cents") == 0
     expect film.producer.total_of(film.id)
       == Split { qualifying: 2_100, excluded: 1_000, undocumented: 7_400 }
 
-    expect admin().delete("/portions/{film.sets_job}").status() == 204
+    expect staff().withdraw(film.sets_job).status() == 204
     expect film.producer.total_of(film.id) == Split { undocumented: 500 }
   })
 }

@@ -106,8 +106,8 @@ fn Market.pry(self, outsider: Party, own_job: Int, hidden_bill: Int, hidden_cost
 
   for supplier in [@mill, @mine] { _ = outsider.record_bill(supplier, secret_number, 4_000) }
   _ = outsider.correct_bill(own_bill, secret_number, 9_000)
-  _ = outsider.client.delete("/bills/{hidden_bill}")
-  _ = outsider.client.delete("/portions/{hidden_cost}")
+  _ = outsider.remove_bill(hidden_bill)
+  _ = outsider.withdraw(hidden_cost)
 }
 
 test "no reply or refusal depends on another vendor's suppliers, amounts or markup" {

@@ -2,19 +2,15 @@ import keys
 import server/scenarios { Reply }
 import ./money { Split }
 import ./scenes {
-  Film, add_person, add_vendor, cents_in, enroll, harbor_lights, ids_in, test_keys, with_server,
+  add_person, add_vendor, cents_in, enroll, harbor_lights, ids_in, test_keys, with_server,
 }
 
 with scenarios, Keys, keys.KeyChecks = test_keys()
 
-fn report_on(film: Film, query: Str = "") -> Reply {
-  film.auditor.client.get("/productions/{film.id}/report{query}")
-}
-
 test "the report has the total, and the largest gaps first" {
   with_server(() => {
     film = harbor_lights()
-    report = report_on(film)
+    report = film.auditor.report_on(film.id)
     expect report.int_at("total.split.qualifying_cents") == 4_700
     expect ids_in(report, "gaps") == [film.steel_job, film.catering_job]
     expect report.text_at("gaps.0.portion.vendor") == "steel"
@@ -23,8 +19,8 @@ test "the report has the total, and the largest gaps first" {
     expect report.int_at("gaps.0.kept.undocumented_cents") == 2_000
     expect report.int_at("gaps.0.branch.qualifying_cents") == 2_000
     expect ids_in(report, "invoices") == [film.sets_job, film.catering_job]
-    expect ids_in(report_on(film, "?limit=1"), "gaps") == [film.steel_job]
-    expect film.producer.client.get("/productions/{film.id}/report").status() == 403
+    expect ids_in(film.auditor.report_on(film.id, limit: 1), "gaps") == [film.steel_job]
+    expect film.producer.report_on(film.id).status() == 403
   })
 }
 
@@ -32,10 +28,10 @@ test "a gap leaves the report once it's explained" {
   with_server(() => {
     film = harbor_lights()
     _ = film.steel.state(film.steel_job, own_work: 4_900)
-    expect ids_in(report_on(film), "gaps") == [film.catering_job, film.steel_job]
+    expect ids_in(film.auditor.report_on(film.id), "gaps") == [film.catering_job, film.steel_job]
     _ = film.steel.state(film.steel_job, own_work: 5_000)
-    expect ids_in(report_on(film), "gaps") == [film.catering_job]
-    expect ids_in(report_on(film), "invoices") == [film.catering_job]
+    expect ids_in(film.auditor.report_on(film.id), "gaps") == [film.catering_job]
+    expect ids_in(film.auditor.report_on(film.id), "invoices") == [film.catering_job]
   })
 }
 
@@ -43,9 +39,9 @@ test "of two equal gaps, the older comes first, and is the one that a limit keep
   with_server(() => {
     film = harbor_lights()
     _ = film.steel.state(film.steel_job, own_work: 4_500)
-    expect ids_in(report_on(film), "gaps") == [film.steel_job, film.catering_job]
-    expect ids_in(report_on(film, "?limit=1"), "gaps") == [film.steel_job]
-    expect ids_in(report_on(film, "?limit=1"), "invoices") == [film.sets_job]
+    expect ids_in(film.auditor.report_on(film.id), "gaps") == [film.steel_job, film.catering_job]
+    expect ids_in(film.auditor.report_on(film.id, limit: 1), "gaps") == [film.steel_job]
+    expect ids_in(film.auditor.report_on(film.id, limit: 1), "invoices") == [film.sets_job]
   })
 }
 
@@ -56,7 +52,7 @@ test "a gap that's cut into small pieces still puts its invoice first" {
       _ = film.steel.cost_from(shell, film.steel_job, cents)
     }
 
-    report = report_on(film, "?limit=1")
+    report = film.auditor.report_on(film.id, limit: 1)
     expect ids_in(report, "gaps") == [film.catering_job]
     expect ids_in(report, "invoices") == [film.sets_job]
     expect report.int_at("invoices.0.branch.undocumented_cents") == 2_000
@@ -75,10 +71,8 @@ test "a report ranks ten of each by default, and from 1 to 100 if it's asked to"
     }
 
     expect report.json_at("total.split") == json.encode(Split { undocumented: 78 })
-    expect ada.client.get("/productions/{film}/report?limit=100").int_at("gaps.size") == 12
-    for limit in [0, 101] {
-      expect ada.client.get("/productions/{film}/report?limit={limit}").status() == 400
-    }
+    expect ada.report_on(film, limit: 100).int_at("gaps.size") == 12
+    for limit in [0, 101] { expect ada.report_on(film, limit).status() == 400 }
   })
 }
 

@@ -3,7 +3,7 @@ import tasks
 import server/scenarios { Reply }
 import ./money { Split }
 import ./scenes {
-  Payroll, add_person, add_vendor, admin, conflict_in, enroll, staff, test_keys, with_server,
+  Payroll, add_person, add_vendor, conflict_in, enroll, staff, test_keys, with_server,
 }
 
 with scenarios, Keys, keys.KeyChecks = test_keys()
@@ -51,7 +51,7 @@ test "a review stops businesses from filing in that production, and doesn't stop
 
     expect staff().set_review(film.id, true).status() == 204
     for _ in 0..2 {
-      expect admin().put("/accounts/{film.x.id}/location", `{"location":"local"}`).status() == 204
+      expect staff().correct_location(film.x, :local).status() == 204
       expect film.producer.total_of(film.id).excluded == 3_000
     }
 

@@ -95,7 +95,7 @@ test "nobody withdraws a portion above a ruling, and the record outlasts the por
     expect film.auditor.lift(film.at_c).status() == 201
     entries = film.entries()
     expect film.producer.withdraw(film.at_a).status() == 204
-    expect film.b.client.delete("/bills/{bill}").status() == 204
+    expect film.b.remove_bill(bill).status() == 204
     expect film.entries() == entries and entries.map(each => each.kind) == [:limit, :lift]
     expect entries.all(each => each.portion_id == film.at_c and each.bill_number == "50000")
   })

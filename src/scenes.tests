@@ -66,6 +66,10 @@ pub fn enroll(
     .int_at("id")
 }
 
+pub fn Party.correct_location(self, vendor: Party, location: Location) -> Reply {
+  @client.put("/accounts/{vendor.id}/location", json.object().put("location", location).finish())
+}
+
 pub fn Party.record_bill(self, vendor: Party, number: Str, cents: Int) -> Reply {
   body = json.object().put("vendor_id", vendor.id).put("number", number).put("cents", cents)
   @client.post("/bills", body.put("description", "for {@client.name}").finish())
@@ -82,6 +86,8 @@ pub fn Party.correct_bill(
   usual = "for {@client.name}"
   @client.put("/bills/{bill_id}", body.put("description", description else usual).finish())
 }
+
+pub fn Party.remove_bill(self, bill_id: Int) -> Reply { @client.delete("/bills/{bill_id}") }
 
 fn portion_of(bill_id: Int, cents: Int) -> Text {
   json.object().put("bill_id", bill_id).put("cents", cents).finish()
@@ -162,12 +168,13 @@ pub fn Party.send_certificate(
 
 // Certifies the paperwork as it is now.
 pub fn Party.certify(self, production_id: Int, qualifying_cents: Int) -> Reply {
-  revision = admin().get("/productions/{production_id}/report").text_at("revision")
+  revision = staff().report_on(production_id).text_at("revision")
   @send_certificate(production_id, qualifying_cents, revision)
 }
 
-pub fn Party.report_on(self, production_id: Int) -> Reply {
-  @client.get("/productions/{production_id}/report")
+pub fn Party.report_on(self, production_id: Int, limit: Int? = none) -> Reply {
+  query: Text = if limit is some(most) { "?limit={most}" } else { "" }
+  @client.get("/productions/{production_id}/report{query}")
 }
 
 // Certifies what a report showed, which may have been read some time ago.

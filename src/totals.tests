@@ -1,7 +1,7 @@
 import keys
 import server/scenarios
 import ./scenes {
-  Payroll, add_person, add_vendor, admin, enroll, harbor_lights, test_keys, with_server,
+  Payroll, add_person, add_vendor, admin, enroll, harbor_lights, staff, test_keys, with_server,
 }
 
 with scenarios, Keys, keys.KeyChecks = test_keys()
@@ -187,7 +187,7 @@ test "a limit on an outside vendor only counts once it's corrected to local" {
     film = Payroll()
     _ = film.auditor.limit(film.at_x, 15_000)
     film.expect_total(split(133_500, 43_000, 23_500), disallowed: 0)
-    _ = admin().put("/accounts/{film.x.id}/location", `{"location":"local"}`)
+    _ = staff().correct_location(film.x, :local)
     film.expect_total(split(148_500, 28_000, 23_500), disallowed: 25_000)
   })
 }

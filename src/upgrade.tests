@@ -46,7 +46,7 @@ fn split_at(path: Str, field: Str) -> Split { json.decode<Split>(admin().get(pat
 fn expect_figures(film: Int, total: Split, at_top: Split, at_second: Split) {
   top = film * 10 + 1
   expect split_at("/productions/{film}/total", "split") == total
-  expect split_at("/productions/{film}/report", "total.split") == total
+  expect json.decode<Split>(staff().report_on(film).json_at("total.split")) == total
   expect split_at("/productions/{film}/invoices", "items.0.branch") == total
   expect split_at("/productions/{film}/invoices", "items.0.kept") == at_top
   expect split_at("/portions/{top}/costs", "items.0.kept") == at_second
@@ -56,9 +56,7 @@ fn expect_figures(film: Int, total: Split, at_top: Split, at_second: Split) {
 test "only a production that an older build certified keeps a markup cap for each level" {
   with_old_rows([add_businesses, add_stacked_markup, certify_the_first], () => {
     for is_certified in [false, true] {
-      if is_certified {
-        expect Party { id: 1, client: admin() }.certify(2, 12_100).status() == 204
-      }
+      if is_certified { expect staff().certify(2, 12_100).status() == 204 }
 
       expect_figures(
         1,
