@@ -1,9 +1,9 @@
 import keys
-import tasks
 import server/scenarios { TestClient, anonymous }
 import ./money { Split }
 import ./scenes {
-  add_person, add_vendor, admin, enroll, harbor_lights, staff, test_keys, with_server, with_token,
+  add_person, add_vendor, admin, enroll, harbor_lights, race, staff, test_keys, with_server,
+  with_token,
 }
 
 with scenarios, Keys, keys.KeyChecks = test_keys()
@@ -93,14 +93,14 @@ test "staff correct a vendor's location, in every production that isn't certifie
 }
 
 test "an invoice that races a corrected location doesn't keep the old location" {
+  set_time_limit(120s)
   with_server(() => {
     (pat, sets) = (add_person("pat", :producer), add_vendor("sets", :local))
     (film, bill) = (enroll("film", pat), pat.record_bill(sets, "S-1", 800).int_at("id"))
-    replies = tasks.map_index(2, at => {
-      if at == 0 { pat.submit(film, bill, 800) } else { staff().correct_location(sets, :outside) }
-    })
+    (invoice, _) =
+      race(() => pat.submit(film, bill, 800), () => staff().correct_location(sets, :outside))
 
-    _ = sets.state(replies[0].int_at("id"), own_work: 800)
+    _ = sets.state(invoice.int_at("id"), own_work: 800)
     expect pat.total_of(film) == Split { excluded: 800 }
   })
 }

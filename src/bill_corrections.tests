@@ -2,12 +2,12 @@
 import json { Json }
 import keys
 import random
-import tasks
 import server/scenarios { Reply }
 import ./money { Split }
 import ./rulings { Kind }
 import ./scenes {
-  Party, add_person, add_vendor, conflict_in, enroll, staff, test_keys, with_server,
+  Party, add_person, add_vendor, conflict_in, enroll, race, race_statuses, staff, test_keys,
+  with_server,
 }
 
 with scenarios, Keys, keys.KeyChecks = test_keys()
@@ -184,10 +184,10 @@ test "when lowering a bill races a claim on it, only one of them happens" {
   set_time_limit(120s)
   with_server(() => {
     pier = Pier()
-    statuses = simulate(only: [], () => tasks.map_index(2, at => {
-      if at == 0 { return pier.correct(cents: 200_000).status() }
-      pier.p.submit(pier.id, pier.from_a, 1).status()
-    }))
+    statuses = race_statuses(
+      () => pier.correct(cents: 200_000),
+      () => pier.p.submit(pier.id, pier.from_a, 1),
+    )
 
     bill = first_bill_of(pier.p)
     outcome = (statuses[0], statuses[1], bill.cents, bill.claimed_cents)
@@ -201,11 +201,14 @@ test "when a correction races another bill for a number, only one of them gets i
   with_server(() => {
     pier = Pier()
     rival = pier.q.record_bill(pier.a, "5", 500).int_at("id")
-    statuses = simulate(only: [], () => tasks.map_index(2, at => {
-      if at == 0 { return pier.correct("1-234").status() }
-      if is_new { return pier.q.record_bill(pier.a, other_way, 500).status() }
-      pier.q.correct_bill(rival, other_way, 500).status()
-    }))
+    statuses = race_statuses(
+      () => pier.correct("1-234"),
+      () => if is_new {
+        pier.q.record_bill(pier.a, other_way, 500)
+      } else {
+        pier.q.correct_bill(rival, other_way, 500)
+      },
+    )
 
     expect statuses == [204, 409] or statuses == [409, if is_new { 201 } else { 204 }]
   })
@@ -270,14 +273,16 @@ test "when a correction races a review, nothing changes once the review has been
   set_time_limit(120s)
   with_server(() => {
     pier = Pier()
-    replies = simulate(only: [], () => tasks.map_index(2, at => {
-      if at == 0 { return pier.correct("INV-1024") }
-      expect pier.auditor.set_review(pier.id, true).status() == 204
-      pier.auditor.client.get("/bills")
-    }))
+    (corrected, bills) = race(
+      () => pier.correct("INV-1024"),
+      () => {
+        expect pier.auditor.set_review(pier.id, true).status() == 204
+        pier.auditor.client.get("/bills")
+      },
+    )
 
-    held = replies[1].text_at("items.0.number")
-    expect replies[0].status() == if held == "INV-1042" { 409 } else { 204 }
+    held = bills.text_at("items.0.number")
+    expect corrected.status() == if held == "INV-1042" { 409 } else { 204 }
     expect first_bill_of(pier.p).number == held
   })
 }
@@ -330,11 +335,14 @@ test "when a correction races a ruling, the bill keeps the number that it was ru
   is_strike = each(true, false)
   with_server(() => {
     pier = Pier()
-    statuses = simulate(only: [], () => tasks.map_index(2, at => {
-      if at == 0 { return pier.correct("INV-1024").status() }
-      if is_strike { return pier.auditor.strike(pier.at_a).status() }
-      pier.auditor.limit(pier.at_a, 10).status()
-    }))
+    statuses = race_statuses(
+      () => pier.correct("INV-1024"),
+      () => if is_strike {
+        pier.auditor.strike(pier.at_a)
+      } else {
+        pier.auditor.limit(pier.at_a, 10)
+      },
+    )
 
     ruled = pier.auditor.client.get("/productions/{pier.id}/rulings").text_at("items.0.bill_number")
     expect statuses == [if ruled == "INV-1042" { 409 } else { 204 }, 201]
@@ -346,14 +354,16 @@ test "when a raise races a strike, the bill doesn't rise once the strike has bee
   set_time_limit(120s)
   with_server(() => {
     pier = Pier()
-    replies = simulate(only: [], () => tasks.map_index(2, at => {
-      if at == 0 { return pier.correct(cents: 2_000_001) }
-      expect pier.auditor.strike(pier.at_a).status() == 201
-      pier.auditor.client.get("/bills")
-    }))
+    (corrected, bills) = race(
+      () => pier.correct(cents: 2_000_001),
+      () => {
+        expect pier.auditor.strike(pier.at_a).status() == 201
+        pier.auditor.client.get("/bills")
+      },
+    )
 
-    held = replies[1].int_at("items.0.cents")
-    expect replies[0].status() == if held == 2_000_000 { 409 } else { 204 }
+    held = bills.int_at("items.0.cents")
+    expect corrected.status() == if held == 2_000_000 { 409 } else { 204 }
     expect first_bill_of(pier.p).cents == held
   })
 }
@@ -396,10 +406,8 @@ test "when a correction races a certification, only one of them happens" {
   with_server(() => {
     pier = Pier()
     report = pier.auditor.report_on(pier.id)
-    statuses = simulate(only: [], () => tasks.map_index(2, at => {
-      if at == 0 { return pier.correct("INV-1024").status() }
-      pier.auditor.certify_report(report).status()
-    }))
+    statuses =
+      race_statuses(() => pier.correct("INV-1024"), () => pier.auditor.certify_report(report))
 
     outcome = (statuses[0], statuses[1], first_bill_of(pier.p).number)
     expect outcome == (204, 409, "INV-1024") or outcome == (409, 204, "INV-1042")

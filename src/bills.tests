@@ -1,8 +1,7 @@
 import keys
 import random
-import tasks
 import server/scenarios
-import ./scenes { add_person, add_vendor, enroll, staff, test_keys, with_server }
+import ./scenes { add_person, add_vendor, enroll, race_statuses, staff, test_keys, with_server }
 
 with scenarios, Keys, keys.KeyChecks = test_keys()
 
@@ -195,10 +194,10 @@ test "when two ways to type a number race, only one is recorded" {
   other_way = each("1-234", "1234", "01-0234")
   with_server(() => {
     (pat, sets) = (add_person("pat", :producer), add_vendor("sets", :local))
-    numbers = ["1-234", other_way]
-    statuses = simulate(only: [], () => {
-      tasks.map_index(2, at => pat.record_bill(sets, numbers[at], 500).status())
-    })
+    statuses = race_statuses(
+      () => pat.record_bill(sets, "1-234", 500),
+      () => pat.record_bill(sets, other_way, 500),
+    )
 
     expect statuses.sorted() == [201, 409]
   })

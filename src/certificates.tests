@@ -1,9 +1,8 @@
 import keys
-import tasks
 import server/scenarios { Reply, kill, start }
 import ./scenes {
-  Film, Payroll, add_person, add_vendor, conflict_in, enroll, harbor_lights, staff, test_keys,
-  with_server,
+  Film, Payroll, add_person, add_vendor, conflict_in, enroll, harbor_lights, race_statuses, staff,
+  test_keys, with_server,
 }
 
 with scenarios, Keys, keys.KeyChecks = test_keys()
@@ -112,15 +111,13 @@ test "nothing in a certified production changes, and its bills stay claimed" {
 }
 
 test "when a change races a certification, only one of them happens" {
+  set_time_limit(120s)
   with_server(() => {
     film = harbor_lights()
-    statuses = tasks.map_index(2, at => {
-      if at == 0 {
-        film.auditor.certify(film.id, 4_700).status()
-      } else {
-        film.welders.state(film.welding_job, own_work: 0).status()
-      }
-    })
+    statuses = race_statuses(
+      () => film.auditor.certify(film.id, 4_700),
+      () => film.welders.state(film.welding_job, own_work: 0),
+    )
 
     qualifying = film.producer.total_of(film.id).qualifying
     expect (statuses == [204, 409] and qualifying == 4_700)
@@ -178,20 +175,19 @@ test "whatever races a certification, in any order, the certificate matches the 
     _ = film.catering.state(film.catering_job, markup: 10)  // This qualifies once it has a cost.
     report = film.auditor.report_on(film.id)
 
-    replies = simulate(only: [], () => tasks.map_index(2, at => {
-      if at == 0 { return film.auditor.certify_report(report) }
-      match change {
+    statuses = race_statuses(
+      () => film.auditor.certify_report(report),
+      () => match change {
         :invoice => film.producer.submit(film.id, late_invoice, 100)
         :cost => film.catering.attach(film.catering_job, late_cost, 100)
         :statement => film.welders.state(film.welding_job, own_work: 0)
         :evidence => film.welders.state(film.welding_job, own_work: 2_000, evidence: "none")
         :withdrawal => film.steel.withdraw(film.welding_job)
         :location => staff().correct_location(film.welders, :outside)
-      }
-    }))
+      },
+    )
 
-    (certified, changed) = (replies[0].status(), replies[1].status())
-    outcome = (certified, changed, film.producer.total_of(film.id).qualifying)
+    outcome = (statuses[0], statuses[1], film.producer.total_of(film.id).qualifying)
     certified_first = (204, if change == :location { 204 } else { 409 }, 4_700)
     changed_first = match change {
       :invoice => (409, 201, 4_700)
@@ -265,14 +261,14 @@ test "when a ruling or a review races a certification, the certificate matches t
     _ = film.auditor.limit(film.at_x, 0)
     report = film.auditor.report_on(film.id)
 
-    statuses = simulate(only: [], () => tasks.map_index(2, at => {
-      if at == 0 { return film.auditor.certify_report(report).status() }
-      match act {
-        :limit => film.auditor.limit(film.at_a, 60_000).status()
-        :lift => film.auditor.lift(film.at_x).status()
-        :review => film.auditor.set_review(film.id, true).status()
-      }
-    }))
+    statuses = race_statuses(
+      () => film.auditor.certify_report(report),
+      () => match act {
+        :limit => film.auditor.limit(film.at_a, 60_000)
+        :lift => film.auditor.lift(film.at_x)
+        :review => film.auditor.set_review(film.id, true)
+      },
+    )
 
     expect statuses == [204, 409]
       or statuses == if act == :review { [204, 204] } else { [409, 201] }

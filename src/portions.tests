@@ -3,7 +3,8 @@ import tasks
 import server/scenarios
 import ./money { Split }
 import ./scenes {
-  Party, add_person, add_vendor, admin, enroll, harbor_lights, staff, test_keys, with_server,
+  Party, add_person, add_vendor, admin, enroll, harbor_lights, race_statuses, staff, test_keys,
+  with_server,
 }
 
 with scenarios, Keys, keys.KeyChecks = test_keys()
@@ -160,15 +161,13 @@ test "a vendor's costs and statement together can't exceed what it was paid" {
 }
 
 test "when a cost and a statement race for the same money, only one gets it" {
+  set_time_limit(120s)
   with_server(() => {
     pat = add_person("pat", :producer)
     (sets, mill) = (add_vendor("sets", :local), add_vendor("mill", :local))
     job = pat.invoice_from(sets, enroll("film", pat), 1_000)
     timber = sets.record_bill(mill, "M-1", 600).int_at("id")
-    statuses = tasks.map_index(2, at => {
-      if at == 0 { sets.attach(job, timber, 600).status() } else { sets.state(job, 600).status() }
-    })
-
+    statuses = race_statuses(() => sets.attach(job, timber, 600), () => sets.state(job, 600))
     expect statuses == [201, 409] or statuses == [409, 204]
   })
 }

@@ -1,9 +1,8 @@
 import keys
-import tasks
 import server/scenarios { Reply }
 import ./money { Split }
 import ./scenes {
-  Payroll, add_person, add_vendor, conflict_in, enroll, staff, test_keys, with_server,
+  Payroll, add_person, add_vendor, conflict_in, enroll, race, staff, test_keys, with_server,
 }
 
 with scenarios, Keys, keys.KeyChecks = test_keys()
@@ -129,23 +128,22 @@ test "whatever races a review, nothing changes once the review has been answered
     late_cost = film.a.record_bill(film.b, "late", 100).int_at("id")
     before = film.auditor.report_on(film.id).text_at("revision")
 
-    replies = simulate(only: [], () => tasks.map_index(2, at => {
-      if at == 0 {
+    (report, filed) = race(
+      () => {
         expect film.auditor.set_review(film.id, true).status() == 204
-        return film.auditor.report_on(film.id)
-      }
-
-      match filing {
+        film.auditor.report_on(film.id)
+      },
+      () => match filing {
         :invoice => film.producer.submit(film.id, late_invoice, 100)
         :cost => film.a.attach(film.at_a, late_cost, 100)
         :statement => film.c.state(film.at_c, own_work: 1)
         :withdrawal => film.b.withdraw(film.at_c)
-      }
-    }))
+      },
+    )
 
-    held = replies[0].text_at("revision")
+    held = report.text_at("revision")
     accepted = if filing is :invoice | :cost { 201 } else { 204 }
-    expect replies[1].status() == if held == before { 409 } else { accepted }
+    expect filed.status() == if held == before { 409 } else { accepted }
     expect film.auditor.report_on(film.id).text_at("revision") == held
   })
 }

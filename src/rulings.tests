@@ -1,7 +1,7 @@
 import keys
 import tasks
 import server/scenarios { kill, start }
-import ./scenes { Party, Payroll, enroll, staff, test_keys, with_server }
+import ./scenes { Party, Payroll, enroll, race_statuses, staff, test_keys, with_server }
 
 with scenarios, Keys, keys.KeyChecks = test_keys()
 
@@ -130,13 +130,8 @@ test "when a ruling races a withdrawal above it, only one of them happens" {
   set_time_limit(120s)
   with_server(() => {
     film = Payroll()
-    statuses = simulate(only: [], () => tasks.map_index(2, at => {
-      if at == 0 {
-        film.auditor.strike(film.at_c).status()
-      } else {
-        film.producer.withdraw(film.at_a).status()
-      }
-    }))
+    statuses =
+      race_statuses(() => film.auditor.strike(film.at_c), () => film.producer.withdraw(film.at_a))
 
     outcome = (statuses[0], statuses[1], film.entries().size)
     expect outcome == (201, 409, 1) or outcome == (404, 204, 0)

@@ -2,6 +2,7 @@
 // simulated network and clock.
 import json
 import keys { FakeKeys }
+import tasks
 import server/db { Schema }
 import server/scenarios { Reply, TestClient, as_user }
 import server/test_db
@@ -184,6 +185,23 @@ pub fn Party.certify_report(self, report: Reply) -> Reply {
     report.int_at("total.split.qualifying_cents"),
     report.text_at("revision"),
   )
+}
+
+// Sends two requests at once, and returns their replies. The test is run again with their steps in
+// other orders, so it may need a longer time limit.
+pub fn race(first: concurrent fn() -> Reply, second: concurrent fn() -> Reply) -> (Reply, Reply) {
+  replies =
+    simulate(only: [], () => tasks.map_index(2, at => if at == 0 { first() } else { second() }))
+  (replies[0], replies[1])
+}
+
+// Like `race`, for just the statuses.
+pub fn race_statuses(
+  first: concurrent fn() -> Reply,
+  second: concurrent fn() -> Reply,
+) -> List<Int> {
+  (one, other) = race(first, second)
+  [one.status(), other.status()]
 }
 
 // One of an auditor's lists, from a report or a page.
