@@ -1,7 +1,8 @@
 import keys
-import server/scenarios { Reply, kill, start }
+import server/scenarios { kill, start }
+import ./changes { Change }
 import ./scenes {
-  Film, Payroll, add_person, add_vendor, conflict_in, enroll, harbor_lights, race_statuses, staff,
+  Payroll, add_person, add_vendor, conflict_in, enroll, harbor_lights, race_statuses, staff,
   test_keys, with_server,
 }
 
@@ -125,77 +126,39 @@ test "when a change races a certification, only one of them happens" {
   })
 }
 
-// None of these changes the qualifying total of `harbor_lights`.
-type Quiet = invoice | cost | first_statement | own_work | markup | evidence | withdrawal | location
-
-fn Quiet.make(self, film: Film) -> Reply {
-  match self {
-    :invoice => {
-      bill = film.producer.record_bill(film.sets, "late", 100).int_at("id")
-      film.producer.submit(film.id, bill, 100)
-    }
-    :cost => {
-      bill = film.steel.record_bill(film.welders, "late", 100).int_at("id")
-      film.steel.attach(film.steel_job, bill, 100)
-    }
-    :first_statement => film.catering.state(film.catering_job, evidence: "null")
-    :own_work => film.steel.state(film.steel_job, own_work: 3_001)
-    :markup => film.steel.state(film.steel_job, own_work: 3_000, markup: 1)
-    :evidence => film.welders.state(film.welding_job, own_work: 2_000, evidence: `\x "é",(`)
-    :withdrawal => film.producer.withdraw(film.catering_job)
-    :location => staff().correct_location(film.catering, :outside)
-  }
-}
-
 test "after any change to the paperwork, only a new report can be certified" {
   set_time_limit(120s)
-  change = each(Quiet.all)
+  change = each(Change.all)
   with_server(() => {
     film = harbor_lights()
+    prepared = change.prepare(film)
     before = film.auditor.report_on(film.id)
-    expect change.make(film).status() < 300
+    expect prepared.send().status() == change.status
     after = film.auditor.report_on(film.id, limit: 1)
 
-    expect after.int_at("total.split.qualifying_cents") == 4_700
+    expect after.int_at("total.split.qualifying_cents") == change.qualifying
     expect film.auditor.certify_report(before).status() == 409
     expect not film.auditor.report_on(film.id).contains("certified_at")
     expect film.auditor.certify_report(after).status() == 204
   })
 }
 
-type Change = invoice | cost | statement | evidence | withdrawal | location
-
 test "whatever races a certification, in any order, the certificate matches the report" {
   set_time_limit(120s)
-  change = each(Change.all)
+  change: Change = each(
+    :invoice, :evidence, :cost_that_earns_markup, :welding_unstated, :welding_withdrawn,
+    :welders_moved_out,
+  )
   with_server(() => {
     film = harbor_lights()
-    late_invoice = film.producer.record_bill(film.sets, "late", 100).int_at("id")
-    late_cost = film.catering.record_bill(film.welders, "late", 100).int_at("id")
-    _ = film.catering.state(film.catering_job, markup: 10)  // This qualifies once it has a cost.
+    prepared = change.prepare(film)
     report = film.auditor.report_on(film.id)
+    statuses = race_statuses(() => film.auditor.certify_report(report), () => prepared.send())
 
-    statuses = race_statuses(
-      () => film.auditor.certify_report(report),
-      () => match change {
-        :invoice => film.producer.submit(film.id, late_invoice, 100)
-        :cost => film.catering.attach(film.catering_job, late_cost, 100)
-        :statement => film.welders.state(film.welding_job, own_work: 0)
-        :evidence => film.welders.state(film.welding_job, own_work: 2_000, evidence: "none")
-        :withdrawal => film.steel.withdraw(film.welding_job)
-        :location => staff().correct_location(film.welders, :outside)
-      },
-    )
-
+    // A location can still be corrected afterwards, but that doesn't reach this production.
+    certified_first = (204, if change == :welders_moved_out { 204 } else { 409 }, 4_700)
+    changed_first = (409, change.status, change.qualifying)
     outcome = (statuses[0], statuses[1], film.producer.total_of(film.id).qualifying)
-    certified_first = (204, if change == :location { 204 } else { 409 }, 4_700)
-    changed_first = match change {
-      :invoice => (409, 201, 4_700)
-      :evidence => (409, 204, 4_700)
-      :cost => (409, 201, 4_710)
-      :statement | :withdrawal | :location => (409, 204, 2_700)
-    }
-
     expect outcome == certified_first or outcome == changed_first
   })
 }

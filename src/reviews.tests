@@ -1,8 +1,10 @@
 import keys
-import server/scenarios { Reply }
+import server/scenarios
+import ./changes { Change }
 import ./money { Split }
 import ./scenes {
-  Payroll, add_person, add_vendor, conflict_in, enroll, race, staff, test_keys, with_server,
+  Payroll, add_person, add_vendor, conflict_in, enroll, harbor_lights, race, staff, test_keys,
+  with_server,
 }
 
 with scenarios, Keys, keys.KeyChecks = test_keys()
@@ -117,33 +119,23 @@ test "in a review, a business can't withdraw at all, and staff can once no rulin
   })
 }
 
-type Filing = invoice | cost | statement | withdrawal
-
 test "whatever races a review, nothing changes once the review has been answered" {
   set_time_limit(120s)
-  filing = each(Filing.all)
+  filing: Change = each(:invoice, :cost, :welding_unstated, :welding_withdrawn)
   with_server(() => {
-    film = Payroll()
-    late_invoice = film.producer.record_bill(film.a, "late", 100).int_at("id")
-    late_cost = film.a.record_bill(film.b, "late", 100).int_at("id")
+    film = harbor_lights()
+    prepared = filing.prepare(film)
     before = film.auditor.report_on(film.id).text_at("revision")
-
     (report, filed) = race(
       () => {
         expect film.auditor.set_review(film.id, true).status() == 204
         film.auditor.report_on(film.id)
       },
-      () => match filing {
-        :invoice => film.producer.submit(film.id, late_invoice, 100)
-        :cost => film.a.attach(film.at_a, late_cost, 100)
-        :statement => film.c.state(film.at_c, own_work: 1)
-        :withdrawal => film.b.withdraw(film.at_c)
-      },
+      () => prepared.send(),
     )
 
     held = report.text_at("revision")
-    accepted = if filing is :invoice | :cost { 201 } else { 204 }
-    expect filed.status() == if held == before { 409 } else { accepted }
+    expect filed.status() == if held == before { 409 } else { filing.status }
     expect film.auditor.report_on(film.id).text_at("revision") == held
   })
 }
