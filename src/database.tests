@@ -4,8 +4,6 @@ import keys
 import sql
 import server/scenarios
 import server/test_db
-import ./database
-import ./main as server
 import ./scenes { enroll, harbor_lights, test_keys, with_server }
 
 with scenarios, Keys, keys.KeyChecks = test_keys()
@@ -126,20 +124,6 @@ test "no write changes a certified production" {
     expect refusal_of("update portion set production_id = {film.id} where id = {elsewhere}")
       .contains("portion_never_moves")
   })
-}
-
-test "a token that an older build stored for the admin is ended, and nobody else's is" {
-  test_db.run(
-    server.main,
-    database.Migrations.steps[..21],  // those before end_stored_admin_token
-    inserts: [
-      "insert into account (name, role) values ('sam', 'staff')",
-      "update account set token_hash = sha256(name::bytea)",
-    ],
-    () => {
-      expect test_db.rows("select name from account where token_hash is not null") == [["sam"]]
-    },
-  )
 }
 
 test "no write certifies a production with a markup cap for each level" {

@@ -2,6 +2,7 @@
 import json
 import keys
 import sql
+import server/db { Schema }
 import server/scenarios
 import server/test_db
 import ./database
@@ -11,9 +12,34 @@ import ./scenes { Party, admin, staff, test_keys, with_token }
 
 with scenarios, Keys, keys.KeyChecks = test_keys()
 
-// The database has had the migrations before add_shared_cap.
-fn with_old_rows(inserts: [Sql], scene: fn()) {
-  test_db.run(server.main, database.Migrations.steps[..26], inserts: inserts, scene)
+// An older build is known by the first migration that it lacks. A step doesn't tell its name, so
+// these are words that only its statement has.
+table OlderBuild       | lacks: Str {
+  with_an_admin_token  | "update account set token_hash = null"
+  with_a_cap_per_level | "add certified_with_shared_cap"
+  with_older_keys      | "if not exists invoice_by_production"
+}
+
+fn OlderBuild.migrations(self) -> List<db.Step> {
+  steps = database.Migrations.steps
+  is_lacked = steps.map(step => step.statement().with_placeholders().contains(@lacks))
+  expect is_lacked.count(it => it) == 1
+  copy steps[..is_lacked.find(true) else panic("one step has those words")]
+}
+
+// Starts today's server on that build's tables, with these rows in them.
+fn upgrade_from(build: OlderBuild, inserts: [Sql], scene: fn()) {
+  test_db.run(server.main, build.migrations(), inserts: inserts, scene)
+}
+
+test "a token that an older build stored for the admin is ended, and nobody else's is" {
+  inserts: List<Sql> = [
+    "insert into account (name, role) values ('sam', 'staff')",
+    "update account set token_hash = sha256(name::bytea)",
+  ]
+  upgrade_from(:with_an_admin_token, inserts, () => {
+    expect test_db.rows("select name from account where token_hash is not null") == [["sam"]]
+  })
 }
 
 const add_businesses: Sql = """
@@ -54,24 +80,28 @@ fn expect_figures(film: Int, total: Split, at_top: Split, at_second: Split) {
 }
 
 test "only a production that an older build certified keeps a markup cap for each level" {
-  with_old_rows([add_businesses, add_stacked_markup, certify_the_first], () => {
-    for is_certified in [false, true] {
-      if is_certified { expect staff().certify(2, 12_100).status() == 204 }
+  upgrade_from(
+    :with_a_cap_per_level,
+    [add_businesses, add_stacked_markup, certify_the_first],
+    () => {
+      for is_certified in [false, true] {
+        if is_certified { expect staff().certify(2, 12_100).status() == 204 }
 
-      expect_figures(
-        1,
-        Split { qualifying: 33_100, excluded: 100_000 },
-        at_top: Split { qualifying: 12_100 },
-        at_second: Split { qualifying: 11_000 },
-      )
-      expect_figures(
-        2,
-        Split { qualifying: 12_100, excluded: 121_000 },
-        at_top: Split { qualifying: 1_100, excluded: 11_000 },
-        at_second: Split { qualifying: 1_000, excluded: 10_000 },
-      )
-    }
-  })
+        expect_figures(
+          1,
+          Split { qualifying: 33_100, excluded: 100_000 },
+          at_top: Split { qualifying: 12_100 },
+          at_second: Split { qualifying: 11_000 },
+        )
+        expect_figures(
+          2,
+          Split { qualifying: 12_100, excluded: 121_000 },
+          at_top: Split { qualifying: 1_100, excluded: 11_000 },
+          at_second: Split { qualifying: 1_000, excluded: 10_000 },
+        )
+      }
+    },
+  )
 }
 
 // a passes 9,000 of a job to b, which passes 8,000 back.
@@ -90,7 +120,7 @@ const add_returned_job: Sql = """
   """
 
 test "a path in a production that an older build certified has a cap for each level" {
-  with_old_rows([add_businesses, add_returned_job], () => {
+  upgrade_from(:with_a_cap_per_level, [add_businesses, add_returned_job], () => {
     expect split_at("/portions/3/path", "items.0.kept") == Split { qualifying: 900, excluded: 100 }
   })
 }
@@ -109,7 +139,7 @@ fn account(id: Int) -> Party {
 }
 
 test "stored bills are matched by today's rules, and a stored pair that matches stays" {
-  with_old_rows([add_businesses, add_bills], () => {
+  upgrade_from(:with_a_cap_per_level, [add_businesses, add_bills], () => {
     (pat, vendor) = (account(2), account(3))
     listed = json.parse(pat.client.get("/bills").body)
     expect listed.at("items").items().map(bill => copy bill.at("number").text())
@@ -125,7 +155,7 @@ test "stored bills are matched by today's rules, and a stored pair that matches 
 }
 
 test "a bill in a stored pair can be corrected, if its number is left exactly as it was or moved away" {
-  with_old_rows([add_businesses, add_bills], () => {
+  upgrade_from(:with_a_cap_per_level, [add_businesses, add_bills], () => {
     pat = account(2)
     for (id, number, cents, status) in [
       (3, "B-8", 600, 204),
@@ -142,13 +172,7 @@ test "a bill in a stored pair can be corrected, if its number is left exactly as
   })
 }
 
-// The database has had the migrations before index_invoice_by_production.
-fn with_keyed_bills(scene: fn()) {
-  inserts = [add_businesses, add_keyed_bills]
-  test_db.run(server.main, database.Migrations.steps[..51], inserts: inserts, scene)
-}
-
-// Each has both of the keys that the build before that step gave it. The first two are claimed.
+// Each has both of the keys that the older build gave it. The first two are claimed.
 const add_keyed_bills: Sql = """
   insert into rulebook values (1, '2027', 1000, 500);
   insert into production values (1, 'open', 2, 1);
@@ -162,7 +186,7 @@ const add_keyed_bills: Sql = """
 
 test "bills that had keys are matched by today's rules too, and a pair that now matches stays" {
   is_limited = each(false, true)
-  with_keyed_bills(() => {
+  upgrade_from(:with_older_keys, [add_businesses, add_keyed_bills], () => {
     (pat, vendor) = (account(2), account(3))
     listed = json.parse(pat.client.get("/bills").body)
     expect listed.at("items").items().map(bill => copy bill.at("number").text())
@@ -186,17 +210,21 @@ test "bills that had keys are matched by today's rules too, and a pair that now 
 }
 
 test "stored productions start with no review or rulings" {
-  with_old_rows([add_businesses, add_stacked_markup, certify_the_first], () => {
-    for film in [1, 2] {
-      report = staff().report_on(film)
-      expect report.json_at("production.under_review") == "false"
-      expect report.int_at("total.disallowed_cents") == 0
-      expect admin().get("/productions/{film}/rulings").int_at("items.size") == 0
-    }
+  upgrade_from(
+    :with_a_cap_per_level,
+    [add_businesses, add_stacked_markup, certify_the_first],
+    () => {
+      for film in [1, 2] {
+        report = staff().report_on(film)
+        expect report.json_at("production.under_review") == "false"
+        expect report.int_at("total.disallowed_cents") == 0
+        expect admin().get("/productions/{film}/rulings").int_at("items.size") == 0
+      }
 
-    expect staff().strike(14).status() == 409 and staff().strike(24).status() == 201
+      expect staff().strike(14).status() == 409 and staff().strike(24).status() == 201
 
-    // Of the 121,000 that the top vendor paid, 21,000 still earns markup.
-    expect staff().report_on(2).int_at("total.disallowed_cents") == 12_100 - 2_100
-  })
+      // Of the 121,000 that the top vendor paid, 21,000 still earns markup.
+      expect staff().report_on(2).int_at("total.disallowed_cents") == 12_100 - 2_100
+    },
+  )
 }
