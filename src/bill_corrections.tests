@@ -64,6 +64,19 @@ fn first_bill_of(reader: Party) -> Shown {
 
 fn Pier.jobs(self) -> List<Text> { [@a, @b].map(vendor => copy vendor.client.get("/jobs").body) }
 
+type Detail = number | typing | description | cents
+
+fn Detail.change(self, pier: Pier) -> Reply {
+  match self {
+    :number => pier.correct("INV-1024")
+    :typing => pier.correct("inv 1042")
+    :description => pier.correct(description: "Yacht")
+    :cents => pier.correct(cents: 2_000_001)
+  }
+}
+
+// ## What a correction does
+
 test "a corrected bill keeps its id, its portions and everything beneath them" {
   with_server(() => {
     pier = Pier()
@@ -109,21 +122,6 @@ test "a raised amount leaves more to claim, and claims nothing by itself" {
   })
 }
 
-test "a bill can't take the number of another from its vendor" {
-  with_server(() => {
-    pier = Pier()
-    for number in ["INV-7", "1-23"] { _ = pier.q.record_bill(pier.a, number, 500) }
-    before = first_bill_of(pier.p)
-    for number in ["inv 7", "INV-007", "123"] {
-      refused = pier.correct(number, cents: 300_000)
-      expect refused.status() == 409 and refused.contains("already been recorded")
-      expect first_bill_of(pier.p) == before
-    }
-
-    for number in ["12-3", "77"] { expect pier.correct(number, cents: 300_000).status() == 204 }
-  })
-}
-
 test "a bill's own number can be retyped, and is shown as typed" {
   with_server(() => {
     pier = Pier()
@@ -132,6 +130,8 @@ test "a bill's own number can be retyped, and is shown as typed" {
     }
   })
 }
+
+// ## Who may correct a bill, and to what
 
 test "only its customer corrects a bill, and only with all three details" {
   with_server(() => {
@@ -167,6 +167,40 @@ test "only its customer corrects a bill, and only with all three details" {
   })
 }
 
+test "a bill can't take the number of another from its vendor" {
+  with_server(() => {
+    pier = Pier()
+    for number in ["INV-7", "1-23"] { _ = pier.q.record_bill(pier.a, number, 500) }
+    before = first_bill_of(pier.p)
+    for number in ["inv 7", "INV-007", "123"] {
+      refused = pier.correct(number, cents: 300_000)
+      expect refused.status() == 409 and refused.contains("already been recorded")
+      expect first_bill_of(pier.p) == before
+    }
+
+    for number in ["12-3", "77"] { expect pier.correct(number, cents: 300_000).status() == 204 }
+  })
+}
+
+test "when a correction races another bill for a number, only one of them gets it" {
+  set_time_limit(120s)
+  (other_way, is_new) = (each("1 234", "1234", "01-0234"), each(true, false))
+  with_server(() => {
+    pier = Pier()
+    rival = pier.q.record_bill(pier.a, "5", 500).int_at("id")
+    statuses = race_statuses(
+      () => pier.correct("1-234"),
+      () => if is_new {
+        pier.q.record_bill(pier.a, other_way, 500)
+      } else {
+        pier.q.correct_bill(rival, other_way, 500)
+      },
+    )
+
+    expect statuses == [204, 409] or statuses == [409, if is_new { 201 } else { 204 }]
+  })
+}
+
 test "a bill can't be lowered below what all productions claim of it" {
   with_server(() => {
     pier = Pier()
@@ -195,35 +229,7 @@ test "when lowering a bill races a claim on it, only one of them happens" {
   })
 }
 
-test "when a correction races another bill for a number, only one of them gets it" {
-  set_time_limit(120s)
-  (other_way, is_new) = (each("1 234", "1234", "01-0234"), each(true, false))
-  with_server(() => {
-    pier = Pier()
-    rival = pier.q.record_bill(pier.a, "5", 500).int_at("id")
-    statuses = race_statuses(
-      () => pier.correct("1-234"),
-      () => if is_new {
-        pier.q.record_bill(pier.a, other_way, 500)
-      } else {
-        pier.q.correct_bill(rival, other_way, 500)
-      },
-    )
-
-    expect statuses == [204, 409] or statuses == [409, if is_new { 201 } else { 204 }]
-  })
-}
-
-type Detail = number | typing | description | cents
-
-fn Detail.change(self, pier: Pier) -> Reply {
-  match self {
-    :number => pier.correct("INV-1024")
-    :typing => pier.correct("inv 1042")
-    :description => pier.correct(description: "Yacht")
-    :cents => pier.correct(cents: 2_000_001)
-  }
-}
+// ## What a review or a certificate holds
 
 test "a bill doesn't change while any production that claims it is under review" {
   with_server(() => {
@@ -251,24 +257,6 @@ test "a bill doesn't change while any production that claims it is under review"
   })
 }
 
-test "a bill in a certified production doesn't change, so it can't be recorded and repaid again" {
-  with_server(() => {
-    pier = Pier()
-    _ = pier.p.submit(enroll("sequel", pier.p), pier.from_a, 1)
-    expect pier.auditor.certify(pier.id, 151_000).status() == 204
-    before = (first_bill_of(pier.p), pier.auditor.report_on(pier.id).body)
-
-    for refused in Detail.all.map(detail => detail.change(pier))
-        + [pier.a.correct_bill(pier.from_b, "78", 80_000)] {
-      expect refused.status() == 409 and refused.contains("certified")
-    }
-
-    expect pier.correct().status() == 204
-    expect (first_bill_of(pier.p), pier.auditor.report_on(pier.id).body) == before
-    expect pier.p.record_bill(pier.a, "INV-1042", 2_000_000).status() == 409
-  })
-}
-
 test "when a correction races a review, nothing changes once the review has been answered" {
   set_time_limit(120s)
   with_server(() => {
@@ -287,94 +275,21 @@ test "when a correction races a review, nothing changes once the review has been
   })
 }
 
-test "a struck bill keeps its number, so it can't be recorded and claimed again" {
+test "a bill in a certified production doesn't change, so it can't be recorded and repaid again" {
   with_server(() => {
     pier = Pier()
-    elsewhere = pier.p.submit(enroll("sequel", pier.p), pier.from_a, 1).int_at("id")
-    _ = pier.auditor.strike(elsewhere)
-    before = first_bill_of(pier.p)
-    for number in ["INV-1024", "INV-01042", "INV-10-42"] {
-      refused = pier.correct(number, cents: 300_000)
-      expect refused.status() == 409 and refused.contains("struck")
+    _ = pier.p.submit(enroll("sequel", pier.p), pier.from_a, 1)
+    expect pier.auditor.certify(pier.id, 151_000).status() == 204
+    before = (first_bill_of(pier.p), pier.auditor.report_on(pier.id).body)
+
+    for refused in Detail.all.map(detail => detail.change(pier))
+        + [pier.a.correct_bill(pier.from_b, "78", 80_000)] {
+      expect refused.status() == 409 and refused.contains("certified")
     }
 
-    expect first_bill_of(pier.p) == before
-    for detail in [Detail.typing, Detail.description, Detail.cents] {
-      expect detail.change(pier).status() == if detail == :cents { 409 } else { 204 }
-      expect pier.p.record_bill(pier.a, "INV-1042", 2_000_000).status() == 409
-    }
-
-    _ = pier.auditor.lift(elsewhere)
-    expect pier.correct("INV-1024").status() == 204
-  })
-}
-
-test "a bill that's only above or beneath a ruling is renumbered, and the rulings stay" {
-  is_strike = each(true, false)
-  with_server(() => {
-    pier = Pier()
-    (ada, list) = (pier.auditor, "/productions/{pier.id}/rulings")
-    for (ruled, customer, bill) in [
-      (pier.at_b, pier.p, pier.from_a),
-      (pier.at_a, pier.a, pier.from_b),
-    ] {
-      expect (if is_strike { ada.strike(ruled) } else { ada.limit(ruled, 10) }).status() == 201
-      before = (ada.client.get(list).body, pier.jobs(), pier.p.total_of(pier.id))
-      expect customer.correct_bill(bill, "9", 200_000).status() == 204
-      expect (ada.client.get(list).body, pier.jobs(), pier.p.total_of(pier.id)) == before
-      _ = ada.lift(ruled)
-    }
-
-    expect ada.client.get(list).text_at("items.0.bill_number") == "77"
-    expect ada.client.get(list).text_at("items.2.bill_number") == "9"
-  })
-}
-
-test "when a correction races a ruling, the bill keeps the number that it was ruled on under" {
-  set_time_limit(120s)
-  is_strike = each(true, false)
-  with_server(() => {
-    pier = Pier()
-    statuses = race_statuses(
-      () => pier.correct("INV-1024"),
-      () => if is_strike {
-        pier.auditor.strike(pier.at_a)
-      } else {
-        pier.auditor.limit(pier.at_a, 10)
-      },
-    )
-
-    ruled = pier.auditor.client.get("/productions/{pier.id}/rulings").text_at("items.0.bill_number")
-    expect statuses == [if ruled == "INV-1042" { 409 } else { 204 }, 201]
-    expect first_bill_of(pier.p).number == ruled
-  })
-}
-
-test "when a raise races a strike, the bill doesn't rise once the strike has been answered" {
-  set_time_limit(120s)
-  with_server(() => {
-    pier = Pier()
-    (corrected, bills) = race(
-      () => pier.correct(cents: 2_000_001),
-      () => {
-        expect pier.auditor.strike(pier.at_a).status() == 201
-        pier.auditor.client.get("/bills")
-      },
-    )
-
-    held = bills.int_at("items.0.cents")
-    expect corrected.status() == if held == 2_000_000 { 409 } else { 204 }
-    expect first_bill_of(pier.p).cents == held
-  })
-}
-
-test "a struck vendor can withdraw a cost that has no ruling, and claim that bill again" {
-  with_server(() => {
-    pier = Pier()
-    _ = pier.auditor.strike(pier.at_a)
-    expect pier.a.withdraw(pier.at_b).status() == 204
-    job = pier.q.invoice_from(pier.a, enroll("rival", pier.q), 90_000)
-    expect pier.a.attach(job, pier.from_b, 80_000).status() == 201
+    expect pier.correct().status() == 204
+    expect (first_bill_of(pier.p), pier.auditor.report_on(pier.id).body) == before
+    expect pier.p.record_bill(pier.a, "INV-1042", 2_000_000).status() == 409
   })
 }
 
@@ -414,94 +329,134 @@ test "when a correction races a certification, only one of them happens" {
   })
 }
 
-test "a correction that's refused for several reasons is told the most lasting one" {
-  with_server(() => {
-    (p, a, ada) = (add_person("p", :producer), add_vendor("a", :local), add_person("ada", :auditor))
-    (film, sequel) = (enroll("film", p), enroll("sequel", p))
-    bill = p.record_bill(a, "1", 1_000).int_at("id")
-    _ = p.record_bill(a, "2", 1_000)
-    first = p.submit(film, bill, 400).int_at("id")
-    _ = p.submit(sequel, bill, 400)
-    expect conflict_in(p.correct_bill(bill, "3", 799))
-      == "That would claim the bill beyond its value."
-    expect conflict_in(p.correct_bill(bill, "2", 1_000))
-      == "That vendor's bill has already been recorded."
-
-    _ = ada.strike(first)
-    expect conflict_in(p.correct_bill(bill, "2", 799))
-      == "A portion of that bill is limited or struck, so its number can't change, nor its amount rise."
-    _ = ada.set_review(film, true)
-    expect conflict_in(p.correct_bill(bill, "2", 799))
-      == "That bill is in a production under review, so you can't change it."
-    _ = ada.certify(sequel, 0)
-    expect conflict_in(p.correct_bill(bill, "2", 799))
-      == "That bill is in a certified production, so it can't change."
-    expect p.correct_bill(bill, "1", 1_000).status() == 204
-  })
-}
-
 // ## What a ruling holds
 
-// P has recorded one bill from A, and claimed 1,000 of it.
-data Claim { film: Int, p: Party, a: Party, auditor: Party, bill: Int, portion: Int }
-
-fn Claim.new(number: Str, cents: Int) -> Claim {
-  (p, a) = (add_person("p", :producer), add_vendor("a", :local))
-  (film, bill) = (enroll("film", p), p.record_bill(a, number, cents).int_at("id"))
-  portion = p.submit(film, bill, 1_000).int_at("id")
-  Claim { film, p, a, auditor: add_person("ada", :auditor), bill, portion }
+fn Pier.rule(self, kind: Kind, portion_id: Int, limit: Int = 100) -> Reply {
+  match kind {
+    :limit => @auditor.limit(portion_id, limit)
+    :strike => @auditor.strike(portion_id)
+    :lift => @auditor.lift(portion_id)
+  }
 }
 
-test "a limited bill keeps its number until the limit is lifted" {
+test "a limited or struck bill keeps its number until a lift, so it can't be claimed again" {
+  kind: Kind = each(:limit, :strike)
   with_server(() => {
-    Claim { film, p, a, auditor, bill, portion } = Claim("L-1", 1_000)
-    _ = a.state(portion, own_work: 1_000)
-    _ = auditor.limit(portion, 100)
-    for (number, status) in [("L-1x", 409), ("L-01", 409), ("l 1", 204)] {
-      expect p.correct_bill(bill, number, 1_000).status() == status
-      expect p.record_bill(a, "L-1", 1_000).status() == 409
-      expect p.total_of(film) == Split { qualifying: 100, excluded: 900 }
+    pier = Pier()
+    sequel = enroll("sequel", pier.p)
+    elsewhere = pier.p.submit(sequel, pier.from_a, 1_000).int_at("id")
+    _ = pier.a.state(elsewhere, own_work: 1_000)
+    _ = pier.rule(kind, elsewhere)
+    qualifying = if kind == :limit { 100 } else { 0 }
+    ruled_total = Split { qualifying, excluded: 1_000 - qualifying }
+
+    before = first_bill_of(pier.p)
+    for number in ["INV-1024", "INV-1042x", "INV-01042", "INV-10-42"] {
+      for cents in [2_000_000, 300_000] {
+        expect conflict_in(pier.correct(number, cents: cents)).contains("limited or struck")
+      }
+
+      expect pier.p.record_bill(pier.a, "INV-1042", 2_000_000).status() == 409
+      expect first_bill_of(pier.p) == before and pier.p.total_of(sequel) == ruled_total
     }
 
-    _ = auditor.lift(portion)
-    expect p.correct_bill(bill, "L-1x", 1_000).status() == 204
-    expect p.record_bill(a, "L-1", 1_000).status() == 201
+    for detail in [Detail.typing, Detail.description, Detail.cents] {
+      expect detail.change(pier).status() == if detail == :cents { 409 } else { 204 }
+      expect pier.p.record_bill(pier.a, "INV-1042", 2_000_000).status() == 409
+      expect pier.p.total_of(sequel) == ruled_total
+    }
+
+    _ = pier.auditor.lift(elsewhere)
+    expect pier.correct("INV-1024").status() == 204
+    expect pier.p.record_bill(pier.a, "INV-1042", 2_000_000).status() == 201
   })
 }
 
 test "a ruled bill can be lowered, redescribed and claimed, but only raised after a lift" {
   with_server(() => {
-    Claim { p, auditor, bill, portion, .. } = Claim("S-1", 3_000)
-    _ = auditor.strike(portion)
-    before = first_bill_of(p)
-    expect p.correct_bill(bill, "S-1", 3_001, "Yacht").status() == 409
-    expect first_bill_of(p) == before
-    for (cents, status) in [(3_000, 204), (2_000, 204), (3_000, 409)] {
-      expect p.correct_bill(bill, "S-1", cents, "Yacht").status() == status
+    pier = Pier()
+    _ = pier.auditor.strike(pier.at_a)
+    before = first_bill_of(pier.p)
+    expect pier.correct(description: "Yacht", cents: 2_000_001).status() == 409
+    expect first_bill_of(pier.p) == before
+    for (cents, status) in [(2_000_000, 204), (201_000, 204), (2_000_000, 409)] {
+      expect pier.correct(description: "Yacht", cents: cents).status() == status
     }
 
-    sequel = enroll("sequel", p)
-    expect p.submit(sequel, bill, 1_000).status() == 201
-    expect p.submit(sequel, bill, 1).status() == 409
-    _ = auditor.limit(portion, 1_000)
-    expect p.correct_bill(bill, "S-1", 3_000, "Yacht").status() == 409
-    _ = auditor.lift(portion)
-    expect p.correct_bill(bill, "S-1", 3_000, "Yacht").status() == 204
+    sequel = enroll("sequel", pier.p)
+    expect pier.p.submit(sequel, pier.from_a, 1_000).status() == 201
+    expect pier.p.submit(sequel, pier.from_a, 1).status() == 409
+    _ = pier.auditor.limit(pier.at_a, 200_000)
+    expect pier.correct(description: "Yacht").status() == 409
+    _ = pier.auditor.lift(pier.at_a)
+    expect pier.correct(description: "Yacht").status() == 204
   })
 }
 
-test "a ruling holds only the bill of its own portion" {
+test "a ruling holds only its own portion's bill, and outlasts a correction above or beneath it" {
+  kind: Kind = each(:limit, :strike)
   with_server(() => {
-    Claim { p, a, auditor, bill, portion, .. } = Claim("1", 1_000)
-    from_b = a.record_bill(add_vendor("b", :local), "77", 400).int_at("id")
-    cost = a.attach(portion, from_b, 400).int_at("id")
-    _ = auditor.strike(portion)
-    expect a.correct_bill(from_b, "78", 500).status() == 204
+    pier = Pier()
+    (ada, list) = (pier.auditor, "/productions/{pier.id}/rulings")
 
-    expect auditor.lift(portion).status() == 201 and auditor.limit(cost, 0).status() == 201
-    expect p.correct_bill(bill, "2", 1_500).status() == 204
-    expect a.correct_bill(from_b, "79", 500).status() == 409
-    expect a.correct_bill(from_b, "78", 501).status() == 409
+    expect pier.rule(kind, pier.at_b).status() == 201
+    with_cost_ruled = (ada.client.get(list).body, pier.jobs(), pier.p.total_of(pier.id))
+    expect pier.a.correct_bill(pier.from_b, "78", 80_000).status() == 409
+    expect pier.a.correct_bill(pier.from_b, "77", 80_001).status() == 409
+    for (number, cents) in [("8", 3_000_000), ("9", 200_000)] {
+      expect pier.correct(number, cents: cents).status() == 204
+      expect (ada.client.get(list).body, pier.jobs(), pier.p.total_of(pier.id)) == with_cost_ruled
+    }
+
+    expect ada.lift(pier.at_b).status() == 201 and pier.rule(kind, pier.at_a).status() == 201
+    with_invoice_ruled = (ada.client.get(list).body, pier.jobs(), pier.p.total_of(pier.id))
+    expect pier.a.correct_bill(pier.from_b, "78", 200_000).status() == 204
+    expect (ada.client.get(list).body, pier.jobs(), pier.p.total_of(pier.id)) == with_invoice_ruled
+
+    // Each record has the number that its bill had at the time.
+    expect ada.client.get(list).text_at("items.0.bill_number") == "77"
+    expect ada.client.get(list).text_at("items.2.bill_number") == "9"
+  })
+}
+
+test "a struck vendor can withdraw a cost that has no ruling, and claim that bill again" {
+  with_server(() => {
+    pier = Pier()
+    _ = pier.auditor.strike(pier.at_a)
+    expect pier.a.withdraw(pier.at_b).status() == 204
+    job = pier.q.invoice_from(pier.a, enroll("rival", pier.q), 90_000)
+    expect pier.a.attach(job, pier.from_b, 80_000).status() == 201
+  })
+}
+
+test "when a correction races a ruling, the bill keeps the number that it was ruled on under" {
+  set_time_limit(120s)
+  kind: Kind = each(:limit, :strike)
+  with_server(() => {
+    pier = Pier()
+    statuses = race_statuses(() => pier.correct("INV-1024"), () => pier.rule(kind, pier.at_a))
+
+    ruled = pier.auditor.client.get("/productions/{pier.id}/rulings").text_at("items.0.bill_number")
+    expect statuses == [if ruled == "INV-1042" { 409 } else { 204 }, 201]
+    expect first_bill_of(pier.p).number == ruled
+  })
+}
+
+test "when a raise races a strike, the bill doesn't rise once the strike has been answered" {
+  set_time_limit(120s)
+  with_server(() => {
+    pier = Pier()
+    (corrected, bills) = race(
+      () => pier.correct(cents: 2_000_001),
+      () => {
+        expect pier.auditor.strike(pier.at_a).status() == 201
+        pier.auditor.client.get("/bills")
+      },
+    )
+
+    held = bills.int_at("items.0.cents")
+    expect corrected.status() == if held == 2_000_000 { 409 } else { 204 }
+    expect first_bill_of(pier.p).cents == held
   })
 }
 
@@ -540,11 +495,7 @@ test "while any ruling stands on a bill, no correction frees its number or leave
     for _ in 0..40 {
       (at, kind) = (rng.below(2), Kind.all[rng.below(3)])
       is_ruled_on[at] = kind != :lift
-      _ = match kind {
-        :limit => pier.auditor.limit(portions[at], 1)
-        :strike => pier.auditor.strike(portions[at])
-        :lift => pier.auditor.lift(portions[at])
-      }
+      _ = pier.rule(kind, portions[at], limit: 1)
 
       (was, was_taken) = (bill, taken)
       spelling = Spelling.all[rng.below(Spelling.all.size)]
@@ -559,5 +510,33 @@ test "while any ruling stands on a bill, no correction frees its number or leave
         expect reply.status() == 204
       }
     }
+  })
+}
+
+// ## Several reasons at once
+
+test "a correction that's refused for several reasons is told just one, in a fixed order" {
+  with_server(() => {
+    (p, a, ada) = (add_person("p", :producer), add_vendor("a", :local), add_person("ada", :auditor))
+    (film, sequel) = (enroll("film", p), enroll("sequel", p))
+    bill = p.record_bill(a, "1", 1_000).int_at("id")
+    _ = p.record_bill(a, "2", 1_000)
+    first = p.submit(film, bill, 400).int_at("id")
+    _ = p.submit(sequel, bill, 400)
+    expect conflict_in(p.correct_bill(bill, "3", 799))
+      == "That would claim the bill beyond its value."
+    expect conflict_in(p.correct_bill(bill, "2", 1_000))
+      == "That vendor's bill has already been recorded."
+
+    _ = ada.strike(first)
+    expect conflict_in(p.correct_bill(bill, "2", 799))
+      == "A portion of that bill is limited or struck, so its number can't change, nor its amount rise."
+    _ = ada.set_review(film, true)
+    expect conflict_in(p.correct_bill(bill, "2", 799))
+      == "That bill is in a production under review, so you can't change it."
+    _ = ada.certify(sequel, 0)
+    expect conflict_in(p.correct_bill(bill, "2", 799))
+      == "That bill is in a certified production, so it can't change."
+    expect p.correct_bill(bill, "1", 1_000).status() == 204
   })
 }
