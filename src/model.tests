@@ -30,7 +30,7 @@ data Bill {
 
 data Ruling is Json { kind: Kind, own_work_cents: Int?, reason: Text }
 
-data Entry {
+data Portion {
   id: Int,
   production: ProductionAt,
   above: List<Int>,  // the ids from its invoice down to its parent
@@ -54,7 +54,7 @@ data Production {
 }
 
 // A production's portions, each with its vendor's location.
-data Paperwork { production: ProductionAt, entries: List<(Entry, Location)> }
+data Paperwork { production: ProductionAt, portions: List<(Portion, Location)> }
 
 // What there was when an auditor read a report, and what the report called it.
 data Reading { paperwork: Paperwork, revision: Text }
@@ -64,7 +64,7 @@ data Model {
   auditor: Party,
   productions: List<Production>,
   bills: List<Bill> = [],
-  entries: List<Entry> = [],
+  portions: List<Portion> = [],
   readings: List<Reading> = [],
   outcomes: Set<Text> = Set(),  // each kind of request that was sent, with its status
   has_met_a_partly_used_cap: Bool = false,
@@ -95,39 +95,39 @@ fn Model.new() -> Model {
 }
 
 fn Model.claimed_of(self, bill: Bill) -> Int {
-  @entries.filter(entry => entry.bill.id == bill.id).sum(entry => entry.cents)
+  @portions.filter(portion => portion.bill.id == bill.id).sum(portion => portion.cents)
 }
 
-fn Model.costs_of(self, job: Entry) -> List<Entry> {
-  @entries.filter(entry => entry.above.last() == job.id)
+fn Model.costs_of(self, job: Portion) -> List<Portion> {
+  @portions.filter(portion => portion.above.last() == job.id)
 }
 
-fn Model.passed_on_by(self, job: Entry) -> Int { @costs_of(job).sum(cost => cost.cents) }
+fn Model.passed_on_by(self, job: Portion) -> Int { @costs_of(job).sum(cost => cost.cents) }
 
-fn Model.unexplained_in(self, job: Entry) -> Int {
+fn Model.unexplained_in(self, job: Portion) -> Int {
   job.cents - job.own_work - job.markup - @passed_on_by(job)
 }
 
-fn Entry.has_strike(self) -> Bool { @ruling?.kind == :strike }
+fn Portion.has_strike(self) -> Bool { @ruling?.kind == :strike }
 
-fn Model.is_struck(self, job: Entry) -> Bool {
-  @entries.any(top => top.has_strike() and job.is_in_branch_of(top))
+fn Model.is_struck(self, job: Portion) -> Bool {
+  @portions.any(top => top.has_strike() and job.is_in_branch_of(top))
 }
 
-fn Model.cap_on(self, job: Entry) -> Int {
-  struck = @entries
-    .filter(entry => entry.above.has(job.id) and @is_struck(entry))
-    .sum(entry => entry.cents - @passed_on_by(entry))
+fn Model.cap_on(self, job: Portion) -> Int {
+  struck = @portions
+    .filter(portion => portion.above.has(job.id) and @is_struck(portion))
+    .sum(portion => portion.cents - @passed_on_by(portion))
   (@passed_on_by(job) - struck) * @productions[job.production].cap_percent / 100
 }
 
-fn Model.qualifying_markup_of(self, job: Entry) -> Int {
+fn Model.qualifying_markup_of(self, job: Portion) -> Int {
   if @productions[job.production].locations[job.bill.vendor] == :outside { return 0 }
-  beneath = @entries.filter(entry => entry.above.has(job.id))
-  min(job.markup, @cap_on(job) - beneath.sum(entry => @qualifying_markup_of(entry)))
+  beneath = @portions.filter(portion => portion.above.has(job.id))
+  min(job.markup, @cap_on(job) - beneath.sum(portion => @qualifying_markup_of(portion)))
 }
 
-fn Model.kept_in(self, job: Entry) -> Split {
+fn Model.kept_in(self, job: Portion) -> Split {
   if @is_struck(job) { return Split { excluded: job.cents - @passed_on_by(job) } }
 
   production = @productions[job.production]
@@ -146,8 +146,8 @@ fn Model.kept_in(self, job: Entry) -> Split {
 }
 
 // The server passes sums up from level to level. This just adds up what each vendor kept.
-fn Model.kept_in_all(self, is_counted: fn(Entry) -> Bool) -> Split {
-  splits = @entries.filter(entry => is_counted(entry)).map(entry => @kept_in(entry))
+fn Model.kept_in_all(self, is_counted: fn(Portion) -> Bool) -> Split {
+  splits = @portions.filter(portion => is_counted(portion)).map(portion => @kept_in(portion))
   Split {
     qualifying: splits.sum(split => split.qualifying),
     excluded: splits.sum(split => split.excluded),
@@ -156,11 +156,15 @@ fn Model.kept_in_all(self, is_counted: fn(Entry) -> Bool) -> Split {
 }
 
 fn Model.total_of(self, production: ProductionAt) -> Split {
-  @kept_in_all(entry => entry.production == production)
+  @kept_in_all(portion => portion.production == production)
 }
 
 fn Model.disallowed_in(self, production: ProductionAt) -> Int {
-  unruled = Model { ..self, entries: @entries.map(entry => Entry { ..entry, ruling: none }) }
+  unruled = Model {
+    ..self,
+    portions: @portions.map(portion => Portion { ..portion, ruling: none }),
+  }
+
   unruled.total_of(production).qualifying - @total_of(production).qualifying
 }
 
@@ -182,7 +186,7 @@ fn Amount.out_of(self, room: Int) -> Int {
 // What a correction of a bill changes. An amount is lowered by some of what isn't claimed.
 type Edit = nothing | number(Few) | description | lower(Amount) | raise
 
-// Each u8 picks one of the bills or the entries that there are by then.
+// Each u8 picks one of the bills or the portions that there are by then.
 type Action =
   | record(Vendor, customer: Business, number: Few)
   | correct_bill(u8, Edit)
@@ -206,13 +210,13 @@ fn Model.act(edit self, action: Action) {
     :correct_bill(bill, change) => @correct_bill(pick(@bills, bill) else return, change)
     :remove_bill(bill) => @remove_bill(pick(@bills, bill) else return)
     :invoice(production, bill, amount) => @invoice(production, bill, amount)
-    :cost(job, bill, amount) => @attach(pick(@entries, job) else return, bill, amount)
-    :state(job, own_work, markup) => @state(pick(@entries, job) else return, own_work, markup)
-    :withdraw(entry) => @withdraw(pick(@entries, entry) else return)
+    :cost(job, bill, amount) => @attach(pick(@portions, job) else return, bill, amount)
+    :state(job, own_work, markup) => @state(pick(@portions, job) else return, own_work, markup)
+    :withdraw(portion) => @withdraw(pick(@portions, portion) else return)
     :correct_location(vendor, location) => @correct_location(vendor, location)
     :certify(production, is_stale) => @certify(production, is_stale)
     :review(production, under_review) => @review(production, under_review)
-    :rule(job, kind, limit) => @rule(pick(@entries, job) else return, kind, limit)
+    :rule(job, kind, limit) => @rule(pick(@portions, job) else return, kind, limit)
   }
 }
 
@@ -249,13 +253,13 @@ fn Model.correct_bill(edit self, was: Bill, change: Edit) {
     :raise => Bill { ..was, cents: was.cents + 100 }
   }
 
-  portions = @entries.filter(entry => entry.bill.id == was.id)
+  claims = @portions.filter(portion => portion.bill.id == was.id)
   is_repeat = @bills.any(
     bill => bill.id != now.id and bill.vendor == now.vendor and bill.number == now.number
   )
-  is_held = now != was and portions.any(entry => not @takes_filings(entry.production))
+  is_held = now != was and claims.any(portion => not @takes_filings(portion.production))
   undoes_a_ruling = (now.number != was.number or now.cents > was.cents)
-    and portions.any(entry => entry.ruling is not none)
+    and claims.any(portion => portion.ruling is not none)
   is_refused = is_repeat or is_held or undoes_a_ruling or now.cents < @claimed_of(was)
 
   description: Str? = if now.is_redescribed { "something else" } else { none }
@@ -266,8 +270,8 @@ fn Model.correct_bill(edit self, was: Bill, change: Edit) {
       if bill.id == now.id { bill = now }
     }
 
-    for edit entry in @entries {
-      if entry.bill.id == now.id { entry.bill = now }
+    for edit portion in @portions {
+      if portion.bill.id == now.id { portion.bill = now }
     }
   }
 }
@@ -290,11 +294,11 @@ fn Model.invoice(edit self, production: ProductionAt, choice: u8, amount: Amount
     reply,
     if @takes_filings(production) and cents <= room { 201 } else { 409 },
   ) {
-    @entries.push(Entry { id: reply.int_at("id"), production, above: [], bill, cents })
+    @portions.push(Portion { id: reply.int_at("id"), production, above: [], bill, cents })
   }
 }
 
-fn Model.attach(edit self, job: Entry, choice: u8, amount: Amount) {
+fn Model.attach(edit self, job: Portion, choice: u8, amount: Amount) {
   bill = pick(@bills.filter(each => each.customer == job.bill.vendor), choice) else return
   room = min(bill.cents - @claimed_of(bill), @unexplained_in(job))
   cents = max(amount.out_of(room), 1)
@@ -305,35 +309,36 @@ fn Model.attach(edit self, job: Entry, choice: u8, amount: Amount) {
     if @takes_filings(job.production) and cents <= room { 201 } else { 409 },
   ) {
     (id, above) = (reply.int_at("id"), job.above + [job.id])
-    @entries.push(Entry { id, production: job.production, above, bill, cents })
+    @portions.push(Portion { id, production: job.production, above, bill, cents })
   }
 }
 
-fn Model.state(edit self, job: Entry, work_amount: Amount, markup_amount: Amount) {
+fn Model.state(edit self, job: Portion, work_amount: Amount, markup_amount: Amount) {
   room = job.cents - @passed_on_by(job)
   own_work = work_amount.out_of(room)
   markup = markup_amount.out_of(max(room - own_work, 0))
   fits = @takes_filings(job.production) and own_work + markup <= room
   reply = @businesses[job.bill.vendor].state(job.id, own_work, markup)
   if @answers("state", reply, if fits { 204 } else { 409 }) {
-    for edit entry in @entries {
-      if entry.id == job.id {
-        entry = Entry { ..job, own_work, markup, has_evidence: true }
+    for edit portion in @portions {
+      if portion.id == job.id {
+        portion = Portion { ..job, own_work, markup, has_evidence: true }
       }
     }
   }
 }
 
-fn Model.withdraw(edit self, gone: Entry) {
+fn Model.withdraw(edit self, gone: Portion) {
   reply = @businesses[gone.bill.customer].withdraw(gone.id)
-  is_ruled_on = @entries.any(entry => entry.is_in_branch_of(gone) and entry.ruling is not none)
+  is_ruled_on =
+    @portions.any(portion => portion.is_in_branch_of(gone) and portion.ruling is not none)
   may_go = @takes_filings(gone.production) and not is_ruled_on
   if @answers("withdraw", reply, if may_go { 204 } else { 409 }) {
-    @entries.retain(entry => not entry.is_in_branch_of(gone))
+    @portions.retain(portion => not portion.is_in_branch_of(gone))
   }
 }
 
-fn Entry.is_in_branch_of(self, top: Entry) -> Bool { @id == top.id or @above.has(top.id) }
+fn Portion.is_in_branch_of(self, top: Portion) -> Bool { @id == top.id or @above.has(top.id) }
 
 fn Model.correct_location(edit self, vendor: Vendor, location: Location) {
   _ = @answers("correct_location", staff().correct_location(@businesses[vendor], location), 204)
@@ -361,7 +366,7 @@ fn Model.review(edit self, production: ProductionAt, under_review: Bool) {
   }
 }
 
-fn Model.rule(edit self, job: Entry, kind: Kind, limit: Amount) {
+fn Model.rule(edit self, job: Portion, kind: Kind, limit: Amount) {
   (cents, reason) = (limit.out_of(job.cents), "reason {@productions[job.production].rulings.size}")
   ruling = Ruling { kind, own_work_cents: if kind == :limit { cents } else { none }, reason }
   is_possible = @is_open(job.production) and (kind != :lift or job.ruling is not none)
@@ -369,9 +374,9 @@ fn Model.rule(edit self, job: Entry, kind: Kind, limit: Amount) {
   reply = @auditor.client.post("/portions/{job.id}/rulings", json.encode(ruling))
   if @answers(kind.name, reply, status) {
     @productions[job.production].rulings.push((job.id, ruling))
-    for edit entry in @entries {
-      if entry.id == job.id {
-        entry.ruling = if kind == :lift { none } else { ruling }
+    for edit portion in @portions {
+      if portion.id == job.id {
+        portion.ruling = if kind == :lift { none } else { ruling }
       }
     }
   }
@@ -379,41 +384,42 @@ fn Model.rule(edit self, job: Entry, kind: Kind, limit: Amount) {
 
 // ## What the server shows
 
-fn Model.check_totals(self) {
-  for at, production in @productions {
-    total = @businesses[production.producer].total_of(production.id)
-    expect total == @total_of(at)
-    expect total.total() == @invoices_of(at).sum(invoice => invoice.cents)
-    if production.certified_cents is some(cents) { expect total.qualifying == cents }
+// These are checked after every request.
+fn Model.check_productions(edit self) {
+  for at in 0..3 {
+    report = @auditor.report_on(@productions[at].id)
+    @check_total(at, report)
+    @check_revision(at, report.text_at("revision"))
   }
+}
+
+fn Model.check_total(self, at: ProductionAt, report: Reply) {
+  production = @productions[at]
+  total = @businesses[production.producer].total_of(production.id)
+  expect total == @total_of(at)
+  expect total.total() == @invoices_of(at).sum(invoice => invoice.cents)
+  if production.certified_cents is some(cents) { expect total.qualifying == cents }
+  expect report.int_at("total.disallowed_cents") == @disallowed_in(at)
 }
 
 // A revision never stands for two sets of paperwork, and lasts until its own production changes.
-fn Model.check_revisions(edit self) {
-  var latest = List<Reading>()
-  for at, production in @productions {
-    entries = @entries
-      .filter(entry => entry.production == at)
-      .map(entry => (entry, production.locations[entry.bill.vendor]))
-    report = @auditor.report_on(production.id)
-    expect report.int_at("total.disallowed_cents") == @disallowed_in(at)
-    revision = report.text_at("revision")
-    latest.push(Reading { paperwork: Paperwork { production: at, entries }, revision })
-  }
+fn Model.check_revision(edit self, at: ProductionAt, revision: Str) {
+  portions = @portions
+    .filter(portion => portion.production == at)
+    .map(portion => (portion, @productions[at].locations[portion.bill.vendor]))
+  paperwork = Paperwork { production: at, portions }
 
-  for now in take latest {
-    expect @readings.all(each => each.revision != now.revision or each.paperwork == now.paperwork)
-    last = @readings.last_where(each => each.paperwork.production == now.paperwork.production)
-    if last is some(reading) and reading.paperwork == now.paperwork {
-      expect reading.revision == now.revision
-    } else {
-      @readings.push(now)
-    }
+  expect @readings.all(each => each.revision != revision or each.paperwork == paperwork)
+  last = @readings.last_where(each => each.paperwork.production == at)
+  if last is some(reading) and reading.paperwork == paperwork {
+    expect reading.revision == revision
+  } else {
+    @readings.push(Reading { paperwork, revision })
   }
 }
 
-fn Model.invoices_of(self, production: ProductionAt) -> List<Entry> {
-  @entries.filter(entry => entry.production == production and entry.above.is_empty())
+fn Model.invoices_of(self, production: ProductionAt) -> List<Portion> {
+  @portions.filter(portion => portion.production == production and portion.above.is_empty())
 }
 
 // These are the parts of each reply that the model knows.
@@ -432,22 +438,22 @@ data Paper {
 
 data Audited is Json { portion: Paper, kept: Split, branch: Split }
 
-fn Model.audited(self, entry: Entry) -> Audited {
+fn Model.audited(self, portion: Portion) -> Audited {
   Audited {
     portion: Paper {
-      id: entry.id,
-      parent_id: entry.above.last(),
-      bill_id: entry.bill.id,
-      bill_number: "{entry.bill.number}",
-      vendor_id: @businesses[entry.bill.vendor].id,
-      location: @productions[entry.production].locations[entry.bill.vendor],
-      cents: entry.cents,
-      own_work_cents: entry.own_work,
-      markup_cents: entry.markup,
-      ruling: entry.ruling,
+      id: portion.id,
+      parent_id: portion.above.last(),
+      bill_id: portion.bill.id,
+      bill_number: "{portion.bill.number}",
+      vendor_id: @businesses[portion.bill.vendor].id,
+      location: @productions[portion.production].locations[portion.bill.vendor],
+      cents: portion.cents,
+      own_work_cents: portion.own_work,
+      markup_cents: portion.markup,
+      ruling: portion.ruling,
     },
-    kept: @kept_in(entry),
-    branch: @kept_in_all(each => each.is_in_branch_of(entry)),
+    kept: @kept_in(portion),
+    branch: @kept_in_all(each => each.is_in_branch_of(portion)),
   }
 }
 
@@ -471,8 +477,9 @@ fn ranked(take left: List<Audited>, limit: Size, missing: fn(Audited) -> Int) ->
 fn Model.check_reports(self, limit: Size) {
   for at, production in @productions {
     report = @auditor.report_on(production.id, limit)
-    portions = @entries.filter(entry => entry.production == at).map(entry => @audited(entry))
-    invoices = @invoices_of(at).map(entry => @audited(entry))
+    portions =
+      @portions.filter(portion => portion.production == at).map(portion => @audited(portion))
+    invoices = @invoices_of(at).map(portion => @audited(portion))
 
     expect report.json_at("total.split") == json.encode(@total_of(at))
     expect report.int_at("total.claimed_cents") == invoices.sum(each => each.portion.cents)
@@ -492,10 +499,10 @@ fn Model.check_reports(self, limit: Size) {
 }
 
 // A portion has the same figures on a short page, which leaves out what's above it and beside it.
-fn Model.check_walk(self, path: Str, entries: [Entry]) {
-  expected = entries.map(entry => @audited(entry))
+fn Model.check_walk(self, path: Str, portions: [Portion]) {
+  expected = portions.map(portion => @audited(portion))
   expect audited_in(@auditor.client.get(path), "items") == expected
-  if entries.size <= 2 { return }
+  if portions.size <= 2 { return }
 
   var after: Text? = ""
   for page in expected.chunks(2) {
@@ -512,50 +519,57 @@ fn Model.check_walks(self) {
     @check_walk("/productions/{production.id}/invoices", @invoices_of(at))
   }
 
-  for entry in @entries {
-    @check_walk("/portions/{entry.id}/costs", @costs_of(entry))
-    @check_walk("/portions/{entry.id}/path", @entries.filter(top => entry.is_in_branch_of(top)))
+  for portion in @portions {
+    @check_walk("/portions/{portion.id}/costs", @costs_of(portion))
+    @check_walk(
+      "/portions/{portion.id}/path",
+      @portions.filter(top => portion.is_in_branch_of(top)),
+    )
   }
 }
 
-// Two fields of each item in one of a business's lists.
-fn listed(business: Party, path: Str, first: Str, second: Str) -> List<(Int, Int)> {
-  page = json.parse(business.client.get(path).body)
-  page.at("items").items().map(item => (item.at(first).int(), item.at(second).int()))
-}
+// The parts of a business's lists that the model knows.
+data ListedBill is Json { id: Int, cents: Int, claimed_cents: Int }
+data ListedPortion is Json { id: Int, cents: Int, struck: Bool }
+data ListedJob is Json { portion_id: Int, unexplained_cents: Int, ruling: Ruling? }
 
-data Flag is Json { struck: Bool }
-data Ruled is Json { ruling: Ruling? }
+fn listed<T: Json + Owned>(business: Party, path: Str) -> List<T> {
+  json.decode<List<T>>(business.client.get(path).json_at("items"))
+}
 
 fn Model.check_lists(self) {
   for at, business in @businesses {
     bills = @bills.filter(bill => bill.vendor == at or bill.customer == at)
-    portions = @entries.filter(entry => bills.has(entry.bill))
-    jobs = @entries.filter(entry => entry.bill.vendor == at)
+    expect listed<ListedBill>(business, "/bills") == bills.map(bill => ListedBill {
+      id: bill.id,
+      cents: bill.cents,
+      claimed_cents: @claimed_of(bill),
+    })
 
-    expect listed(business, "/bills", "id", "claimed_cents")
-      == bills.map(bill => (bill.id, @claimed_of(bill)))
-    expect listed(business, "/bills", "id", "cents") == bills.map(bill => (bill.id, bill.cents))
-    expect listed(business, "/portions", "id", "cents")
-      == portions.map(entry => (entry.id, entry.cents))
-    expect listed(business, "/jobs", "portion_id", "unexplained_cents")
-      == jobs.map(job => (job.id, @unexplained_in(job)))
-    expect json.decode<List<Flag>>(business.client.get("/portions").json_at("items"))
-      == portions.map(entry => Flag { struck: entry.has_strike() })
-    expect json.decode<List<Ruled>>(business.client.get("/jobs").json_at("items"))
-      == jobs.map(job => Ruled { ruling: job.ruling })
+    portions = @portions.filter(portion => bills.has(portion.bill))
+    expect listed<ListedPortion>(business, "/portions") == portions.map(each => ListedPortion {
+      id: each.id,
+      cents: each.cents,
+      struck: each.has_strike(),
+    })
+
+    jobs = @portions.filter(portion => portion.bill.vendor == at)
+    expect listed<ListedJob>(business, "/jobs") == jobs.map(job => ListedJob {
+      portion_id: job.id,
+      unexplained_cents: @unexplained_in(job),
+      ruling: job.ruling,
+    })
   }
 }
 
 // ## Runs
 
 fn Model.run(edit self, actions: [Action]) {
-  @check_revisions()
+  @check_productions()
   for action in actions {
     @act(action)
-    @check_totals()
-    @check_revisions()
-    if @entries.any(job => 0 < @qualifying_markup_of(job) < min(job.markup, @cap_on(job))) {
+    @check_productions()
+    if @portions.any(job => 0 < @qualifying_markup_of(job) < min(job.markup, @cap_on(job))) {
       @has_met_a_partly_used_cap = true
     }
   }
@@ -658,11 +672,11 @@ test "they agree through a long run, which meets every outcome" {
 
     // There's a deep chain, markup on both sides of a cap, a cap that was partly used further down,
     // and an allowance that ran out.
-    expect model.entries.any(entry => entry.above.size >= 3)
-    expect model.entries.any(entry => 0 < model.kept_in(entry).excluded < entry.markup)
+    expect model.portions.any(portion => portion.above.size >= 3)
+    expect model.portions.any(portion => 0 < model.kept_in(portion).excluded < portion.markup)
     expect model.has_met_a_partly_used_cap
-    expect model.entries.any(
-      entry => 0 < model.kept_in(entry).undocumented < model.unexplained_in(entry)
+    expect model.portions.any(
+      portion => 0 < model.kept_in(portion).undocumented < model.unexplained_in(portion)
     )
     expect model.productions.any(each => each.locations != model.productions[0].locations)
   })
@@ -675,29 +689,29 @@ test "they agree through a long audit, which meets every outcome of a ruling" {
     for action in busy_actions(0, 80) { model.act(action) }
 
     // Random rulings seldom meet, so first limit the top two levels and strike all the rest.
-    model.run(List.filled_by(model.entries.size, at => {
+    model.run(List.filled_by(model.portions.size, at => {
       Action.rule(
         u8(at),
-        if model.entries[at].above.size < 2 { :limit } else { :strike },
+        if model.portions[at].above.size < 2 { :limit } else { :strike },
         :exactly(6),
       )
     }))
 
     // There's a strike beneath another, money struck two levels down, and work over a limit.
-    expect model.entries.any(
+    expect model.portions.any(
       top => top.has_strike()
-        and model.entries.any(entry => entry.has_strike() and entry.above.has(top.id))
+        and model.portions.any(portion => portion.has_strike() and portion.above.has(top.id))
     )
-    expect model.entries.any(
+    expect model.portions.any(
       top => not model.is_struck(top)
         and model.costs_of(top).any(
           cost => not model.is_struck(cost) and model.costs_of(cost).any(each => each.has_strike())
         )
     )
-    expect model.entries.any(
-      entry => not model.is_struck(entry)
-        and entry.ruling?.own_work_cents is some(limit)
-        and limit < entry.own_work
+    expect model.portions.any(
+      portion => not model.is_struck(portion)
+        and portion.ruling?.own_work_cents is some(limit)
+        and limit < portion.own_work
     )
 
     model.run(audited_actions(1, 70))
