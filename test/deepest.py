@@ -1,7 +1,7 @@
 #!/usr/bin/env python3
 """Runs the built server on the longest chain of subcontractors that it allows."""
 from harness import ADMIN, MOST_CENTS, MOST_PORTIONS, add_account, add_vendor, analyze, call
-from harness import enroll, load_chain, serving
+from harness import enroll, load_chain, serving, statement
 
 
 def deepest_chain():
@@ -17,8 +17,7 @@ def deepest_chain():
     assert [gap["portion"]["id"] for gap in report["gaps"]] == [bottom, *range(top, top + 99)]
     assert call(ADMIN, "GET", f"/portions/{bottom}/path")["items"][0]["portion"]["id"] == top
 
-    statement = {"own_work_cents": kept, "markup_cents": 0, "evidence": "payroll"}
-    call(odds_token, "PUT", f"/portions/{bottom}/statement", statement)
+    call(odds_token, "PUT", f"/portions/{bottom}/statement", statement(kept))
     assert call(pats_token, "GET", f"/productions/{film}/total")["split"] == {
         "qualifying_cents": kept,
         "excluded_cents": 0,

@@ -1,7 +1,7 @@
 #!/usr/bin/env python3
 """Rules on each end of the longest chain of subcontractors that the built server allows."""
 from harness import MOST_CENTS, MOST_PORTIONS, add_account, add_vendor, analyze, call, enroll
-from harness import load_chain, rule, serving
+from harness import load_chain, rule, serving, statement
 
 with serving():
     pat, pats_token = add_account("pat", "producer")
@@ -10,8 +10,7 @@ with serving():
     bottom, kept = top + MOST_PORTIONS - 1, MOST_CENTS - (MOST_PORTIONS - 1)
     load_chain(top, film, pat, even, odd)
     analyze()
-    statement = {"own_work_cents": kept, "markup_cents": 0, "evidence": "payroll"}
-    call(odds_token, "PUT", f"/portions/{bottom}/statement", statement)
+    call(odds_token, "PUT", f"/portions/{bottom}/statement", statement(kept))
 
     rule(top, "strike")
     total = call(pats_token, "GET", f"/productions/{film}/total")

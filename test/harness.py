@@ -81,21 +81,37 @@ def corrected_bill(number, cents=MOST_CENTS):
     return {"number": number, "description": "work", "cents": cents}
 
 
+def statement(own_work_cents):
+    return {"own_work_cents": own_work_cents, "markup_cents": 0, "evidence": "payroll"}
+
+
 def sql(statements):
     psql = ["psql", "-qAt", "-v", "ON_ERROR_STOP=1", os.environ["DATABASE_URL"]]
     return subprocess.check_output(psql, input=statements, text=True).strip()
 
 
+def alter_paperwork(change):
+    return "".join(f"alter table {table} {change};" for table in ["bill", "portion", "ruling"])
+
+
+def sql_without_rules(statements):
+    """Pauses the app's rules, which would check a large write one row at a time."""
+    pause, resume = alter_paperwork("disable trigger user"), alter_paperwork("enable trigger user")
+    sql(f"{pause} {statements}; {resume}")
+
+
+def stop_autovacuum():
+    """Postgres then only learns of new rows from `analyze`."""
+    sql(alter_paperwork("set (autovacuum_enabled = false)"))
+
+
 def load(first_id, production, parent, vendor, customer, cents, bill="id", count=MOST_PORTIONS):
     """Adds portions, and their bills. From `production` to `bill`, these are SQL in terms of n.
 
-    That many requests would take too long. The app's rules are paused for the load, which they
-    would check one row at a time.
+    That many requests would take too long.
     """
     numbers = f"(select n, {first_id} + n as id from generate_series(0, {count - 1}) n) n"
-    sql(f"""
-        alter table bill disable trigger user;
-        alter table portion disable trigger user;
+    sql_without_rules(f"""
         insert into bill
           (id, vendor_id, customer_id, number, number_key, unpadded_key, description, cents)
           select id, {vendor}, {customer}, id, id, id, 'work', {MOST_CENTS} from {numbers}
@@ -104,8 +120,6 @@ def load(first_id, production, parent, vendor, customer, cents, bill="id", count
           (id, production_id, parent_id, bill_id, vendor_id, customer_id, location, cents)
           select id, {production}, {parent}, {bill}, {vendor}, {customer}, 'local', {cents}
           from {numbers};
-        alter table bill enable trigger user;
-        alter table portion enable trigger user;
         select setval('bill_id_seq', max(id)), setval('portion_id_seq', max(id)) from portion;
         """)
 
@@ -140,14 +154,12 @@ def rule(portion, kind, **rest):
 
 def load_limits(production):
     """Limits every portion of a production to nothing, each with the longest reason."""
-    sql(f"""
-        alter table ruling disable trigger user;
+    sql_without_rules(f"""
         insert into ruling
           (production_id, portion_id, stands_on, vendor_id, bill_number, kind, own_work_cents,
             reason, auditor_id)
           select production_id, id, id, vendor_id, bill_id, 'limit', 0, repeat('x', 200), 1
           from portion where production_id = {production} order by id;
-        alter table ruling enable trigger user;
         """)
 
 

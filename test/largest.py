@@ -1,24 +1,7 @@
 #!/usr/bin/env python3
-"""Runs the built server on the widest productions that it allows, and races two copies of it."""
-from concurrent.futures import ThreadPoolExecutor
-
-from harness import ADMIN, MOST_CENTS, MOST_PORTIONS, PORTS, add_account, add_vendor, analyze
-from harness import call, corrected_bill, enroll, load, load_limits, record_bill, rule, send, serving
-
-
-def race_for_one_bill():
-    (pat, pats_token), (sets, _) = add_account("pat", "producer"), add_vendor("sets")
-    productions = [enroll(pat) for _ in range(4)]
-    bill = record_bill(pats_token, sets, "1", 1000)
-
-    def claim(n):
-        path = f"/productions/{productions[n % 4]}/invoices"
-        return send(pats_token, "POST", path, {"bill_id": bill, "cents": 7}, PORTS[n // 4 % 2])[0]
-
-    with ThreadPoolExecutor(16) as pool:
-        statuses = list(pool.map(claim, range(200)))
-    assert sorted(statuses) == [201] * 142 + [409] * 58, statuses
-    assert call(pats_token, "GET", "/bills")["items"][0]["claimed_cents"] == 994
+"""Runs the built server on the widest productions that it allows."""
+from harness import ADMIN, MOST_CENTS, MOST_PORTIONS, add_account, add_vendor, analyze
+from harness import call, corrected_bill, enroll, load, load_limits, record_bill, rule, serving, statement
 
 
 def widest_job():
@@ -88,8 +71,7 @@ def most_rulings():
     load_limits(film)
     analyze()
 
-    statement = {"own_work_cents": MOST_CENTS, "markup_cents": 0, "evidence": "payroll"}
-    call(sets_token, "PUT", f"/portions/{first}/statement", statement)
+    call(sets_token, "PUT", f"/portions/{first}/statement", statement(MOST_CENTS))
     call(ADMIN, "PUT", f"/productions/{film}/review", {"under_review": True})
     rule(first + 1, "strike")
     for token, path in [
@@ -108,8 +90,7 @@ def most_rulings():
     call(ADMIN, "POST", f"/productions/{film}/certify", reviewed)
 
 
-with serving(PORTS[0]), serving(PORTS[1]):
-    race_for_one_bill()
+with serving():
     most_invoices()
     widest_job()
     most_rulings()

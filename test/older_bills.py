@@ -3,17 +3,15 @@
 from concurrent.futures import ThreadPoolExecutor
 from threading import Barrier
 
-from harness import PORTS, add_account, add_vendor, send, serving, sql
+from harness import PORTS, add_account, add_vendor, send, serving, sql, sql_without_rules
 
 BILLS = 20_500
 
 with serving():
     (pat, pats_token), (sets, _) = add_account("pat", "producer"), add_vendor("sets")
-sql(f"""
-    alter table bill disable trigger user;
+sql_without_rules(f"""
     insert into bill (vendor_id, customer_id, number, number_key, description, cents)
       select {sets}, {pat}, 'N-00' || n, 'n00' || n, 'work', 5 from generate_series(1, {BILLS}) n;
-    alter table bill enable trigger user;
     """)
 
 together = Barrier(len(PORTS))

@@ -3,7 +3,7 @@
 from concurrent.futures import ThreadPoolExecutor
 
 from harness import ADMIN, add_account, add_vendor, call, corrected_bill, enroll, record_bill
-from harness import serving, sql
+from harness import serving, sql, statement
 
 
 def wait_until_sessions(condition, count):
@@ -48,7 +48,6 @@ def check_filing(token, method, path, body=None, table="portion"):
 
 with serving():
     (pat, pats_token), (sets, sets_token) = add_account("pat", "producer"), add_vendor("sets")
-    statement = {"own_work_cents": 5, "markup_cents": 0, "evidence": "payroll"}
-    check_filing(sets_token, "PUT", "/portions/{}/statement", statement)
+    check_filing(sets_token, "PUT", "/portions/{}/statement", statement(5))
     check_filing(pats_token, "DELETE", "/portions/{}")
     check_filing(pats_token, "PUT", "/bills/{}", corrected_bill("corrected"), table="bill")

@@ -5,7 +5,7 @@ Postgres only analyzes a table again once a tenth of it has changed, so that's u
 production. Work is counted in rows read, which doesn't depend on the machine's speed.
 """
 from harness import ADMIN, add_account, add_vendor, analyze, call, enroll, load, load_limits
-from harness import corrected_bill, rows_read, serving, sql
+from harness import corrected_bill, rows_read, serving, statement, stop_autovacuum
 
 PORTIONS = 2_000
 MOST_READS_EACH = 20
@@ -53,8 +53,7 @@ def check_routes(top, shape):
         for token in [evens_token, odds_token]:
             check_work(token, "GET", path)
 
-    statement = {"own_work_cents": 1, "markup_cents": 0, "evidence": "payroll"}
-    check_work(evens_token, "PUT", f"/portions/{top}/statement", statement)
+    check_work(evens_token, "PUT", f"/portions/{top}/statement", statement(1))
     check_work(evens_token, "POST", f"/portions/{top}/costs", {"bill_id": top + 1, "cents": 1})
     check_work(pats_token, "POST", f"/productions/{film}/invoices", {"bill_id": top, "cents": 1})
     for vendor in [even, odd]:
@@ -88,9 +87,7 @@ BUSHY = {
 shared_bill = "case when n > 200 then 101 + n % 100 else n end"
 for older in range(1, 13):
     add_production(older * PORTIONS, **BUSHY, bill=shared_bill)
-sql("alter table bill set (autovacuum_enabled = false)")
-sql("alter table portion set (autovacuum_enabled = false)")
-sql("alter table ruling set (autovacuum_enabled = false)")
+stop_autovacuum()
 analyze()
 
 for at, shape in enumerate([BUSHY, WIDE, DEEP], 1):

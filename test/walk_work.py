@@ -5,7 +5,7 @@ That has to hold whatever else is stored, and whatever Postgres believes is. Wor
 read, which doesn't depend on the machine's speed.
 """
 from harness import ADMIN, add_account, add_vendor, analyze, enroll, load, load_limits, pages_of
-from harness import rows_read, send, serving, sql
+from harness import rows_read, send, serving, sql_without_rules, stop_autovacuum
 
 PORTIONS = 2_000
 REPEATS = 12  # Postgres may change its plan after five calls.
@@ -89,19 +89,9 @@ LISTS = [
 ]
 
 
-def alter_tables(change):
-    return "".join(f"alter table {table} {change};" for table in ["bill", "portion", "ruling"])
-
-
-def remove_paperwork():
-    """Pauses the app's rules, as a load does."""
-    pause, resume = alter_tables("disable trigger user"), alter_tables("enable trigger user")
-    sql(f"{pause} truncate bill, portion, ruling; {resume}")
-
-
-sql(alter_tables("set (autovacuum_enabled = false)"))
+stop_autovacuum()
 for known in [[], *([name] for name in productions), list(productions)]:
-    remove_paperwork()
+    sql_without_rules("truncate bill, portion, ruling")
     for name in known:
         productions[name].load()
     if known:
