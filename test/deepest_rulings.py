@@ -1,21 +1,19 @@
 #!/usr/bin/env python3
 """Rules on each end of the longest chain of subcontractors that the built server allows."""
-from harness import MOST_CENTS, MOST_PORTIONS, add_account, add_vendor, analyze, call, enroll
-from harness import load_chain, rule, serving, statement
+from harness import MOST_CENTS, call, rule, serving, statement
+from trees import CENTS_AT_THE_BOTTOM, load_longest_chain
 
 with serving():
-    pat, pats_token = add_account("pat", "producer")
-    (even, _), (odd, odds_token) = add_vendor("even"), add_vendor("odd")
-    film, top = enroll(pat), 1_000_000
-    bottom, kept = top + MOST_PORTIONS - 1, MOST_CENTS - (MOST_PORTIONS - 1)
-    load_chain(top, film, pat, even, odd)
-    analyze()
-    call(odds_token, "PUT", f"/portions/{bottom}/statement", statement(kept))
+    film = load_longest_chain()
+    (pat, _, odd), top, bottom = film.businesses, film.first, film.last
+    total = f"/productions/{film.id}/total"
+    call(odd.token, "PUT", f"/portions/{bottom}/statement", statement(CENTS_AT_THE_BOTTOM))
 
     rule(top, "strike")
-    total = call(pats_token, "GET", f"/productions/{film}/total")
-    assert (total["disallowed_cents"], total["split"]["excluded_cents"]) == (kept, MOST_CENTS)
+    struck = call(pat.token, "GET", total)
+    assert struck["disallowed_cents"] == CENTS_AT_THE_BOTTOM
+    assert struck["split"]["excluded_cents"] == MOST_CENTS
     rule(top, "lift")
     rule(bottom, "limit", own_work_cents=1)
-    assert call(pats_token, "GET", f"/productions/{film}/total")["disallowed_cents"] == kept - 1
-    call(pats_token, "DELETE", f"/portions/{top}", expect=[409])
+    assert call(pat.token, "GET", total)["disallowed_cents"] == CENTS_AT_THE_BOTTOM - 1
+    call(pat.token, "DELETE", f"/portions/{top}", expect=[409])

@@ -1,4 +1,4 @@
-"""What the scripts share: starting the built server, calling it, and loading rows with psql."""
+"""What the scripts share: starting the built server, calling it, and running SQL with psql."""
 import contextlib
 import json
 import os
@@ -6,11 +6,14 @@ import subprocess
 import time
 import urllib.error
 import urllib.request
+from collections import namedtuple
 
 ADMIN = "a token for the admin of this script"
 PORTS = [int(os.environ["PORT"]), int(os.environ["PORT"]) + 1]
 MOST_PORTIONS = 100_000
 MOST_CENTS = 100_000_000_000
+
+Account = namedtuple("Account", "id token")
 
 
 def send(token, method, path, body=None, port=PORTS[0]):
@@ -58,7 +61,7 @@ def wait_for(port):
 
 def add_account(name, role, **rest):
     id = call(ADMIN, "POST", "/accounts", {"name": name, "role": role, **rest})["id"]
-    return id, call(ADMIN, "POST", f"/accounts/{id}/token")["token"]
+    return Account(id, call(ADMIN, "POST", f"/accounts/{id}/token")["token"])
 
 
 def add_vendor(name):
@@ -85,57 +88,6 @@ def statement(own_work_cents):
     return {"own_work_cents": own_work_cents, "markup_cents": 0, "evidence": "payroll"}
 
 
-def sql(statements):
-    psql = ["psql", "-qAt", "-v", "ON_ERROR_STOP=1", os.environ["DATABASE_URL"]]
-    return subprocess.check_output(psql, input=statements, text=True).strip()
-
-
-def alter_paperwork(change):
-    return "".join(f"alter table {table} {change};" for table in ["bill", "portion", "ruling"])
-
-
-def sql_without_rules(statements):
-    """Pauses the app's rules, which would check a large write one row at a time."""
-    pause, resume = alter_paperwork("disable trigger user"), alter_paperwork("enable trigger user")
-    sql(f"{pause} {statements}; {resume}")
-
-
-def stop_autovacuum():
-    """Postgres then only learns of new rows from `analyze`."""
-    sql(alter_paperwork("set (autovacuum_enabled = false)"))
-
-
-def load(first_id, production, parent, vendor, customer, cents, bill="id", count=MOST_PORTIONS):
-    """Adds portions, and their bills. From `production` to `bill`, these are SQL in terms of n.
-
-    That many requests would take too long.
-    """
-    numbers = f"(select n, {first_id} + n as id from generate_series(0, {count - 1}) n) n"
-    sql_without_rules(f"""
-        insert into bill
-          (id, vendor_id, customer_id, number, number_key, unpadded_key, description, cents)
-          select id, {vendor}, {customer}, id, id, id, 'work', {MOST_CENTS} from {numbers}
-          where id = {bill};
-        insert into portion
-          (id, production_id, parent_id, bill_id, vendor_id, customer_id, location, cents)
-          select id, {production}, {parent}, {bill}, {vendor}, {customer}, 'local', {cents}
-          from {numbers};
-        select setval('bill_id_seq', max(id)), setval('portion_id_seq', max(id)) from portion;
-        """)
-
-
-def load_chain(top, film, pat, even, odd):
-    """Two vendors pass a job back and forth, and each leaves one cent unexplained."""
-    load(
-        top,
-        film,
-        parent="case when n > 0 then id - 1 end",
-        vendor=f"case when n % 2 = 0 then {even} else {odd} end",
-        customer=f"case when n = 0 then {pat} when n % 2 = 0 then {odd} else {even} end",
-        cents=f"{MOST_CENTS} - n",
-    )
-
-
 def pages_of(path):
     """Follows a list's `next` as an auditor, and yields each page's path and items."""
     page = path
@@ -152,30 +104,25 @@ def rule(portion, kind, **rest):
     call(ADMIN, "POST", f"/portions/{portion}/rulings", {"kind": kind, "reason": "why", **rest})
 
 
-def load_limits(production):
-    """Limits every portion of a production to nothing, each with the longest reason."""
-    sql_without_rules(f"""
-        insert into ruling
-          (production_id, portion_id, stands_on, vendor_id, bill_number, kind, own_work_cents,
-            reason, auditor_id)
-          select production_id, id, id, vendor_id, bill_id, 'limit', 0, repeat('x', 200), 1
-          from portion where production_id = {production} order by id;
-        """)
+def sql(statements):
+    psql = ["psql", "-qAt", "-v", "ON_ERROR_STOP=1", os.environ["DATABASE_URL"]]
+    return subprocess.check_output(psql, input=statements, text=True).strip()
+
+
+def alter_paperwork(change):
+    return "".join(f"alter table {table} {change};" for table in ["bill", "portion", "ruling"])
+
+
+def sql_without_rules(statements):
+    """Pauses the app's rules, which would check a large write one row at a time."""
+    pause, resume = alter_paperwork("disable trigger user"), alter_paperwork("enable trigger user")
+    sql(f"{pause} {statements}; {resume}")
 
 
 def analyze():
     sql("analyze bill, portion, ruling")
 
 
-def rows_read():
-    """Returns how many rows have been read. A connection adds its counts when it closes."""
-    return int(sql("""
-        do $$ begin
-          while exists (select from pg_stat_activity where usename = current_user
-              and datname = current_database() and pid <> pg_backend_pid()) loop
-            perform pg_sleep(0.01), pg_stat_clear_snapshot();
-          end loop;
-        end $$;
-        select (select sum(seq_tup_read) from pg_stat_user_tables)
-          + (select sum(idx_tup_read) from pg_stat_user_indexes)
-        """))
+def stop_autovacuum():
+    """Postgres then only learns of new rows from `analyze`."""
+    sql(alter_paperwork("set (autovacuum_enabled = false)"))

@@ -6,8 +6,8 @@ The requests take turns, so that whatever else the machine is doing slows both a
 import time
 from statistics import median
 
-from harness import ADMIN, MOST_PORTIONS, add_account, add_vendor, analyze, enroll, load, pages_of
-from harness import send, serving, sql
+from harness import ADMIN, MOST_PORTIONS, analyze, pages_of, send, serving, sql
+from trees import Production, add_businesses, invoices_alone, small_jobs
 
 
 def split(qualifying, excluded):
@@ -15,24 +15,16 @@ def split(qualifying, excluded):
 
 
 def add_jobs(first, invoices):
-    """Each invoice has four costs. Returns the path of each portion's list of costs."""
-    film = enroll(pat)
-    load(
-        first,
-        film,
-        parent="case when n % 5 > 0 then id - n % 5 end",
-        vendor=f"case when n % 5 = 0 then {a} else {b} end",
-        customer=f"case when n % 5 = 0 then {pat} else {a} end",
-        cents="case when n % 5 = 0 then 10000 else 1000 end",
-        count=5 * invoices,
-    )
+    """Returns the path of each portion's list of costs."""
+    film = Production(businesses, first, small_jobs, count=5 * invoices)
+    film.load(cents=lambda n: 1000 if film.depths[n] else 10000)
     sql(f"""
         update portion set evidence = 'payroll', own_work_cents = least(cents, 5000),
           markup_cents = case when parent_id is null then 1000 else 0 end
-        where production_id = {film}
+        where production_id = {film.id}
         """)
 
-    shown = [item for _, items in pages_of(f"/productions/{film}/invoices") for item in items]
+    shown = [item for _, items in pages_of(f"/productions/{film.id}/invoices") for item in items]
     figures = [(item["kept"], item["branch"]) for item in shown]
     assert figures == [(split(5400, 600), split(9400, 600))] * invoices
     costs = send(ADMIN, "GET", f"/portions/{shown[-1]['portion']['id']}/costs")[1]["items"]
@@ -41,10 +33,10 @@ def add_jobs(first, invoices):
 
 
 def add_invoices(first, count):
-    """None has any costs. Returns the path of each page of them."""
-    film = enroll(pat)
-    load(first, film, parent="null", vendor=a, customer=pat, cents=10000, count=count)
-    pages = dict(pages_of(f"/productions/{film}/invoices"))
+    """Returns the path of each page of the invoices."""
+    film = Production(businesses, first, invoices_alone, count)
+    film.load(cents=lambda n: 10000)
+    pages = dict(pages_of(f"/productions/{film.id}/invoices"))
     ids = [item["portion"]["id"] for items in pages.values() for item in items]
     assert ids == list(range(first, first + count))
     return list(pages)
@@ -65,6 +57,6 @@ def compare(name, small, large):
 
 
 with serving():
-    (pat, _), (a, _), (b, _) = add_account("pat", "producer"), add_vendor("a"), add_vendor("b")
+    businesses = add_businesses()
     compare("costs", add_jobs(1_000_000, 20), add_jobs(2_000_000, 2_000))
     compare("invoices", add_invoices(3_000_000, 1_000), add_invoices(4_000_000, MOST_PORTIONS))

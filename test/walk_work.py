@@ -1,78 +1,55 @@
 #!/usr/bin/env python3
 """Checks that a page of an auditor's list reads only its branches and the chain above them.
 
-That has to hold whatever else is stored, and whatever Postgres believes is. Work is counted in rows
-read, which doesn't depend on the machine's speed.
+That has to hold whatever else is stored, and whatever Postgres believes is.
 """
-from harness import ADMIN, add_account, add_vendor, analyze, enroll, load, load_limits, pages_of
-from harness import rows_read, send, serving, sql_without_rules, stop_autovacuum
+from harness import ADMIN, analyze, pages_of, serving, sql_without_rules, stop_autovacuum
+from reads import assert_none_read_too_much, check_reads
+from trees import Production, add_businesses, invoices_alone, small_jobs
 
 PORTIONS = 2_000
 REPEATS = 12  # Postgres may change its plan after five calls.
 
-failures = []
+
+def load(production):
+    production.load()
+    production.load_limits()
 
 
-class Production:
-    """Portion n is a cost of `parent(n)`, or an invoice if that's None."""
-
-    def __init__(self, first, parent):
-        self.first, self.parents = first, [parent(n) for n in range(PORTIONS)]
-        self.depths, self.sizes = [], [1] * PORTIONS
-        for above in self.parents:
-            self.depths.append(0 if above is None else self.depths[above] + 1)
-        for n, above in reversed(list(enumerate(self.parents))):
-            if above is not None:
-                self.sizes[above] += self.sizes[n]
-        self.id = enroll(pat)
-
-    def load(self):
-        def nth(values):
-            return f"('{{{','.join(map(str, values))}}}'::bigint[])[n + 1]"
-
-        parents = ["null" if above is None else self.first + above for above in self.parents]
-        vendors = [(even, odd)[depth % 2] for depth in self.depths]
-        customers = [pat if above is None else vendors[above] for above in self.parents]
-        load(self.first, self.id, *map(nth, [parents, vendors, customers, self.sizes]), count=PORTIONS)
-        load_limits(self.id)
-
-    def most_reads_for(self, items):
-        """A page may read a few rows for each portion in its branches, or in the chain above them."""
-        shown = [item["portion"]["id"] - self.first for item in items]
-        tops = [n for n in shown if self.parents[n] not in shown]
-        portions = sum(self.sizes[n] for n in tops) + (self.depths[tops[0]] if tops else 0)
-        return 4 * portions + 8 * len(items) + 20
+def most_reads_for(production, items):
+    """A page may read a few rows for each portion in its branches, or in the chain above them."""
+    shown = [item["portion"]["id"] - production.first for item in items]
+    tops = [n for n in shown if production.parents[n] not in shown]
+    in_branches = sum(production.branch_sizes[n] for n in tops)
+    above = production.depths[tops[0]] if tops else 0
+    return 4 * (in_branches + above) + 8 * len(items) + 20
 
 
-def check_lists(statistics, lists):
+def check_lists(note, lists):
     """Checks the first page of each list, and the last."""
     with serving():
         ends = {}
         for production, path in lists:
             pages = list(pages_of(path))
             for page, items in [pages[0], pages[-1]]:
-                ends[page] = production.most_reads_for(items)
+                ends[page] = most_reads_for(production, items)
 
-    after = rows_read()
     for page, most in ends.items():
-        with serving():
-            assert [send(ADMIN, "GET", page)[0] for _ in range(REPEATS)] == [200] * REPEATS
-        before, after = after, rows_read()
-        reads = (after - before) // REPEATS
-        if not 0 < reads <= most:
-            failures.append(f"With {statistics}, {page} read {reads} rows, and may read {most}.")
+        check_reads(most, ADMIN, "GET", page, repeats=REPEATS, note=note, expect=[200])
 
+
+SHAPES = {
+    "invoices alone": invoices_alone,
+    "one wide job": lambda n: None if n < 3 else 1,
+    "small jobs": small_jobs,
+    "short chains": lambda n: n - 1 if n % 50 else None,
+}
 
 with serving():
-    pat, even, odd = add_account("pat", "producer")[0], add_vendor("even")[0], add_vendor("odd")[0]
-    shapes = {
-        "invoices alone": lambda n: None,
-        "one wide job": lambda n: None if n < 3 else 1,
-        "small jobs": lambda n: n - n % 5 if n % 5 else None,
-        "short chains": lambda n: n - 1 if n % 50 else None,
-    }
+    businesses = add_businesses()
     productions = {
-        name: Production(at * 1_000_000, shape) for at, (name, shape) in enumerate(shapes.items(), 1)
+        name: Production(businesses, at * 1_000_000, shape, PORTIONS)
+        for at, (name, shape) in enumerate(SHAPES.items(), 1)
     }
 
 flat, wide, bushy, chains = productions.values()
@@ -88,16 +65,15 @@ LISTS = [
     (chains, f"/portions/{chains.first + 1_040}/path?limit=10"),
 ]
 
-
 stop_autovacuum()
 for known in [[], *([name] for name in productions), list(productions)]:
     sql_without_rules("truncate bill, portion, ruling")
     for name in known:
-        productions[name].load()
+        load(productions[name])
     if known:
         analyze()
     for name in productions:
         if name not in known:
-            productions[name].load()
-    check_lists(f"statistics of {known}", LISTS)
-assert not failures, "\n".join(failures)
+            load(productions[name])
+    check_lists(f"Postgres had statistics of {known}.", LISTS)
+assert_none_read_too_much()
