@@ -1,6 +1,6 @@
 // Each test plays a scene in two worlds that differ in one vendor's secret. The other businesses
-// have to be sent the same replies and refusals in both, byte for byte. NOTES.md lists what does
-// show.
+// have to be sent the same replies and refusals in both, byte for byte. README.md lists what does
+// show, under "Known limits".
 import keys
 import server/scenarios { Reply }
 import server/two_worlds
