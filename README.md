@@ -13,7 +13,7 @@ suppose that it's new. You need bash, curl 7.82 or later, and Postgres 14 or lat
     stet build
     export ADMIN_TOKEN=$(openssl rand -hex 16)
     kit/bin/with-database tmp/main &
-    curl -s --retry 30 --retry-delay 1 --retry-connrefused 127.0.0.1:8080/healthz
+    curl -s --retry 30 --retry-delay 1 --retry-connrefused 127.0.0.1:8080/healthz; echo
 
 The commission's staff register a producer, two vendors and an auditor. They also set the rates, and
 enroll the production.
@@ -68,8 +68,8 @@ also works out new keys for any bills that an older build stored, which takes 20
 ## How money is judged
 A producer or a vendor records each **bill** that it receives, and claims **portions** of it. A
 producer's portion is an *invoice* of a production. A vendor's is a *cost* of a portion that it was
-paid for, and so on to any depth. A portion and everything beneath it is a **branch**. Each vendor also
-files a **statement** of its own work and markup.
+paid for, and so on to any depth, up to 100,000 portions in a production. A portion and everything
+beneath it is a **branch**. Each vendor also files a **statement** of its own work and markup.
 
 | The part of a portion that's | At a local vendor | At an outside vendor |
 |-|-|-|
@@ -94,7 +94,8 @@ While an auditor has a production `under_review`, a business gets 409 for any in
 or withdrawal in it, or for changing one of its bills. Staff can still withdraw and correct locations.
 Neither ruling nor certifying needs a review, and certifying ends one.
 
-An auditor makes a **ruling** on a portion, with a `kind` and a `reason`. Only its latest stands.
+An auditor makes a **ruling** on a portion, with a `kind` and a `reason`, even for a lift. Only a
+portion's latest ruling stands.
 
 | Kind | What it does to the money |
 |-|-|
@@ -233,7 +234,7 @@ that race.
 | **No business changes a production once its review has started,** even by a request that was already under way. | src/reviews.tests, test/slow_filing.py |
 | **A business's replies and refusals don't depend on another's secrets,** which are its suppliers, amounts and markup, and the reason and the amount in its ruling. "Known limits" lists what does show. | src/privacy.tests |
 | **Each caller sees and changes only what it may,** and an account has only one token. | src/main.tests, src/accounts.tests |
-| **A bill that's recorded twice is recognized,** and a retry is only done once. | src/bills.tests, src/portions.tests |
+| **A bill that's recorded twice is recognized,** and so is a retry while its key lasts. | src/bills.tests, src/portions.tests |
 | **An older build's bills get their new keys,** even when two copies start together. | src/upgrade.tests, test/older_bills.py |
 | **Productions of 100,000 portions work.** A report takes about 0.6 s, or 1.3 s with the longest evidence, and 0.5 s more with a ruling on every portion. | test/largest.py, test/deepest*.py |
 | **The work on a new production grows in step with its size.** | test/stale_statistics.py |
